@@ -1,0 +1,14 @@
+# Notes
+
+## Open questions about the spec
+- **Is "cheapest" for each gap, or for the whole sequence?** For each gap, as the spec words it. Gaps are settled in order, so a dearer step is never chosen because it would save one later.
+- **Does a job tolerate a residue that its kind doesn't mention?** No, since a forgotten rule should cost a cleaning and not spoil a job. That includes what the kind itself leaves. `tolerates_others` changes it.
+- **Can a step remove just part of a residue?** Yes, down to a stated amount, so repeating a step gains nothing. A double rinse that does better than one is a step of its own.
+- **Does the time that a step takes help a residue to fade?** No. The sequence is fixed, and so are its times.
+
+## Rules that must always hold
+1. No job starts with more of a residue than it tolerates, even when the source was several jobs back.
+2. No chosen step could be dropped from its gap and still leave the next job acceptable.
+3. No cheaper choice of steps would have been enough for that gap.
+4. Every step names the earlier job and the later job that made it necessary.
+5. A residue that can't be removed is reported with its source, and one that can is never reported so.
