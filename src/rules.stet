@@ -1,0 +1,90 @@
+// What the user says about a line: what each kind of job leaves behind, what it tolerates, and
+// which steps remove what.
+
+// An amount of a residue, in any unit, so long as each residue keeps to one.
+pub type Amount = Int where it >= 0
+
+// The price of a step, in any unit that all the steps share, such as cents or minutes of labor.
+pub type Cost = Int where it >= 0
+
+pub type JobCount = Int where it >= 0
+pub type Span = Duration where it >= 0s
+
+pub data Rules {
+  // Every residue that the kinds and steps mention, so that a misspelled one is caught.
+  residues: List<Text>,
+  // The kinds of job, by name.
+  kinds: Map<Text, Kind> = Map(),
+  // The steps to choose from, in the order in which they're carried out.
+  steps: List<Step> = [],
+}
+
+pub data Kind {
+  // A residue may be listed more than once, if parts of it linger for different lengths.
+  leaves: List<Deposit> = [],
+  // The most of each residue that may be there when the job starts.
+  tolerates: Map<Text, Tolerance> = Map(),
+  // The same for each residue that `tolerates` leaves out.
+  tolerates_others: Tolerance = :up_to(0),
+}
+
+// What a job adds to the line as it ends.
+pub data Deposit { residue: Text, amount: Amount = 1, lingers: Linger = :until_removed }
+
+// How long a deposit stays if no step removes it. It's all there until then, and then it's gone.
+// With `for_jobs(2)` it reaches the next two jobs. With `for_time(2h)` it reaches those that start
+// less than two hours after its own job ended.
+pub type Linger = until_removed | for_jobs(JobCount) | for_time(Span)
+
+pub type Tolerance = up_to(Amount) | unlimited
+
+pub data Step {
+  name: Text,
+  cost: Cost,
+  // The most of each residue that's left after the step, so 0 removes it all. The step has no
+  // effect on a residue that isn't listed.
+  reduces_to: Map<Text, Amount>,
+}
+
+pub type InvalidRules =
+  | unknown_residue_in_kind(kind: Text, residue: Text)
+  | unknown_residue_in_step(step: Text, residue: Text)
+  | repeated_step(step: Text)
+
+InvalidRules is Shown {
+  fn text(self) -> Text {
+    match self {
+      :unknown_residue_in_kind(kind, residue) =>
+        "the kind {kind} names an unknown residue, {residue}"
+      :unknown_residue_in_step(step, residue) =>
+        "the step {step} names an unknown residue, {residue}"
+      :repeated_step(step) => "there's more than one step named {step}"
+    }
+  }
+}
+
+pub fn Kind.tolerance_of(self, residue: Str) -> Tolerance {
+  @tolerates.get(residue) else @tolerates_others
+}
+
+// Fails with the first mistake in the rules, if there is one.
+pub fn Rules.validate(self) fails InvalidRules {
+  // A limit on a misspelled residue would leave the real one unchecked.
+  known = Set.of(@residues)
+  for name, kind in @kinds {
+    for residue in kind.leaves.map(deposit => deposit.residue) + kind.tolerates.keys() {
+      if not known.has(residue) { fail :unknown_residue_in_kind(name, residue) }
+    }
+  }
+
+  var step_names = Set<Text>()
+  for step in @steps {
+    for residue, _ in step.reduces_to {
+      if not known.has(residue) { fail :unknown_residue_in_step(step.name, residue) }
+    }
+
+    // Whoever follows a plan goes by a step's name, and could carry out the wrong one.
+    if step_names.has(step.name) { fail :repeated_step(step.name) }
+    step_names.add(step.name)
+  }
+}
