@@ -4,11 +4,13 @@
 pub module
 
 import ./src/rules
+import ./src/timeline
 
 pub type Amount = rules.Amount
 pub type Cost = rules.Cost
 pub type Deposit = rules.Deposit
 pub type InvalidRules = rules.InvalidRules
+pub type Job = timeline.Job
 pub type JobCount = rules.JobCount
 pub type Kind = rules.Kind
 pub type Linger = rules.Linger
