@@ -1,0 +1,65 @@
+import random
+
+test "no needs take no steps" { expect cheapest_cover([0, 1], []) == [] }
+
+test "one broad step is chosen only if it's no dearer than the narrow ones" {
+  needs: List<Need> = [[0, 2], [1, 2]]
+  expect cheapest_cover([3, 4, 6], needs) == [2]
+  expect cheapest_cover([3, 4, 7], needs) == [2]
+  expect cheapest_cover([3, 4, 8], needs) == [0, 1]
+}
+
+test "the step that's the best value for money may be no part of the cheapest cover" {
+  expect cheapest_cover([10, 9, 9], [[0, 1], [0, 1], [0, 2], [0, 2], [1], [2]]) == [1, 2]
+}
+
+test "a free step is left out unless it's needed" {
+  expect cheapest_cover([0, 5], [[0, 1], [1]]) == [1]
+}
+
+test "the first of two equal steps is chosen" { expect cheapest_cover([2, 2], [[0, 1]]) == [0] }
+
+test "costs are compared exactly, however large" {
+  most = Int.max_value()
+  expect cheapest_cover([most, most, most - 1], [[0], [1, 2]]) == [0, 2]
+}
+
+fn meets_all(steps: [Size], needs: [Need]) -> Bool {
+  needs.all(need => need.any(step => steps.has(step)))
+}
+
+fn cost_and_count(costs: [Cost], steps: [Size]) -> (Int, Int) {
+  (steps.sum(step => Int(costs[step])), steps.size)
+}
+
+fn set_bits(mask: Int) -> List<Size> {
+  var positions = List<Size>()
+  for position in 0..16 {
+    if (mask >> position) % 2 == 1 { positions.push(position) }
+  }
+
+  positions
+}
+
+test "the search agrees with trying every set of steps" {
+  var rng = random.new(1)
+  for _ in 0..2_000 {
+    costs: List<Cost> = List.filled_by(1 + rng.below(8), _ => Cost(rng.below(6)))
+    set_count = 1 << costs.size
+
+    // Two masks are combined so that needs are often small, and share no step.
+    needs = List
+      .filled_by(rng.below(12), _ => set_bits(rng.below(set_count) & rng.below(set_count)))
+      .filter(need => not need.is_empty())
+
+    best = List
+      .filled_by(set_count, mask => set_bits(mask))
+      .filter(steps => meets_all(steps, needs))
+      .map(steps => cost_and_count(costs, steps))
+      .min()
+
+    found = cheapest_cover(costs, needs)
+    expect meets_all(found, needs)
+    expect cost_and_count(costs, found) == best
+  }
+}
