@@ -1,0 +1,45 @@
+fn conflict(residue: Str, limit: Amount) -> Conflict {
+  Conflict {
+    residue,
+    earlier_job: JobRef { position: 0, name: "satay" },
+    later_job: JobRef { position: 1, name: "salad" },
+    amount: 100,
+    limit,
+  }
+}
+
+const kitchen_steps: List<Step> = [
+  Step { name: "wipe", cost: 1, reduces_to: Map.of_pairs([("grease", 10), ("crumbs", 0)]) },
+  Step { name: "wash", cost: 5, reduces_to: Map.of_pairs([("peanut", 0), ("crumbs", 0)]) },
+  Step { name: "scour", cost: 9, reduces_to: Map.of_pairs([("grease", 0), ("peanut", 0)]) },
+]
+
+fn step_names(conflicts: [Conflict]) -> List<Text> {
+  Gap.clearing(conflicts, kitchen_steps).steps.map(step => step.name)
+}
+
+test "a partial cleaning is enough only if the job tolerates what it leaves" {
+  expect step_names([conflict("grease", 10)]) == ["wipe"]
+  expect step_names([conflict("grease", 9)]) == ["scour"]
+}
+
+test "a step's reasons leave out a conflict that another chosen step also clears" {
+  grease = conflict("grease", 10)
+  peanut = conflict("peanut", 0)
+  gap = Gap.clearing([peanut, conflict("crumbs", 0), grease], kitchen_steps)
+  expect gap.cost() == 6
+  expect gap.steps == [
+    ChosenStep { position: 0, name: "wipe", cost: 1, reasons: [grease] },
+    ChosenStep { position: 1, name: "wash", cost: 5, reasons: [peanut] },
+  ]
+}
+
+test "one step can have several reasons" {
+  reasons: List<Conflict> = [conflict("grease", 0), conflict("peanut", 0)]
+  expect Gap.clearing(reasons, kitchen_steps).steps
+    == [ChosenStep { position: 2, name: "scour", cost: 9, reasons }]
+}
+
+test "a conflict prints as a sentence that names both jobs" {
+  expect "{conflict("peanut", 2)}" == "peanut from satay is at 100, and salad tolerates 2"
+}
