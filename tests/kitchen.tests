@@ -1,0 +1,103 @@
+// Worked examples, through the package's public interface.
+
+import changeover { Deposit, Job, JobRef, Kind, Rules, Step, plan }
+
+fn kitchen() -> Rules {
+  var rules = Rules { residues: ["peanut", "garlic", "smoke", "grease"] }
+  rules.kinds["satay"] = leaving(Deposit { residue: "peanut" })
+  rules.kinds["aioli"] = leaving(Deposit { residue: "garlic", lingers: :for_jobs(2) })
+  rules.kinds["kipper"] = leaving(Deposit { residue: "smoke", lingers: :for_time(2h) })
+  rules.kinds["chips"] = leaving(Deposit { residue: "grease", amount: 10 })
+  rules.kinds["stock"] = Kind { tolerates_others: :unlimited }
+  rules.kinds["salad"] = Kind { tolerates: Map.of_pairs([("grease", :up_to(20))]) }
+  rules.kinds["meringue"] = Kind {}
+  rules.steps = [
+    Step { name: "wipe", cost: 1, reduces_to: Map.of_pairs([("grease", 5)]) },
+    Step { name: "rinse", cost: 2, reduces_to: Map.of_pairs([("garlic", 0)]) },
+    Step { name: "wash", cost: 5, reduces_to: Map.of_pairs([("peanut", 0), ("grease", 0)]) },
+  ]
+
+  rules
+}
+
+fn leaving(deposit: Deposit) -> Kind { Kind { leaves: [deposit], tolerates_others: :unlimited } }
+
+// Each job is named for its kind, and takes an hour.
+fn jobs_of(kinds: Str) -> List<Job> {
+  kinds.words().map(kind => Job { name: kind, kind, duration: 1h })
+}
+
+// Lists each reason in the plan as "STEP EARLIER>LATER".
+fn planned(kinds: Str) -> Text {
+  var lines = List<Text>()
+  for gap in plan(kitchen(), jobs_of(kinds)).gaps {
+    for step in gap.steps {
+      for reason in step.reasons {
+        lines.push("{step.name} {reason.earlier_job.position}>{reason.later_job.position}")
+      }
+    }
+  }
+
+  lines.join(", ")
+}
+
+fn refusal(rules: Rules, kinds: Str) -> Text? {
+  _ = plan(rules, jobs_of(kinds)) catch problem { return "{problem}" }
+  none
+}
+
+test "no jobs, one job and jobs that don't clash need no steps" {
+  expect planned(each("", "meringue", "satay", "meringue satay stock")) == ""
+}
+
+test "a plan has a gap before each job, and a total cost" {
+  result = plan(kitchen(), jobs_of("satay aioli salad satay salad"))
+  expect result.gaps.map(gap => gap.cost()) == [0, 0, 7, 0, 5]
+  expect result.cost() == 12
+}
+
+test "a residue from several jobs back is removed just before the job that minds it" {
+  expect planned("satay stock stock salad salad") == "wash 0>3"
+}
+
+test "a residue needs no step once it has lingered for its number of jobs" {
+  expect planned("aioli stock salad") == "rinse 0>2"
+  expect planned("aioli stock stock salad") == ""
+}
+
+test "deposits that are each tolerated can add up to too much" {
+  expect planned("chips chips salad") == ""
+  expect planned("chips chips chips salad") == "wipe 2>3"
+}
+
+test "what a partial cleaning leaves still counts for a stricter job" {
+  expect planned("chips chips chips salad meringue") == "wipe 2>3, wash 2>4"
+}
+
+test "a step also removes residues that it wasn't chosen for" {
+  expect planned("chips satay salad meringue") == "wash 1>2"
+}
+
+test "an unremovable residue is reported with its source, unless it fades in time" {
+  expect refusal(kitchen(), "satay kipper stock salad")
+    == "no step removes enough: smoke from kipper is at 1, and salad tolerates 0"
+  expect planned("kipper stock stock salad") == ""
+}
+
+test "every unremovable residue of a job is reported, even one that a step reduces" {
+  var rules = kitchen()
+  rules.steps.retain(step => step.name != "wash")
+  expect refusal(rules, "chips satay meringue")
+    == "no step removes enough: grease from chips is at 10, and meringue tolerates 0; "
+      + "peanut from satay is at 1, and meringue tolerates 0"
+}
+
+test "mistakes in the input are reported before anything is planned" {
+  expect plan(kitchen(), jobs_of("kipper salad soup")) fails :unknown_kind(
+    JobRef { position: 2, name: "soup" },
+    "soup",
+  )
+  expect refusal(kitchen(), "soup") == "the job soup has an unknown kind, soup"
+  expect refusal(Rules { ..kitchen(), residues: [] }, "")
+    == "the kind satay names an unknown residue, peanut"
+}
