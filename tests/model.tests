@@ -1,0 +1,171 @@
+// Checks plans for random rules against a slow model, which keeps no state between jobs and tries
+// every set of steps.
+
+import random { Rng }
+
+import changeover {
+  Amount, Conflict, Cost, Deposit, Job, Kind, Linger, Rules, Step, Tolerance, plan,
+}
+
+const residues: List<Text> = ["red", "oil", "dust"]
+const kind_names: List<Text> = ["a", "b", "c", "d"]
+
+// `done[n]` is the steps that were carried out before `jobs[n]`. The next job is `jobs[done.size]`.
+data Model { rules: Rules, jobs: List<Job>, done: List<List<Step>> = [] }
+
+// How much of what this job left would reach the next job, if nothing were ever cleaned.
+fn Model.left_by(self, source: Int, residue: Str) -> Int {
+  between = @jobs[source + 1..@done.size]
+  elapsed = between.sum(job => job.gap_before + job.duration) + @jobs[@done.size].gap_before
+  @rules.kinds[@jobs[source].kind].leaves.sum(deposit => {
+    is_still_there = match deposit.lingers {
+      :until_removed => true
+      :for_jobs(count) => between.size < count
+      :for_time(span) => elapsed < span
+    }
+
+    if is_still_there and deposit.residue == residue { Int(deposit.amount) } else { 0 }
+  })
+}
+
+fn cleaned(amount: Int, residue: Str, steps: [Step]) -> Int {
+  var left = amount
+  for step in steps { left = min(left, step.reduces_to.get(residue) else left) }
+  left
+}
+
+fn Model.amount(self, residue: Str) -> Int {
+  var amount = 0
+  for source, steps in @done {
+    amount = cleaned(amount, residue, steps) + @left_by(source, residue)
+  }
+
+  amount
+}
+
+fn Model.tolerance(self, residue: Str) -> Tolerance {
+  kind = @rules.kinds[@jobs[@done.size].kind]
+  if kind.tolerates.has(residue) { kind.tolerates[residue] } else { kind.tolerates_others }
+}
+
+// The residues that the next job would have too much of, after these steps.
+fn Model.too_much_after(self, steps: [Step]) -> List<Text> {
+  residues.sorted().filter(
+    residue => @tolerance(residue) is :up_to(limit)
+      and cleaned(@amount(residue), residue, steps) > limit
+  )
+}
+
+fn Model.check_conflicts(self, conflicts: [Conflict], expected_residues: [Text]) {
+  expect conflicts.size > 0
+  expect conflicts.map(conflict => conflict.residue).sorted() == expected_residues
+  for conflict in conflicts {
+    residue = conflict.residue
+    source = conflict.earlier_job.position
+    expect conflict.later_job.position == @done.size
+    expect conflict.later_job.name == @jobs[@done.size].name
+    expect conflict.earlier_job.name == @jobs[source].name
+    expect cleaned(@left_by(source, residue), residue, @done[source + 1..].flat_map(steps => steps))
+      > 0
+    expect conflict.amount == @amount(residue)
+    expect @tolerance(residue) == :up_to(conflict.limit)
+  }
+}
+
+fn subsets(steps: [Step]) -> List<List<Step>> {
+  var found: List<List<Step>> = [[]]
+  for step in steps { found += found.map(subset => subset + [step]) }
+  found
+}
+
+// Checks the plan for the first `count` jobs, and carries it out.
+fn Model.check_plan(edit self, count: Int) {
+  gaps = plan(@rules, @jobs[..count]).gaps
+  expect gaps.size == count
+  for gap in gaps {
+    steps = gap.steps.map(chosen => @rules.steps[chosen.position])
+    expect @too_much_after(steps) == []
+    expect gap.steps.map(chosen => chosen.position).is_sorted()
+
+    sufficient = subsets(@rules.steps).filter(subset => @too_much_after(subset).is_empty())
+    best = sufficient.map(subset => (subset.sum(step => i128(step.cost)), subset.size)).min()
+    expect (gap.cost(), steps.size) == best
+
+    for chosen in gap.steps {
+      others = steps.filter(step => step.name != chosen.name)
+      @check_conflicts(chosen.reasons, @too_much_after(others))
+    }
+
+    @done.push(steps)
+  }
+}
+
+fn Model.check_refusal(edit self, conflicts: [Conflict]) {
+  @check_plan(conflicts[0].later_job.position)
+  @check_conflicts(conflicts, @too_much_after(@rules.steps))
+
+  // Not even every step in every gap would have been enough.
+  @done = List.filled(@done.size, @rules.steps)
+  expect @too_much_after(@rules.steps).size == conflicts.size
+}
+
+fn random_tolerance(edit rng: Rng) -> Tolerance {
+  if rng.below(3) == 0 { :unlimited } else { :up_to(rng.below(8)) }
+}
+
+fn random_deposit(edit rng: Rng) -> Deposit {
+  lingers: Linger = match rng.below(3) {
+    0 => :until_removed
+    1 => :for_jobs(rng.below(5))
+    else => :for_time(1h * rng.below(8))
+  }
+
+  Deposit { residue: residues[rng.below(residues.size)], amount: rng.below(8), lingers }
+}
+
+fn random_model(edit rng: Rng) -> Model {
+  var rules = Rules { residues }
+  for name in kind_names {
+    var kind = Kind { tolerates_others: random_tolerance(edit rng) }
+    kind.leaves = List.filled_by(rng.below(5), _ => random_deposit(edit rng))
+    for residue in residues {
+      if rng.below(2) == 0 { kind.tolerates[residue] = random_tolerance(edit rng) }
+    }
+
+    rules.kinds[name] = kind
+  }
+
+  for number in 0..rng.below(6) {
+    var step = Step { name: "step {number}", cost: rng.below(5), reduces_to: Map() }
+    for residue in residues {
+      if rng.below(2) == 0 { step.reduces_to[residue] = rng.below(2) * rng.below(6) }
+    }
+
+    rules.steps.push(step)
+  }
+
+  jobs = List.filled_by(rng.below(14), number => Job {
+    name: "job {number}",
+    kind: kind_names[rng.below(kind_names.size)],
+    gap_before: 1h * rng.below(3),
+    duration: 1h * rng.below(3),
+  })
+
+  Model { rules, jobs }
+}
+
+test "plans and refusals agree with the model" {
+  var rng = random.new(1), cleaned_count = 0, refused_count = 0
+  for _ in 0..3_000 {
+    var model = random_model(edit rng)
+    model.check_plan(model.jobs.size) catch :unremovable(conflicts) {
+      model.check_refusal(conflicts)
+      refused_count += 1
+    }
+
+    cleaned_count += model.done.count(steps => steps.size > 0)
+  }
+
+  // The random rules have to lead to both outcomes.
+  expect cleaned_count > 1_000 and refused_count > 500
+}
