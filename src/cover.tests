@@ -63,3 +63,17 @@ test "the search agrees with trying every set of steps" {
     expect cost_and_count(costs, found) == best
   }
 }
+
+test "needs that only share one broad step are solved apart" {
+  // Each of 60 groups needs two of its three steps, unless the last step is taken.
+  var needs = List<Need>()
+  for first in 0..180 by 3 {
+    for (a, b) in [(0, 1), (0, 2), (1, 2)] { needs.push([first + a, first + b, 180]) }
+  }
+
+  var costs = List.filled(181, Cost(1))
+  costs[180] = 121
+  expect cheapest_cover(costs, needs).size == 120
+  costs[180] = 120
+  expect cheapest_cover(costs, needs) == [180]
+}
