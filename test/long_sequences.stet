@@ -1,0 +1,51 @@
+// Plans very long sequences in a built program. Work that grew with the square of their length
+// would keep this from finishing.
+
+import changeover { Deposit, Job, Kind, Rules, Step, plan }
+
+const job_count = 1_000_000
+
+data WrongCost { expected: Int, found: i128 }
+
+fn check_cost(rules: Rules, jobs: [Job], expected: Int) {
+  found = plan(rules, jobs).cost()
+  if found != expected { fail WrongCost { expected, found } }
+}
+
+// Every gap needs the flush for the color before it.
+fn many_colors() {
+  colors = List.filled_by(50, number => "color {number}")
+  var rules = Rules { residues: colors }
+  for color in colors {
+    rules.kinds[color] = Kind { leaves: [Deposit { residue: color }] }
+    rules.steps.push(Step {
+      name: "flush {color}",
+      cost: 1,
+      reduces_to: Map.of_pairs([(color, 0)]),
+    })
+  }
+
+  jobs = List.filled_by(job_count, number => Job {
+    name: "{number}",
+    kind: colors[number % colors.size],
+  })
+
+  check_cost(rules, jobs, job_count - 1)
+}
+
+// Deposits from 300,000 jobs are on the line at once before each sweep.
+fn slow_buildup() {
+  var rules = Rules { residues: ["dust"] }
+  rules.kinds["sanding"] = Kind {
+    leaves: [Deposit { residue: "dust", lingers: :for_time(400_000h) }],
+    tolerates_others: :up_to(300_000),
+  }
+
+  rules.steps = [Step { name: "sweep", cost: 1, reduces_to: Map.of_pairs([("dust", 0)]) }]
+  check_cost(rules, List.filled(job_count, Job { name: "panel", kind: "sanding", duration: 1h }), 3)
+}
+
+fn main() {
+  many_colors()
+  slow_buildup()
+}
