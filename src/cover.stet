@@ -1,6 +1,8 @@
 // Finds the cheapest set of steps that meets every need. This is weighted set cover, which is
 // NP-hard, and it's solved exactly by branch and bound.
 
+part lemmas/cover
+
 import ./rules { Cost }
 
 // The positions of some steps, any one of which would be enough.
@@ -11,11 +13,12 @@ data Cover { steps: List<Size>, weight: i128 }
 // Returns the steps' positions in ascending order. Of the covers that cost the least, it's one with
 // the fewest steps.
 pub fn cheapest_cover(costs: [Cost], needs: [Need]) -> List<Size> {
-  require every need in needs {
-    need.size > 0 and every step in need { step < costs.size }
+  proved require are_well_formed(needs, costs.size)
+  claim covers(result, needs) and result.all(step => step < costs.size)
+  claim every at in 0..result.size { not covers(result.without(at), needs) }
+  claim every rival: [Size] {
+    if covers(rival, needs) { cost_of(costs, result) <= cost_of(costs, rival) }
   }
-
-  if needs.is_empty() { return [] }
 
   // Each step weighs a little extra, so that even a free one is only taken if it's needed. All the
   // extras together weigh less than one unit of cost.
@@ -23,70 +26,169 @@ pub fn cheapest_cover(costs: [Cost], needs: [Need]) -> List<Size> {
   cover = lightest_under(weights.sum() + 1, weights, needs)
     else panic("all the steps together meet every need")
 
+  proof lightest_is_cheapest(costs, weights, needs, cover.steps)
   cover.steps.sorted()
 }
 
 // Returns the lightest cover, or none if it would weigh `budget` or more.
+// allow(deep-input): each call has fewer steps than its caller, so the rules limit the depth.
 fn lightest_under(budget: i128, weights: [i128], needs: [Need]) -> Cover? {
+  proved require are_well_formed(needs, weights.size), weights.all(weight => weight >= 0)
+  decreases total_size(needs)
+  claim terminates
+  claim if result is some(cover) {
+    covers(cover.steps, needs)
+      and cover.steps.all(step => step < weights.size)
+      and cover.weight == weight_of(weights, cover.steps)
+      and cover.weight < budget
+  }
+
+  claim none_lighter(result?.weight else budget, weights, needs)
+
   if lower_bound(weights, needs) >= budget { return none }
   if needs.is_empty() { return Cover { steps: [], weight: 0 } }
 
   // Groups that share no step are solved apart, or the work on each would multiply.
   (group, rest) = split_off_group(weights.size, needs)
   if not rest.is_empty() {
-    first = try lightest_under(budget - lower_bound(weights, rest), weights, group)
-    second = try lightest_under(budget - first.weight, weights, rest)
-    return Cover { steps: first.steps + second.steps, weight: first.weight + second.weight }
+    proof parts_are_smaller(needs, group, rest)
+    reserved = lower_bound(weights, rest)
+    proof bounds_add_up(budget - reserved, reserved, weights, needs, group, rest)
+    first = try lightest_under(budget - reserved, weights, group)
+    remaining = budget - first.weight
+    second = lightest_under(remaining, weights, rest)
+    proof bounds_add_up(first.weight, second?.weight else remaining, weights, needs, group, rest)
+    return first.joined(try second)
   }
 
   step = most_useful_step(weights, needs)
   still_unmet = needs.filter(need => not need.has(step))
   with_step = lightest_under(budget - weights[step], weights, still_unmet)
-    .map(others => Cover { steps: others.steps + [step], weight: others.weight + weights[step] })
+    .map(others => others.joined(Cover { steps: [step], weight: weights[step] }))
 
   narrowed = needs.map(need => need.filter(other => other != step))
-  if narrowed.any(need => need.is_empty()) { return with_step }
-  lightest_under(with_step?.weight else budget, weights, narrowed) else with_step
+  proof branches_are_smaller(needs, step, weights.size)
+  prove total_size(narrowed) < total_size(needs)
+  without_step = if narrowed.any(need => need.is_empty()) {
+    none
+  } else {
+    lightest_under(with_step?.weight else budget, weights, narrowed)
+  }
+
+  best = without_step else with_step
+  proof both_branches_bound(best?.weight else budget, weights, needs, step)
+  best
+}
+
+fn Cover.joined(self, other: Cover) -> Cover {
+  Cover { steps: @steps + other.steps, weight: @weight + other.weight }
 }
 
 // No cover weighs less than this. Each need in turn is given the highest price that all of its
 // steps can still pay out of their weights, and a cover has to pay for every need at least once.
 fn lower_bound(weights: [i128], needs: [Need]) -> i128 {
+  proved require are_well_formed(needs, weights.size), weights.all(weight => weight >= 0)
+  claim result >= 0 and none_lighter(result, weights, needs)
+
   var unspent = copy weights, bound: i128 = 0
 
   // Needs with few steps go first, since they leave the most for the others.
   for need in needs.sorted_by(need => need.size) {
-    var price = unspent[need[0]]
-    for step in need { price = min(price, unspent[step]) }
-    for step in need { unspent[step] -= price }
+    invariant bound >= 0 and unspent.size == weights.size and unspent.all(weight => weight >= 0)
+    invariant every rival: [Size] {
+      if covers(rival, needs) {
+        bound + weight_of(unspent, rival) <= weight_of(weights, rival)
+      }
+    }
+
+    spec before = unspent
+    price = charge(edit unspent, need)
+    prove needs.has(need)
+    prove every rival: [Size] {
+      if covers(rival, needs) {
+        weight_of(unspent, rival) + price <= weight_of(before, rival)
+      }
+    } by {
+      rival_pays(before, unspent, need, price, rival)
+    }
+
     bound += price
   }
 
   bound
 }
 
+// Takes from each of the need's steps the most that all of them can pay, and returns that price.
+fn charge(edit unspent: [i128], need: Need) -> i128 {
+  proved require is_well_formed(need, unspent.size), unspent.all(weight => weight >= 0)
+  claim result >= 0 and unspent.all(weight => weight >= 0)
+  claim is_charged(old unspent, unspent, need, result)
+
+  var price = unspent[need[0]]
+  for at, step in need {
+    invariant price >= 0 and need[..at].all(seen => price <= unspent[seen])
+
+    price = min(price, unspent[step])
+  }
+
+  for at, step in need {
+    invariant is_charged(old unspent, unspent, need[..at], price)
+
+    unspent[step] -= price
+  }
+
+  price
+}
+
 // Returns the needs that a chain of shared steps links to the first one, and then the rest.
 fn split_off_group(step_count: Size, needs: [Need]) -> (List<Need>, List<Need>) {
-  var is_linked = List.filled(step_count, false), has_grown = true
+  proved require are_well_formed(needs, step_count), needs.size > 0
+  claim terminates
+  claim is_permutation(result.0 + result.1, needs) and result.0.size > 0
+  claim are_well_formed(result.0, step_count) and are_well_formed(result.1, step_count)
+  claim share_no_step(result.0, result.1)
+
+  var is_linked = List.filled(step_count, false)
   is_linked[needs[0][0]] = true
-  while has_grown {
-    has_grown = false
-    for need in needs {
-      if need.any(step => is_linked[step]) and not need.all(step => is_linked[step]) {
-        for step in need { is_linked[step] = true }
-        has_grown = true
-      }
-    }
+  while needs.first_where(need => is_partly_linked(need, is_linked)) is some(need) {
+    decreases is_linked.count(linked => not linked)
+    invariant is_linked.size == step_count and is_linked[needs[0][0]]
+
+    link(need, edit is_linked)
   }
 
   (needs.filter(need => is_linked[need[0]]), needs.filter(need => not is_linked[need[0]]))
 }
 
+fn is_partly_linked(need: Need, is_linked: [Bool]) -> Bool {
+  need.any(step => is_linked[step] != is_linked[need[0]])
+}
+
+fn link(need: Need, edit is_linked: [Bool]) {
+  spec unlinked = (old is_linked).count(linked => not linked)
+  claim every step, linked in old is_linked { not linked or is_linked[step] }
+  claim need.all(step => (old is_linked)[step]) or is_linked.count(linked => not linked) < unlinked
+
+  for at, step in need {
+    invariant every other, linked in old is_linked { not linked or is_linked[other] }
+    invariant (is_linked == old is_linked and need[..at].all(seen => is_linked[seen]))
+      or is_linked.count(linked => not linked) < unlinked
+
+    is_linked[step] = true
+  }
+}
+
 // Returns the step that meets the most needs. A tie goes to the lightest, and then to the first.
 fn most_useful_step(weights: [i128], needs: [Need]) -> Size {
+  claim needs.any(need => need.has(result))
+
   var needs_met = List.filled(weights.size, 0), best = needs[0][0]
   for need in needs {
+    invariant needs.any(other => other.has(best))
+
     for step in need {
+      invariant needs.any(other => other.has(best))
+
       needs_met[step] += 1
       if (-needs_met[step], weights[step], step) < (-needs_met[best], weights[best], best) {
         best = step
@@ -96,3 +198,51 @@ fn most_useful_step(weights: [i128], needs: [Need]) -> Size {
 
   best
 }
+
+// The claims above are written in terms of these definitions.
+
+pub spec fn are_well_formed(needs: [Need], step_count: Int) -> Bool {
+  every need in needs { is_well_formed(need, step_count) }
+}
+
+pub spec fn is_well_formed(need: [Size], step_count: Int) -> Bool {
+  need.size > 0 and every i, step in need {
+    step < step_count and every j in 0..i { need[j] < step }
+  }
+}
+
+pub spec fn covers(steps: [Size], needs: [Need]) -> Bool {
+  every need in needs {
+    any step in steps { need.has(step) }
+  }
+}
+
+pub spec fn cost_of(costs: [Cost], steps: [Size]) -> Int {
+  steps.sum(step => costs.get(step) else 0)
+}
+
+spec fn weight_of(weights: [i128], steps: [Size]) -> Int {
+  steps.sum(step => weights.get(step) else 0)
+}
+
+spec fn none_lighter(bound: Int, weights: [i128], needs: [Need]) -> Bool {
+  every rival: [Size] {
+    if covers(rival, needs) { weight_of(weights, rival) >= bound }
+  }
+}
+
+spec fn share_no_step(group: [Need], rest: [Need]) -> Bool {
+  every need in group {
+    every other in rest {
+      every step in need { not other.has(step) }
+    }
+  }
+}
+
+spec fn is_charged(before: [i128], after: [i128], steps: [Size], price: Int) -> Bool {
+  after.size == before.size and every step, weight in before {
+    after[step] == if steps.has(step) { weight - price } else { weight }
+  }
+}
+
+spec fn total_size(needs: [Need]) -> Int { needs.sum(need => need.size) }

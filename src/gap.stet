@@ -1,6 +1,6 @@
 // The steps between two jobs, and why each is needed.
 
-import ./cover { Need, cheapest_cover }
+import ./cover { Need, cheapest_cover, covers, is_well_formed }
 import ./rules { Amount, Cost, Step }
 
 // The steps are in the same order as in the rules.
@@ -46,20 +46,60 @@ pub fn Conflict.can_be_cleared(self, steps: [Step]) -> Bool {
 
 // Picks the cheapest steps that clear all the conflicts.
 pub fn Gap.clearing(conflicts: [Conflict], steps: [Step]) -> Gap {
-  require conflicts.all(conflict => conflict.can_be_cleared(steps))
+  proved require conflicts.all(conflict => conflict.can_be_cleared(steps))
+  claim clear_all(result.positions(), conflicts, steps)
+  claim every at in 0..result.steps.size {
+    not clear_all(result.positions().without(at), conflicts, steps)
+  }
+
+  claim every rival: [Size] {
+    if clear_all(rival, conflicts, steps) {
+      price_of(result.positions(), steps) <= price_of(rival, steps)
+    }
+  }
+
+  claim every at, chosen in result.steps {
+    chosen.is_from(steps) and chosen.reasons.size > 0 and every reason in chosen.reasons {
+      conflicts.has(reason) and not clear(result.positions().without(at), reason, steps)
+    }
+  }
 
   if conflicts.is_empty() { return Gap { steps: [] } }
 
   needs = conflicts.map(conflict => steps_that_clear(conflict, steps))
   chosen = cheapest_cover(steps.map(step => step.cost), needs)
-  Gap { steps: chosen.map(position => explain(position, chosen, conflicts, steps)) }
+  gap = Gap { steps: chosen.map(position => explain(position, chosen, conflicts, steps)) }
+  prove gap.positions() == chosen
+  prove every rival: [Size] { clear_all(rival, conflicts, steps) == covers(rival, needs) } by {
+    covering_is_clearing(rival, needs, conflicts, steps)
+  }
+
+  prove every rival: [Size] {
+    price_of(rival, steps) == cover.cost_of(steps.map(step => step.cost), rival)
+  }
+
+  prove every at, step in gap.steps {
+    step.reasons.size > 0 and every reason in step.reasons {
+      conflicts.has(reason) and not clear(chosen.without(at), reason, steps)
+    }
+  } by {
+    needed_step_has_reasons(at, chosen, conflicts, steps)
+  }
+
+  gap
 }
 
 pub fn Gap.cost(self) -> i128 { @steps.sum(step => i128(step.cost)) }
 
 fn steps_that_clear(conflict: Conflict, steps: [Step]) -> Need {
+  claim lists_steps_for(result, conflict, steps)
+  claim result.size == 0 or is_well_formed(result, steps.size)
+
   var positions = List<Size>()
   for position, step in steps {
+    invariant lists_steps_for(positions, conflict, steps[..position])
+    invariant positions.size == 0 or is_well_formed(positions, position)
+
     if conflict.is_cleared_by(step) { positions.push(position) }
   }
 
@@ -72,4 +112,69 @@ fn explain(position: Size, chosen: [Size], conflicts: [Conflict], steps: [Step])
   )
 
   ChosenStep { position, name: steps[position].name, cost: steps[position].cost, reasons }
+}
+
+// The claims above are written in terms of these definitions.
+
+pub spec fn Gap.positions(self) -> [Size] { @steps.map(chosen => chosen.position) }
+
+pub spec fn ChosenStep.is_from(self, steps: [Step]) -> Bool {
+  steps.get(@position) is some(step) and @name == step.name and @cost == step.cost
+}
+
+pub spec fn price_of(positions: [Size], steps: [Step]) -> Int {
+  positions.sum(position => steps.get(position)?.cost else 0)
+}
+
+pub spec fn clear(positions: [Size], conflict: Conflict, steps: [Step]) -> Bool {
+  any position in positions {
+    position < steps.size and conflict.is_cleared_by(steps[position])
+  }
+}
+
+pub spec fn clear_all(positions: [Size], conflicts: [Conflict], steps: [Step]) -> Bool {
+  every conflict in conflicts { clear(positions, conflict, steps) }
+}
+
+spec fn lists_steps_for(need: [Size], conflict: Conflict, steps: [Step]) -> Bool {
+  need.all(position => position < steps.size and conflict.is_cleared_by(steps[position]))
+    and every position, step in steps {
+      if conflict.is_cleared_by(step) { need.has(position) }
+    }
+}
+
+proof fn covering_is_clearing(
+  positions: [Size],
+  needs: [Need],
+  conflicts: [Conflict],
+  steps: [Step],
+) {
+  require needs.size == conflicts.size
+  require every at, need in needs { lists_steps_for(need, conflicts[at], steps) }
+  claim clear_all(positions, conflicts, steps) == covers(positions, needs)
+
+  prove every at, need in needs {
+    clear(positions, conflicts[at], steps) == positions.any(position => need.has(position))
+  }
+}
+
+proof fn needed_step_has_reasons(at: Int, chosen: [Size], conflicts: [Conflict], steps: [Step]) {
+  require 0 <= at < chosen.size, chosen.all(position => position < steps.size)
+  require clear_all(chosen, conflicts, steps), not clear_all(chosen.without(at), conflicts, steps)
+
+  spec reasons = conflicts.filter(
+    conflict => chosen.all(other => conflict.is_cleared_by(steps[other]) == (other == chosen[at]))
+  )
+  claim reasons.size > 0
+  claim every reason in reasons {
+    conflicts.has(reason) and not clear(chosen.without(at), reason, steps)
+  }
+
+  if conflicts.first_where(conflict => not clear(chosen.without(at), conflict, steps))
+      is some(conflict) {
+    prove every index, other in chosen { index == at or chosen.without(at).has(other) }
+    prove conflict.is_cleared_by(steps[chosen[at]])
+    prove not chosen.without(at).has(chosen[at])
+    prove chosen.all(other => conflict.is_cleared_by(steps[other]) == (other == chosen[at]))
+  }
 }

@@ -1,0 +1,134 @@
+// Why the search's shortcuts never miss a lighter cover.
+
+part of cover
+
+// A cover divides into the steps that serve the group, and the others, which cover the rest.
+proof fn bounds_add_up(
+  first: Int,
+  second: Int,
+  weights: [i128],
+  needs: [Need],
+  group: [Need],
+  rest: [Need],
+) {
+  require is_permutation(group + rest, needs), share_no_step(group, rest)
+  claim if none_lighter(first, weights, group) and none_lighter(second, weights, rest) {
+    none_lighter(first + second, weights, needs)
+  }
+
+  if not (none_lighter(first, weights, group) and none_lighter(second, weights, rest)) { return }
+  prove every rival: [Size] {
+    if covers(rival, needs) { weight_of(weights, rival) >= first + second }
+  } by {
+    inside = rival.filter(step => group.any(need => need.has(step)))
+    outside = rival.filter(step => not group.any(need => need.has(step)))
+    prove covers(rival, group + rest)
+    prove covers(rival, group)
+    prove covers(rival, rest)
+    prove covers(inside, group)
+    prove covers(outside, rest)
+    prove weight_of(weights, rival) == weight_of(weights, inside) + weight_of(weights, outside)
+  }
+}
+
+// A cover either has the step, or does without it.
+proof fn both_branches_bound(bound: Int, weights: [i128], needs: [Need], step: Size) {
+  spec still_unmet = needs.filter(need => not need.has(step))
+  spec narrowed = needs.map(need => need.filter(other => other != step))
+
+  require step < weights.size
+  require none_lighter(bound - weights[step], weights, still_unmet),
+    none_lighter(bound, weights, narrowed)
+
+  claim none_lighter(bound, weights, needs)
+
+  prove every rival: [Size] {
+    if covers(rival, needs) { weight_of(weights, rival) >= bound }
+  } by {
+    if rival.find(step) is some(at) {
+      prove covers(rival.without(at), still_unmet)
+      prove weight_of(weights, rival.without(at)) == weight_of(weights, rival) - weights[step]
+    } else {
+      prove covers(rival, narrowed)
+    }
+  }
+}
+
+proof fn branches_are_smaller(needs: [Need], step: Size, step_count: Int) {
+  spec still_unmet = needs.filter(need => not need.has(step))
+  spec narrowed = needs.map(need => need.filter(other => other != step))
+
+  require are_well_formed(needs, step_count), needs.any(need => need.has(step))
+
+  claim 0 <= total_size(still_unmet) < total_size(needs)
+  claim 0 <= total_size(narrowed) < total_size(needs)
+  claim every need in narrowed { need.is_empty() or is_well_formed(need, step_count) }
+}
+
+proof fn rival_pays(before: [i128], after: [i128], need: [Size], price: Int, rival: [Size]) {
+  require is_charged(before, after, need, price), price >= 0, is_well_formed(need, before.size)
+  claim weight_of(after, rival) <= weight_of(before, rival)
+  claim if rival.any(step => need.has(step)) {
+    weight_of(after, rival) + price <= weight_of(before, rival)
+  }
+
+  if rival.size > 0 {
+    rival_pays(before, after, need, price, rival[..rival.size - 1])
+  }
+}
+
+proof fn parts_are_smaller(needs: [Need], group: [Need], rest: [Need]) {
+  require is_permutation(group + rest, needs)
+  require group.size > 0, rest.size > 0, group[0].size > 0, rest[0].size > 0
+  claim 0 <= total_size(group) < total_size(needs)
+  claim 0 <= total_size(rest) < total_size(needs)
+
+  prove total_size(group) + total_size(rest) == total_size(needs)
+}
+
+// Once its repeats are dropped, a rival has too few steps for their extras to outweigh a lower
+// cost.
+proof fn lightest_is_cheapest(costs: [Cost], weights: [i128], needs: [Need], best: [Size]) {
+  require are_weights_for(costs, weights), best.all(step => step < costs.size)
+  require are_well_formed(needs, costs.size), none_lighter(weight_of(weights, best), weights, needs)
+  claim every rival: [Size] {
+    if covers(rival, needs) { cost_of(costs, best) <= cost_of(costs, rival) }
+  }
+
+  weight_in_terms_of_cost(costs, weights, best)
+  prove every rival: [Size] {
+    if covers(rival, needs) { cost_of(costs, best) <= cost_of(costs, rival) }
+  } by {
+    trimmed = without_repeats(costs, rival)
+    pigeonhole_in_range(trimmed, step => step, 0, costs.size)
+    weight_in_terms_of_cost(costs, weights, trimmed)
+    prove covers(trimmed, needs)
+    prove weight_of(weights, best) <= weight_of(weights, trimmed)
+    prove cost_of(costs, best) <= cost_of(costs, trimmed)
+  }
+}
+
+spec fn are_weights_for(costs: [Cost], weights: [i128]) -> Bool {
+  weights.size == costs.size
+    and every step, cost in costs { weights[step] == cost * (costs.size + 1) + 1 }
+}
+
+proof fn weight_in_terms_of_cost(costs: [Cost], weights: [i128], steps: [Size]) {
+  require are_weights_for(costs, weights), steps.all(step => step < costs.size)
+  claim weight_of(weights, steps) == cost_of(costs, steps) * (costs.size + 1) + steps.size
+
+  if steps.size > 0 {
+    weight_in_terms_of_cost(costs, weights, steps[..steps.size - 1])
+  }
+}
+
+spec fn without_repeats(costs: [Cost], steps: [Size]) -> [Size] {
+  claim result.size <= steps.size and result.all_distinct(step => step)
+  claim result.all(step => step < costs.size)
+  claim every step in steps { step >= costs.size or result.has(step) }
+  claim cost_of(costs, result) <= cost_of(costs, steps)
+
+  last = steps.last() else return []
+  before = without_repeats(costs, steps[..steps.size - 1])
+  if last >= costs.size or before.has(last) { before } else { before + [last] }
+}
