@@ -15,24 +15,32 @@ pub data Job {
 }
 
 // When each job starts and ends, in microseconds. These aren't Durations, whose sums are clamped.
-pub type Timeline { starts: List<i128>, ends: List<i128> }
+pub type Timeline { pub readonly jobs: [Job], starts: List<i128>, ends: List<i128> }
+  claim are_times_of(@jobs, @starts, @ends)
 
 pub fn Timeline.new(jobs: [Job]) -> Timeline {
+  claim result.jobs == jobs
+
   var starts = List<i128>(), ends = List<i128>(), now: i128 = 0
-  for job in jobs {
+  for position, job in jobs {
+    invariant are_times_of(jobs[..position], starts, ends) and now == time_taken(jobs[..position])
+
     now += job.gap_before.micros()
     starts.push(now)
     now += job.duration.micros()
     ends.push(now)
   }
 
-  Timeline { starts, ends }
+  Timeline { jobs, starts, ends }
 }
 
 // Returns the position of the first job after `source` that its deposit doesn't reach, or the
 // number of jobs if it reaches them all.
 pub fn Timeline.gone_by(self, source: Size, lingers: Linger) -> Size {
-  require source < @ends.size
+  require source < @jobs.size
+  claim every later in source + 1..@jobs.size {
+    (later < result) == reaches(@jobs, source, lingers, later)
+  }
 
   next = source + 1
   match lingers {
@@ -40,7 +48,46 @@ pub fn Timeline.gone_by(self, source: Size, lingers: Linger) -> Size {
     :for_jobs(count) => next + min(count, @starts.size - next)
     :for_time(span) => {
       fades_at = @ends[source] + span.micros()
+      proof times_in_order(@jobs, @starts, @ends, source)
       next + @starts[next..].partition_point(start => start < fades_at)
     }
+  }
+}
+
+// Whether a deposit from the job at `source` lingers until the start of the one at `later`.
+pub spec fn reaches(jobs: [Job], source: Int, lingers: Linger, later: Int) -> Bool {
+  if not 0 <= source < later < jobs.size { return false }
+  match lingers {
+    :until_removed => true
+    :for_jobs(count) => later - source <= count
+    :for_time(span) =>
+      time_taken(jobs[source + 1..later]) + jobs[later].gap_before.micros() < span.micros()
+  }
+}
+
+pub spec fn time_taken(jobs: [Job]) -> Int {
+  jobs.sum(job => job.gap_before.micros() + job.duration.micros())
+}
+
+spec fn are_times_of(jobs: [Job], starts: [i128], ends: [i128]) -> Bool {
+  starts.size == jobs.size and ends.size == jobs.size and every position, job in jobs {
+    starts[position] == time_taken(jobs[..position]) + job.gap_before.micros()
+      and ends[position] == time_taken(jobs[..position + 1])
+  }
+}
+
+proof fn times_in_order(jobs: [Job], starts: [i128], ends: [i128], source: Size) {
+  require are_times_of(jobs, starts, ends), source < jobs.size
+  claim every later in source + 1..jobs.size {
+    starts[later] - ends[source]
+      == time_taken(jobs[source + 1..later]) + jobs[later].gap_before.micros()
+  }
+
+  claim every later in 0..jobs.size {
+    every earlier in 0..later { starts[earlier] <= starts[later] }
+  }
+
+  prove every later in 0..jobs.size {
+    every earlier in 0..later { starts[earlier] <= ends[earlier] <= starts[later] }
   }
 }

@@ -1,9 +1,9 @@
 fn job(gap_before: Span, duration: Span) -> Job { Job { name: "", kind: "", gap_before, duration } }
 
 // The jobs run from hour 0 to 1, from 2 to 5, from 5 to 6 and from 8 to 9.
-fn one_day() -> Timeline {
-  Timeline([job(0h, 1h), job(1h, 3h), job(0h, 1h), job(2h, 1h)])
-}
+const day_of_jobs: List<Job> = [job(0h, 1h), job(1h, 3h), job(0h, 1h), job(2h, 1h)]
+
+fn one_day() -> Timeline { Timeline(day_of_jobs) }
 
 test "a deposit that stays until it's removed reaches every later job" {
   expect one_day().gone_by(each(0..4), :until_removed) == 4
