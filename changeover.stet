@@ -52,14 +52,14 @@ pub fn plan(rules: Rules, jobs: [Job]) -> Plan fails PlanError {
   times = Timeline(jobs)
   var line = Line.clean(), gaps = List<Gap>()
   for position, job in jobs {
-    kind = rules.kinds[job.kind]
-    conflicts = line.conflicts(kind, jobs, position)
+    conflicts = line.conflicts(rules, jobs, position)
     stuck = conflicts.filter(conflict => not conflict.can_be_cleared(rules.steps))
     if not stuck.is_empty() { fail :unremovable(stuck) }
 
     gap = Gap.clearing(conflicts, rules.steps)
-    for chosen in gap.steps { line.carry_out(rules.steps[chosen.position]) }
-    line.run_job(position, kind.leaves, times)
+    line.carry_out(gap, rules.steps)
+    line.run_job(position, rules.kinds[job.kind].leaves, times)
+    line.fade_to(position + 1)
     gaps.push(gap)
   }
 

@@ -18,16 +18,7 @@ pub fn Buildup.new() -> Buildup {
 
 pub fn Buildup.add(edit self, remnant: Remnant) {
   claim every later: Int {
-    @amount_at(later) == (old self).amount_at(later) + remnant.amount_at(later)
-  }
-
-  claim every source: Int {
-    every later: Int {
-      if @has_source(source, later) {
-        (old self).has_source(source, later)
-          or (source == remnant.source and remnant.amount_at(later) > 0)
-      }
-    }
+    @has_gained(old self, later, remnant.source, remnant.amount_at(later))
   }
 
   // A job that left nothing mustn't be named as a source.
@@ -38,10 +29,7 @@ pub fn Buildup.add(edit self, remnant: Remnant) {
 
 // Drops what doesn't linger as far as the job at this position.
 pub fn Buildup.fade_to(edit self, position: Size) {
-  claim @total == @amount_at(position) and @has_no_new_source(old self)
-  claim every later: Int {
-    later < position or @amount_at(later) == (old self).amount_at(later)
-  }
+  claim @is_faded(old self, position)
 
   while @remnants.peek() is some(first) and first.gone_by <= position {
     decreases @remnants.size
@@ -60,11 +48,7 @@ pub fn Buildup.fade_to(edit self, position: Size) {
 // Leaves at most `limit`. The rules don't say whose deposits a partial cleaning takes, so to be
 // safe it leaves those that would linger longest.
 pub fn Buildup.reduce_to(edit self, limit: Amount) {
-  claim @total == min(old @total, limit) and @has_no_new_source(old self)
-  claim every later: Int { @amount_at(later) == min((old self).amount_at(later), limit) }
-  claim every source: Int {
-    every later: Int { limit > 0 or not @has_source(source, later) }
-  }
+  claim @is_reduced(old self, limit)
 
   while @total > limit {
     decreases @total
@@ -125,5 +109,33 @@ pub spec fn Buildup.has_no_new_source(self, before: Buildup) -> Bool {
     every later: Int {
       if @has_source(source, later) { before.has_source(source, later) }
     }
+  }
+}
+
+// Whether `amount` more would reach the job at `later`, all from the job at `position`.
+pub spec fn Buildup.has_gained(
+  self,
+  before: Buildup,
+  later: Int,
+  position: Int,
+  amount: Int,
+) -> Bool {
+  @amount_at(later) == before.amount_at(later) + amount and every source: Int {
+    if @has_source(source, later) {
+      before.has_source(source, later) or (source == position and amount > 0)
+    }
+  }
+}
+
+pub spec fn Buildup.is_faded(self, before: Buildup, position: Int) -> Bool {
+  @total == @amount_at(position) and @has_no_new_source(before) and every later: Int {
+    later < position or @amount_at(later) == before.amount_at(later)
+  }
+}
+
+pub spec fn Buildup.is_reduced(self, before: Buildup, limit: Int) -> Bool {
+  @has_no_new_source(before) and every later: Int {
+    @amount_at(later) == min(before.amount_at(later), limit)
+      and every source: Int { limit > 0 or not @has_source(source, later) }
   }
 }

@@ -1,35 +1,84 @@
 // All the residues that are on the line between two jobs.
 
 import ./buildup { Buildup, Remnant }
-import ./gap { Conflict, JobRef }
-import ./rules { Deposit, Kind, Step }
+import ./gap { Conflict, Gap, JobRef }
+import ./meaning { after_step, after_steps, carried, is_source, lingering, tolerance }
+import ./rules { Deposit, Rules, Step }
 import ./timeline { Job, Timeline }
 
 pub type Line { buildups: Map<Text, Buildup> }
 
 pub fn Line.clean() -> Line { Line { buildups: Map() } }
 
-// Adds what the job at `source` leaves behind, and drops what won't linger until the next one.
-pub fn Line.run_job(edit self, source: Size, leaves: [Deposit], times: Timeline) {
-  for deposit in leaves {
-    gone_by = times.gone_by(source, deposit.lingers)
-    edit buildup = @buildups.get_or_insert(deposit.residue, Buildup())
-    buildup.add(Remnant { source, gone_by, amount: deposit.amount })
-  }
+// Adds what the job at `position` leaves behind.
+pub fn Line.run_job(edit self, position: Size, leaves: [Deposit], times: Timeline) {
+  claim @has_gained(old self, leaves, times.jobs, position)
 
-  for _, edit buildup in @buildups { buildup.fade_to(source + 1) }
+  for at, deposit in leaves {
+    invariant @has_gained(old self, leaves[..at], times.jobs, position)
+
+    gone_by = times.gone_by(position, deposit.lingers)
+    edit buildup = @buildups.get_or_insert(deposit.residue, Buildup())
+    buildup.add(Remnant { source: position, gone_by, amount: deposit.amount })
+  }
 }
 
-pub fn Line.carry_out(edit self, step: Step) {
+// Drops what doesn't linger as far as the job at this position.
+pub fn Line.fade_to(edit self, position: Size) {
+  claim every residue: Text {
+    @buildup(residue).is_faded((old self).buildup(residue), position)
+  }
+
+  for _, edit buildup in @buildups { buildup.fade_to(position) }
+}
+
+pub fn Line.carry_out(edit self, gap: Gap, steps: [Step]) {
+  claim @is_cleaned(old self, steps, gap.positions())
+
+  for at, chosen in gap.steps {
+    invariant @is_cleaned(old self, steps, gap.positions()[..at])
+
+    @apply(steps[chosen.position])
+  }
+}
+
+fn Line.apply(edit self, step: Step) {
+  claim every residue: Text {
+    is_applied(step, residue, (old self).buildup(residue), @buildup(residue))
+  }
+
   for residue, limit in step.reduces_to {
+    invariant every other: Text {
+      if _rest.has(other) {
+        identical(@buildup(other), (old self).buildup(other))
+      } else {
+        is_applied(step, other, (old self).buildup(other), @buildup(other))
+      }
+    }
+
     if edit @buildups.get(residue) is some(buildup) { buildup.reduce_to(limit) }
   }
 }
 
-// Returns what would stop the job at `later`, which is of this kind, from starting now.
-pub fn Line.conflicts(self, kind: Kind, jobs: [Job], later: Size) -> List<Conflict> {
+// Returns what would stop the job at `later` from starting now.
+pub fn Line.conflicts(self, rules: Rules, jobs: [Job], later: Size) -> List<Conflict> {
+  claim every conflict in result { @has_conflict(rules, jobs, later, conflict) }
+  claim every residue: Text {
+    if @has_too_much(rules, jobs, later, residue) {
+      result.any(conflict => conflict.residue == residue)
+    }
+  }
+
+  kind = rules.kinds[jobs[later].kind]
   var conflicts = List<Conflict>()
   for residue, buildup in @buildups {
+    invariant every conflict in conflicts { @has_conflict(rules, jobs, later, conflict) }
+    invariant every other: Text {
+      if @has_too_much(rules, jobs, later, other) {
+        _rest.has(other) or conflicts.any(conflict => conflict.residue == other)
+      }
+    }
+
     // Most residues are absent at any one time, so this saves most of the lookups.
     if buildup.total == 0 { continue }
 
@@ -48,3 +97,83 @@ pub fn Line.conflicts(self, kind: Kind, jobs: [Job], later: Size) -> List<Confli
 }
 
 fn job_ref(jobs: [Job], position: Size) -> JobRef { JobRef { position, name: jobs[position].name } }
+
+// The claims above are written in terms of these definitions.
+
+pub spec fn Line.buildup(self, residue: Str) -> Buildup { @buildups.get(residue) else Buildup() }
+
+pub spec fn Line.has_gained(
+  self,
+  before: Line,
+  leaves: [Deposit],
+  jobs: [Job],
+  position: Int,
+) -> Bool {
+  every residue: Text {
+    every later in position + 1..jobs.size {
+      @buildup(residue).has_gained(
+        before.buildup(residue),
+        later,
+        position,
+        lingering(leaves, jobs, position, residue, later),
+      )
+    }
+  }
+}
+
+pub spec fn Line.is_cleaned(self, before: Line, steps: [Step], positions: [Size]) -> Bool {
+  every residue: Text {
+    every later: Int {
+      @buildup(residue).amount_at(later)
+          == after_steps(steps, positions, residue, before.buildup(residue).amount_at(later))
+        and every source: Int {
+          if @buildup(residue).has_source(source, later) {
+            before.buildup(residue).has_source(source, later)
+              and after_steps(steps, positions, residue, 1) > 0
+          }
+        }
+    }
+  }
+}
+
+spec fn is_applied(step: Step, residue: Str, before: Buildup, after: Buildup) -> Bool {
+  limit = step.reduces_to.get(residue) else return identical(after, before)
+  after.is_reduced(before, limit)
+}
+
+pub spec fn Line.has_too_much(self, rules: Rules, jobs: [Job], later: Int, residue: Str) -> Bool {
+  tolerance(rules, jobs, later, residue) is :up_to(limit) and @buildup(residue).total > limit
+}
+
+pub spec fn Line.has_conflict(
+  self,
+  rules: Rules,
+  jobs: [Job],
+  later: Int,
+  conflict: Conflict,
+) -> Bool {
+  buildup = @buildup(conflict.residue)
+  meaning.is_named_rightly(jobs, conflict.earlier_job)
+    and meaning.is_named_rightly(jobs, conflict.later_job)
+    and conflict.later_job.position == later
+    and (buildup.amount_at(later) < buildup.total
+      or buildup.has_source(conflict.earlier_job.position, later))
+    and tolerance(rules, jobs, later, conflict.residue) == :up_to(conflict.limit)
+    and conflict.amount == buildup.total
+    and conflict.amount > conflict.limit
+}
+
+// Whether the line holds just what the rules say that it does, after these gaps and their jobs.
+pub spec fn Line.follows(self, rules: Rules, jobs: [Job], done: [Gap]) -> Bool {
+  every residue: Text {
+    @buildup(residue).total == @buildup(residue).amount_at(done.size)
+      and every later in done.size..jobs.size {
+        @buildup(residue).amount_at(later) == carried(rules, jobs, done, residue, later)
+          and every source: Int {
+            if @buildup(residue).has_source(source, later) {
+              is_source(rules, jobs, done, source, residue, later)
+            }
+          }
+      }
+  }
+}

@@ -1,0 +1,111 @@
+// What the rules mean, stated with no thought for speed. The package's claims are written in terms
+// of these definitions, which share no code with the planner.
+//
+// `done` is always the gaps whose jobs have already run, so the next job is `jobs[done.size]`.
+
+import ./gap { Conflict, Gap, JobRef }
+import ./rules { Deposit, Kind, Rules, Step, Tolerance }
+import ./timeline { Job, reaches }
+
+// Whether the next job could start after the steps at these positions.
+pub spec fn is_enough(rules: Rules, jobs: [Job], done: [Gap], steps: [Size]) -> Bool {
+  every residue: Text { is_tolerated(rules, jobs, done, steps, residue) }
+}
+
+// The same, for just one residue.
+pub spec fn is_tolerated(
+  rules: Rules,
+  jobs: [Job],
+  done: [Gap],
+  steps: [Size],
+  residue: Str,
+) -> Bool {
+  :up_to(limit) = tolerance(rules, jobs, done.size, residue) else return true
+  after_steps(rules.steps, steps, residue, carried(rules, jobs, done, residue, done.size)) <= limit
+}
+
+// How much of a residue the jobs so far would pass on to the job at `later`, with no more cleaning.
+pub spec fn carried(rules: Rules, jobs: [Job], done: [Gap], residue: Str, later: Int) -> Int {
+  gap = done.last() else return 0
+  latest = done.size - 1
+  older = carried(rules, jobs, done[..latest], residue, later)
+  after_steps(rules.steps, gap.positions(), residue, older)
+    + left_by(rules, jobs, latest, residue, later)
+}
+
+// How much of a residue from the job at `source` would reach the job at `later`, with no cleaning.
+pub spec fn left_by(rules: Rules, jobs: [Job], source: Int, residue: Str, later: Int) -> Int {
+  kind = kind_at(rules, jobs, source) else return 0
+  lingering(kind.leaves, jobs, source, residue, later)
+}
+
+pub spec fn lingering(
+  deposits: [Deposit],
+  jobs: [Job],
+  source: Int,
+  residue: Str,
+  later: Int,
+) -> Int {
+  claim result >= 0
+
+  deposits.sum(deposit => {
+    if deposit.residue == residue and reaches(jobs, source, deposit.lingers, later) {
+      deposit.amount
+    } else {
+      0
+    }
+  })
+}
+
+// What the steps at these positions leave of an amount.
+pub spec fn after_steps(steps: [Step], positions: [Size], residue: Str, amount: Int) -> Int {
+  last = positions.last() else return amount
+  before = after_steps(steps, positions[..positions.size - 1], residue, amount)
+  if last < steps.size { after_step(steps[last], residue, before) } else { before }
+}
+
+pub spec fn after_step(step: Step, residue: Str, amount: Int) -> Int {
+  if step.reduces_to.get(residue) is some(limit) { min(amount, limit) } else { amount }
+}
+
+pub spec fn tolerance(rules: Rules, jobs: [Job], position: Int, residue: Str) -> Tolerance {
+  kind = kind_at(rules, jobs, position) else return :up_to(0)
+  kind.tolerates.get(residue) else kind.tolerates_others
+}
+
+pub spec fn kind_at(rules: Rules, jobs: [Job], position: Int) -> Kind? {
+  rules.kinds.get((try jobs.get(position)).kind)
+}
+
+// Whether the next job really has this conflict, with these amounts, from the job that it names.
+pub spec fn is_real(rules: Rules, jobs: [Job], done: [Gap], conflict: Conflict) -> Bool {
+  residue = conflict.residue
+  is_named_rightly(jobs, conflict.earlier_job)
+    and is_named_rightly(jobs, conflict.later_job)
+    and conflict.later_job.position == done.size
+    and is_source(rules, jobs, done, conflict.earlier_job.position, residue, done.size)
+    and tolerance(rules, jobs, done.size, residue) == :up_to(conflict.limit)
+    and conflict.amount == carried(rules, jobs, done, residue, done.size)
+    and conflict.amount > conflict.limit
+}
+
+// The job at `source` has left some of the residue that lingers until `later`, and no step since
+// then has removed all of that residue.
+pub spec fn is_source(
+  rules: Rules,
+  jobs: [Job],
+  done: [Gap],
+  source: Int,
+  residue: Str,
+  later: Int,
+) -> Bool {
+  0 <= source < done.size
+    and left_by(rules, jobs, source, residue, later) > 0
+    and every at in source + 1..done.size {
+      after_steps(rules.steps, done[at].positions(), residue, 1) > 0
+    }
+}
+
+pub spec fn is_named_rightly(jobs: [Job], job: JobRef) -> Bool {
+  job.position < jobs.size and jobs[job.position].name == job.name
+}
