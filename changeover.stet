@@ -4,7 +4,11 @@
 pub module
 
 import ./src/gap
+import ./src/lemmas/plan as lemmas
 import ./src/line { Line }
+import ./src/meaning {
+  is_cheapest, is_enough, is_explained, is_named_rightly, is_unavoidable, needs_every_step,
+}
 import ./src/rules
 import ./src/timeline { Timeline }
 
@@ -48,18 +52,48 @@ pub PlanError is Shown {
 // Picks the cheapest sufficient steps for each gap, given those that were picked for the gaps
 // before it.
 pub fn plan(rules: Rules, jobs: [Job]) -> Plan fails PlanError {
+  claim if succeeds {
+    result.gaps.size == jobs.size and every at, gap in result.gaps {
+      is_enough(rules, jobs, result.gaps[..at], gap.positions())
+        and needs_every_step(rules, jobs, result.gaps[..at], gap.positions())
+        and is_cheapest(rules, jobs, result.gaps[..at], gap.positions())
+        and is_explained(rules, jobs, result.gaps[..at], gap)
+    }
+  }
+
+  claim if fails :unremovable(reported) {
+    reported.size > 0 and every conflict in reported {
+      is_unavoidable(rules, jobs, conflict)
+        and is_named_rightly(jobs, conflict.earlier_job)
+        and is_named_rightly(jobs, conflict.later_job)
+    }
+  }
+
   check_input(rules, jobs)
   times = Timeline(jobs)
   var line = Line.clean(), gaps = List<Gap>()
   for position, job in jobs {
+    invariant gaps.size == position and line.follows(rules, jobs, gaps)
+    invariant every at, gap in gaps { lemmas.is_right(rules, jobs, gaps[..at], gap) }
+
     conflicts = line.conflicts(rules, jobs, position)
+    proof lemmas.conflicts_are_exact(rules, jobs, gaps, line, conflicts)
     stuck = conflicts.filter(conflict => not conflict.can_be_cleared(rules.steps))
+    prove every conflict in stuck { is_unavoidable(rules, jobs, conflict) } by {
+      lemmas.stuck_is_unavoidable(rules, jobs, gaps, conflict)
+    }
+
     if not stuck.is_empty() { fail :unremovable(stuck) }
 
     gap = Gap.clearing(conflicts, rules.steps)
+    proof lemmas.clearing_is_right(rules, jobs, gaps, conflicts, gap)
+    spec dirty = line
     line.carry_out(gap, rules.steps)
+    spec cleaned = line
     line.run_job(position, rules.kinds[job.kind].leaves, times)
+    spec used = line
     line.fade_to(position + 1)
+    proof lemmas.line_still_follows(rules, jobs, gaps, gap, dirty, cleaned, used, line)
     gaps.push(gap)
   }
 

@@ -1,5 +1,7 @@
 // The steps between two jobs, and why each is needed.
 
+part lemmas/gap
+
 import ./cover { Need, cheapest_cover, covers, is_well_formed }
 import ./rules { Amount, Cost, Step }
 
@@ -47,22 +49,7 @@ pub fn Conflict.can_be_cleared(self, steps: [Step]) -> Bool {
 // Picks the cheapest steps that clear all the conflicts.
 pub fn Gap.clearing(conflicts: [Conflict], steps: [Step]) -> Gap {
   proved require conflicts.all(conflict => conflict.can_be_cleared(steps))
-  claim clear_all(result.positions(), conflicts, steps)
-  claim every at in 0..result.steps.size {
-    not clear_all(result.positions().without(at), conflicts, steps)
-  }
-
-  claim every rival: [Size] {
-    if clear_all(rival, conflicts, steps) {
-      price_of(result.positions(), steps) <= price_of(rival, steps)
-    }
-  }
-
-  claim every at, chosen in result.steps {
-    chosen.is_from(steps) and chosen.reasons.size > 0 and every reason in chosen.reasons {
-      conflicts.has(reason) and not clear(result.positions().without(at), reason, steps)
-    }
-  }
+  claim result.is_best_for(conflicts, steps)
 
   if conflicts.is_empty() { return Gap { steps: [] } }
 
@@ -116,6 +103,24 @@ fn explain(position: Size, chosen: [Size], conflicts: [Conflict], steps: [Step])
 
 // The claims above are written in terms of these definitions.
 
+// The steps clear every conflict at the lowest price, and each has reasons that the others don't
+// clear.
+pub spec fn Gap.is_best_for(self, conflicts: [Conflict], steps: [Step]) -> Bool {
+  is_cheapest = every rival: [Size] {
+    if clear_all(rival, conflicts, steps) {
+      price_of(@positions(), steps) <= price_of(rival, steps)
+    }
+  }
+
+  is_explained = every at, chosen in @steps {
+    chosen.is_from(steps) and chosen.reasons.size > 0 and every reason in chosen.reasons {
+      conflicts.has(reason) and not clear(@positions().without(at), reason, steps)
+    }
+  }
+
+  clear_all(@positions(), conflicts, steps) and is_cheapest and is_explained
+}
+
 pub spec fn Gap.positions(self) -> [Size] { @steps.map(chosen => chosen.position) }
 
 pub spec fn ChosenStep.is_from(self, steps: [Step]) -> Bool {
@@ -141,40 +146,4 @@ spec fn lists_steps_for(need: [Size], conflict: Conflict, steps: [Step]) -> Bool
     and every position, step in steps {
       if conflict.is_cleared_by(step) { need.has(position) }
     }
-}
-
-proof fn covering_is_clearing(
-  positions: [Size],
-  needs: [Need],
-  conflicts: [Conflict],
-  steps: [Step],
-) {
-  require needs.size == conflicts.size
-  require every at, need in needs { lists_steps_for(need, conflicts[at], steps) }
-  claim clear_all(positions, conflicts, steps) == covers(positions, needs)
-
-  prove every at, need in needs {
-    clear(positions, conflicts[at], steps) == positions.any(position => need.has(position))
-  }
-}
-
-proof fn needed_step_has_reasons(at: Int, chosen: [Size], conflicts: [Conflict], steps: [Step]) {
-  require 0 <= at < chosen.size, chosen.all(position => position < steps.size)
-  require clear_all(chosen, conflicts, steps), not clear_all(chosen.without(at), conflicts, steps)
-
-  spec reasons = conflicts.filter(
-    conflict => chosen.all(other => conflict.is_cleared_by(steps[other]) == (other == chosen[at]))
-  )
-  claim reasons.size > 0
-  claim every reason in reasons {
-    conflicts.has(reason) and not clear(chosen.without(at), reason, steps)
-  }
-
-  if conflicts.first_where(conflict => not clear(chosen.without(at), conflict, steps))
-      is some(conflict) {
-    prove every index, other in chosen { index == at or chosen.without(at).has(other) }
-    prove conflict.is_cleared_by(steps[chosen[at]])
-    prove not chosen.without(at).has(chosen[at])
-    prove chosen.all(other => conflict.is_cleared_by(steps[other]) == (other == chosen[at]))
-  }
 }

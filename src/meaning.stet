@@ -3,7 +3,7 @@
 //
 // `done` is always the gaps whose jobs have already run, so the next job is `jobs[done.size]`.
 
-import ./gap { Conflict, Gap, JobRef }
+import ./gap { Conflict, Gap, JobRef, price_of }
 import ./rules { Deposit, Kind, Rules, Step, Tolerance }
 import ./timeline { Job, reaches }
 
@@ -12,7 +12,29 @@ pub spec fn is_enough(rules: Rules, jobs: [Job], done: [Gap], steps: [Size]) -> 
   every residue: Text { is_tolerated(rules, jobs, done, steps, residue) }
 }
 
-// The same, for just one residue.
+pub spec fn needs_every_step(rules: Rules, jobs: [Job], done: [Gap], steps: [Size]) -> Bool {
+  every at in 0..steps.size { not is_enough(rules, jobs, done, steps.without(at)) }
+}
+
+pub spec fn is_cheapest(rules: Rules, jobs: [Job], done: [Gap], steps: [Size]) -> Bool {
+  every rival: [Size] {
+    if is_enough(rules, jobs, done, rival) {
+      price_of(steps, rules.steps) <= price_of(rival, rules.steps)
+    }
+  }
+}
+
+// Every step has a reason, and each reason is a real conflict that the other steps wouldn't clear.
+pub spec fn is_explained(rules: Rules, jobs: [Job], done: [Gap], gap: Gap) -> Bool {
+  every at, chosen in gap.steps {
+    chosen.is_from(rules.steps) and chosen.reasons.size > 0 and every reason in chosen.reasons {
+      is_real(rules, jobs, done, reason)
+        and not is_tolerated(rules, jobs, done, gap.positions().without(at), reason.residue)
+    }
+  }
+}
+
+// Whether the next job would tolerate what these steps leave of one residue.
 pub spec fn is_tolerated(
   rules: Rules,
   jobs: [Job],
@@ -59,6 +81,8 @@ pub spec fn lingering(
 
 // What the steps at these positions leave of an amount.
 pub spec fn after_steps(steps: [Step], positions: [Size], residue: Str, amount: Int) -> Int {
+  claim result <= amount
+
   last = positions.last() else return amount
   before = after_steps(steps, positions[..positions.size - 1], residue, amount)
   if last < steps.size { after_step(steps[last], residue, before) } else { before }
@@ -104,6 +128,16 @@ pub spec fn is_source(
     and every at in source + 1..done.size {
       after_steps(rules.steps, done[at].positions(), residue, 1) > 0
     }
+}
+
+// Whether the later job would have too much of the residue, whatever was done in every gap.
+pub spec fn is_unavoidable(rules: Rules, jobs: [Job], conflict: Conflict) -> Bool {
+  every done: [Gap] {
+    if done.size == conflict.later_job.position {
+      is_source(rules, jobs, done, conflict.earlier_job.position, conflict.residue, done.size)
+        and every steps: [Size] { not is_tolerated(rules, jobs, done, steps, conflict.residue) }
+    }
+  }
 }
 
 pub spec fn is_named_rightly(jobs: [Job], job: JobRef) -> Bool {

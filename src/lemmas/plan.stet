@@ -1,0 +1,200 @@
+// Why the planner's answers are right by the definitions in meaning.stet.
+
+import ../gap { Conflict, Gap, clear, clear_all }
+import ../line { Line }
+import ../meaning {
+  after_steps, carried, is_cheapest, is_enough, is_explained, is_real, is_source, is_tolerated,
+  is_unavoidable, kind_at, left_by, needs_every_step,
+}
+import ../rules { Rules, Step }
+import ../timeline { Job }
+
+pub spec fn is_right(rules: Rules, jobs: [Job], done: [Gap], gap: Gap) -> Bool {
+  is_enough(rules, jobs, done, gap.positions())
+    and needs_every_step(rules, jobs, done, gap.positions())
+    and is_cheapest(rules, jobs, done, gap.positions())
+    and is_explained(rules, jobs, done, gap)
+}
+
+// Each of these conflicts is real, and the next job has no others.
+pub spec fn are_exact(rules: Rules, jobs: [Job], done: [Gap], conflicts: [Conflict]) -> Bool {
+  conflicts.all(conflict => is_real(rules, jobs, done, conflict)) and every residue: Text {
+    is_tolerated(rules, jobs, done, [], residue)
+      or conflicts.any(conflict => conflict.residue == residue)
+  }
+}
+
+pub proof fn conflicts_are_exact(
+  rules: Rules,
+  jobs: [Job],
+  done: [Gap],
+  line: Line,
+  conflicts: [Conflict],
+) {
+  require done.size < jobs.size, line.follows(rules, jobs, done)
+  require every conflict in conflicts { line.has_conflict(rules, jobs, done.size, conflict) }
+  require every residue: Text {
+    if line.has_too_much(rules, jobs, done.size, residue) {
+      conflicts.any(conflict => conflict.residue == residue)
+    }
+  }
+
+  claim are_exact(rules, jobs, done, conflicts)
+}
+
+pub proof fn clearing_is_right(
+  rules: Rules,
+  jobs: [Job],
+  done: [Gap],
+  conflicts: [Conflict],
+  gap: Gap,
+) {
+  require are_exact(rules, jobs, done, conflicts), gap.is_best_for(conflicts, rules.steps)
+  claim is_right(rules, jobs, done, gap)
+
+  enough_means_clearing(rules, jobs, done, conflicts, gap.positions())
+  prove every rival: [Size] {
+    is_enough(rules, jobs, done, rival) == clear_all(rival, conflicts, rules.steps)
+  } by {
+    enough_means_clearing(rules, jobs, done, conflicts, rival)
+  }
+
+  prove every at, chosen in gap.steps {
+    not is_enough(rules, jobs, done, gap.positions().without(at))
+      and every reason in chosen.reasons {
+        not is_tolerated(rules, jobs, done, gap.positions().without(at), reason.residue)
+      }
+  } by {
+    enough_means_clearing(rules, jobs, done, conflicts, gap.positions().without(at))
+    prove conflicts.has(chosen.reasons[0])
+  }
+}
+
+proof fn enough_means_clearing(
+  rules: Rules,
+  jobs: [Job],
+  done: [Gap],
+  conflicts: [Conflict],
+  steps: [Size],
+) {
+  require are_exact(rules, jobs, done, conflicts)
+  claim is_enough(rules, jobs, done, steps) == clear_all(steps, conflicts, rules.steps)
+  claim every conflict in conflicts {
+    is_tolerated(rules, jobs, done, steps, conflict.residue) == clear(steps, conflict, rules.steps)
+  }
+
+  prove every conflict in conflicts {
+    is_tolerated(rules, jobs, done, steps, conflict.residue) == clear(steps, conflict, rules.steps)
+  } by {
+    one_step_clears(rules.steps, steps, conflict)
+  }
+}
+
+// Steps that are each too weak for a conflict are too weak together.
+proof fn one_step_clears(steps: [Step], positions: [Size], conflict: Conflict) {
+  require conflict.amount > conflict.limit
+  claim (after_steps(steps, positions, conflict.residue, conflict.amount) <= conflict.limit)
+    == clear(positions, conflict, steps)
+
+  if positions.size > 0 {
+    one_step_clears(steps, positions[..positions.size - 1], conflict)
+  }
+}
+
+pub proof fn line_still_follows(
+  rules: Rules,
+  jobs: [Job],
+  done: [Gap],
+  gap: Gap,
+  dirty: Line,
+  cleaned: Line,
+  used: Line,
+  faded: Line,
+) {
+  require dirty.follows(rules, jobs, done)
+  require cleaned.is_cleaned(dirty, rules.steps, gap.positions())
+  require kind_at(rules, jobs, done.size) is some(kind)
+    and used.has_gained(cleaned, kind.leaves, jobs, done.size)
+  require every residue: Text {
+    faded.buildup(residue).is_faded(used.buildup(residue), done.size + 1)
+  }
+
+  require jobs.size <= Int.max_value()
+  claim faded.follows(rules, jobs, done + [gap])
+
+  prove every residue: Text {
+    every later in done.size + 1..jobs.size {
+      faded.buildup(residue).amount_at(later) == carried(rules, jobs, done + [gap], residue, later)
+    }
+  }
+}
+
+pub proof fn stuck_is_unavoidable(rules: Rules, jobs: [Job], done: [Gap], conflict: Conflict) {
+  require is_real(rules, jobs, done, conflict), not conflict.can_be_cleared(rules.steps)
+  claim is_unavoidable(rules, jobs, conflict)
+
+  prove every other: [Gap] {
+    if other.size == done.size {
+      is_source(rules, jobs, other, conflict.earlier_job.position, conflict.residue, other.size)
+        and every steps: [Size] {
+          not is_tolerated(rules, jobs, other, steps, conflict.residue)
+        }
+    }
+  } by {
+    no_plan_helps(rules, jobs, done, other, conflict)
+    prove every gap in other {
+      after_steps(rules.steps, gap.positions(), conflict.residue, 1) > 0
+    } by {
+      no_steps_help(rules, gap.positions(), conflict, 1)
+    }
+
+    prove every steps: [Size] {
+      not is_tolerated(rules, jobs, other, steps, conflict.residue)
+    } by {
+      no_steps_help(
+        rules,
+        steps,
+        conflict,
+        carried(rules, jobs, other, conflict.residue, other.size),
+      )
+    }
+  }
+}
+
+// Steps that can't get down to the limit only change an amount that's over it, and leave it over.
+proof fn no_steps_help(rules: Rules, positions: [Size], conflict: Conflict, amount: Int) {
+  require not conflict.can_be_cleared(rules.steps)
+
+  spec left = after_steps(rules.steps, positions, conflict.residue, amount)
+  claim left == amount or min(left, amount) > conflict.limit
+
+  if positions.size > 0 {
+    no_steps_help(rules, positions[..positions.size - 1], conflict, amount)
+  }
+}
+
+// So any two plans leave the same amount, unless both leave too much.
+proof fn no_plan_helps(rules: Rules, jobs: [Job], done: [Gap], other: [Gap], conflict: Conflict) {
+  require not conflict.can_be_cleared(rules.steps), other.size == done.size
+
+  spec ours = carried(rules, jobs, done, conflict.residue, conflict.later_job.position)
+  spec theirs = carried(rules, jobs, other, conflict.residue, conflict.later_job.position)
+  claim ours == theirs or min(ours, theirs) > conflict.limit
+
+  if done.size == 0 { return }
+  last = done.size - 1
+  later = conflict.later_job.position
+  no_plan_helps(rules, jobs, done[..last], other[..last], conflict)
+  no_steps_help(
+    rules,
+    done[last].positions(),
+    conflict,
+    carried(rules, jobs, done[..last], conflict.residue, later),
+  )
+  no_steps_help(
+    rules,
+    other[last].positions(),
+    conflict,
+    carried(rules, jobs, other[..last], conflict.residue, later),
+  )
+}
