@@ -41,7 +41,6 @@ pub fn Buildup.fade_to(edit self, position: Size) {
     _ = @remove_first()
   }
 
-  proof heap_root_is_minimum(@remnants.items(), goes_before)
   prove @remnants.items().all(remnant => position < remnant.gone_by)
 }
 

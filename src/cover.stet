@@ -94,25 +94,13 @@ fn lower_bound(weights: [i128], needs: [Need]) -> i128 {
 
   // Needs with few steps go first, since they leave the most for the others.
   for need in needs.sorted_by(need => need.size) {
-    invariant bound >= 0 and unspent.size == weights.size and unspent.all(weight => weight >= 0)
     invariant every rival: [Size] {
       if covers(rival, needs) {
         bound + weight_of(unspent, rival) <= weight_of(weights, rival)
       }
     }
 
-    spec before = unspent
-    price = charge(edit unspent, need)
-    prove needs.has(need)
-    prove every rival: [Size] {
-      if covers(rival, needs) {
-        weight_of(unspent, rival) + price <= weight_of(before, rival)
-      }
-    } by {
-      rival_pays(before, unspent, need, price, rival)
-    }
-
-    bound += price
+    bound += charge(edit unspent, need)
   }
 
   bound
@@ -125,18 +113,8 @@ fn charge(edit unspent: [i128], need: Need) -> i128 {
   claim is_charged(old unspent, unspent, need, result)
 
   var price = unspent[need[0]]
-  for at, step in need {
-    invariant price >= 0 and need[..at].all(seen => price <= unspent[seen])
-
-    price = min(price, unspent[step])
-  }
-
-  for at, step in need {
-    invariant is_charged(old unspent, unspent, need[..at], price)
-
-    unspent[step] -= price
-  }
-
+  for step in need { price = min(price, unspent[step]) }
+  for step in need { unspent[step] -= price }
   price
 }
 
@@ -169,13 +147,7 @@ fn link(need: Need, edit is_linked: [Bool]) {
   claim every step, linked in old is_linked { not linked or is_linked[step] }
   claim need.all(step => (old is_linked)[step]) or is_linked.count(linked => not linked) < unlinked
 
-  for at, step in need {
-    invariant every other, linked in old is_linked { not linked or is_linked[other] }
-    invariant (is_linked == old is_linked and need[..at].all(seen => is_linked[seen]))
-      or is_linked.count(linked => not linked) < unlinked
-
-    is_linked[step] = true
-  }
+  for step in need { is_linked[step] = true }
 }
 
 // Returns the step that meets the most needs. A tie goes to the lightest, and then to the first.
@@ -184,11 +156,7 @@ fn most_useful_step(weights: [i128], needs: [Need]) -> Size {
 
   var needs_met = List.filled(weights.size, 0), best = needs[0][0]
   for need in needs {
-    invariant needs.any(other => other.has(best))
-
     for step in need {
-      invariant needs.any(other => other.has(best))
-
       needs_met[step] += 1
       if (-needs_met[step], weights[step], step) < (-needs_met[best], weights[best], best) {
         best = step

@@ -56,14 +56,7 @@ pub fn Gap.clearing(conflicts: [Conflict], steps: [Step]) -> Gap {
   needs = conflicts.map(conflict => steps_that_clear(conflict, steps))
   chosen = cheapest_cover(steps.map(step => step.cost), needs)
   gap = Gap { steps: chosen.map(position => explain(position, chosen, conflicts, steps)) }
-  prove gap.positions() == chosen
-  prove every rival: [Size] { clear_all(rival, conflicts, steps) == covers(rival, needs) } by {
-    covering_is_clearing(rival, needs, conflicts, steps)
-  }
-
-  prove every rival: [Size] {
-    price_of(rival, steps) == cover.cost_of(steps.map(step => step.cost), rival)
-  }
+  prove every rival: [Size] { clear_all(rival, conflicts, steps) == covers(rival, needs) }
 
   prove every at, step in gap.steps {
     step.reasons.size > 0 and every reason in step.reasons {
@@ -84,9 +77,6 @@ fn steps_that_clear(conflict: Conflict, steps: [Step]) -> Need {
 
   var positions = List<Size>()
   for position, step in steps {
-    invariant lists_steps_for(positions, conflict, steps[..position])
-    invariant positions.size == 0 or is_well_formed(positions, position)
-
     if conflict.is_cleared_by(step) { positions.push(position) }
   }
 

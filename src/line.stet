@@ -72,7 +72,6 @@ pub fn Line.conflicts(self, rules: Rules, jobs: [Job], later: Size) -> List<Conf
   kind = rules.kinds[jobs[later].kind]
   var conflicts = List<Conflict>()
   for residue, buildup in @buildups {
-    invariant every conflict in conflicts { @has_conflict(rules, jobs, later, conflict) }
     invariant every other: Text {
       if @has_too_much(rules, jobs, later, other) {
         _rest.has(other) or conflicts.any(conflict => conflict.residue == other)

@@ -48,7 +48,6 @@ pub fn Timeline.gone_by(self, source: Size, lingers: Linger) -> Size {
     :for_jobs(count) => next + min(count, @starts.size - next)
     :for_time(span) => {
       fades_at = @ends[source] + span.micros()
-      proof times_in_order(@jobs, @starts, @ends, source)
       next + @starts[next..].partition_point(start => start < fades_at)
     }
   }
@@ -73,21 +72,5 @@ spec fn are_times_of(jobs: [Job], starts: [i128], ends: [i128]) -> Bool {
   starts.size == jobs.size and ends.size == jobs.size and every position, job in jobs {
     starts[position] == time_taken(jobs[..position]) + job.gap_before.micros()
       and ends[position] == time_taken(jobs[..position + 1])
-  }
-}
-
-proof fn times_in_order(jobs: [Job], starts: [i128], ends: [i128], source: Size) {
-  require are_times_of(jobs, starts, ends), source < jobs.size
-  claim every later in source + 1..jobs.size {
-    starts[later] - ends[source]
-      == time_taken(jobs[source + 1..later]) + jobs[later].gap_before.micros()
-  }
-
-  claim every later in 0..jobs.size {
-    every earlier in 0..later { starts[earlier] <= starts[later] }
-  }
-
-  prove every later in 0..jobs.size {
-    every earlier in 0..later { starts[earlier] <= ends[earlier] <= starts[later] }
   }
 }

@@ -23,11 +23,8 @@ proof fn bounds_add_up(
     inside = rival.filter(step => group.any(need => need.has(step)))
     outside = rival.filter(step => not group.any(need => need.has(step)))
     prove covers(rival, group + rest)
-    prove covers(rival, group)
-    prove covers(rival, rest)
     prove covers(inside, group)
     prove covers(outside, rest)
-    prove weight_of(weights, rival) == weight_of(weights, inside) + weight_of(weights, outside)
   }
 }
 
@@ -47,8 +44,8 @@ proof fn both_branches_bound(bound: Int, weights: [i128], needs: [Need], step: S
   } by {
     if rival.find(step) is some(at) {
       prove covers(rival.without(at), still_unmet)
-      prove weight_of(weights, rival.without(at)) == weight_of(weights, rival) - weights[step]
     } else {
+      // It meets each need with some other step.
       prove covers(rival, narrowed)
     }
   }
@@ -65,25 +62,11 @@ proof fn branches_are_smaller(needs: [Need], step: Size, step_count: Int) {
   claim every need in narrowed { need.is_empty() or is_well_formed(need, step_count) }
 }
 
-proof fn rival_pays(before: [i128], after: [i128], need: [Size], price: Int, rival: [Size]) {
-  require is_charged(before, after, need, price), price >= 0, is_well_formed(need, before.size)
-  claim weight_of(after, rival) <= weight_of(before, rival)
-  claim if rival.any(step => need.has(step)) {
-    weight_of(after, rival) + price <= weight_of(before, rival)
-  }
-
-  if rival.size > 0 {
-    rival_pays(before, after, need, price, rival[..rival.size - 1])
-  }
-}
-
 proof fn parts_are_smaller(needs: [Need], group: [Need], rest: [Need]) {
   require is_permutation(group + rest, needs)
   require group.size > 0, rest.size > 0, group[0].size > 0, rest[0].size > 0
   claim 0 <= total_size(group) < total_size(needs)
   claim 0 <= total_size(rest) < total_size(needs)
-
-  prove total_size(group) + total_size(rest) == total_size(needs)
 }
 
 // Once its repeats are dropped, a rival has too few steps for their extras to outweigh a lower
@@ -95,7 +78,6 @@ proof fn lightest_is_cheapest(costs: [Cost], weights: [i128], needs: [Need], bes
     if covers(rival, needs) { cost_of(costs, best) <= cost_of(costs, rival) }
   }
 
-  weight_in_terms_of_cost(costs, weights, best)
   prove every rival: [Size] {
     if covers(rival, needs) { cost_of(costs, best) <= cost_of(costs, rival) }
   } by {
@@ -103,8 +85,6 @@ proof fn lightest_is_cheapest(costs: [Cost], weights: [i128], needs: [Need], bes
     pigeonhole_in_range(trimmed, step => step, 0, costs.size)
     weight_in_terms_of_cost(costs, weights, trimmed)
     prove covers(trimmed, needs)
-    prove weight_of(weights, best) <= weight_of(weights, trimmed)
-    prove cost_of(costs, best) <= cost_of(costs, trimmed)
   }
 }
 

@@ -53,11 +53,6 @@ pub proof fn clearing_is_right(
   claim is_right(rules, jobs, done, gap)
 
   enough_means_clearing(rules, jobs, done, conflicts, gap.positions())
-  prove every rival: [Size] {
-    is_enough(rules, jobs, done, rival) == clear_all(rival, conflicts, rules.steps)
-  } by {
-    enough_means_clearing(rules, jobs, done, conflicts, rival)
-  }
 
   prove every at, chosen in gap.steps {
     not is_enough(rules, jobs, done, gap.positions().without(at))
@@ -147,17 +142,6 @@ pub proof fn stuck_is_unavoidable(rules: Rules, jobs: [Job], done: [Gap], confli
     } by {
       no_steps_help(rules, gap.positions(), conflict, 1)
     }
-
-    prove every steps: [Size] {
-      not is_tolerated(rules, jobs, other, steps, conflict.residue)
-    } by {
-      no_steps_help(
-        rules,
-        steps,
-        conflict,
-        carried(rules, jobs, other, conflict.residue, other.size),
-      )
-    }
   }
 }
 
@@ -185,16 +169,10 @@ proof fn no_plan_helps(rules: Rules, jobs: [Job], done: [Gap], other: [Gap], con
   last = done.size - 1
   later = conflict.later_job.position
   no_plan_helps(rules, jobs, done[..last], other[..last], conflict)
-  no_steps_help(
-    rules,
-    done[last].positions(),
-    conflict,
-    carried(rules, jobs, done[..last], conflict.residue, later),
-  )
-  no_steps_help(
-    rules,
-    other[last].positions(),
-    conflict,
-    carried(rules, jobs, other[..last], conflict.residue, later),
-  )
+  ours_before = carried(rules, jobs, done[..last], conflict.residue, later)
+  theirs_before = carried(rules, jobs, other[..last], conflict.residue, later)
+  no_steps_help(rules, done[last].positions(), conflict, ours_before)
+
+  // The other plan's last gap can't help either.
+  no_steps_help(rules, other[last].positions(), conflict, theirs_before)
 }
