@@ -84,9 +84,10 @@ fn steps_that_clear(conflict: Conflict, steps: [Step]) -> Need {
 }
 
 fn explain(position: Size, chosen: [Size], conflicts: [Conflict], steps: [Step]) -> ChosenStep {
-  reasons = conflicts.filter(
-    conflict => chosen.all(other => conflict.is_cleared_by(steps[other]) == (other == position))
-  )
+  reasons = conflicts.filter(conflict => {
+    conflict.is_cleared_by(steps[position])
+      and chosen.all(other => other == position or not conflict.is_cleared_by(steps[other]))
+  })
 
   ChosenStep { position, name: steps[position].name, cost: steps[position].cost, reasons }
 }

@@ -1,4 +1,4 @@
-// Plans very long sequences in a built program. Work that grew with the square of their length
+// Plans very large inputs in a built program. Work that grew with the square of a sequence's length
 // would keep this from finishing.
 
 import changeover { Deposit, Job, Kind, Rules, Step, plan }
@@ -45,7 +45,17 @@ fn slow_buildup() {
   check_cost(rules, List.filled(job_count, Job { name: "panel", kind: "sanding", duration: 1h }), 3)
 }
 
+// One gap has thousands of conflicts, and each needs a step of its own.
+fn crowded_gap() {
+  residues = List.filled_by(2_000, number => "file {number}")
+  var rules = Rules { residues }
+  rules.kinds["suite"] = Kind { leaves: residues.map(residue => Deposit { residue }) }
+  rules.steps = residues.map(name => Step { name, cost: 1, reduces_to: Map.of_pairs([(name, 0)]) })
+  check_cost(rules, List.filled(2, Job { name: "nightly", kind: "suite" }), residues.size)
+}
+
 fn main() {
   many_colors()
   slow_buildup()
+  crowded_gap()
 }
