@@ -52,6 +52,7 @@ pub PlanError is Shown {
 // Picks the cheapest sufficient steps for each gap, given those that were picked for the gaps
 // before it.
 pub fn plan(rules: Rules, jobs: [Job]) -> Plan fails PlanError {
+  claim terminates
   claim if succeeds {
     result.gaps.size == jobs.size and every at, gap in result.gaps {
       is_enough(rules, jobs, result.gaps[..at], gap.positions())

@@ -47,6 +47,7 @@ pub fn Buildup.fade_to(edit self, position: Size) {
 // Leaves at most `limit`. The rules don't say whose deposits a partial cleaning takes, so to be
 // safe it leaves those that would linger longest.
 pub fn Buildup.reduce_to(edit self, limit: Amount) {
+  claim terminates
   claim @is_reduced(old self, limit)
 
   while @total > limit {
