@@ -12,3 +12,12 @@
 3. No cheaper choice of steps would have been enough for that gap.
 4. Every step names the earlier job and the later job that made it necessary.
 5. A residue that can't be removed is reported with its source, and one that can is never reported so.
+
+## Other rules
+- The line is clean before the first job, and nothing is cleaned after the last.
+- A job can start with exactly as much as it tolerates.
+- A deposit's time counts from the end of its job, and it's gone at the very moment that the time is up.
+- A step reduces every residue that it lists, including those that it wasn't chosen for.
+- A partial cleaning is taken to leave the deposits that would linger longest, and of those, the latest.
+- When several jobs left a residue, the one that's named left the largest deposit that remains, or is the latest of those that tie.
+- A gap's steps are listed in the order of the rules, and two steps can't share a name. Jobs can.
