@@ -34,6 +34,8 @@ pub fn Buildup.fade_to(edit self, position: Size) {
   while @remnants.peek() is some(first) and first.gone_by <= position {
     decreases @remnants.size
     invariant @has_no_new_source(old self)
+
+    // What has been dropped wouldn't have reached any job that's still to run.
     invariant every later: Int {
       later < position or @amount_at(later) == (old self).amount_at(later)
     }

@@ -60,6 +60,7 @@ pub proof fn clearing_is_right(
         not is_tolerated(rules, jobs, done, gap.positions().without(at), reason.residue)
       }
   } by {
+    // Without this step, its first reason is a conflict that nothing clears.
     enough_means_clearing(rules, jobs, done, conflicts, gap.positions().without(at))
     prove conflicts.has(chosen.reasons[0])
   }
