@@ -5,6 +5,7 @@
 - **Does a job tolerate a residue that its kind doesn't mention?** No, since a forgotten rule should cost a cleaning and not spoil a job. That includes what the kind itself leaves. `tolerates_others` changes it.
 - **Can a step remove just part of a residue?** Yes, down to a stated amount, so repeating a step gains nothing. A double rinse that does better than one is a step of its own.
 - **Does the time that a step takes help a residue to fade?** No. The sequence is fixed, and so are its times.
+- **Which lingers longer, a number of jobs or a time?** Whichever reaches further in the sequence. So if one residue has deposits of both sorts, adding jobs at the end can change which job is named after a partial cleaning. It changes no amount.
 
 ## Rules that must always hold
 1. No job starts with more of a residue than it tolerates, even when the source was several jobs back.
@@ -18,6 +19,7 @@
 - A job can start with exactly as much as it tolerates.
 - A deposit's time counts from the end of its job, and it's gone at the very moment that the time is up.
 - A step reduces every residue that it lists, including those that it wasn't chosen for.
-- A partial cleaning is taken to leave the deposits that would linger longest, and of those, the latest.
+- A partial cleaning is taken to leave the deposits that would linger longest, and of those, the latest. Of one job's deposits, the latest is the last that its kind lists.
+- A deposit lingers longer than another if it reaches a later job of the sequence. If they reach the same last job, one that stays until removed is the longest, then one for a number of jobs, then one for a time. Two of the same sort go by when they'd end, even after the sequence.
 - When several jobs left a residue, the one that's named left the largest deposit that remains, or is the latest of those that tie.
 - A gap's steps are listed in the order of the rules, and two steps can't share a name. Jobs can.

@@ -1,9 +1,10 @@
 // How much of one residue is on the line, and which jobs left it.
 
 import ./rules { Amount }
+import ./timeline { Lifespan }
 
-// What remains of one deposit. It reaches the jobs that come after `source` and before `gone_by`.
-pub data Remnant { source: Size, gone_by: Size, amount: Amount }
+// What remains of the deposit at `leaves[listed_at]` of the job at `source`.
+pub data Remnant { source: Size, listed_at: Size, lifespan: Lifespan, amount: Amount }
 
 pub type Buildup { remnants: Heap<Remnant>, pub readonly total: i128 }
   claim @total == @remnants.items().sum(remnant => remnant.amount)
@@ -31,7 +32,7 @@ pub fn Buildup.add(edit self, remnant: Remnant) {
 pub fn Buildup.fade_to(edit self, position: Size) {
   claim @is_faded(old self, position)
 
-  while @remnants.peek() is some(first) and first.gone_by <= position {
+  while @remnants.peek() is some(first) and first.lifespan.gone_by <= position {
     decreases @remnants.size
     invariant @has_no_new_source(old self)
 
@@ -43,7 +44,7 @@ pub fn Buildup.fade_to(edit self, position: Size) {
     _ = @remove_first()
   }
 
-  prove @remnants.items().all(remnant => position < remnant.gone_by)
+  prove @remnants.items().all(remnant => position < remnant.lifespan.gone_by)
 }
 
 // Leaves at most `limit`. The rules don't say whose deposits a partial cleaning takes, so to be
@@ -81,19 +82,23 @@ fn Buildup.remove_first(edit self) -> Remnant {
     @amount_at(later) == (old self).amount_at(later) - result.amount_at(later)
   }
 
-  claim every later: Int { later >= result.gone_by or @amount_at(later) == @total }
+  claim every later: Int {
+    later >= result.lifespan.gone_by or @amount_at(later) == @total
+  }
 
   first = @remnants.pop(goes_before) else panic("a total above zero has a remnant")
   @total -= first.amount
   first
 }
 
-fn goes_before(a: Remnant, b: Remnant) -> Bool { (a.gone_by, a.source) < (b.gone_by, b.source) }
+fn goes_before(a: Remnant, b: Remnant) -> Bool {
+  (a.lifespan, a.source, a.listed_at) < (b.lifespan, b.source, b.listed_at)
+}
 
 // The claims above are written in terms of these definitions.
 
 pub spec fn Remnant.amount_at(self, later: Int) -> Int {
-  if later < @gone_by { @amount } else { 0 }
+  if later < @lifespan.gone_by { @amount } else { 0 }
 }
 
 // How much of what's here now would linger until the job at `later`.
@@ -103,7 +108,9 @@ pub spec fn Buildup.amount_at(self, later: Int) -> Int {
 
 // Whether any of that came from the job at `source`.
 pub spec fn Buildup.has_source(self, source: Int, later: Int) -> Bool {
-  any remnant in @remnants.items() { remnant.source == source and later < remnant.gone_by }
+  any remnant in @remnants.items() {
+    remnant.source == source and later < remnant.lifespan.gone_by
+  }
 }
 
 pub spec fn Buildup.has_no_new_source(self, before: Buildup) -> Bool {

@@ -1,7 +1,11 @@
 // Each pair is an amount and the position that it's gone by. The nth comes from the nth job.
 fn left_by_jobs(deposits: [(Amount, Size)]) -> Buildup {
   var buildup = Buildup()
-  for source, (amount, gone_by) in deposits { buildup.add(Remnant { source, gone_by, amount }) }
+  for source, (amount, gone_by) in deposits {
+    lifespan = Lifespan { gone_by, tier: 1, end: gone_by }
+    buildup.add(Remnant { source, listed_at: 0, lifespan, amount })
+  }
+
   buildup
 }
 

@@ -17,9 +17,9 @@ pub fn Line.run_job(edit self, position: Size, leaves: [Deposit], times: Timelin
   for at, deposit in leaves {
     invariant @has_gained(old self, leaves[..at], times.jobs, position)
 
-    gone_by = times.gone_by(position, deposit.lingers)
+    lifespan = times.lifespan(position, deposit.lingers)
     edit buildup = @buildups.get_or_insert(deposit.residue, Buildup())
-    buildup.add(Remnant { source: position, gone_by, amount: deposit.amount })
+    buildup.add(Remnant { source: position, listed_at: at, lifespan, amount: deposit.amount })
   }
 }
 

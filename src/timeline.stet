@@ -14,6 +14,19 @@ pub data Job {
   duration: Span = 0s,
 }
 
+// How long a deposit would linger. Of two, the greater lingers longer.
+pub data Lifespan {
+  // The first job that it doesn't reach. This is the same for all that outlast the sequence.
+  gone_by: Size,
+  // 0 for a time, 1 for a number of jobs, and 2 if it stays until it's removed. While no job runs,
+  // only a time can run out.
+  tier: u8,
+  // The time or the position at which it would go, even if that's after the sequence.
+  end: i128,
+}
+
+Lifespan is Ordered
+
 // When each job starts and ends, in microseconds. These aren't Durations, whose sums are clamped.
 pub type Timeline { pub readonly jobs: [Job], starts: List<i128>, ends: List<i128> }
   claim are_times_of(@jobs, @starts, @ends)
@@ -34,9 +47,18 @@ pub fn Timeline.new(jobs: [Job]) -> Timeline {
   Timeline { jobs, starts, ends }
 }
 
+pub fn Timeline.lifespan(self, source: Size, lingers: Linger) -> Lifespan {
+  gone_by = @gone_by(source, lingers)
+  match lingers {
+    :for_time(span) => Lifespan { gone_by, tier: 0, end: @ends[source] + span.micros() }
+    :for_jobs(count) => Lifespan { gone_by, tier: 1, end: i128(source) + 1 + count }
+    :until_removed => Lifespan { gone_by, tier: 2, end: 0 }
+  }
+}
+
 // Returns the position of the first job after `source` that its deposit doesn't reach, or the
 // number of jobs if it reaches them all.
-pub fn Timeline.gone_by(self, source: Size, lingers: Linger) -> Size {
+fn Timeline.gone_by(self, source: Size, lingers: Linger) -> Size {
   require source < @jobs.size
   claim every later in source + 1..@jobs.size {
     (later < result) == reaches(@jobs, source, lingers, later)

@@ -13,17 +13,21 @@ const kind_names: List<Text> = ["a", "b", "c", "d"]
 // `done[n]` is the steps that were carried out before `jobs[n]`. The next job is `jobs[done.size]`.
 data Model { rules: Rules, jobs: List<Job>, done: List<List<Step>> = [] }
 
+fn Model.reaches(self, source: Int, lingers: Linger, later: Int) -> Bool {
+  between = @jobs[source + 1..later]
+  match lingers {
+    :until_removed => true
+    :for_jobs(count) => between.size < count
+    :for_time(span) => time_taken(between) + @jobs[later].gap_before < span
+  }
+}
+
+fn time_taken(jobs: [Job]) -> Duration { jobs.sum(job => job.gap_before + job.duration) }
+
 // How much of what this job left would reach the next job, if nothing were ever cleaned.
 fn Model.left_by(self, source: Int, residue: Str) -> Int {
-  between = @jobs[source + 1..@done.size]
-  elapsed = between.sum(job => job.gap_before + job.duration) + @jobs[@done.size].gap_before
   @rules.kinds[@jobs[source].kind].leaves.sum(deposit => {
-    is_still_there = match deposit.lingers {
-      :until_removed => true
-      :for_jobs(count) => between.size < count
-      :for_time(span) => elapsed < span
-    }
-
+    is_still_there = @reaches(source, deposit.lingers, @done.size)
     if is_still_there and deposit.residue == residue { Int(deposit.amount) } else { 0 }
   })
 }
@@ -41,6 +45,38 @@ fn Model.amount(self, residue: Str) -> Int {
   }
 
   amount
+}
+
+// One unit of the deposit at `leaves[part]` of the job at `source`.
+data Grain { source: Int, part: Int, lingers: Linger }
+
+// Greater for a grain that would linger longer.
+fn Model.lifespan(self, grain: Grain) -> (Int, Int, Int) {
+  var gone_by = grain.source + 1
+  while gone_by < @jobs.size and @reaches(grain.source, grain.lingers, gone_by) { gone_by += 1 }
+  match grain.lingers {
+    :for_time(span) => (gone_by, 0, (time_taken(@jobs[..grain.source + 1]) + span).micros())
+    :for_jobs(count) => (gone_by, 1, grain.source + count)
+    :until_removed => (gone_by, 2, 0)
+  }
+}
+
+// Follows each grain of a residue, and returns the job whose deposit has the most of them left.
+fn Model.main_source(self, residue: Str) -> Int? {
+  var grains = List<Grain>()
+  for source, steps in @done {
+    grains.sort_by(grain => @lifespan(grain))
+    grains.remove_range(0, grains.size - cleaned(grains.size, residue, steps))
+    for part, deposit in @rules.kinds[@jobs[source].kind].leaves {
+      if deposit.residue == residue {
+        grains.grow_by(deposit.amount, Grain { source, part, lingers: deposit.lingers })
+      }
+    }
+
+    grains.retain(grain => @reaches(grain.source, grain.lingers, source + 1))
+  }
+
+  grains.max_by(grain => (grains.count(other => other == grain), grain.source))?.source
 }
 
 fn Model.tolerance(self, residue: Str) -> Tolerance {
@@ -67,6 +103,7 @@ fn Model.check_conflicts(self, conflicts: [Conflict], expected_residues: [Text])
     expect conflict.earlier_job.name == @jobs[source].name
     expect cleaned(@left_by(source, residue), residue, @done[source + 1..].flat_map(steps => steps))
       > 0
+    expect source == @main_source(residue)
     expect conflict.amount == @amount(residue)
     expect @tolerance(residue) == :up_to(conflict.limit)
   }
@@ -78,10 +115,10 @@ fn subsets(steps: [Step]) -> List<List<Step>> {
   found
 }
 
-// Checks the plan for the first `count` jobs, and carries it out.
-fn Model.check_plan(edit self, count: Int) {
-  gaps = plan(@rules, @jobs[..count]).gaps
-  expect gaps.size == count
+// Checks the plan, and carries it out.
+fn Model.check_plan(edit self) {
+  gaps = plan(@rules, @jobs).gaps
+  expect gaps.size == @jobs.size
   for gap in gaps {
     steps = gap.steps.map(chosen => @rules.steps[chosen.position])
     expect @too_much_after(steps) == []
@@ -101,7 +138,9 @@ fn Model.check_plan(edit self, count: Int) {
 }
 
 fn Model.check_refusal(edit self, conflicts: [Conflict]) {
-  @check_plan(conflicts[0].later_job.position)
+  var earlier = Model { rules: @rules, jobs: @jobs[..conflicts[0].later_job.position] }
+  earlier.check_plan()
+  @done = earlier.done
   @check_conflicts(conflicts, @too_much_after(@rules.steps))
 
   // Not even every step in every gap would have been enough.
@@ -158,7 +197,7 @@ test "plans and refusals agree with the model" {
   var rng = random.new(1), cleaned_count = 0, refused_count = 0
   for _ in 0..3_000 {
     var model = random_model(edit rng)
-    model.check_plan(model.jobs.size) catch :unremovable(conflicts) {
+    model.check_plan() catch :unremovable(conflicts) {
       model.check_refusal(conflicts)
       refused_count += 1
     }

@@ -1,0 +1,74 @@
+// Which job is named when several left a residue, through the package's public interface.
+
+import changeover { Amount, Deposit, Job, Kind, Linger, Rules, Step, plan }
+
+fn dust(amount: Amount, lingers: Linger = :until_removed) -> Deposit {
+  Deposit { residue: "dust", amount, lingers }
+}
+
+// Jobs a and b leave dust, c needs it wiped down to 10, and d tolerates none. Returns the job that
+// d's conflict names. Each job takes an hour.
+fn named_after_wipe(a: List<Deposit>, b: List<Deposit>, jobs_after: Size) -> Text {
+  var rules = Rules { residues: ["dust"] }
+  rules.kinds["a"] = Kind { leaves: a, tolerates_others: :unlimited }
+  rules.kinds["b"] = Kind { leaves: b, tolerates_others: :unlimited }
+  rules.kinds["c"] = Kind { tolerates_others: :up_to(10) }
+  rules.kinds["d"] = Kind {}
+  rules.kinds["idle"] = Kind { tolerates_others: :unlimited }
+  rules.steps = [Step { name: "wipe", cost: 1, reduces_to: Map.of_pairs([("dust", 10)]) }]
+
+  // A refusal has to name the same job as a step does.
+  if each(true, false) {
+    rules.steps.push(Step { name: "wash", cost: 5, reduces_to: Map.of_pairs([("dust", 0)]) })
+  }
+
+  kinds = "a b c d" + " idle".repeat(jobs_after)
+  jobs = kinds.words().map(kind => Job { name: kind, kind, duration: 1h })
+  planned = plan(rules, jobs) catch :unremovable(conflicts) { return conflicts[0].earlier_job.name }
+  planned.gaps[3].steps[0].reasons[0].earlier_job.name
+}
+
+test "a wipe leaves what would linger longest, even if both would outlast the sequence" {
+  pairs: List<(Linger, Linger)> = [
+    (:until_removed, :for_jobs(5)),
+    (:until_removed, :for_time(5h)),
+    (:until_removed, :for_jobs(Int.max_value())),
+    (:until_removed, :for_time(Duration.from_seconds(Int.max_value()))),
+    (:for_jobs(7), :for_jobs(5)),
+    (:for_jobs(Int.max_value()), :for_jobs(Int.max_value() - 2)),
+    (:for_time(7h), :for_time(5h)),
+    // These two are gone by the same job, since b ends an hour after a.
+    (:for_time(5h + 20m), :for_time(4h + 10m)),
+  ]
+
+  (longer, shorter) = pairs[each(0..pairs.size)]
+  expect named_after_wipe([dust(10, longer)], [dust(10, shorter)], each(0..8)) == "a"
+}
+
+test "of deposits that would go at the same moment, a wipe leaves the latest" {
+  pairs: List<(Linger, Linger)> = [
+    (:until_removed, :until_removed),
+    (:for_jobs(6), :for_jobs(5)),
+    (:for_time(6h), :for_time(5h)),
+  ]
+
+  (first, second) = pairs[each(0..pairs.size)]
+  expect named_after_wipe([dust(50, first)], [dust(10, second)], each(0..8)) == "b"
+}
+
+test "a number of jobs outlasts a time, unless the time reaches a later job" {
+  a: List<Deposit> = [dust(10, :for_jobs(4))]
+  b: List<Deposit> = [dust(10, :for_time(100h))]
+  expect named_after_wipe(a, b, 1) == "a"
+  expect named_after_wipe(a, b, 2) == "b"
+}
+
+test "of one job's deposits, the one that's listed last is the latest" {
+  // The wipe takes 2 from a's first deposit.
+  expect named_after_wipe([dust(3), dust(5)], [dust(4)], 0) == "a"
+  expect named_after_wipe([dust(5), dust(3)], [dust(4)], 0) == "b"
+}
+
+test "the largest deposit is named, and not the largest total" {
+  expect named_after_wipe([dust(4)], [dust(3), dust(3)], 0) == "a"
+}
