@@ -91,6 +91,7 @@ pub fn plan(rules: Rules, jobs: [Job]) -> Plan fails PlanError {
     spec dirty = line
     line.carry_out(gap, rules.steps)
     spec cleaned = line
+    proof lemmas.cleaned_line_predates_job(rules, jobs, gaps, gap, dirty, cleaned)
     line.run_job(position, rules.kinds[job.kind].leaves, times)
     spec used = line
     line.fade_to(position + 1)

@@ -1,31 +1,46 @@
 // How much of one residue is on the line, and which jobs left it.
 
+part lemmas/buildup
+
+import sorted { SortedMap }
+
 import ./rules { Amount }
 import ./timeline { Lifespan }
 
 // What remains of the deposit at `leaves[listed_at]` of the job at `source`.
 pub data Remnant { source: Size, listed_at: Size, lifespan: Lifespan, amount: Amount }
 
-pub type Buildup { remnants: Heap<Remnant>, pub readonly total: i128 }
+// A remnant's amount, source and place in its list. The greatest is the one that a conflict names.
+type SizeKey = (Amount, Size, Size)
+
+pub type Buildup {
+  remnants: Heap<Remnant>,
+  // Empty until a partial cleaning, and from then on an index of all the remnants.
+  by_size: SortedMap<SizeKey, ()>,
+  pub readonly total: i128,
+}
   claim @total == @remnants.items().sum(remnant => remnant.amount)
   claim @remnants.items().all(remnant => remnant.amount > 0)
   claim is_heap(@remnants.items(), goes_before)
+  claim every key: SizeKey { count_with(@remnants.items(), key.1, key.2) <= 1 }
+  claim @by_size.is_valid()
+  claim @by_size.is_empty() or is_index_of(@by_size, @remnants.items())
 
 pub fn Buildup.new() -> Buildup {
   claim result.total == 0 and every later: Int { result.amount_at(later) == 0 }
 
-  Buildup { remnants: Heap(), total: 0 }
+  Buildup { remnants: Heap(), by_size: SortedMap(), total: 0 }
 }
 
 pub fn Buildup.add(edit self, remnant: Remnant) {
+  proved require @predates(remnant.source, remnant.listed_at)
+  claim @predates(remnant.source, remnant.listed_at + 1)
   claim every later: Int {
     @has_gained(old self, later, remnant.source, remnant.amount_at(later))
   }
 
   // A job that left nothing mustn't be named as a source.
-  if remnant.amount == 0 { return }
-  @remnants.push(remnant, goes_before)
-  @total += remnant.amount
+  if remnant.amount > 0 { @insert(remnant) }
 }
 
 // Drops what doesn't linger as far as the job at this position.
@@ -61,8 +76,12 @@ pub fn Buildup.reduce_to(edit self, limit: Amount) {
     }
 
     first = @remove_first()
-    if @total < limit { @add(Remnant { ..first, amount: limit - Int(@total) }) }
+    if @total < limit { @insert(Remnant { ..first, amount: limit - Int(@total) }) }
   }
+
+  // What survives one cleaning may survive many, and scanning it for each conflict would take
+  // quadratic time. Until then, one scan is cheaper than keeping an index.
+  if @total > 0 and @by_size.is_empty() { @by_size = index_of(@remnants.unordered()) }
 }
 
 // Returns the job that left the largest remnant, or the latest of those that tie.
@@ -70,11 +89,22 @@ pub fn Buildup.main_source(self) -> Size {
   require @total > 0
   claim every later: Int { @amount_at(later) < @total or @has_source(result, later) }
 
-  largest = @remnants.unordered().max_by(remnant => (remnant.amount, remnant.source))
+  if @by_size.last() is some(entry) { return entry.key.1 }
+  largest = @remnants.unordered().max_by(remnant => remnant.size_key())
   largest?.source else panic("a total above zero has a remnant")
 }
 
+fn Buildup.insert(edit self, remnant: Remnant) {
+  proved require remnant.amount > 0 and @lacks(remnant)
+  claim is_permutation(@remnants.items(), (old @remnants).items() + [remnant])
+
+  @remnants.push(remnant, goes_before)
+  @total += remnant.amount
+  if not @by_size.is_empty() { _ = @by_size.put(remnant.size_key(), ()) }
+}
+
 fn Buildup.remove_first(edit self) -> Remnant {
+  claim @lacks(result)
   claim @total == old @total - result.amount and result.amount > 0
   claim @remnants.size == old @remnants.size - 1 and result == (old @remnants).items()[0]
   claim @has_no_new_source(old self)
@@ -88,14 +118,52 @@ fn Buildup.remove_first(edit self) -> Remnant {
 
   first = @remnants.pop(goes_before) else panic("a total above zero has a remnant")
   @total -= first.amount
+  _ = @by_size.remove(first.size_key())
   first
 }
+
+fn index_of(remnants: [Remnant]) -> SortedMap<SizeKey, ()> {
+  claim result.is_valid() and is_index_of(result, remnants)
+
+  var index = SortedMap<SizeKey, ()>()
+  for at, remnant in remnants {
+    invariant index.is_valid() and is_index_of(index, remnants[..at])
+
+    _ = index.put(remnant.size_key(), ())
+  }
+
+  index
+}
+
+fn Remnant.size_key(self) -> SizeKey { (@amount, @source, @listed_at) }
 
 fn goes_before(a: Remnant, b: Remnant) -> Bool {
   (a.lifespan, a.source, a.listed_at) < (b.lifespan, b.source, b.listed_at)
 }
 
 // The claims above are written in terms of these definitions.
+
+spec fn is_index_of(index: SortedMap<SizeKey, ()>, remnants: [Remnant]) -> Bool {
+  every key: SizeKey {
+    index.has(key) == remnants.any(remnant => remnant.size_key() == key)
+  }
+}
+
+spec fn count_with(remnants: [Remnant], source: Int, listed_at: Int) -> Int {
+  remnants.count(remnant => remnant.source == source and remnant.listed_at == listed_at)
+}
+
+// Whether nothing here is from the same deposit as this remnant.
+spec fn Buildup.lacks(self, remnant: Remnant) -> Bool {
+  count_with(@remnants.items(), remnant.source, remnant.listed_at) == 0
+}
+
+// Whether all that's here was left before the deposit at `leaves[listed_at]` of this job.
+pub spec fn Buildup.predates(self, source: Int, listed_at: Int) -> Bool {
+  every remnant in @remnants.items() {
+    remnant.source < source or (remnant.source == source and remnant.listed_at < listed_at)
+  }
+}
 
 pub spec fn Remnant.amount_at(self, later: Int) -> Int {
   if later < @lifespan.gone_by { @amount } else { 0 }
@@ -112,6 +180,9 @@ pub spec fn Buildup.has_source(self, source: Int, later: Int) -> Bool {
     remnant.source == source and later < remnant.lifespan.gone_by
   }
 }
+
+// Whether any of what's here came from the job at `source`, however soon it would fade.
+pub spec fn Buildup.is_left_by(self, source: Int) -> Bool { @has_source(source, -1) }
 
 pub spec fn Buildup.has_no_new_source(self, before: Buildup) -> Bool {
   every source: Int {

@@ -42,6 +42,17 @@ test "a job whose deposit was cleaned away is no longer a source" {
   expect buildup.main_source() == 1
 }
 
+test "after a partial cleaning, the main source follows what's added and what fades" {
+  var buildup = left_by_jobs([(50, 4), (7, 5), (1, 9)])
+  buildup.reduce_to(14)
+  expect buildup.main_source() == 1
+  lifespan = Lifespan { gone_by: 6, tier: 1, end: 6 }
+  buildup.add(Remnant { source: 3, listed_at: 0, lifespan, amount: 8 })
+  expect buildup.main_source() == 3
+  buildup.fade_to(6)
+  expect buildup.main_source() == 2
+}
+
 test "a total can be larger than any one amount" {
   most = Int.max_value()
   var buildup = left_by_jobs([(most, 9), (most, 9), (most, 9)])

@@ -12,9 +12,12 @@ pub fn Line.clean() -> Line { Line { buildups: Map() } }
 
 // Adds what the job at `position` leaves behind.
 pub fn Line.run_job(edit self, position: Size, leaves: [Deposit], times: Timeline) {
+  proved require @predates(position, 0)
+  claim @predates(position + 1, 0)
   claim @has_gained(old self, leaves, times.jobs, position)
 
   for at, deposit in leaves {
+    invariant @predates(position, at)
     invariant @has_gained(old self, leaves[..at], times.jobs, position)
 
     lifespan = times.lifespan(position, deposit.lingers)
@@ -101,6 +104,10 @@ fn job_ref(jobs: [Job], position: Size) -> JobRef { JobRef { position, name: job
 
 pub spec fn Line.buildup(self, residue: Str) -> Buildup { @buildups.get(residue) else Buildup() }
 
+pub spec fn Line.predates(self, source: Int, listed_at: Int) -> Bool {
+  every residue: Text { @buildup(residue).predates(source, listed_at) }
+}
+
 pub spec fn Line.has_gained(
   self,
   before: Line,
@@ -166,6 +173,9 @@ pub spec fn Line.has_conflict(
 pub spec fn Line.follows(self, rules: Rules, jobs: [Job], done: [Gap]) -> Bool {
   every residue: Text {
     @buildup(residue).total == @buildup(residue).amount_at(done.size)
+      and every source: Int {
+        if @buildup(residue).is_left_by(source) { source < done.size }
+      }
       and every later in done.size..jobs.size {
         @buildup(residue).amount_at(later) == carried(rules, jobs, done, residue, later)
           and every source: Int {

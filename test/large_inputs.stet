@@ -1,14 +1,19 @@
 // Plans very large inputs in a built program. Work that grew with the square of a sequence's length
-// would keep this from finishing.
+// would take minutes, where each of these takes a second or two.
 
 import changeover { Deposit, Job, Kind, Rules, Step, plan }
 
 const job_count = 1_000_000
+const time_limit = 60s
 
 data WrongCost { expected: Int, found: i128 }
+data TooSlow { took: Duration }
 
 fn check_cost(rules: Rules, jobs: [Job], expected: Int) {
+  start = Clock.monotonic()
   found = plan(rules, jobs).cost()
+  took = Clock.monotonic() - start
+  if took > time_limit { fail TooSlow { took } }
   if found != expected { fail WrongCost { expected, found } }
 }
 
@@ -45,6 +50,19 @@ fn slow_buildup() {
   check_cost(rules, List.filled(job_count, Job { name: "panel", kind: "sanding", duration: 1h }), 3)
 }
 
+// Each of the later gaps needs a sweep, which leaves the deposits of half a million jobs.
+fn repeated_partial_cleaning() {
+  half = job_count / 2
+  var rules = Rules { residues: ["dust"] }
+  rules.kinds["sanding"] = Kind {
+    leaves: [Deposit { residue: "dust" }],
+    tolerates_others: :up_to(half),
+  }
+
+  rules.steps = [Step { name: "sweep", cost: 1, reduces_to: Map.of_pairs([("dust", half)]) }]
+  check_cost(rules, List.filled(job_count, Job { name: "panel", kind: "sanding" }), half - 1)
+}
+
 // One gap has thousands of conflicts, and each needs a step of its own.
 fn crowded_gap() {
   residues = List.filled_by(2_000, number => "file {number}")
@@ -57,5 +75,6 @@ fn crowded_gap() {
 fn main() {
   many_colors()
   slow_buildup()
+  repeated_partial_cleaning()
   crowded_gap()
 }

@@ -1,5 +1,6 @@
 // Why the planner's answers are right by the definitions in meaning.stet.
 
+import ../buildup { earlier_sources_predate }
 import ../gap { Conflict, Gap, clear, clear_all }
 import ../line { Line }
 import ../meaning {
@@ -97,6 +98,26 @@ proof fn one_step_clears(steps: [Step], positions: [Size], conflict: Conflict) {
   }
 }
 
+pub proof fn cleaned_line_predates_job(
+  rules: Rules,
+  jobs: [Job],
+  done: [Gap],
+  gap: Gap,
+  dirty: Line,
+  cleaned: Line,
+) {
+  require dirty.follows(rules, jobs, done), cleaned.is_cleaned(dirty, rules.steps, gap.positions())
+  claim cleaned.predates(done.size, 0)
+
+  prove every residue: Text { cleaned.buildup(residue).predates(done.size, 0) } by {
+    prove every source: Int {
+      if cleaned.buildup(residue).is_left_by(source) { source < done.size }
+    }
+
+    earlier_sources_predate(cleaned.buildup(residue), done.size)
+  }
+}
+
 pub proof fn line_still_follows(
   rules: Rules,
   jobs: [Job],
@@ -115,7 +136,7 @@ pub proof fn line_still_follows(
     faded.buildup(residue).is_faded(used.buildup(residue), done.size + 1)
   }
 
-  require jobs.size <= Int.max_value()
+  require used.predates(done.size + 1, 0), jobs.size <= Int.max_value()
   claim faded.follows(rules, jobs, done + [gap])
 
   prove every residue: Text {
