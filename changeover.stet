@@ -75,6 +75,7 @@ pub fn plan(rules: Rules, jobs: [Job]) -> Plan fails PlanError {
   var line = Line.clean(), gaps = List<Gap>()
   for position, job in jobs {
     invariant gaps.size == position and line.follows(rules, jobs, gaps)
+    invariant line.follows_by_rank(rules, jobs, gaps)
     invariant every at, gap in gaps { lemmas.is_right(rules, jobs, gaps[..at], gap) }
 
     conflicts = line.conflicts(rules, jobs, position)
@@ -96,6 +97,7 @@ pub fn plan(rules: Rules, jobs: [Job]) -> Plan fails PlanError {
     spec used = line
     line.fade_to(position + 1)
     proof lemmas.line_still_follows(rules, jobs, gaps, gap, dirty, cleaned, used, line)
+    proof lemmas.ranks_still_follow(rules, jobs, gaps, gap, dirty, cleaned, used, line)
     gaps.push(gap)
   }
 

@@ -4,6 +4,7 @@ part lemmas/buildup
 
 import sorted { SortedMap }
 
+import ./rank { Rank }
 import ./rules { Amount }
 import ./timeline { Lifespan }
 
@@ -28,6 +29,7 @@ pub type Buildup {
 
 pub fn Buildup.new() -> Buildup {
   claim result.total == 0 and every later: Int { result.amount_at(later) == 0 }
+  claim every lowest: Rank { result.amount_from(lowest) == 0 }
 
   Buildup { remnants: Heap(), by_size: SortedMap(), total: 0 }
 }
@@ -37,6 +39,10 @@ pub fn Buildup.add(edit self, remnant: Remnant) {
   claim @predates(remnant.source, remnant.listed_at + 1)
   claim every later: Int {
     @has_gained(old self, later, remnant.source, remnant.amount_at(later))
+  }
+
+  claim every lowest: Rank {
+    @amount_from(lowest) == (old self).amount_from(lowest) + remnant.amount_from(lowest)
   }
 
   // A job that left nothing mustn't be named as a source.
@@ -54,6 +60,10 @@ pub fn Buildup.fade_to(edit self, position: Size) {
     // What has been dropped wouldn't have reached any job that's still to run.
     invariant every later: Int {
       later < position or @amount_at(later) == (old self).amount_at(later)
+    }
+
+    invariant every lowest: Rank {
+      lowest.gone_by <= position or @amount_from(lowest) == (old self).amount_from(lowest)
     }
 
     _ = @remove_first()
@@ -75,6 +85,10 @@ pub fn Buildup.reduce_to(edit self, limit: Amount) {
       min(@amount_at(later), limit) == min((old self).amount_at(later), limit)
     }
 
+    invariant every lowest: Rank {
+      min(@amount_from(lowest), limit) == min((old self).amount_from(lowest), limit)
+    }
+
     first = @remove_first()
     if @total < limit { @insert(Remnant { ..first, amount: limit - Int(@total) }) }
   }
@@ -88,8 +102,13 @@ pub fn Buildup.reduce_to(edit self, limit: Amount) {
 pub fn Buildup.main_source(self) -> Size {
   require @total > 0
   claim every later: Int { @amount_at(later) < @total or @has_source(result, later) }
+  claim @is_main_source(result)
 
-  if @by_size.last() is some(entry) { return entry.key.1 }
+  if @by_size.last() is some(entry) {
+    proof greatest_key_is_main_source(self, entry.key)
+    return entry.key.1
+  }
+
   largest = @remnants.unordered().max_by(remnant => remnant.size_key())
   largest?.source else panic("a total above zero has a remnant")
 }
@@ -114,6 +133,14 @@ fn Buildup.remove_first(edit self) -> Remnant {
 
   claim every later: Int {
     later >= result.lifespan.gone_by or @amount_at(later) == @total
+  }
+
+  claim every lowest: Rank {
+    @amount_from(lowest) == (old self).amount_from(lowest) - result.amount_from(lowest)
+  }
+
+  claim every lowest: Rank {
+    if result.rank().is_at_least(lowest) { @amount_from(lowest) == @total }
   }
 
   first = @remnants.pop(goes_before) else panic("a total above zero has a remnant")
@@ -174,7 +201,38 @@ pub spec fn Buildup.amount_at(self, later: Int) -> Int {
   @remnants.items().sum(remnant => remnant.amount_at(later))
 }
 
-// Whether any of that came from the job at `source`.
+pub spec fn Remnant.rank(self) -> Rank { @lifespan.rank(@source, @listed_at) }
+
+pub spec fn Remnant.amount_from(self, lowest: Rank) -> Int {
+  if @rank().is_at_least(lowest) { @amount } else { 0 }
+}
+
+// How much of what's here has this rank or a higher one.
+pub spec fn Buildup.amount_from(self, lowest: Rank) -> Int {
+  @remnants.items().sum(remnant => remnant.amount_from(lowest))
+}
+
+pub spec fn Buildup.amount_of(self, rank: Rank) -> Int {
+  @amount_from(rank) - @amount_from(rank.next())
+}
+
+pub spec fn Buildup.is_largest(self, named: Rank) -> Bool {
+  @amount_of(named) > 0 and every other: Rank {
+    (@amount_of(other), other.source) <= (@amount_of(named), named.source)
+  }
+}
+
+pub spec fn Buildup.is_main_source(self, source: Int) -> Bool {
+  any named in @remnants.items() {
+    named.source == source and named.is_largest_in(@remnants.items())
+  }
+}
+
+spec fn Remnant.is_largest_in(self, remnants: [Remnant]) -> Bool {
+  every other in remnants { (other.amount, other.source) <= (@amount, @source) }
+}
+
+// Whether any of what would linger until `later` came from the job at `source`.
 pub spec fn Buildup.has_source(self, source: Int, later: Int) -> Bool {
   any remnant in @remnants.items() {
     remnant.source == source and later < remnant.lifespan.gone_by
@@ -208,14 +266,23 @@ pub spec fn Buildup.has_gained(
 }
 
 pub spec fn Buildup.is_faded(self, before: Buildup, position: Int) -> Bool {
-  @total == @amount_at(position) and @has_no_new_source(before) and every later: Int {
-    later < position or @amount_at(later) == before.amount_at(later)
-  }
+  @total == @amount_at(position)
+    and @has_no_new_source(before)
+    and every later: Int {
+      later < position or @amount_at(later) == before.amount_at(later)
+    }
+    and every lowest: Rank {
+      lowest.gone_by <= position or @amount_from(lowest) == before.amount_from(lowest)
+    }
 }
 
 pub spec fn Buildup.is_reduced(self, before: Buildup, limit: Int) -> Bool {
-  @has_no_new_source(before) and every later: Int {
-    @amount_at(later) == min(before.amount_at(later), limit)
-      and every source: Int { limit > 0 or not @has_source(source, later) }
-  }
+  @has_no_new_source(before)
+    and every later: Int {
+      @amount_at(later) == min(before.amount_at(later), limit)
+        and every source: Int { limit > 0 or not @has_source(source, later) }
+    }
+    and every lowest: Rank {
+      @amount_from(lowest) == min(before.amount_from(lowest), limit)
+    }
 }

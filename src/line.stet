@@ -2,7 +2,10 @@
 
 import ./buildup { Buildup, Remnant }
 import ./gap { Conflict, Gap, JobRef }
-import ./meaning { after_step, after_steps, carried, is_source, lingering, tolerance }
+import ./meaning {
+  after_step, after_steps, carried, is_source, kept, lingering, ranked_from, tolerance,
+}
+import ./rank { Rank }
 import ./rules { Deposit, Rules, Step }
 import ./timeline { Job, Timeline }
 
@@ -15,10 +18,12 @@ pub fn Line.run_job(edit self, position: Size, leaves: [Deposit], times: Timelin
   proved require @predates(position, 0)
   claim @predates(position + 1, 0)
   claim @has_gained(old self, leaves, times.jobs, position)
+  claim @has_gained_by_rank(old self, leaves, times.jobs, position)
 
   for at, deposit in leaves {
     invariant @predates(position, at)
     invariant @has_gained(old self, leaves[..at], times.jobs, position)
+    invariant @has_gained_by_rank(old self, leaves[..at], times.jobs, position)
 
     lifespan = times.lifespan(position, deposit.lingers)
     edit buildup = @buildups.get_or_insert(deposit.residue, Buildup())
@@ -37,9 +42,11 @@ pub fn Line.fade_to(edit self, position: Size) {
 
 pub fn Line.carry_out(edit self, gap: Gap, steps: [Step]) {
   claim @is_cleaned(old self, steps, gap.positions())
+  claim @is_cleaned_by_rank(old self, steps, gap.positions())
 
   for at, chosen in gap.steps {
     invariant @is_cleaned(old self, steps, gap.positions()[..at])
+    invariant @is_cleaned_by_rank(old self, steps, gap.positions()[..at])
 
     @apply(steps[chosen.position])
   }
@@ -127,6 +134,31 @@ pub spec fn Line.has_gained(
   }
 }
 
+pub spec fn Line.has_gained_by_rank(
+  self,
+  before: Line,
+  leaves: [Deposit],
+  jobs: [Job],
+  position: Int,
+) -> Bool {
+  every residue: Text {
+    every lowest: Rank {
+      @buildup(residue).amount_from(lowest)
+        == before.buildup(residue).amount_from(lowest)
+          + ranked_from(leaves, jobs, position, residue, lowest)
+    }
+  }
+}
+
+pub spec fn Line.is_cleaned_by_rank(self, before: Line, steps: [Step], positions: [Size]) -> Bool {
+  every residue: Text {
+    every lowest: Rank {
+      @buildup(residue).amount_from(lowest)
+        == after_steps(steps, positions, residue, before.buildup(residue).amount_from(lowest))
+    }
+  }
+}
+
 pub spec fn Line.is_cleaned(self, before: Line, steps: [Step], positions: [Size]) -> Bool {
   every residue: Text {
     every later: Int {
@@ -164,6 +196,7 @@ pub spec fn Line.has_conflict(
     and conflict.later_job.position == later
     and (buildup.amount_at(later) < buildup.total
       or buildup.has_source(conflict.earlier_job.position, later))
+    and buildup.is_main_source(conflict.earlier_job.position)
     and tolerance(rules, jobs, later, conflict.residue) == :up_to(conflict.limit)
     and conflict.amount == buildup.total
     and conflict.amount > conflict.limit
@@ -184,5 +217,15 @@ pub spec fn Line.follows(self, rules: Rules, jobs: [Job], done: [Gap]) -> Bool {
             }
           }
       }
+  }
+}
+
+// The same, for how much of each deposit it holds.
+pub spec fn Line.follows_by_rank(self, rules: Rules, jobs: [Job], done: [Gap]) -> Bool {
+  every residue: Text {
+    every lowest: Rank {
+      lowest.gone_by <= done.size
+        or @buildup(residue).amount_from(lowest) == kept(rules, jobs, done, residue, lowest)
+    }
   }
 }

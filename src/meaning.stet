@@ -4,6 +4,7 @@
 // `done` is always the gaps whose jobs have already run, so the next job is `jobs[done.size]`.
 
 import ./gap { Conflict, Gap, JobRef, price_of }
+import ./rank { Rank, rank_of }
 import ./rules { Deposit, Kind, Rules, Step, Tolerance }
 import ./timeline { Job, reaches }
 
@@ -108,6 +109,7 @@ pub spec fn is_real(rules: Rules, jobs: [Job], done: [Gap], conflict: Conflict) 
     and is_named_rightly(jobs, conflict.later_job)
     and conflict.later_job.position == done.size
     and is_source(rules, jobs, done, conflict.earlier_job.position, residue, done.size)
+    and is_main_source(rules, jobs, done, conflict.earlier_job.position, residue)
     and tolerance(rules, jobs, done.size, residue) == :up_to(conflict.limit)
     and conflict.amount == carried(rules, jobs, done, residue, done.size)
     and conflict.amount > conflict.limit
@@ -128,6 +130,63 @@ pub spec fn is_source(
     and every at in source + 1..done.size {
       after_steps(rules.steps, done[at].positions(), residue, 1) > 0
     }
+}
+
+// The job at `source` left the largest deposit that remains, or is the latest of those that tie.
+pub spec fn is_main_source(
+  rules: Rules,
+  jobs: [Job],
+  done: [Gap],
+  source: Int,
+  residue: Str,
+) -> Bool {
+  any named: Rank {
+    named.source == source and is_largest(rules, jobs, done, residue, named)
+  }
+}
+
+pub spec fn is_largest(rules: Rules, jobs: [Job], done: [Gap], residue: Str, named: Rank) -> Bool {
+  most = remaining(rules, jobs, done, residue, named)
+  most > 0 and every other: Rank {
+    (remaining(rules, jobs, done, residue, other), other.source) <= (most, named.source)
+  }
+}
+
+// How much of the deposit with this rank reaches the next job. It's 0 if there's no such deposit.
+pub spec fn remaining(rules: Rules, jobs: [Job], done: [Gap], residue: Str, rank: Rank) -> Int {
+  if rank.gone_by <= done.size { return 0 }
+  kept(rules, jobs, done, residue, rank) - kept(rules, jobs, done, residue, rank.next())
+}
+
+// How much the cleanings have left of the deposits with this rank or a higher one. A cleaning takes
+// the lower ones first, so it treats these as if they were all that's there.
+pub spec fn kept(rules: Rules, jobs: [Job], done: [Gap], residue: Str, lowest: Rank) -> Int {
+  gap = done.last() else return 0
+  latest = done.size - 1
+  older = after_steps(
+    rules.steps,
+    gap.positions(),
+    residue,
+    kept(rules, jobs, done[..latest], residue, lowest),
+  )
+  kind = kind_at(rules, jobs, latest) else return older
+  older + ranked_from(kind.leaves, jobs, latest, residue, lowest)
+}
+
+// How much of a residue one job's deposits have at this rank or a higher one.
+pub spec fn ranked_from(
+  deposits: [Deposit],
+  jobs: [Job],
+  source: Int,
+  residue: Str,
+  lowest: Rank,
+) -> Int {
+  deposit = deposits.last() else return 0
+  at = deposits.size - 1
+  counts =
+    deposit.residue == residue and rank_of(jobs, source, at, deposit.lingers).is_at_least(lowest)
+  ranked_from(deposits[..at], jobs, source, residue, lowest)
+    + if counts { deposit.amount } else { 0 }
 }
 
 // Whether the later job would have too much of the residue, whatever was done in every gap.

@@ -1,5 +1,6 @@
 // A fixed sequence of jobs, and how far along it a deposit reaches.
 
+import ./rank { Rank, rank_of }
 import ./rules { Linger, Span }
 
 // The two times only matter to deposits that linger `for_time`. If they're left out, no time
@@ -48,7 +49,12 @@ pub fn Timeline.new(jobs: [Job]) -> Timeline {
 }
 
 pub fn Timeline.lifespan(self, source: Size, lingers: Linger) -> Lifespan {
+  claim every listed_at: Size {
+    result.rank(source, listed_at) == rank_of(@jobs, source, listed_at, lingers)
+  }
+
   gone_by = @gone_by(source, lingers)
+  proof counts_jobs_reached(@jobs, source, lingers, gone_by, @jobs.size)
   match lingers {
     :for_time(span) => Lifespan { gone_by, tier: 0, end: @ends[source] + span.micros() }
     :for_jobs(count) => Lifespan { gone_by, tier: 1, end: i128(source) + 1 + count }
@@ -60,6 +66,7 @@ pub fn Timeline.lifespan(self, source: Size, lingers: Linger) -> Lifespan {
 // number of jobs if it reaches them all.
 fn Timeline.gone_by(self, source: Size, lingers: Linger) -> Size {
   require source < @jobs.size
+  claim source < result <= @jobs.size
   claim every later in source + 1..@jobs.size {
     (later < result) == reaches(@jobs, source, lingers, later)
   }
@@ -73,6 +80,10 @@ fn Timeline.gone_by(self, source: Size, lingers: Linger) -> Size {
       next + @starts[next..].partition_point(start => start < fades_at)
     }
   }
+}
+
+pub spec fn Lifespan.rank(self, source: Int, listed_at: Int) -> Rank {
+  Rank { gone_by: @gone_by, tier: @tier, end: @end, source, listed_at }
 }
 
 // Whether a deposit from the job at `source` lingers until the start of the one at `later`.
@@ -95,4 +106,17 @@ spec fn are_times_of(jobs: [Job], starts: [i128], ends: [i128]) -> Bool {
     starts[position] == time_taken(jobs[..position]) + job.gap_before.micros()
       and ends[position] == time_taken(jobs[..position + 1])
   }
+}
+
+proof fn counts_jobs_reached(jobs: [Job], source: Int, lingers: Linger, gone_by: Int, end: Int) {
+  require source < gone_by, source < end
+  require every later in source + 1..end {
+    (later < gone_by) == reaches(jobs, source, lingers, later)
+  }
+
+  decreases end - source
+  claim range_list(source + 1, end).count(later => reaches(jobs, source, lingers, later))
+    == min(gone_by, end) - (source + 1)
+
+  if end > source + 1 { counts_jobs_reached(jobs, source, lingers, gone_by, end - 1) }
 }

@@ -1,12 +1,13 @@
 // Why the planner's answers are right by the definitions in meaning.stet.
 
-import ../buildup { earlier_sources_predate }
+import ../buildup { earlier_sources_predate, main_source_has_largest_rank }
 import ../gap { Conflict, Gap, clear, clear_all }
 import ../line { Line }
 import ../meaning {
-  after_steps, carried, is_cheapest, is_enough, is_explained, is_real, is_source, is_tolerated,
-  is_unavoidable, kind_at, left_by, needs_every_step,
+  after_steps, carried, is_cheapest, is_enough, is_explained, is_largest, is_main_source, is_real,
+  is_source, is_tolerated, is_unavoidable, kind_at, left_by, needs_every_step,
 }
+import ../rank { Rank }
 import ../rules { Rules, Step }
 import ../timeline { Job }
 
@@ -33,6 +34,7 @@ pub proof fn conflicts_are_exact(
   conflicts: [Conflict],
 ) {
   require done.size < jobs.size, line.follows(rules, jobs, done)
+  require line.follows_by_rank(rules, jobs, done)
   require every conflict in conflicts { line.has_conflict(rules, jobs, done.size, conflict) }
   require every residue: Text {
     if line.has_too_much(rules, jobs, done.size, residue) {
@@ -41,6 +43,35 @@ pub proof fn conflicts_are_exact(
   }
 
   claim are_exact(rules, jobs, done, conflicts)
+
+  prove every conflict in conflicts {
+    is_main_source(rules, jobs, done, conflict.earlier_job.position, conflict.residue)
+  } by {
+    main_source_is_right(rules, jobs, done, line, conflict.earlier_job.position, conflict.residue)
+  }
+}
+
+proof fn main_source_is_right(
+  rules: Rules,
+  jobs: [Job],
+  done: [Gap],
+  line: Line,
+  source: Int,
+  residue: Text,
+) {
+  spec buildup = line.buildup(residue)
+
+  require line.follows_by_rank(rules, jobs, done)
+  require buildup.is_main_source(source), buildup.total == buildup.amount_at(done.size)
+
+  claim is_main_source(rules, jobs, done, source, residue)
+
+  main_source_has_largest_rank(buildup, source, done.size)
+  prove every named: Rank {
+    if named.gone_by > done.size and buildup.is_largest(named) {
+      is_largest(rules, jobs, done, residue, named)
+    }
+  }
 }
 
 pub proof fn clearing_is_right(
@@ -144,6 +175,27 @@ pub proof fn line_still_follows(
       faded.buildup(residue).amount_at(later) == carried(rules, jobs, done + [gap], residue, later)
     }
   }
+}
+
+pub proof fn ranks_still_follow(
+  rules: Rules,
+  jobs: [Job],
+  done: [Gap],
+  gap: Gap,
+  dirty: Line,
+  cleaned: Line,
+  used: Line,
+  faded: Line,
+) {
+  require dirty.follows_by_rank(rules, jobs, done)
+  require cleaned.is_cleaned_by_rank(dirty, rules.steps, gap.positions())
+  require kind_at(rules, jobs, done.size) is some(kind)
+    and used.has_gained_by_rank(cleaned, kind.leaves, jobs, done.size)
+  require every residue: Text {
+    faded.buildup(residue).is_faded(used.buildup(residue), done.size + 1)
+  }
+
+  claim faded.follows_by_rank(rules, jobs, done + [gap])
 }
 
 pub proof fn stuck_is_unavoidable(rules: Rules, jobs: [Job], done: [Gap], conflict: Conflict) {
