@@ -7,7 +7,8 @@ import ./src/gap
 import ./src/lemmas/plan as lemmas
 import ./src/line { Line }
 import ./src/meaning {
-  is_cheapest, is_enough, is_explained, is_named_rightly, is_unavoidable, needs_every_step,
+  is_cheapest, is_enough, is_explained, is_full_report, is_named_rightly, is_right, is_unavoidable,
+  needs_every_step,
 }
 import ./src/rules
 import ./src/timeline { Timeline }
@@ -70,13 +71,21 @@ pub fn plan(rules: Rules, jobs: [Job]) -> Plan fails PlanError {
     }
   }
 
+  // The jobs before the refused one have a plan, and the report is of what that plan would leave.
+  claim if fails :unremovable(reported) {
+    any done: [Gap] {
+      is_full_report(rules, jobs, done, reported)
+        and every at, gap in done { is_right(rules, jobs, done[..at], gap) }
+    }
+  }
+
   check_input(rules, jobs)
   times = Timeline(jobs)
   var line = Line.clean(), gaps = List<Gap>()
   for position, job in jobs {
     invariant gaps.size == position and line.follows(rules, jobs, gaps)
     invariant line.follows_by_rank(rules, jobs, gaps)
-    invariant every at, gap in gaps { lemmas.is_right(rules, jobs, gaps[..at], gap) }
+    invariant every at, gap in gaps { is_right(rules, jobs, gaps[..at], gap) }
 
     conflicts = line.conflicts(rules, jobs, position)
     proof lemmas.conflicts_are_exact(rules, jobs, gaps, line, conflicts)
@@ -85,6 +94,7 @@ pub fn plan(rules: Rules, jobs: [Job]) -> Plan fails PlanError {
       lemmas.stuck_is_unavoidable(rules, jobs, gaps, conflict)
     }
 
+    proof lemmas.stuck_is_full_report(rules, jobs, gaps, conflicts)
     if not stuck.is_empty() { fail :unremovable(stuck) }
 
     gap = Gap.clearing(conflicts, rules.steps)

@@ -72,6 +72,7 @@ fn Line.apply(edit self, step: Step) {
 
 // Returns what would stop the job at `later` from starting now.
 pub fn Line.conflicts(self, rules: Rules, jobs: [Job], later: Size) -> List<Conflict> {
+  claim result.all_distinct(conflict => conflict.residue)
   claim every conflict in result { @has_conflict(rules, jobs, later, conflict) }
   claim every residue: Text {
     if @has_too_much(rules, jobs, later, residue) {
@@ -82,6 +83,8 @@ pub fn Line.conflicts(self, rules: Rules, jobs: [Job], later: Size) -> List<Conf
   kind = rules.kinds[jobs[later].kind]
   var conflicts = List<Conflict>()
   for residue, buildup in @buildups {
+    invariant conflicts.all_distinct(conflict => conflict.residue)
+    invariant conflicts.all(conflict => not _rest.has(conflict.residue))
     invariant every other: Text {
       if @has_too_much(rules, jobs, later, other) {
         _rest.has(other) or conflicts.any(conflict => conflict.residue == other)

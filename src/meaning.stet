@@ -8,6 +8,13 @@ import ./rank { Rank, rank_of }
 import ./rules { Deposit, Kind, Rules, Step, Tolerance }
 import ./timeline { Job, reaches }
 
+pub spec fn is_right(rules: Rules, jobs: [Job], done: [Gap], gap: Gap) -> Bool {
+  is_enough(rules, jobs, done, gap.positions())
+    and needs_every_step(rules, jobs, done, gap.positions())
+    and is_cheapest(rules, jobs, done, gap.positions())
+    and is_explained(rules, jobs, done, gap)
+}
+
 // Whether the next job could start after the steps at these positions.
 pub spec fn is_enough(rules: Rules, jobs: [Job], done: [Gap], steps: [Size]) -> Bool {
   every residue: Text { is_tolerated(rules, jobs, done, steps, residue) }
@@ -187,6 +194,21 @@ pub spec fn ranked_from(
     deposit.residue == residue and rank_of(jobs, source, at, deposit.lingers).is_at_least(lowest)
   ranked_from(deposits[..at], jobs, source, residue, lowest)
     + if counts { deposit.amount } else { 0 }
+}
+
+// The report has one real conflict for each residue that no steps would clear for the next job, and
+// nothing else.
+pub spec fn is_full_report(rules: Rules, jobs: [Job], done: [Gap], reported: [Conflict]) -> Bool {
+  reported.all(conflict => is_real(rules, jobs, done, conflict))
+    and reported.all_distinct(conflict => conflict.residue)
+    and every residue: Text {
+      reported.any(conflict => conflict.residue == residue)
+        != is_removable(rules, jobs, done, residue)
+    }
+}
+
+pub spec fn is_removable(rules: Rules, jobs: [Job], done: [Gap], residue: Str) -> Bool {
+  any steps: [Size] { is_tolerated(rules, jobs, done, steps, residue) }
 }
 
 // Whether the later job would have too much of the residue, whatever was done in every gap.

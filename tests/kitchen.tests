@@ -92,6 +92,13 @@ test "every unremovable residue of a job is reported, even one that a step reduc
       + "peanut from satay is at 1, and meringue tolerates 0"
 }
 
+test "a refusal is for the first job that can't start, and counts the cleanings before it" {
+  var rules = kitchen()
+  rules.steps.retain(step => step.name != "wash")
+  expect refusal(rules, "chips chips chips salad aioli meringue kipper salad")
+    == "no step removes enough: grease from chips is at 5, and meringue tolerates 0"
+}
+
 test "mistakes in the input are reported before anything is planned" {
   expect plan(kitchen(), jobs_of("kipper salad soup")) fails :unknown_kind(
     JobRef { position: 2, name: "soup" },

@@ -4,26 +4,22 @@ import ../buildup { earlier_sources_predate, main_source_has_largest_rank }
 import ../gap { Conflict, Gap, clear, clear_all }
 import ../line { Line }
 import ../meaning {
-  after_steps, carried, is_cheapest, is_enough, is_explained, is_largest, is_main_source, is_real,
-  is_source, is_tolerated, is_unavoidable, kind_at, left_by, needs_every_step,
+  after_steps, carried, is_cheapest, is_enough, is_explained, is_full_report, is_largest,
+  is_main_source, is_real, is_removable, is_right, is_source, is_tolerated, is_unavoidable, kind_at,
+  left_by, needs_every_step,
 }
 import ../rank { Rank }
 import ../rules { Rules, Step }
 import ../timeline { Job }
 
-pub spec fn is_right(rules: Rules, jobs: [Job], done: [Gap], gap: Gap) -> Bool {
-  is_enough(rules, jobs, done, gap.positions())
-    and needs_every_step(rules, jobs, done, gap.positions())
-    and is_cheapest(rules, jobs, done, gap.positions())
-    and is_explained(rules, jobs, done, gap)
-}
-
 // Each of these conflicts is real, and the next job has no others.
 pub spec fn are_exact(rules: Rules, jobs: [Job], done: [Gap], conflicts: [Conflict]) -> Bool {
-  conflicts.all(conflict => is_real(rules, jobs, done, conflict)) and every residue: Text {
-    is_tolerated(rules, jobs, done, [], residue)
-      or conflicts.any(conflict => conflict.residue == residue)
-  }
+  conflicts.all(conflict => is_real(rules, jobs, done, conflict))
+    and every residue: Text {
+      is_tolerated(rules, jobs, done, [], residue)
+        or conflicts.any(conflict => conflict.residue == residue)
+    }
+    and conflicts.all_distinct(conflict => conflict.residue)
 }
 
 pub proof fn conflicts_are_exact(
@@ -35,6 +31,7 @@ pub proof fn conflicts_are_exact(
 ) {
   require done.size < jobs.size, line.follows(rules, jobs, done)
   require line.follows_by_rank(rules, jobs, done)
+  require conflicts.all_distinct(conflict => conflict.residue)
   require every conflict in conflicts { line.has_conflict(rules, jobs, done.size, conflict) }
   require every residue: Text {
     if line.has_too_much(rules, jobs, done.size, residue) {
@@ -215,6 +212,29 @@ pub proof fn stuck_is_unavoidable(rules: Rules, jobs: [Job], done: [Gap], confli
       after_steps(rules.steps, gap.positions(), conflict.residue, 1) > 0
     } by {
       no_steps_help(rules, gap.positions(), conflict, 1)
+    }
+  }
+}
+
+pub proof fn stuck_is_full_report(rules: Rules, jobs: [Job], done: [Gap], conflicts: [Conflict]) {
+  spec stuck = conflicts.filter(conflict => not conflict.can_be_cleared(rules.steps))
+
+  require are_exact(rules, jobs, done, conflicts)
+
+  claim is_full_report(rules, jobs, done, stuck)
+
+  prove every conflict in conflicts {
+    is_removable(rules, jobs, done, conflict.residue) == conflict.can_be_cleared(rules.steps)
+  } by {
+    prove every steps: [Size] {
+      is_tolerated(rules, jobs, done, steps, conflict.residue)
+        == clear(steps, conflict, rules.steps)
+    } by {
+      one_step_clears(rules.steps, steps, conflict)
+    }
+
+    if rules.steps.find_where(step => conflict.is_cleared_by(step)) is some(position) {
+      prove is_tolerated(rules, jobs, done, [position], conflict.residue)
     }
   }
 }
