@@ -7,8 +7,8 @@ import ./src/gap
 import ./src/lemmas/plan as lemmas
 import ./src/line { Line }
 import ./src/meaning {
-  is_cheapest, is_enough, is_explained, is_full_report, is_named_rightly, is_right, is_unavoidable,
-  needs_every_step,
+  is_cheapest, is_enough, is_explained, is_first_unknown, is_full_report, is_named_rightly,
+  is_right, is_safe, is_unavoidable, is_valid_input, needs_every_step,
 }
 import ./src/rules
 import ./src/timeline { Timeline }
@@ -54,6 +54,15 @@ pub PlanError is Shown {
 // before it.
 pub fn plan(rules: Rules, jobs: [Job]) -> Plan fails PlanError {
   claim terminates
+
+  // No sequence that could be run safely is turned away.
+  claim every safe: [Gap] {
+    if is_valid_input(rules, jobs) and is_safe(rules, jobs, safe) { succeeds }
+  }
+
+  claim (succeeds or fails :unremovable(_)) == is_valid_input(rules, jobs)
+  claim if fails :invalid_rules(mistake) { rules.have_mistake(mistake) }
+  claim if fails :unknown_kind(job, kind) { is_first_unknown(rules, jobs, job, kind) }
   claim if succeeds {
     result.gaps.size == jobs.size and every at, gap in result.gaps {
       is_enough(rules, jobs, result.gaps[..at], gap.positions())
@@ -95,7 +104,10 @@ pub fn plan(rules: Rules, jobs: [Job]) -> Plan fails PlanError {
     }
 
     proof lemmas.stuck_is_full_report(rules, jobs, gaps, conflicts)
-    if not stuck.is_empty() { fail :unremovable(stuck) }
+    if not stuck.is_empty() {
+      proof lemmas.nothing_is_safe(rules, jobs, stuck[0])
+      fail :unremovable(stuck)
+    }
 
     gap = Gap.clearing(conflicts, rules.steps)
     proof lemmas.clearing_is_right(rules, jobs, gaps, conflicts, gap)
@@ -117,6 +129,11 @@ pub fn plan(rules: Rules, jobs: [Job]) -> Plan fails PlanError {
 pub fn Plan.cost(self) -> i128 { @gaps.sum(gap => gap.cost()) }
 
 fn check_input(rules: Rules, jobs: [Job]) fails PlanError {
+  claim succeeds == is_valid_input(rules, jobs)
+  claim never fails :unremovable(_)
+  claim if fails :invalid_rules(mistake) { rules.have_mistake(mistake) }
+  claim if fails :unknown_kind(job, kind) { is_first_unknown(rules, jobs, job, kind) }
+
   rules.validate() catch mistake { fail :invalid_rules(mistake) }
   for position, job in jobs {
     if not rules.kinds.has(job.kind) {

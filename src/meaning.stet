@@ -8,6 +8,24 @@ import ./rank { Rank, rank_of }
 import ./rules { Deposit, Kind, Rules, Step, Tolerance }
 import ./timeline { Job, reaches }
 
+pub spec fn is_valid_input(rules: Rules, jobs: [Job]) -> Bool {
+  rules.are_valid() and jobs.all(job => rules.kinds.has(job.kind))
+}
+
+// The job is the first whose kind the rules don't have.
+pub spec fn is_first_unknown(rules: Rules, jobs: [Job], job: JobRef, kind: Str) -> Bool {
+  is_named_rightly(jobs, job)
+    and jobs[job.position].kind == kind
+    and not rules.kinds.has(kind)
+    and is_valid_input(rules, jobs[..job.position])
+}
+
+// Whether every job could start, with these gaps.
+pub spec fn is_safe(rules: Rules, jobs: [Job], gaps: [Gap]) -> Bool {
+  gaps.size == jobs.size
+    and every at, gap in gaps { is_enough(rules, jobs, gaps[..at], gap.positions()) }
+}
+
 pub spec fn is_right(rules: Rules, jobs: [Job], done: [Gap], gap: Gap) -> Bool {
   is_enough(rules, jobs, done, gap.positions())
     and needs_every_step(rules, jobs, done, gap.positions())

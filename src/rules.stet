@@ -69,16 +69,28 @@ pub fn Kind.tolerance_of(self, residue: Str) -> Tolerance {
 
 // Fails with the first mistake in the rules, if there is one.
 pub fn Rules.validate(self) fails InvalidRules {
+  claim succeeds == @are_valid()
+  claim if fails mistake { @have_mistake(mistake) }
+
   // A limit on a misspelled residue would leave the real one unchecked.
   known = Set.of(@residues)
   for name, kind in @kinds {
+    invariant every other, checked in @kinds { _rest.has(other) or checked.only_names(@residues) }
+
     for residue in kind.leaves.map(deposit => deposit.residue) + kind.tolerates.keys() {
       if not known.has(residue) { fail :unknown_residue_in_kind(name, residue) }
     }
   }
 
   var step_names = Set<Text>()
-  for step in @steps {
+  for at, step in @steps {
+    invariant every name: Text {
+      step_names.has(name) == @steps[..at].any(other => other.name == name)
+    }
+
+    invariant @steps[..at].all_distinct(other => other.name)
+    invariant @steps[..at].all(other => other.only_names(@residues))
+
     for residue, _ in step.reduces_to {
       if not known.has(residue) { fail :unknown_residue_in_step(step.name, residue) }
     }
@@ -86,5 +98,33 @@ pub fn Rules.validate(self) fails InvalidRules {
     // Whoever follows a plan goes by a step's name, and could carry out the wrong one.
     if step_names.has(step.name) { fail :repeated_step(step.name) }
     step_names.add(step.name)
+  }
+}
+
+// The claims above are written in terms of these definitions.
+
+pub spec fn Rules.are_valid(self) -> Bool {
+  @steps.all(step => step.only_names(@residues))
+    and @steps.all_distinct(step => step.name)
+    and every _, kind in @kinds { kind.only_names(@residues) }
+}
+
+pub spec fn Kind.only_names(self, residues: [Text]) -> Bool {
+  @leaves.all(deposit => residues.has(deposit.residue))
+    and every residue, _ in @tolerates { residues.has(residue) }
+}
+
+pub spec fn Step.only_names(self, residues: [Text]) -> Bool {
+  every residue, _ in @reduces_to { residues.has(residue) }
+}
+
+pub spec fn Rules.have_mistake(self, mistake: InvalidRules) -> Bool {
+  match mistake {
+    :unknown_residue_in_kind(name, residue) => not @residues.has(residue)
+      and @kinds.get(name) is some(kind)
+      and (kind.tolerates.has(residue) or kind.leaves.any(deposit => deposit.residue == residue))
+    :unknown_residue_in_step(name, residue) => not @residues.has(residue)
+      and @steps.any(step => step.name == name and step.reduces_to.has(residue))
+    :repeated_step(name) => @steps.count(step => step.name == name) > 1
   }
 }

@@ -5,8 +5,8 @@ import ../gap { Conflict, Gap, clear, clear_all }
 import ../line { Line }
 import ../meaning {
   after_steps, carried, is_cheapest, is_enough, is_explained, is_full_report, is_largest,
-  is_main_source, is_real, is_removable, is_right, is_source, is_tolerated, is_unavoidable, kind_at,
-  left_by, needs_every_step,
+  is_main_source, is_real, is_removable, is_right, is_safe, is_source, is_tolerated, is_unavoidable,
+  kind_at, left_by, needs_every_step,
 }
 import ../rank { Rank }
 import ../rules { Rules, Step }
@@ -213,6 +213,18 @@ pub proof fn stuck_is_unavoidable(rules: Rules, jobs: [Job], done: [Gap], confli
     } by {
       no_steps_help(rules, gap.positions(), conflict, 1)
     }
+  }
+}
+
+pub proof fn nothing_is_safe(rules: Rules, jobs: [Job], conflict: Conflict) {
+  require is_unavoidable(rules, jobs, conflict), conflict.later_job.position < jobs.size
+  claim every gaps: [Gap] { not is_safe(rules, jobs, gaps) }
+
+  later = conflict.later_job.position
+  prove every gaps: [Gap] {
+    if gaps.size == jobs.size { not is_safe(rules, jobs, gaps) }
+  } by {
+    prove not is_tolerated(rules, jobs, gaps[..later], gaps[later].positions(), conflict.residue)
   }
 }
 
