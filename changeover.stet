@@ -8,7 +8,7 @@ import ./src/lemmas/plan as lemmas
 import ./src/line { Line }
 import ./src/meaning {
   is_cheapest, is_enough, is_explained, is_first_unknown, is_full_report, is_named_rightly,
-  is_right, is_safe, is_unavoidable, is_valid_input, needs_every_step,
+  is_right, is_safe, is_unavoidable, is_valid_input, needs_every_step, omits_no_reason,
 }
 import ./src/rules
 import ./src/timeline { Timeline }
@@ -69,6 +69,8 @@ pub fn plan(rules: Rules, jobs: [Job]) -> Plan fails PlanError {
         and needs_every_step(rules, jobs, result.gaps[..at], gap.positions())
         and is_cheapest(rules, jobs, result.gaps[..at], gap.positions())
         and is_explained(rules, jobs, result.gaps[..at], gap)
+        and omits_no_reason(rules, jobs, result.gaps[..at], gap)
+        and gap.is_in_order()
     }
   }
 
@@ -126,7 +128,11 @@ pub fn plan(rules: Rules, jobs: [Job]) -> Plan fails PlanError {
   Plan { gaps }
 }
 
-pub fn Plan.cost(self) -> i128 { @gaps.sum(gap => gap.cost()) }
+pub fn Plan.cost(self) -> i128 {
+  claim result == @gaps.sum(gap => gap.steps.sum(step => step.cost))
+
+  @gaps.sum(gap => gap.cost())
+}
 
 fn check_input(rules: Rules, jobs: [Job]) fails PlanError {
   claim succeeds == is_valid_input(rules, jobs)

@@ -15,9 +15,10 @@ data Cover { steps: List<Size>, weight: i128 }
 pub fn cheapest_cover(costs: [Cost], needs: [Need]) -> List<Size> {
   proved require are_well_formed(needs, costs.size)
   claim covers(result, needs) and result.all(step => step < costs.size)
+  claim result.is_sorted()
   claim every at in 0..result.size { not covers(result.without(at), needs) }
   claim every rival: [Size] {
-    if covers(rival, needs) { cost_of(costs, result) <= cost_of(costs, rival) }
+    if covers(rival, needs) { is_no_worse(costs, result, rival) }
   }
 
   // Each step weighs a little extra, so that even a free one is only taken if it's needed. All the
@@ -187,6 +188,10 @@ pub spec fn covers(steps: [Size], needs: [Need]) -> Bool {
 
 pub spec fn cost_of(costs: [Cost], steps: [Size]) -> Int {
   steps.sum(step => costs.get(step) else 0)
+}
+
+pub spec fn is_no_worse(costs: [Cost], steps: [Size], rival: [Size]) -> Bool {
+  (cost_of(costs, steps), steps.size) <= (cost_of(costs, rival), rival.size)
 }
 
 spec fn weight_of(weights: [i128], steps: [Size]) -> Int {

@@ -50,6 +50,7 @@ pub fn Conflict.can_be_cleared(self, steps: [Step]) -> Bool {
 pub fn Gap.clearing(conflicts: [Conflict], steps: [Step]) -> Gap {
   proved require conflicts.all(conflict => conflict.can_be_cleared(steps))
   claim result.is_best_for(conflicts, steps)
+  claim result.is_in_order() and result.has_every_reason(conflicts, steps)
 
   if conflicts.is_empty() { return Gap { steps: [] } }
 
@@ -66,10 +67,23 @@ pub fn Gap.clearing(conflicts: [Conflict], steps: [Step]) -> Gap {
     needed_step_has_reasons(at, chosen, conflicts, steps)
   }
 
+  prove every at, step in gap.steps {
+    every conflict in conflicts {
+      step.reasons.has(conflict) or clear(chosen.without(at), conflict, steps)
+    }
+  } by {
+    needed_step_has_reasons(at, chosen, conflicts, steps)
+  }
+
   gap
 }
 
-pub fn Gap.cost(self) -> i128 { @steps.sum(step => i128(step.cost)) }
+pub fn Gap.cost(self) -> i128 {
+  claim never panics
+  claim result == @steps.sum(step => step.cost)
+
+  @steps.sum(step => i128(step.cost))
+}
 
 fn steps_that_clear(conflict: Conflict, steps: [Step]) -> Need {
   claim lists_steps_for(result, conflict, steps)
@@ -99,7 +113,7 @@ fn explain(position: Size, chosen: [Size], conflicts: [Conflict], steps: [Step])
 pub spec fn Gap.is_best_for(self, conflicts: [Conflict], steps: [Step]) -> Bool {
   is_cheapest = every rival: [Size] {
     if clear_all(rival, conflicts, steps) {
-      price_of(@positions(), steps) <= price_of(rival, steps)
+      (price_of(@positions(), steps), @positions().size) <= (price_of(rival, steps), rival.size)
     }
   }
 
@@ -110,6 +124,20 @@ pub spec fn Gap.is_best_for(self, conflicts: [Conflict], steps: [Step]) -> Bool 
   }
 
   clear_all(@positions(), conflicts, steps) and is_cheapest and is_explained
+}
+
+// The steps are in the order of the rules, and none is repeated.
+pub spec fn Gap.is_in_order(self) -> Bool {
+  every at in 1..@steps.size { @steps[at - 1].position < @steps[at].position }
+}
+
+// Each step lists all the conflicts that the others don't clear.
+pub spec fn Gap.has_every_reason(self, conflicts: [Conflict], steps: [Step]) -> Bool {
+  every at, chosen in @steps {
+    every conflict in conflicts {
+      chosen.reasons.has(conflict) or clear(@positions().without(at), conflict, steps)
+    }
+  }
 }
 
 pub spec fn Gap.positions(self) -> [Size] { @steps.map(chosen => chosen.position) }

@@ -31,6 +31,8 @@ pub spec fn is_right(rules: Rules, jobs: [Job], done: [Gap], gap: Gap) -> Bool {
     and needs_every_step(rules, jobs, done, gap.positions())
     and is_cheapest(rules, jobs, done, gap.positions())
     and is_explained(rules, jobs, done, gap)
+    and omits_no_reason(rules, jobs, done, gap)
+    and gap.is_in_order()
 }
 
 // Whether the next job could start after the steps at these positions.
@@ -42,10 +44,11 @@ pub spec fn needs_every_step(rules: Rules, jobs: [Job], done: [Gap], steps: [Siz
   every at in 0..steps.size { not is_enough(rules, jobs, done, steps.without(at)) }
 }
 
+// Nothing that would be enough costs less, or costs the same with fewer steps.
 pub spec fn is_cheapest(rules: Rules, jobs: [Job], done: [Gap], steps: [Size]) -> Bool {
   every rival: [Size] {
     if is_enough(rules, jobs, done, rival) {
-      price_of(steps, rules.steps) <= price_of(rival, rules.steps)
+      (price_of(steps, rules.steps), steps.size) <= (price_of(rival, rules.steps), rival.size)
     }
   }
 }
@@ -56,6 +59,16 @@ pub spec fn is_explained(rules: Rules, jobs: [Job], done: [Gap], gap: Gap) -> Bo
     chosen.is_from(rules.steps) and chosen.reasons.size > 0 and every reason in chosen.reasons {
       is_real(rules, jobs, done, reason)
         and not is_tolerated(rules, jobs, done, gap.positions().without(at), reason.residue)
+    }
+  }
+}
+
+// Each step has a reason for every residue that there would be too much of without it.
+pub spec fn omits_no_reason(rules: Rules, jobs: [Job], done: [Gap], gap: Gap) -> Bool {
+  every at, chosen in gap.steps {
+    every residue: Text {
+      is_tolerated(rules, jobs, done, gap.positions().without(at), residue)
+        or chosen.reasons.any(reason => reason.residue == residue)
     }
   }
 }

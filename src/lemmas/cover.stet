@@ -75,15 +75,16 @@ proof fn lightest_is_cheapest(costs: [Cost], weights: [i128], needs: [Need], bes
   require are_weights_for(costs, weights), best.all(step => step < costs.size)
   require are_well_formed(needs, costs.size), none_lighter(weight_of(weights, best), weights, needs)
   claim every rival: [Size] {
-    if covers(rival, needs) { cost_of(costs, best) <= cost_of(costs, rival) }
+    if covers(rival, needs) { is_no_worse(costs, best, rival) }
   }
 
   prove every rival: [Size] {
-    if covers(rival, needs) { cost_of(costs, best) <= cost_of(costs, rival) }
+    if covers(rival, needs) { is_no_worse(costs, best, rival) }
   } by {
     trimmed = without_repeats(costs, rival)
     pigeonhole_in_range(trimmed, step => step, 0, costs.size)
     weight_in_terms_of_cost(costs, weights, trimmed)
+    weight_in_terms_of_cost(costs, weights, best)
     prove covers(trimmed, needs)
   }
 }

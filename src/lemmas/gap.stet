@@ -12,6 +12,10 @@ proof fn needed_step_has_reasons(at: Int, chosen: [Size], conflicts: [Conflict],
   })
 
   claim reasons.size > 0
+  claim every conflict in conflicts {
+    reasons.has(conflict) or clear(chosen.without(at), conflict, steps)
+  }
+
   claim every reason in reasons {
     conflicts.has(reason) and not clear(chosen.without(at), reason, steps)
   }

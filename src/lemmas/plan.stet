@@ -6,7 +6,7 @@ import ../line { Line }
 import ../meaning {
   after_steps, carried, is_cheapest, is_enough, is_explained, is_full_report, is_largest,
   is_main_source, is_real, is_removable, is_right, is_safe, is_source, is_tolerated, is_unavoidable,
-  kind_at, left_by, needs_every_step,
+  kind_at, left_by, needs_every_step, omits_no_reason,
 }
 import ../rank { Rank }
 import ../rules { Rules, Step }
@@ -79,6 +79,7 @@ pub proof fn clearing_is_right(
   gap: Gap,
 ) {
   require are_exact(rules, jobs, done, conflicts), gap.is_best_for(conflicts, rules.steps)
+  require gap.is_in_order(), gap.has_every_reason(conflicts, rules.steps)
   claim is_right(rules, jobs, done, gap)
 
   enough_means_clearing(rules, jobs, done, conflicts, gap.positions())
@@ -92,6 +93,15 @@ pub proof fn clearing_is_right(
     // Without this step, its first reason is a conflict that nothing clears.
     enough_means_clearing(rules, jobs, done, conflicts, gap.positions().without(at))
     prove conflicts.has(chosen.reasons[0])
+  }
+
+  prove every at, chosen in gap.steps {
+    every residue: Text {
+      is_tolerated(rules, jobs, done, gap.positions().without(at), residue)
+        or chosen.reasons.any(reason => reason.residue == residue)
+    }
+  } by {
+    enough_means_clearing(rules, jobs, done, conflicts, gap.positions().without(at))
   }
 }
 
