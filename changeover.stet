@@ -55,6 +55,10 @@ pub PlanError is Shown {
 pub fn plan(rules: Rules, jobs: [Job]) -> Plan fails PlanError {
   claim terminates
 
+  // The search recurses, so a gap with tens of thousands of conflicts could run out of stack. A
+  // SortedMap panics at 2^48 entries, which no memory holds.
+  claim never panics except ["deep recursion", sorted.SortedMap.count_one_more]
+
   // No sequence that could be run safely is turned away.
   claim every safe: [Gap] {
     if is_valid_input(rules, jobs) and is_safe(rules, jobs, safe) { succeeds }
@@ -98,6 +102,7 @@ pub fn plan(rules: Rules, jobs: [Job]) -> Plan fails PlanError {
     invariant line.follows_by_rank(rules, jobs, gaps)
     invariant every at, gap in gaps { is_right(rules, jobs, gaps[..at], gap) }
 
+    proof lemmas.line_predates_job(line, position)
     conflicts = line.conflicts(rules, jobs, position)
     proof lemmas.conflicts_are_exact(rules, jobs, gaps, line, conflicts)
     stuck = conflicts.filter(conflict => not conflict.can_be_cleared(rules.steps))
@@ -116,7 +121,7 @@ pub fn plan(rules: Rules, jobs: [Job]) -> Plan fails PlanError {
     spec dirty = line
     line.carry_out(gap, rules.steps)
     spec cleaned = line
-    proof lemmas.cleaned_line_predates_job(rules, jobs, gaps, gap, dirty, cleaned)
+    proof lemmas.line_predates_job(cleaned, position)
     line.run_job(position, rules.kinds[job.kind].leaves, times)
     spec used = line
     line.fade_to(position + 1)

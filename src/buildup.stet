@@ -23,7 +23,7 @@ pub type Buildup {
   claim @total == @remnants.items().sum(remnant => remnant.amount)
   claim @remnants.items().all(remnant => remnant.amount > 0)
   claim is_heap(@remnants.items(), goes_before)
-  claim every key: SizeKey { count_with(@remnants.items(), key.1, key.2) <= 1 }
+  claim are_distinct(@remnants.items())
   claim @by_size.is_valid()
   claim @by_size.is_empty() or is_index_of(@by_size, @remnants.items())
 
@@ -117,12 +117,14 @@ fn Buildup.insert(edit self, remnant: Remnant) {
   proved require remnant.amount > 0 and @lacks(remnant)
   claim is_permutation(@remnants.items(), (old @remnants).items() + [remnant])
 
+  proof sum_bounds(@remnants.items(), other => other.amount, 0, Int.max_value())
   @remnants.push(remnant, goes_before)
   @total += remnant.amount
   if not @by_size.is_empty() { _ = @by_size.put(remnant.size_key(), ()) }
 }
 
 fn Buildup.remove_first(edit self) -> Remnant {
+  proved require @remnants.size > 0
   claim @lacks(result)
   claim @total == old @total - result.amount and result.amount > 0
   claim @remnants.size == old @remnants.size - 1 and result == (old @remnants).items()[0]
@@ -174,6 +176,11 @@ spec fn is_index_of(index: SortedMap<SizeKey, ()>, remnants: [Remnant]) -> Bool 
   every key: SizeKey {
     index.has(key) == remnants.any(remnant => remnant.size_key() == key)
   }
+}
+
+// No deposit has two remnants.
+spec fn are_distinct(remnants: [Remnant]) -> Bool {
+  every key: SizeKey { count_with(remnants, key.1, key.2) <= 1 }
 }
 
 spec fn count_with(remnants: [Remnant], source: Int, listed_at: Int) -> Int {
@@ -239,8 +246,12 @@ pub spec fn Buildup.has_source(self, source: Int, later: Int) -> Bool {
   }
 }
 
-// Whether any of what's here came from the job at `source`, however soon it would fade.
-pub spec fn Buildup.is_left_by(self, source: Int) -> Bool { @has_source(source, -1) }
+// Whether all that's here came from jobs before this one. Every remnant lingers until -1.
+pub spec fn Buildup.is_from_before(self, position: Int) -> Bool {
+  every source: Int {
+    if @has_source(source, -1) { source < position }
+  }
+}
 
 pub spec fn Buildup.has_no_new_source(self, before: Buildup) -> Bool {
   every source: Int {

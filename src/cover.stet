@@ -3,7 +3,7 @@
 
 part lemmas/cover
 
-import ./rules { Cost }
+import ./rules { Cost, max_steps }
 
 // The positions of some steps, any one of which would be enough.
 pub type Need = List<Size>
@@ -13,7 +13,8 @@ data Cover { steps: List<Size>, weight: i128 }
 // Returns the steps' positions in ascending order. Of the covers that cost the least, it's one with
 // the fewest steps.
 pub fn cheapest_cover(costs: [Cost], needs: [Need]) -> List<Size> {
-  proved require are_well_formed(needs, costs.size)
+  proved require are_well_formed(needs, costs.size), costs.size <= max_steps
+  claim never panics except ["deep recursion"]
   claim covers(result, needs) and result.all(step => step < costs.size)
   claim result.is_sorted()
   claim every at in 0..result.size { not covers(result.without(at), needs) }
@@ -24,6 +25,8 @@ pub fn cheapest_cover(costs: [Cost], needs: [Need]) -> List<Size> {
   // Each step weighs a little extra, so that even a free one is only taken if it's needed. All the
   // extras together weigh less than one unit of cost.
   weights = costs.map(cost => i128(cost) * (costs.size + 1) + 1)
+  proof total_weight_fits(costs, weights)
+  proof all_steps_cover(weights, needs)
   cover = lightest_under(weights.sum() + 1, weights, needs)
     else panic("all the steps together meet every need")
 
@@ -35,8 +38,10 @@ pub fn cheapest_cover(costs: [Cost], needs: [Need]) -> List<Size> {
 // allow(deep-input): each call has fewer steps than its caller, so the rules limit the depth.
 fn lightest_under(budget: i128, weights: [i128], needs: [Need]) -> Cover? {
   proved require are_well_formed(needs, weights.size), weights.all(weight => weight >= 0)
+  proved require weights.sum() < i128.max_value()
   decreases total_size(needs)
   claim terminates
+  claim never panics except ["deep recursion"]
   claim if result is some(cover) {
     covers(cover.steps, needs)
       and cover.steps.all(step => step < weights.size)
@@ -81,7 +86,7 @@ fn lightest_under(budget: i128, weights: [i128], needs: [Need]) -> Cover? {
   best
 }
 
-fn Cover.joined(self, other: Cover) -> Cover {
+inline fn Cover.joined(self, other: Cover) -> Cover {
   Cover { steps: @steps + other.steps, weight: @weight + other.weight }
 }
 
@@ -89,12 +94,15 @@ fn Cover.joined(self, other: Cover) -> Cover {
 // steps can still pay out of their weights, and a cover has to pay for every need at least once.
 fn lower_bound(weights: [i128], needs: [Need]) -> i128 {
   proved require are_well_formed(needs, weights.size), weights.all(weight => weight >= 0)
+  proved require weights.sum() < i128.max_value()
+  claim never panics
   claim result >= 0 and none_lighter(result, weights, needs)
 
   var unspent = copy weights, bound: i128 = 0
 
   // Needs with few steps go first, since they leave the most for the others.
   for need in needs.sorted_by(need => need.size) {
+    invariant unspent.size == weights.size and bound + unspent.sum() <= weights.sum()
     invariant every rival: [Size] {
       if covers(rival, needs) {
         bound + weight_of(unspent, rival) <= weight_of(weights, rival)
@@ -112,10 +120,12 @@ fn charge(edit unspent: [i128], need: Need) -> i128 {
   proved require is_well_formed(need, unspent.size), unspent.all(weight => weight >= 0)
   claim result >= 0 and unspent.all(weight => weight >= 0)
   claim is_charged(old unspent, unspent, need, result)
+  claim result + unspent.sum() <= (old unspent).sum()
 
   var price = unspent[need[0]]
   for step in need { price = min(price, unspent[step]) }
   for step in need { unspent[step] -= price }
+  proof charge_is_paid(old unspent, unspent, need, price)
   price
 }
 
@@ -153,11 +163,17 @@ fn link(need: Need, edit is_linked: [Bool]) {
 
 // Returns the step that meets the most needs. A tie goes to the lightest, and then to the first.
 fn most_useful_step(weights: [i128], needs: [Need]) -> Size {
+  proved require are_well_formed(needs, weights.size), needs.size > 0
+  claim never panics
   claim needs.any(need => need.has(result))
 
   var needs_met = List.filled(weights.size, 0), best = needs[0][0]
-  for need in needs {
-    for step in need {
+  for done, need in needs {
+    invariant needs_met.all(count => 0 <= count <= done)
+
+    for at, step in need {
+      invariant every other, count in needs_met { 0 <= count <= done + Int(need[..at].has(other)) }
+
       needs_met[step] += 1
       if (-needs_met[step], weights[step], step) < (-needs_met[best], weights[best], best) {
         best = step

@@ -3,7 +3,7 @@
 part lemmas/gap
 
 import ./cover { Need, cheapest_cover, covers, is_well_formed }
-import ./rules { Amount, Cost, Step }
+import ./rules { Amount, Cost, Step, max_steps }
 
 // The steps are in the same order as in the rules.
 pub data Gap { steps: List<ChosenStep> }
@@ -49,6 +49,8 @@ pub fn Conflict.can_be_cleared(self, steps: [Step]) -> Bool {
 // Picks the cheapest steps that clear all the conflicts.
 pub fn Gap.clearing(conflicts: [Conflict], steps: [Step]) -> Gap {
   proved require conflicts.all(conflict => conflict.can_be_cleared(steps))
+  proved require steps.size <= max_steps
+  claim never panics except ["deep recursion"]
   claim result.is_best_for(conflicts, steps)
   claim result.is_in_order() and result.has_every_reason(conflicts, steps)
 
@@ -98,6 +100,8 @@ fn steps_that_clear(conflict: Conflict, steps: [Step]) -> Need {
 }
 
 fn explain(position: Size, chosen: [Size], conflicts: [Conflict], steps: [Step]) -> ChosenStep {
+  proved require position < steps.size, chosen.all(other => other < steps.size)
+
   reasons = conflicts.filter(conflict => {
     conflict.is_cleared_by(steps[position])
       and chosen.all(other => other == position or not conflict.is_cleared_by(steps[other]))

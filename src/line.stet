@@ -15,7 +15,7 @@ pub fn Line.clean() -> Line { Line { buildups: Map() } }
 
 // Adds what the job at `position` leaves behind.
 pub fn Line.run_job(edit self, position: Size, leaves: [Deposit], times: Timeline) {
-  proved require @predates(position, 0)
+  proved require position < times.jobs.size, @predates(position, 0)
   claim @predates(position + 1, 0)
   claim @has_gained(old self, leaves, times.jobs, position)
   claim @has_gained_by_rank(old self, leaves, times.jobs, position)
@@ -41,6 +41,7 @@ pub fn Line.fade_to(edit self, position: Size) {
 }
 
 pub fn Line.carry_out(edit self, gap: Gap, steps: [Step]) {
+  proved require gap.steps.all(chosen => chosen.position < steps.size)
   claim @is_cleaned(old self, steps, gap.positions())
   claim @is_cleaned_by_rank(old self, steps, gap.positions())
 
@@ -72,6 +73,7 @@ fn Line.apply(edit self, step: Step) {
 
 // Returns what would stop the job at `later` from starting now.
 pub fn Line.conflicts(self, rules: Rules, jobs: [Job], later: Size) -> List<Conflict> {
+  proved require later < jobs.size, rules.kinds.has(jobs[later].kind), @predates(later, 0)
   claim result.all_distinct(conflict => conflict.residue)
   claim every conflict in result { @has_conflict(rules, jobs, later, conflict) }
   claim every residue: Text {
@@ -209,9 +211,7 @@ pub spec fn Line.has_conflict(
 pub spec fn Line.follows(self, rules: Rules, jobs: [Job], done: [Gap]) -> Bool {
   every residue: Text {
     @buildup(residue).total == @buildup(residue).amount_at(done.size)
-      and every source: Int {
-        if @buildup(residue).is_left_by(source) { source < done.size }
-      }
+      and @buildup(residue).is_from_before(done.size)
       and every later in done.size..jobs.size {
         @buildup(residue).amount_at(later) == carried(rules, jobs, done, residue, later)
           and every source: Int {

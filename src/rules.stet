@@ -7,6 +7,9 @@ pub type Amount = Int where it >= 0
 // The price of a step, in any unit that all the steps share, such as cents or minutes of labor.
 pub type Cost = Int where it >= 0
 
+// The most names that a Set holds. With no more steps than this, the search's sums fit in an i128.
+pub const max_steps = (1 << 32) - 1
+
 pub type JobCount = Int where it >= 0
 pub type Span = Duration where it >= 0s
 
@@ -70,6 +73,7 @@ pub fn Kind.tolerance_of(self, residue: Str) -> Tolerance {
 // Fails with the first mistake in the rules, if there is one.
 pub fn Rules.validate(self) fails InvalidRules {
   claim succeeds == @are_valid()
+  claim if succeeds { @steps.size <= max_steps }
   claim if fails mistake { @have_mistake(mistake) }
 
   // A limit on a misspelled residue would leave the real one unchecked.
@@ -88,6 +92,7 @@ pub fn Rules.validate(self) fails InvalidRules {
       step_names.has(name) == @steps[..at].any(other => other.name == name)
     }
 
+    invariant step_names.size == at
     invariant @steps[..at].all_distinct(other => other.name)
     invariant @steps[..at].all(other => other.only_names(@residues))
 

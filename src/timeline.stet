@@ -31,6 +31,7 @@ Lifespan is Ordered
 // When each job starts and ends, in microseconds. These aren't Durations, whose sums are clamped.
 pub type Timeline { pub readonly jobs: [Job], starts: List<i128>, ends: List<i128> }
   claim are_times_of(@jobs, @starts, @ends)
+  claim @ends.all(end => 0 <= end < 1 << 120)
 
 pub fn Timeline.new(jobs: [Job]) -> Timeline {
   claim result.jobs == jobs
@@ -38,6 +39,8 @@ pub fn Timeline.new(jobs: [Job]) -> Timeline {
   var starts = List<i128>(), ends = List<i128>(), now: i128 = 0
   for position, job in jobs {
     invariant are_times_of(jobs[..position], starts, ends) and now == time_taken(jobs[..position])
+
+    invariant 0 <= now <= position * (1 << 64) and ends.all(end => 0 <= end < 1 << 120)
 
     now += job.gap_before.micros()
     starts.push(now)
@@ -49,6 +52,7 @@ pub fn Timeline.new(jobs: [Job]) -> Timeline {
 }
 
 pub fn Timeline.lifespan(self, source: Size, lingers: Linger) -> Lifespan {
+  require source < @jobs.size
   claim every listed_at: Size {
     result.rank(source, listed_at) == rank_of(@jobs, source, listed_at, lingers)
   }

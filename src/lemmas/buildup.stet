@@ -3,13 +3,10 @@
 part of buildup
 
 pub proof fn earlier_sources_predate(buildup: Buildup, position: Int) {
-  require every source: Int {
-    if buildup.is_left_by(source) { source < position }
-  }
-
+  require buildup.is_from_before(position)
   claim buildup.predates(position, 0)
 
-  prove every remnant in buildup.remnants.items() { buildup.is_left_by(remnant.source) }
+  prove every remnant in buildup.remnants.items() { buildup.has_source(remnant.source, -1) }
 }
 
 proof fn greatest_key_is_main_source(buildup: Buildup, greatest: SizeKey) {

@@ -113,3 +113,39 @@ spec fn without_repeats(costs: [Cost], steps: [Size]) -> [Size] {
   before = without_repeats(costs, steps[..steps.size - 1])
   if last >= costs.size or before.has(last) { before } else { before + [last] }
 }
+
+// These show that the search's sums don't overflow, and that it always finds a cover.
+
+proof fn total_weight_fits(costs: [Cost], weights: [i128]) {
+  require are_weights_for(costs, weights), costs.size <= max_steps
+  claim 0 <= weights.sum() < i128.max_value()
+
+  heaviest = Int.max_value() * (max_steps + 1) + 1
+  prove every weight in weights { 0 <= weight <= heaviest }
+  sum_bounds(weights, weight => weight, 0, heaviest)
+  prove weights.sum() <= weights.size * heaviest
+}
+
+proof fn all_steps_cover(weights: [i128], needs: [Need]) {
+  require are_well_formed(needs, weights.size), weights.size <= max_steps
+  claim not none_lighter(weights.sum() + 1, weights, needs)
+
+  all = first_steps(weights, weights.size)
+  prove every need in needs { all.has(need[0]) and need.has(need[0]) }
+  prove covers(all, needs)
+}
+
+spec fn first_steps(weights: [i128], count: Int) -> [Size] {
+  require 0 <= count <= weights.size <= max_steps
+  claim weight_of(weights, result) == weights[..count].sum()
+  claim every step: Size { result.has(step) == (step < count) }
+
+  if count == 0 { [] } else { first_steps(weights, count - 1) + [Size(count - 1)] }
+}
+
+proof fn charge_is_paid(before: [i128], after: [i128], need: [Size], price: Int) {
+  require is_charged(before, after, need, price), is_well_formed(need, before.size), price >= 0
+  claim price + after.sum() <= before.sum()
+
+  prove after.without(need[0]).sum() <= before.without(need[0]).sum()
+}

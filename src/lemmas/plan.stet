@@ -136,23 +136,12 @@ proof fn one_step_clears(steps: [Step], positions: [Size], conflict: Conflict) {
   }
 }
 
-pub proof fn cleaned_line_predates_job(
-  rules: Rules,
-  jobs: [Job],
-  done: [Gap],
-  gap: Gap,
-  dirty: Line,
-  cleaned: Line,
-) {
-  require dirty.follows(rules, jobs, done), cleaned.is_cleaned(dirty, rules.steps, gap.positions())
-  claim cleaned.predates(done.size, 0)
+pub proof fn line_predates_job(line: Line, position: Int) {
+  require every residue: Text { line.buildup(residue).is_from_before(position) }
+  claim line.predates(position, 0)
 
-  prove every residue: Text { cleaned.buildup(residue).predates(done.size, 0) } by {
-    prove every source: Int {
-      if cleaned.buildup(residue).is_left_by(source) { source < done.size }
-    }
-
-    earlier_sources_predate(cleaned.buildup(residue), done.size)
+  prove every residue: Text { line.buildup(residue).predates(position, 0) } by {
+    earlier_sources_predate(line.buildup(residue), position)
   }
 }
 
