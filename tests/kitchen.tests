@@ -108,3 +108,21 @@ test "mistakes in the input are reported before anything is planned" {
   expect refusal(Rules { ..kitchen(), residues: [] }, "")
     == "the kind satay names an unknown residue, peanut"
 }
+
+test "a mistake in a step is reported by the step's name" {
+  var rules = kitchen()
+  rules.steps.push(Step { name: "wipe", cost: 1, reduces_to: Map() })
+  expect refusal(rules, "") == "there's more than one step named wipe"
+  rules.steps[1].reduces_to["onion"] = 0
+  expect refusal(rules, "") == "the step rinse names an unknown residue, onion"
+}
+
+test "amounts and costs stay exact when they add up to more than an Int holds" {
+  most = Int.max_value()
+  var rules = kitchen()
+  rules.kinds["chips"] = leaving(Deposit { residue: "grease", amount: most })
+  for edit step in rules.steps { step.cost = most }
+  result = plan(rules, jobs_of("chips chips aioli meringue satay salad"))
+  expect result.gaps[3].steps[1].reasons[0].amount == i128(most) * 2
+  expect result.cost() == i128(most) * 3
+}

@@ -4,7 +4,7 @@
 import random { Rng }
 
 import changeover {
-  Amount, Conflict, Cost, Deposit, Job, Kind, Linger, Rules, Step, Tolerance, plan,
+  Amount, Conflict, Cost, Deposit, Gap, Job, Kind, Linger, Rules, Step, Tolerance, plan,
 }
 
 const residues: List<Text> = ["red", "oil", "dust"]
@@ -207,4 +207,39 @@ test "plans and refusals agree with the model" {
 
   // The random rules have to lead to both outcomes.
   expect cleaned_count > 1_000 and refused_count > 500
+}
+
+fn Model.mixes_jobs_and_time(self, residue: Str) -> Bool {
+  deposits = @rules.kinds.values()
+    .flat_map(kind => kind.leaves)
+    .filter(deposit => deposit.residue == residue)
+  deposits.any(deposit => deposit.lingers is :for_jobs(_))
+    and deposits.any(deposit => deposit.lingers is :for_time(_))
+}
+
+// Plans the first `count` jobs. Whether a number of jobs outlasts a time depends on the jobs after
+// those, so this hides the source of a residue that has both.
+fn Model.settled_gaps(self, count: Int) -> List<Gap> {
+  var gaps = plan(@rules, @jobs[..count]).gaps
+  for edit gap in gaps {
+    for edit step in gap.steps {
+      for edit reason in step.reasons {
+        if @mixes_jobs_and_time(reason.residue) { reason.earlier_job = reason.later_job }
+      }
+    }
+  }
+
+  gaps
+}
+
+test "jobs that are added at the end don't change the gaps before them" {
+  var rng = random.new(2), compared_count = 0
+  for _ in 0..1_000 {
+    model = random_model(edit rng)
+    whole = model.settled_gaps(model.jobs.size) catch :unremovable(_) { continue }
+    for count in 0..model.jobs.size { expect model.settled_gaps(count) == whole[..count] }
+    compared_count += whole.count(gap => gap.steps.size > 0)
+  }
+
+  expect compared_count > 300
 }
