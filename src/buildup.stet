@@ -155,11 +155,7 @@ fn index_of(remnants: [Remnant]) -> SortedMap<SizeKey, ()> {
   claim result.is_valid() and is_index_of(result, remnants)
 
   var index = SortedMap<SizeKey, ()>()
-  for at, remnant in remnants {
-    invariant index.is_valid() and is_index_of(index, remnants[..at])
-
-    _ = index.put(remnant.size_key(), ())
-  }
+  for remnant in remnants { _ = index.put(remnant.size_key(), ()) }
 
   index
 }

@@ -169,8 +169,6 @@ fn most_useful_step(weights: [i128], needs: [Need]) -> Size {
 
   var needs_met = List.filled(weights.size, 0), best = needs[0][0]
   for done, need in needs {
-    invariant needs_met.all(count => 0 <= count <= done)
-
     for at, step in need {
       invariant every other, count in needs_met { 0 <= count <= done + Int(need[..at].has(other)) }
 

@@ -73,8 +73,6 @@ pub fn Gap.clearing(conflicts: [Conflict], steps: [Step]) -> Gap {
     every conflict in conflicts {
       step.reasons.has(conflict) or clear(chosen.without(at), conflict, steps)
     }
-  } by {
-    needed_step_has_reasons(at, chosen, conflicts, steps)
   }
 
   gap

@@ -18,14 +18,8 @@ proof fn greatest_key_is_main_source(buildup: Buildup, greatest: SizeKey) {
   claim buildup.is_main_source(greatest.1)
 
   remnants = buildup.remnants.items()
-  prove is_index_of(buildup.by_size, remnants)
   prove every remnant in remnants { remnant.size_key() <= greatest } by {
     prove buildup.by_size.has(remnant.size_key())
-  }
-
-  prove remnants.any(remnant => remnant.size_key() == greatest)
-  if remnants.first_where(remnant => remnant.size_key() == greatest) is some(named) {
-    prove named.is_largest_in(remnants)
   }
 }
 
@@ -39,16 +33,12 @@ pub proof fn main_source_has_largest_rank(buildup: Buildup, source: Int, later: 
   named = remnants.first_where(
     remnant => remnant.source == source and remnant.is_largest_in(remnants)
   ) else return
-  prove named.lifespan.gone_by > later
   rank_has_one_remnant(buildup, named.rank())
-  prove buildup.amount_of(named.rank()) == named.amount
   prove every other: Rank {
     (buildup.amount_of(other), other.source) <= (Int(named.amount), source)
   } by {
     rank_has_one_remnant(buildup, other)
   }
-
-  prove buildup.is_largest(named.rank())
 }
 
 proof fn rank_has_one_remnant(buildup: Buildup, rank: Rank) {

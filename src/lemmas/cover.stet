@@ -84,7 +84,6 @@ proof fn lightest_is_cheapest(costs: [Cost], weights: [i128], needs: [Need], bes
     trimmed = without_repeats(costs, rival)
     pigeonhole_in_range(trimmed, step => step, 0, costs.size)
     weight_in_terms_of_cost(costs, weights, trimmed)
-    weight_in_terms_of_cost(costs, weights, best)
     prove covers(trimmed, needs)
   }
 }
@@ -121,9 +120,7 @@ proof fn total_weight_fits(costs: [Cost], weights: [i128]) {
   claim 0 <= weights.sum() < i128.max_value()
 
   heaviest = Int.max_value() * (max_steps + 1) + 1
-  prove every weight in weights { 0 <= weight <= heaviest }
   sum_bounds(weights, weight => weight, 0, heaviest)
-  prove weights.sum() <= weights.size * heaviest
 }
 
 proof fn all_steps_cover(weights: [i128], needs: [Need]) {
@@ -146,6 +143,4 @@ spec fn first_steps(weights: [i128], count: Int) -> [Size] {
 proof fn charge_is_paid(before: [i128], after: [i128], need: [Size], price: Int) {
   require is_charged(before, after, need, price), is_well_formed(need, before.size), price >= 0
   claim price + after.sum() <= before.sum()
-
-  prove after.without(need[0]).sum() <= before.without(need[0]).sum()
 }
