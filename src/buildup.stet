@@ -16,7 +16,7 @@ type SizeKey = (Amount, Size, Size)
 
 pub type Buildup {
   remnants: Heap<Remnant>,
-  // Empty until a partial cleaning, and from then on an index of all the remnants.
+  // An index of all the remnants, from a partial cleaning until none is left. Otherwise it's empty.
   by_size: SortedMap<SizeKey, ()>,
   pub readonly total: i128,
 }

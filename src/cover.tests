@@ -77,3 +77,25 @@ test "needs that only share one broad step are solved apart" {
   costs[180] = 120
   expect cheapest_cover(costs, needs) == [180]
 }
+
+// The claims would all hold with a bound of 0, and the search would then take far too long.
+test "the lower bound charges for each need that its steps can still pay for" {
+  expect lower_bound([3, 4, 9], [[0, 2], [1, 2]]) == 7
+  expect lower_bound([3, 4, 6], [[0, 2], [1, 2]]) == 6
+  expect lower_bound([5, 5], [[0, 1], [0], [1]]) == 10
+}
+
+test "a search that only the lower bound can cut short finishes" {
+  // Each of 20 needs has a step of its own, and each pair of them shares a step that costs more
+  // than their two.
+  var costs = List.filled(20, Cost(1)), needs: List<Need> = List.filled_by(20, step => [Size(step)])
+  for second in 0..20 {
+    for first in 0..second {
+      needs[first].push(costs.size)
+      needs[second].push(costs.size)
+      costs.push(3)
+    }
+  }
+
+  expect cheapest_cover(costs, needs) == List.filled_by(20, step => Size(step))
+}
