@@ -13,6 +13,7 @@
 3. No cheaper choice of steps would have been enough for that gap.
 4. Every step names the earlier job and the later job that made it necessary.
 5. A residue that can't be removed is reported with its source, and one that can is never reported so.
+6. Valid input that could be run safely gets a plan.
 
 ## Other rules
 - The line is clean before the first job, and nothing is cleaned after the last.

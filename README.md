@@ -61,23 +61,35 @@ Otherwise `plan` fails with a `PlanError`, which prints as a sentence:
 
 Gaps are settled in order. Each is as cheap as it can be after the ones before it, which isn't always the cheapest for the whole sequence.
 
-A million jobs take about a second. The search in a gap is exact, and at worst exponential in the conflicts that the gap has at once. With randomly overlapping steps, 50 conflicts and 50 steps take a millisecond or two, and 100 of each can take ten seconds.
+A million jobs take a second or two with up to 50 residues and steps, even when hundreds of thousands of deposits are on the line. Each job looks at every residue that has been left so far, and each conflict at every step. The search in a gap is exact, and at worst exponential in the conflicts that the gap has at once. With randomly overlapping steps, 50 conflicts and 50 steps take a millisecond or two, and 100 of each can take ten seconds. Unrelated conflicts in one gap take time and memory with the square of their number: 2,000 take a quarter of a second and 100 MB, and 8,000 take 4 seconds and 1.6 GB.
 
 ## What's proved
 
-These hold for all rules and sequences, by the definitions in src/meaning.stet.
+These hold for all rules and sequences, by the definitions in src/meaning.stet and those that it imports.
+
+**Of a plan:**
 - No job starts with more of a residue than it tolerates, however far back the source was.
 - No chosen step could be dropped from its gap and still leave the next job acceptable.
-- No cheaper choice of steps would have been enough for a gap, given the gaps before it.
-- Every step has a reason that the gap's other steps don't clear. It names the next job, and an earlier job whose deposit of that residue still lingers, with no complete removal of the residue in between.
-- A residue that's reported as unremovable comes with such an earlier job, and no choice of steps, in that gap or any before it, would have been enough.
-- Planning never loops forever.
+- No cheaper choice of steps would have been enough for a gap, given the gaps before it, and nor would fewer steps at the same cost.
+- Every step has reasons, which are for exactly the residues that there would be too much of without it.
+- A gap's steps are in the order of the rules, and each `cost()` is the sum of the steps' costs.
+
+**Of a refusal:**
+- Valid input gets a plan if any choice of steps would let every job start.
+- Input is refused as mistaken exactly when it names an unknown residue or kind, or has two steps with one name. The mistake that's reported is really there.
+- For a residue that's reported as unremovable, no choice of steps, in that gap or any before it, would have been enough.
+- That report is for the first job that can't start. It lists each of that job's unremovable residues once, as they'd be after a cheapest plan for the jobs before it.
+
+**Of a conflict,** in either:
+- It has the later job, that job's limit, and the amount that would be there.
+- Its earlier job left the largest deposit that still remains after the cleanings so far, or is the latest of those that tie. NOTES.md says which deposits a partial cleaning leaves.
+
+**Of every call:** `plan` ends, and doesn't panic unless it runs out of memory or stack. The search recurses, so a gap with tens of thousands of conflicts or steps could do either.
 
 ## What's only tested
 
-- That invalid rules and unknown kinds are refused, and valid input isn't.
-- Which job is named when several left the residue, and that a step lists all of its reasons, and a refusal all of its conflicts.
-- That a tie in cost goes to fewer steps, the order of a gap's steps, the totals from `cost()`, and the messages.
-- That `plan` doesn't panic. Some of its indexes and sums are checked at run time.
-
-The tests also compare plans for random rules with a slow model that tries every set of steps.
+- That the definitions say what's meant. Worked examples check that, and so does a slow model, which tries every set of steps and follows each unit of a residue, on random rules.
+- Which steps are chosen when they tie in both cost and number, and that a refusal assumes the same choices as the plan for the jobs before it.
+- That adding jobs at the end changes no earlier gap's steps or amounts.
+- That a step lists no reason twice, and the messages.
+- Speed, by a script with a million jobs. The times and sizes above were measured by hand.
