@@ -1,6 +1,6 @@
 // Which job is named when several left a residue, through the package's public interface.
 
-import changeover { Amount, Deposit, Job, Kind, Linger, Rules, Step, plan }
+import changeover { Amount, Conflict, Deposit, Job, JobRef, Kind, Linger, Rules, Step, plan }
 
 fn dust(amount: Amount, lingers: Linger = :until_removed) -> Deposit {
   Deposit { residue: "dust", amount, lingers }
@@ -71,4 +71,25 @@ test "of one job's deposits, the one that's listed last is the latest" {
 
 test "the largest deposit is named, and not the largest total" {
   expect named_after_wipe([dust(4)], [dust(3), dust(3)], 0) == "a"
+}
+
+test "a job whose deposit fades in stages is named ahead of one that made no difference" {
+  var rules = Rules { residues: ["dust"] }
+  rules.kinds["drilling"] = Kind { leaves: [dust(11)], tolerates_others: :unlimited }
+  rules.kinds["sanding"] = Kind {
+    leaves: List.filled_by(10, stage => dust(10, :for_jobs(stage + 1))),
+    tolerates_others: :unlimited,
+  }
+
+  rules.kinds["varnish"] = Kind { tolerates_others: :up_to(20) }
+  jobs = "drilling sanding varnish".words().map(kind => Job { name: kind, kind })
+  expect plan(rules, jobs) fails :unremovable([
+    Conflict { earlier_job: JobRef { position: 1, .. }, .. },
+  ])
+
+  // The sweep is needed without the drilling, and isn't without the sanding.
+  rules.steps = [Step { name: "sweep", cost: 1, reduces_to: Map.of_pairs([("dust", 0)]) }]
+  expect plan(rules, [jobs[1], jobs[2]]).cost() == 1
+  expect plan(rules, [jobs[0], jobs[2]]).cost() == 0
+  expect plan(rules, jobs).gaps[2].steps[0].reasons[0].earlier_job.name == "sanding"
 }
