@@ -148,6 +148,7 @@ pub spec fn is_real(rules: Rules, jobs: [Job], done: [Gap], conflict: Conflict) 
     and conflict.later_job.position == done.size
     and is_source(rules, jobs, done, conflict.earlier_job.position, residue, done.size)
     and is_main_source(rules, jobs, done, conflict.earlier_job.position, residue)
+    and is_to_blame(rules, jobs, done, conflict)
     and tolerance(rules, jobs, done.size, residue) == :up_to(conflict.limit)
     and conflict.amount == carried(rules, jobs, done, residue, done.size)
     and conflict.amount > conflict.limit
@@ -188,6 +189,37 @@ pub spec fn is_largest(rules: Rules, jobs: [Job], done: [Gap], residue: Str, nam
   most > 0 and every other: Rank {
     (remaining(rules, jobs, done, residue, other), other.source) <= (most, named.source)
   }
+}
+
+// If any job's share would be too much by itself, so would the named job's. And if the rest would
+// be tolerated without any one job's share, it would be without the named job's.
+pub spec fn is_to_blame(rules: Rules, jobs: [Job], done: [Gap], conflict: Conflict) -> Bool {
+  named = share(rules, jobs, done, conflict.residue, conflict.earlier_job.position)
+  excess = conflict.amount - conflict.limit
+  every other in 0..done.size {
+    theirs = share(rules, jobs, done, conflict.residue, other)
+    (theirs <= conflict.limit or named > conflict.limit) and (theirs < excess or named >= excess)
+  }
+}
+
+// How much of all that the job at `source` left of a residue reaches the next job.
+pub spec fn share(rules: Rules, jobs: [Job], done: [Gap], residue: Str, source: Int) -> Int {
+  kind = kind_at(rules, jobs, source) else return 0
+  remaining_of(rules, jobs, done, residue, source, kind.leaves)
+}
+
+pub spec fn remaining_of(
+  rules: Rules,
+  jobs: [Job],
+  done: [Gap],
+  residue: Str,
+  source: Int,
+  deposits: [Deposit],
+) -> Int {
+  deposit = deposits.last() else return 0
+  at = deposits.size - 1
+  remaining_of(rules, jobs, done, residue, source, deposits[..at])
+    + remaining(rules, jobs, done, residue, rank_of(jobs, source, at, deposit.lingers))
 }
 
 // How much of the deposit with this rank reaches the next job. It's 0 if there's no such deposit.

@@ -243,3 +243,46 @@ test "jobs that are added at the end don't change the gaps before them" {
 
   expect compared_count > 300
 }
+
+// The same rules, with each deposit listed in parts of random sizes.
+fn in_parts(take rules: Rules, edit rng: Rng) -> Rules {
+  for _, edit kind in rules.kinds {
+    var parts = List<Deposit>()
+    for deposit in kind.leaves {
+      var left = deposit.amount
+      while left > 0 {
+        amount = 1 + rng.below(left)
+        parts.push(Deposit { ..deposit, amount })
+        left -= amount
+      }
+    }
+
+    kind.leaves = parts
+  }
+
+  rules
+}
+
+// All the conflicts that a plan or a refusal gives. They're sorted, since no order of residues is
+// promised.
+fn conflicts_of(rules: Rules, jobs: [Job]) -> List<Conflict> {
+  conflicts = plan(rules, jobs).gaps
+      .flat_map(gap => gap.steps)
+      .flat_map(step => step.reasons) catch :unremovable(reported) {
+    reported
+  }
+
+  conflicts.sorted_by(conflict => conflict.residue[..])
+}
+
+test "listing a deposit in parts changes no conflict" {
+  var rng = random.new(3), compared_count = 0
+  for _ in 0..1_000 {
+    model = random_model(edit rng)
+    whole = conflicts_of(model.rules, model.jobs)
+    expect conflicts_of(in_parts(model.rules, edit rng), model.jobs) == whole
+    compared_count += whole.size
+  }
+
+  expect compared_count > 1_000
+}
