@@ -82,7 +82,8 @@ These hold for all rules and sequences, by the definitions in src/meaning.stet a
 
 **Of a conflict,** in either:
 - It has the later job, that job's limit, and the amount that would be there.
-- Its earlier job left the largest deposit that still remains after the cleanings so far, or is the latest of those that tie. NOTES.md says which deposits a partial cleaning leaves.
+- Its earlier job has the largest share of what remains after the cleanings so far, or is the latest of those that tie. NOTES.md says which deposits a partial cleaning leaves.
+- If any job's share would be too much by itself, so would the named job's. If the rest would be tolerated without any one job's share, it would be without the named job's.
 
 **Of every call:** `plan` ends, and doesn't panic unless it runs out of memory or stack. The search recurses, so a gap with tens of thousands of conflicts or steps could do either.
 
@@ -91,5 +92,6 @@ These hold for all rules and sequences, by the definitions in src/meaning.stet a
 - That the definitions say what's meant. Worked examples check that, and so does a slow model, which tries every set of steps and follows each unit of a residue, on random rules.
 - Which steps are chosen when they tie in both cost and number, and that a refusal assumes the same choices as the plan for the jobs before it.
 - That adding jobs at the end changes no earlier gap's steps or amounts.
+- That listing a deposit in parts changes no conflict.
 - That a step lists no reason twice, and the messages.
 - Speed, by a script with a million jobs. The times and sizes above were measured by hand.

@@ -102,7 +102,6 @@ pub fn plan(rules: Rules, jobs: [Job]) -> Plan fails PlanError {
     invariant line.follows_by_rank(rules, jobs, gaps)
     invariant every at, gap in gaps { is_right(rules, jobs, gaps[..at], gap) }
 
-    proof lemmas.line_predates_job(line, position)
     conflicts = line.conflicts(rules, jobs, position)
     proof lemmas.conflicts_are_exact(rules, jobs, gaps, line, conflicts)
     stuck = conflicts.filter(conflict => not conflict.can_be_cleared(rules.steps))
@@ -121,7 +120,6 @@ pub fn plan(rules: Rules, jobs: [Job]) -> Plan fails PlanError {
     spec dirty = line
     line.carry_out(gap, rules.steps)
     spec cleaned = line
-    proof lemmas.line_predates_job(cleaned, position)
     line.run_job(position, rules.kinds[job.kind].leaves, times)
     spec used = line
     line.fade_to(position + 1)

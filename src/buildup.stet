@@ -2,41 +2,28 @@
 
 part lemmas/buildup
 
-import sorted { SortedMap }
-
 import ./rank { Rank }
 import ./rules { Amount }
+import ./shares { Shares }
 import ./timeline { Lifespan }
 
 // What remains of the deposit at `leaves[listed_at]` of the job at `source`.
 pub data Remnant { source: Size, listed_at: Size, lifespan: Lifespan, amount: Amount }
 
-// A remnant's amount, source and place in its list. The greatest is the one that a conflict names.
-type SizeKey = (Amount, Size, Size)
-
-pub type Buildup {
-  remnants: Heap<Remnant>,
-  // An index of all the remnants, from a partial cleaning until none is left. Otherwise it's empty.
-  by_size: SortedMap<SizeKey, ()>,
-  pub readonly total: i128,
-}
+pub type Buildup { remnants: Heap<Remnant>, shares: Shares, pub readonly total: i128 }
   claim @total == @remnants.items().sum(remnant => remnant.amount)
   claim @remnants.items().all(remnant => remnant.amount > 0)
   claim is_heap(@remnants.items(), goes_before)
-  claim are_distinct(@remnants.items())
-  claim @by_size.is_valid()
-  claim @by_size.is_empty() or is_index_of(@by_size, @remnants.items())
+  claim are_shares_of(@shares, @remnants.items())
 
 pub fn Buildup.new() -> Buildup {
   claim result.total == 0 and every later: Int { result.amount_at(later) == 0 }
   claim every lowest: Rank { result.amount_from(lowest) == 0 }
 
-  Buildup { remnants: Heap(), by_size: SortedMap(), total: 0 }
+  Buildup { remnants: Heap(), shares: Shares(), total: 0 }
 }
 
 pub fn Buildup.add(edit self, remnant: Remnant) {
-  proved require @predates(remnant.source, remnant.listed_at)
-  claim @predates(remnant.source, remnant.listed_at + 1)
   claim every later: Int {
     @has_gained(old self, later, remnant.source, remnant.amount_at(later))
   }
@@ -92,40 +79,31 @@ pub fn Buildup.reduce_to(edit self, limit: Amount) {
     first = @remove_first()
     if @total < limit { @insert(Remnant { ..first, amount: limit - Int(@total) }) }
   }
-
-  // What survives one cleaning may survive many, and scanning it for each conflict would take
-  // quadratic time. Until then, one scan is cheaper than keeping an index.
-  if @total > 0 and @by_size.is_empty() { @by_size = index_of(@remnants.unordered()) }
 }
 
-// Returns the job that left the largest remnant, or the latest of those that tie.
+// Returns the job whose remnants add up to the most, or the latest of those that tie.
 pub fn Buildup.main_source(self) -> Size {
   require @total > 0
   claim every later: Int { @amount_at(later) < @total or @has_source(result, later) }
-  claim @is_main_source(result)
+  claim @is_main_source(result) and @has_source(result, -1)
 
-  if @by_size.last() is some(entry) {
-    proof greatest_key_is_main_source(self, entry.key)
-    return entry.key.1
-  }
-
-  largest = @remnants.unordered().max_by(remnant => remnant.size_key())
-  largest?.source else panic("a total above zero has a remnant")
+  prove @shares.amount_of(@remnants.items()[0].source) > 0
+  @shares.largest() else panic("a total above zero has a remnant")
 }
 
 fn Buildup.insert(edit self, remnant: Remnant) {
-  proved require remnant.amount > 0 and @lacks(remnant)
+  proved require remnant.amount > 0
   claim is_permutation(@remnants.items(), (old @remnants).items() + [remnant])
 
   proof sum_bounds(@remnants.items(), other => other.amount, 0, Int.max_value())
+  prove @share(remnant.source) <= @total
   @remnants.push(remnant, goes_before)
   @total += remnant.amount
-  if not @by_size.is_empty() { _ = @by_size.put(remnant.size_key(), ()) }
+  @shares.adjust(remnant.source, remnant.amount)
 }
 
 fn Buildup.remove_first(edit self) -> Remnant {
   proved require @remnants.size > 0
-  claim @lacks(result)
   claim @total == old @total - result.amount and result.amount > 0
   claim @remnants.size == old @remnants.size - 1 and result == (old @remnants).items()[0]
   claim @has_no_new_source(old self)
@@ -147,20 +125,9 @@ fn Buildup.remove_first(edit self) -> Remnant {
 
   first = @remnants.pop(goes_before) else panic("a total above zero has a remnant")
   @total -= first.amount
-  _ = @by_size.remove(first.size_key())
+  @shares.adjust(first.source, -first.amount)
   first
 }
-
-fn index_of(remnants: [Remnant]) -> SortedMap<SizeKey, ()> {
-  claim result.is_valid() and is_index_of(result, remnants)
-
-  var index = SortedMap<SizeKey, ()>()
-  for remnant in remnants { _ = index.put(remnant.size_key(), ()) }
-
-  index
-}
-
-fn Remnant.size_key(self) -> SizeKey { (@amount, @source, @listed_at) }
 
 fn goes_before(a: Remnant, b: Remnant) -> Bool {
   (a.lifespan, a.source, a.listed_at) < (b.lifespan, b.source, b.listed_at)
@@ -168,31 +135,12 @@ fn goes_before(a: Remnant, b: Remnant) -> Bool {
 
 // The claims above are written in terms of these definitions.
 
-spec fn is_index_of(index: SortedMap<SizeKey, ()>, remnants: [Remnant]) -> Bool {
-  every key: SizeKey {
-    index.has(key) == remnants.any(remnant => remnant.size_key() == key)
-  }
+spec fn are_shares_of(shares: Shares, remnants: [Remnant]) -> Bool {
+  every source: Size { shares.amount_of(source) == share_in(remnants, source) }
 }
 
-// No deposit has two remnants.
-spec fn are_distinct(remnants: [Remnant]) -> Bool {
-  every key: SizeKey { count_with(remnants, key.1, key.2) <= 1 }
-}
-
-spec fn count_with(remnants: [Remnant], source: Int, listed_at: Int) -> Int {
-  remnants.count(remnant => remnant.source == source and remnant.listed_at == listed_at)
-}
-
-// Whether nothing here is from the same deposit as this remnant.
-spec fn Buildup.lacks(self, remnant: Remnant) -> Bool {
-  count_with(@remnants.items(), remnant.source, remnant.listed_at) == 0
-}
-
-// Whether all that's here was left before the deposit at `leaves[listed_at]` of this job.
-pub spec fn Buildup.predates(self, source: Int, listed_at: Int) -> Bool {
-  every remnant in @remnants.items() {
-    remnant.source < source or (remnant.source == source and remnant.listed_at < listed_at)
-  }
+spec fn share_in(remnants: [Remnant], source: Int) -> Int {
+  remnants.sum(remnant => if remnant.source == source { remnant.amount } else { 0 })
 }
 
 pub spec fn Remnant.amount_at(self, later: Int) -> Int {
@@ -219,20 +167,11 @@ pub spec fn Buildup.amount_of(self, rank: Rank) -> Int {
   @amount_from(rank) - @amount_from(rank.next())
 }
 
-pub spec fn Buildup.is_largest(self, named: Rank) -> Bool {
-  @amount_of(named) > 0 and every other: Rank {
-    (@amount_of(other), other.source) <= (@amount_of(named), named.source)
-  }
-}
+pub spec fn Buildup.share(self, source: Int) -> Int { share_in(@remnants.items(), source) }
 
 pub spec fn Buildup.is_main_source(self, source: Int) -> Bool {
-  any named in @remnants.items() {
-    named.source == source and named.is_largest_in(@remnants.items())
-  }
-}
-
-spec fn Remnant.is_largest_in(self, remnants: [Remnant]) -> Bool {
-  every other in remnants { (other.amount, other.source) <= (@amount, @source) }
+  @share(source) > 0
+    and every other: Size { (@share(other), Int(other)) <= (@share(source), source) }
 }
 
 // Whether any of what would linger until `later` came from the job at `source`.

@@ -15,13 +15,13 @@ pub fn Line.clean() -> Line { Line { buildups: Map() } }
 
 // Adds what the job at `position` leaves behind.
 pub fn Line.run_job(edit self, position: Size, leaves: [Deposit], times: Timeline) {
-  proved require position < times.jobs.size, @predates(position, 0)
-  claim @predates(position + 1, 0)
+  proved require position < times.jobs.size, @is_from_before(position)
+  claim @is_from_before(position + 1)
   claim @has_gained(old self, leaves, times.jobs, position)
   claim @has_gained_by_rank(old self, leaves, times.jobs, position)
 
   for at, deposit in leaves {
-    invariant @predates(position, at)
+    invariant @is_from_before(position + 1)
     invariant @has_gained(old self, leaves[..at], times.jobs, position)
     invariant @has_gained_by_rank(old self, leaves[..at], times.jobs, position)
 
@@ -73,7 +73,7 @@ fn Line.apply(edit self, step: Step) {
 
 // Returns what would stop the job at `later` from starting now.
 pub fn Line.conflicts(self, rules: Rules, jobs: [Job], later: Size) -> List<Conflict> {
-  proved require later < jobs.size, rules.kinds.has(jobs[later].kind), @predates(later, 0)
+  proved require later < jobs.size, rules.kinds.has(jobs[later].kind), @is_from_before(later)
   claim result.all_distinct(conflict => conflict.residue)
   claim every conflict in result { @has_conflict(rules, jobs, later, conflict) }
   claim every residue: Text {
@@ -116,8 +116,8 @@ fn job_ref(jobs: [Job], position: Size) -> JobRef { JobRef { position, name: job
 
 pub spec fn Line.buildup(self, residue: Str) -> Buildup { @buildups.get(residue) else Buildup() }
 
-pub spec fn Line.predates(self, source: Int, listed_at: Int) -> Bool {
-  every residue: Text { @buildup(residue).predates(source, listed_at) }
+pub spec fn Line.is_from_before(self, position: Int) -> Bool {
+  every residue: Text { @buildup(residue).is_from_before(position) }
 }
 
 pub spec fn Line.has_gained(

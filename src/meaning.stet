@@ -171,7 +171,7 @@ pub spec fn is_source(
     }
 }
 
-// The job at `source` left the largest deposit that remains, or is the latest of those that tie.
+// The job at `source` has the largest share of what remains, or is the latest of those that tie.
 pub spec fn is_main_source(
   rules: Rules,
   jobs: [Job],
@@ -179,15 +179,9 @@ pub spec fn is_main_source(
   source: Int,
   residue: Str,
 ) -> Bool {
-  any named: Rank {
-    named.source == source and is_largest(rules, jobs, done, residue, named)
-  }
-}
-
-pub spec fn is_largest(rules: Rules, jobs: [Job], done: [Gap], residue: Str, named: Rank) -> Bool {
-  most = remaining(rules, jobs, done, residue, named)
-  most > 0 and every other: Rank {
-    (remaining(rules, jobs, done, residue, other), other.source) <= (most, named.source)
+  most = share(rules, jobs, done, residue, source)
+  most > 0 and every other in 0..done.size {
+    (share(rules, jobs, done, residue, other), other) <= (most, source)
   }
 }
 

@@ -47,8 +47,8 @@ fn Model.amount(self, residue: Str) -> Int {
   amount
 }
 
-// One unit of the deposit at `leaves[part]` of the job at `source`.
-data Grain { source: Int, part: Int, lingers: Linger }
+// One unit of a deposit from the job at `source`.
+data Grain { source: Int, lingers: Linger }
 
 // Greater for a grain that would linger longer.
 fn Model.lifespan(self, grain: Grain) -> (Int, Int, Int) {
@@ -61,22 +61,24 @@ fn Model.lifespan(self, grain: Grain) -> (Int, Int, Int) {
   }
 }
 
-// Follows each grain of a residue, and returns the job whose deposit has the most of them left.
+// Follows each grain of a residue, and returns the job that has the most of them left.
 fn Model.main_source(self, residue: Str) -> Int? {
   var grains = List<Grain>()
   for source, steps in @done {
     grains.sort_by(grain => @lifespan(grain))
     grains.remove_range(0, grains.size - cleaned(grains.size, residue, steps))
-    for part, deposit in @rules.kinds[@jobs[source].kind].leaves {
+    for deposit in @rules.kinds[@jobs[source].kind].leaves {
       if deposit.residue == residue {
-        grains.grow_by(deposit.amount, Grain { source, part, lingers: deposit.lingers })
+        grains.grow_by(deposit.amount, Grain { source, lingers: deposit.lingers })
       }
     }
 
     grains.retain(grain => @reaches(grain.source, grain.lingers, source + 1))
   }
 
-  grains.max_by(grain => (grains.count(other => other == grain), grain.source))?.source
+  grains.max_by(
+    grain => (grains.count(other => other.source == grain.source), grain.source)
+  )?.source
 }
 
 fn Model.tolerance(self, residue: Str) -> Tolerance {

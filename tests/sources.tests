@@ -63,14 +63,14 @@ test "a number of jobs outlasts a time, unless the time reaches a later job" {
   expect named_after_wipe(a, b, 2) == "b"
 }
 
-test "of one job's deposits, the one that's listed last is the latest" {
-  // The wipe takes 2 from a's first deposit.
+test "the order of one job's deposits makes no difference" {
+  // The wipe takes 2 of a's 8.
   expect named_after_wipe([dust(3), dust(5)], [dust(4)], 0) == "a"
-  expect named_after_wipe([dust(5), dust(3)], [dust(4)], 0) == "b"
+  expect named_after_wipe([dust(5), dust(3)], [dust(4)], 0) == "a"
 }
 
-test "the largest deposit is named, and not the largest total" {
-  expect named_after_wipe([dust(4)], [dust(3), dust(3)], 0) == "a"
+test "the largest total is named, and not the largest deposit" {
+  expect named_after_wipe([dust(4)], [dust(3), dust(3)], 0) == "b"
 }
 
 test "a job whose deposit fades in stages is named ahead of one that made no difference" {

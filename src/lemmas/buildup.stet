@@ -2,61 +2,51 @@
 
 part of buildup
 
-pub proof fn earlier_sources_predate(buildup: Buildup, position: Int) {
-  require buildup.is_from_before(position)
-  claim buildup.predates(position, 0)
-
-  prove every remnant in buildup.remnants.items() { buildup.has_source(remnant.source, -1) }
+// The share of the first `count` deposits that a job lists.
+pub spec fn Buildup.share_of_first(self, source: Int, count: Int) -> Int {
+  @remnants.items().sum(remnant => {
+    if remnant.source == source and remnant.listed_at < count { remnant.amount } else { 0 }
+  })
 }
 
-proof fn greatest_key_is_main_source(buildup: Buildup, greatest: SizeKey) {
-  require buildup.by_size.has(greatest)
-  require every key: SizeKey {
-    if buildup.by_size.has(key) { key <= greatest }
+pub proof fn share_gains_deposit(buildup: Buildup, rank: Rank) {
+  require every other: Rank {
+    if other.source == rank.source and other.listed_at == rank.listed_at {
+      other == rank or buildup.amount_of(other) == 0
+    }
   }
 
-  claim buildup.is_main_source(greatest.1)
+  claim buildup.share_of_first(rank.source, rank.listed_at + 1)
+    == buildup.share_of_first(rank.source, rank.listed_at) + buildup.amount_of(rank)
 
-  remnants = buildup.remnants.items()
-  prove every remnant in remnants { remnant.size_key() <= greatest } by {
-    prove buildup.by_size.has(remnant.size_key())
-  }
+  remnants_count_at_their_ranks(buildup)
+  prove buildup.amount_of(rank) == amount_ranked(buildup.remnants.items(), rank)
 }
 
-pub proof fn main_source_has_largest_rank(buildup: Buildup, source: Int, later: Int) {
-  require buildup.is_main_source(source), buildup.total == buildup.amount_at(later)
-  claim any named: Rank {
-    named.source == source and named.gone_by > later and buildup.is_largest(named)
+pub proof fn share_is_whole(buildup: Buildup, source: Int, count: Int) {
+  require every rank: Rank {
+    if rank.source == source and rank.listed_at >= count { buildup.amount_of(rank) == 0 }
   }
 
-  remnants = buildup.remnants.items()
-  named = remnants.first_where(
-    remnant => remnant.source == source and remnant.is_largest_in(remnants)
-  ) else return
-  rank_has_one_remnant(buildup, named.rank())
-  prove every other: Rank {
-    (buildup.amount_of(other), other.source) <= (Int(named.amount), source)
-  } by {
-    rank_has_one_remnant(buildup, other)
-  }
+  claim buildup.share(source) == buildup.share_of_first(source, count)
+
+  remnants_count_at_their_ranks(buildup)
 }
 
-proof fn rank_has_one_remnant(buildup: Buildup, rank: Rank) {
+pub proof fn faded_rank_is_empty(buildup: Buildup, rank: Rank, later: Int) {
+  require buildup.total == buildup.amount_at(later)
+  claim rank.gone_by > later or buildup.amount_of(rank) == 0
+
+  prove buildup.remnants.items().all(remnant => later < remnant.lifespan.gone_by)
+  prove buildup.amount_of(rank) == amount_ranked(buildup.remnants.items(), rank)
+}
+
+proof fn remnants_count_at_their_ranks(buildup: Buildup) {
   spec remnants = buildup.remnants.items()
-  claim every remnant in remnants {
-    if remnant.rank() == rank { buildup.amount_of(rank) == remnant.amount }
-  }
+  claim every remnant in remnants { buildup.amount_of(remnant.rank()) > 0 }
 
-  claim buildup.amount_of(rank) == 0 or remnants.any(remnant => remnant.rank() == rank)
-
-  prove buildup.amount_of(rank) == amount_ranked(remnants, rank)
-  prove every at, remnant in remnants {
-    if remnant.rank() == rank { amount_ranked(remnants, rank) == remnant.amount }
-  } by {
-    key = remnant.size_key()
-    prove count_with(remnants, key.1, key.2) <= 1
-    prove count_with(remnants.without(at), key.1, key.2) == 0
-    prove amount_ranked(remnants.without(at), rank) == 0
+  prove every remnant in remnants { buildup.amount_of(remnant.rank()) > 0 } by {
+    prove buildup.amount_of(remnant.rank()) == amount_ranked(remnants, remnant.rank())
   }
 }
 

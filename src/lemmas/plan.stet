@@ -1,14 +1,13 @@
 // Why the planner's answers are right by the definitions in meaning.stet.
 
-import ../buildup { earlier_sources_predate, main_source_has_largest_rank }
+import ./shares { share_is_right }
 import ../gap { Conflict, Gap, clear, clear_all }
 import ../line { Line }
 import ../meaning {
-  after_steps, carried, is_cheapest, is_enough, is_explained, is_full_report, is_largest,
-  is_main_source, is_real, is_removable, is_right, is_safe, is_source, is_tolerated, is_unavoidable,
-  kind_at, left_by, needs_every_step, omits_no_reason,
+  after_steps, carried, is_cheapest, is_enough, is_explained, is_full_report, is_main_source,
+  is_real, is_removable, is_right, is_safe, is_source, is_to_blame, is_tolerated, is_unavoidable,
+  kind_at, left_by, needs_every_step, omits_no_reason, share,
 }
-import ../rank { Rank }
 import ../rules { Rules, Step }
 import ../timeline { Job }
 
@@ -43,8 +42,9 @@ pub proof fn conflicts_are_exact(
 
   prove every conflict in conflicts {
     is_main_source(rules, jobs, done, conflict.earlier_job.position, conflict.residue)
+      and is_to_blame(rules, jobs, done, conflict)
   } by {
-    main_source_is_right(rules, jobs, done, line, conflict.earlier_job.position, conflict.residue)
+    main_source_is_right(rules, jobs, done, line, conflict)
   }
 }
 
@@ -53,21 +53,23 @@ proof fn main_source_is_right(
   jobs: [Job],
   done: [Gap],
   line: Line,
-  source: Int,
-  residue: Text,
+  conflict: Conflict,
 ) {
+  spec residue = conflict.residue
+  spec source = conflict.earlier_job.position
   spec buildup = line.buildup(residue)
 
-  require line.follows_by_rank(rules, jobs, done)
+  require line.follows_by_rank(rules, jobs, done), done.size < jobs.size
   require buildup.is_main_source(source), buildup.total == buildup.amount_at(done.size)
 
   claim is_main_source(rules, jobs, done, source, residue)
+  claim is_to_blame(rules, jobs, done, conflict)
 
-  main_source_has_largest_rank(buildup, source, done.size)
-  prove every named: Rank {
-    if named.gone_by > done.size and buildup.is_largest(named) {
-      is_largest(rules, jobs, done, residue, named)
-    }
+  share_is_right(rules, jobs, done, line, residue, source)
+  prove every other in 0..done.size {
+    buildup.share(other) == share(rules, jobs, done, residue, other)
+  } by {
+    share_is_right(rules, jobs, done, line, residue, other)
   }
 }
 
@@ -136,15 +138,6 @@ proof fn one_step_clears(steps: [Step], positions: [Size], conflict: Conflict) {
   }
 }
 
-pub proof fn line_predates_job(line: Line, position: Int) {
-  require every residue: Text { line.buildup(residue).is_from_before(position) }
-  claim line.predates(position, 0)
-
-  prove every residue: Text { line.buildup(residue).predates(position, 0) } by {
-    earlier_sources_predate(line.buildup(residue), position)
-  }
-}
-
 pub proof fn line_still_follows(
   rules: Rules,
   jobs: [Job],
@@ -163,7 +156,7 @@ pub proof fn line_still_follows(
     faded.buildup(residue).is_faded(used.buildup(residue), done.size + 1)
   }
 
-  require used.predates(done.size + 1, 0), jobs.size <= Int.max_value()
+  require used.is_from_before(done.size + 1), jobs.size <= Int.max_value()
   claim faded.follows(rules, jobs, done + [gap])
 
   prove every residue: Text {
