@@ -1,6 +1,8 @@
 // Plans very large inputs in a built program. Work that grew with the square of a sequence's length
 // would take minutes, where each of these takes a second or two.
 
+import tasks
+
 import changeover { Deposit, Job, Kind, Rules, Step, plan }
 
 const job_count = 1_000_000
@@ -63,13 +65,16 @@ fn repeated_partial_cleaning() {
   check_cost(rules, List.filled(job_count, Job { name: "panel", kind: "sanding" }), half - 1)
 }
 
-// One gap has thousands of conflicts, and each needs a step of its own.
+// One gap has thousands of conflicts, and each needs a step of its own. Memory that grew with their
+// square would come to hundreds of megabytes.
 fn crowded_gap() {
-  residues = List.filled_by(2_000, number => "file {number}")
+  residues = List.filled_by(4_000, number => "file {number}")
   var rules = Rules { residues }
   rules.kinds["suite"] = Kind { leaves: residues.map(residue => Deposit { residue }) }
   rules.steps = residues.map(name => Step { name, cost: 1, reduces_to: Map.of_pairs([(name, 0)]) })
-  check_cost(rules, List.filled(2, Job { name: "nightly", kind: "suite" }), residues.size)
+  tasks.isolated(limits: tasks.Limits { memory: 50 << 20 }, () => {
+    check_cost(rules, List.filled(2, Job { name: "nightly", kind: "suite" }), residues.size)
+  })
 }
 
 fn main() {
