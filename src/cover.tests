@@ -1,4 +1,5 @@
 import random
+import tasks
 
 test "no needs take no steps" { expect cheapest_cover([0, 1], []) == [] }
 
@@ -98,4 +99,31 @@ test "a search that only the lower bound can cut short finishes" {
   }
 
   expect cheapest_cover(costs, needs) == List.filled_by(20, step => Size(step))
+}
+
+test "unrelated groups of needs take memory in proportion, however they're mixed" {
+  group_count = 1_000
+  var rng = random.new(each(0..3))
+
+  // Each group has up to four needs, and three steps from anywhere in the list.
+  var steps = List.filled_by(group_count * 3, step => Size(step))
+  rng.shuffle(edit steps)
+  var costs = steps.map(_ => Cost(rng.below(6))), needs = List<Need>(), expected = List<Size>()
+  for three in steps.chunks(3) {
+    own = three.sorted()
+    group = List.filled_by(1 + rng.below(4), _ => set_bits(1 + rng.below(7)))
+    expected += cheapest_cover(own.map(step => costs[step]), group).map(at => own[at])
+    needs += group.map(need => need.map(at => own[at]))
+  }
+
+  rng.shuffle(edit needs)
+
+  // A broad step may link them all, until the search finds that it's too dear.
+  if each(false, true) {
+    for edit need in needs { need.push(costs.size) }
+    costs.push(1_000_000)
+  }
+
+  limits = tasks.Limits { memory: group_count * 10_000 }
+  expect tasks.isolated(limits, () => cheapest_cover(costs, needs)) == expected.sorted()
 }
