@@ -55,15 +55,15 @@ fn lightest_under(budget: i128, weights: [i128], needs: [Need]) -> Cover? {
   if needs.is_empty() { return Cover { steps: [], weight: 0 } }
 
   // Groups that share no step are solved apart, or the work on each would multiply.
-  (group, rest) = split_off_group(weights.size, needs)
-  if not rest.is_empty() {
-    proof parts_are_smaller(needs, group, rest)
-    reserved = lower_bound(weights, rest)
-    proof bounds_add_up(budget - reserved, reserved, weights, needs, group, rest)
-    first = try lightest_under(budget - reserved, weights, group)
+  (lower, upper) = split_in_two(weights.size, needs)
+  if not upper.is_empty() {
+    proof parts_are_smaller(needs, lower, upper)
+    reserved = lower_bound(weights, upper)
+    proof bounds_add_up(budget - reserved, reserved, weights, needs, lower, upper)
+    first = try lightest_under(budget - reserved, weights, lower)
     remaining = budget - first.weight
-    second = lightest_under(remaining, weights, rest)
-    proof bounds_add_up(first.weight, second?.weight else remaining, weights, needs, group, rest)
+    second = lightest_under(remaining, weights, upper)
+    proof bounds_add_up(first.weight, second?.weight else remaining, weights, needs, lower, upper)
     return first.joined(try second)
   }
 
@@ -129,36 +129,81 @@ fn charge(edit unspent: [i128], need: Need) -> i128 {
   price
 }
 
-// Returns the needs that a chain of shared steps links to the first one, and then the rest.
-fn split_off_group(step_count: Size, needs: [Need]) -> (List<Need>, List<Need>) {
+// Divides the needs into two parts that share no step. The second is empty if they're all linked.
+fn split_in_two(step_count: Size, needs: [Need]) -> (List<Need>, List<Need>) {
   proved require are_well_formed(needs, step_count), needs.size > 0
   claim terminates
+  claim never panics
   claim is_permutation(result.0 + result.1, needs) and result.0.size > 0
   claim are_well_formed(result.0, step_count) and are_well_formed(result.1, step_count)
   claim share_no_step(result.0, result.1)
 
-  var is_linked = List.filled(step_count, false)
-  is_linked[needs[0][0]] = true
-  while needs.first_where(need => is_partly_linked(need, is_linked)) is some(need) {
-    decreases is_linked.count(linked => not linked)
-    invariant is_linked.size == step_count and is_linked[needs[0][0]]
+  group_of = number_groups(step_count, needs)
+  prove every need in needs { need.size > 0 and need[0] < group_of.size }
+  groups = needs.map(need => group_of[need[0]])
+  (some(lowest), some(highest)) = (groups.min(), groups.max()) else panic("there's a need")
 
-    link(need, edit is_linked)
+  // Each level of the search holds a copy of its needs. Halving the range of groups keeps the
+  // levels few, where taking off one group at a time would need memory with the square of their
+  // number.
+  middle = (lowest + highest) / 2
+  (
+    needs.filter(need => group_of[need[0]] <= middle),
+    needs.filter(need => group_of[need[0]] > middle),
+  )
+}
+
+// Returns each step's group, which is the first step that a chain of needs links it to.
+fn number_groups(step_count: Size, needs: [Need]) -> List<Size> {
+  proved require are_well_formed(needs, step_count)
+  claim terminates
+  claim never panics
+  claim result.size == step_count and not needs.any(need => spans_groups(need, result))
+
+  var group_of = List.filled_by(step_count, step => Size(step))
+  while needs.any(need => spans_groups(need, group_of)) {
+    decreases group_of.sum()
+    invariant group_of.size == step_count
+
+    spec before = group_of
+    for at, need in needs {
+      invariant group_of.size == step_count
+      invariant group_of.sum() < before.sum()
+        or (group_of == before and not needs[..at].any(done => spans_groups(done, before)))
+
+      if spans_groups(need, group_of) { link(need, edit group_of) }
+    }
   }
 
-  (needs.filter(need => is_linked[need[0]]), needs.filter(need => not is_linked[need[0]]))
+  group_of
 }
 
-fn is_partly_linked(need: Need, is_linked: [Bool]) -> Bool {
-  need.any(step => is_linked[step] != is_linked[need[0]])
+fn spans_groups(need: Need, group_of: [Size]) -> Bool {
+  proved require is_well_formed(need, group_of.size)
+  claim never panics
+
+  need.any(step => group_of[step] != group_of[need[0]])
 }
 
-fn link(need: Need, edit is_linked: [Bool]) {
-  spec unlinked = (old is_linked).count(linked => not linked)
-  claim every step, linked in old is_linked { not linked or is_linked[step] }
-  claim need.all(step => (old is_linked)[step]) or is_linked.count(linked => not linked) < unlinked
+// Moves all of the need's steps into the lowest of their groups.
+fn link(need: Need, edit group_of: [Size]) {
+  proved require is_well_formed(need, group_of.size), spans_groups(need, group_of)
+  claim group_of.sum() < (old group_of).sum()
 
-  for step in need { is_linked[step] = true }
+  var lowest = group_of[need[0]]
+  for at, step in need {
+    invariant lowest <= group_of[need[0]] and need[..at].all(done => lowest <= group_of[done])
+
+    lowest = min(lowest, group_of[step])
+  }
+
+  for at, step in need {
+    invariant need.all(other => lowest <= group_of[other])
+    invariant group_of.sum() < (old group_of).sum()
+      or (group_of == old group_of and need[..at].all(done => group_of[done] == lowest))
+
+    group_of[step] = lowest
+  }
 }
 
 // Returns the step that meets the most needs. A tie goes to the lightest, and then to the first.
