@@ -3,7 +3,7 @@
 
 import tasks
 
-import changeover { Deposit, Job, Kind, Rules, Step, plan }
+import changeover { Amount, Deposit, Job, Kind, Rules, Step, plan }
 
 const job_count = 1_000_000
 const time_limit = 60s
@@ -65,6 +65,22 @@ fn repeated_partial_cleaning() {
   check_cost(rules, List.filled(job_count, Job { name: "panel", kind: "sanding" }), half - 1)
 }
 
+// Each order has a color of its own, and one purge removes them all.
+fn custom_colors() {
+  colors = List.filled_by(100_000, number => "color {number}")
+  var rules = Rules { residues: colors }
+  for color in colors {
+    rules.kinds[color] = Kind { leaves: [Deposit { residue: color }] }
+  }
+
+  rules.steps = [
+    Step { name: "purge", cost: 1, reduces_to: Map.of(colors, color => (color, Amount(0))) },
+  ]
+  tasks.isolated(limits: tasks.Limits { cpu: :total(time_limit) }, () => {
+    check_cost(rules, colors.map(color => Job { name: color, kind: color }), colors.size - 1)
+  })
+}
+
 // One gap has thousands of conflicts, and each needs a step of its own. Memory that grew with their
 // square would come to hundreds of megabytes.
 fn crowded_gap() {
@@ -81,5 +97,6 @@ fn main() {
   many_colors()
   slow_buildup()
   repeated_partial_cleaning()
+  custom_colors()
   crowded_gap()
 }
