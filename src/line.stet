@@ -37,6 +37,9 @@ pub fn Line.fade_to(edit self, position: Size) {
     @buildup(residue).is_faded((old self).buildup(residue), position)
   }
 
+  // Every later job and step looks through the line, so it holds no residue that's gone.
+  claim every _, buildup in @buildups { buildup.total > 0 }
+
   for _, edit buildup in @buildups { buildup.fade_to(position) }
 }
 
