@@ -23,4 +23,5 @@
 - A partial cleaning is taken to leave the deposits that would linger longest, and of those, the latest.
 - A deposit lingers longer than another if it reaches a later job of the sequence. If they reach the same last job, one that stays until removed is the longest, then one for a number of jobs, then one for a time. Two of the same sort go by when they'd end, even after the sequence.
 - When several jobs left a residue, the one that's named left the most of what remains, counting all its deposits together, or is the latest of those that tie.
+- A step's reasons, and a refusal's conflicts, are in no promised order.
 - A gap's steps are listed in the order of the rules, and two steps can't share a name. Jobs can.

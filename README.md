@@ -61,7 +61,7 @@ Otherwise `plan` fails with a `PlanError`, which prints as a sentence:
 
 Gaps are settled in order. Each is as cheap as it can be after the ones before it, which isn't always the cheapest for the whole sequence.
 
-A million jobs take a second or two with up to 50 residues and steps, even when hundreds of thousands of deposits are on the line. Each job looks at every residue that has been left so far, and each conflict at every step. The search in a gap is exact, and at worst exponential in the conflicts that the gap has at once. With randomly overlapping steps, 50 conflicts and 50 steps take a millisecond or two, and 100 of each can take ten seconds. Unrelated conflicts in one gap, each with a step of its own, take time with the square of their number, but little memory: 8,000 take 2 seconds and 10 MB.
+A million jobs take a second or two with up to 50 residues and steps, even when hundreds of thousands of deposits are on the line. Each job looks at every residue that's on the line, and each conflict at every step. The search in a gap is exact, and at worst exponential in the conflicts that the gap has at once. With randomly overlapping steps, 50 conflicts and 50 steps take a millisecond or two, and 100 of each can take ten seconds. Unrelated conflicts in one gap, each with a step of its own, take time with the square of their number, but little memory: 8,000 take 2 seconds and 10 MB.
 
 ## What's proved
 

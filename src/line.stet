@@ -41,6 +41,7 @@ pub fn Line.fade_to(edit self, position: Size) {
   claim every _, buildup in @buildups { buildup.total > 0 }
 
   for _, edit buildup in @buildups { buildup.fade_to(position) }
+  @buildups.retain((_, buildup) => buildup.total > 0)
 }
 
 pub fn Line.carry_out(edit self, gap: Gap, steps: [Step]) {
@@ -59,6 +60,15 @@ pub fn Line.carry_out(edit self, gap: Gap, steps: [Step]) {
 fn Line.apply(edit self, step: Step) {
   claim every residue: Text {
     is_applied(step, residue, (old self).buildup(residue), @buildup(residue))
+  }
+
+  // Either the line or the step may have far more residues, so this goes through the smaller.
+  if @buildups.size < step.reduces_to.size {
+    for residue, edit buildup in @buildups {
+      if step.reduces_to.get(residue) is some(limit) { buildup.reduce_to(limit) }
+    }
+
+    return
   }
 
   for residue, limit in step.reduces_to {
@@ -95,9 +105,6 @@ pub fn Line.conflicts(self, rules: Rules, jobs: [Job], later: Size) -> List<Conf
         _rest.has(other) or conflicts.any(conflict => conflict.residue == other)
       }
     }
-
-    // Most residues are absent at any one time, so this saves most of the lookups.
-    if buildup.total == 0 { continue }
 
     if kind.tolerance_of(residue) is :up_to(limit) and buildup.total > limit {
       conflicts.push(Conflict {
