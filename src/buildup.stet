@@ -49,6 +49,7 @@ pub fn Buildup.fade_to(edit self, position: Size) {
       later < position or @amount_at(later) == (old self).amount_at(later)
     }
 
+    // So nothing changes for the ranks that do reach one.
     invariant every lowest: Rank {
       lowest.gone_by <= position or @amount_from(lowest) == (old self).amount_from(lowest)
     }

@@ -139,7 +139,6 @@ fn split_in_two(step_count: Size, needs: [Need]) -> (List<Need>, List<Need>) {
   claim share_no_step(result.0, result.1)
 
   group_of = number_groups(step_count, needs)
-  prove every need in needs { need.size > 0 and need[0] < group_of.size }
   groups = needs.map(need => group_of[need[0]])
   (some(lowest), some(highest)) = (groups.min(), groups.max()) else panic("there's a need")
 
@@ -163,11 +162,9 @@ fn number_groups(step_count: Size, needs: [Need]) -> List<Size> {
   var group_of = List.filled_by(step_count, step => Size(step))
   while needs.any(need => spans_groups(need, group_of)) {
     decreases group_of.sum()
-    invariant group_of.size == step_count
 
     spec before = group_of
     for at, need in needs {
-      invariant group_of.size == step_count
       invariant group_of.sum() < before.sum()
         or (group_of == before and not needs[..at].any(done => spans_groups(done, before)))
 
@@ -191,11 +188,7 @@ fn link(need: Need, edit group_of: [Size]) {
   claim group_of.sum() < (old group_of).sum()
 
   var lowest = group_of[need[0]]
-  for at, step in need {
-    invariant lowest <= group_of[need[0]] and need[..at].all(done => lowest <= group_of[done])
-
-    lowest = min(lowest, group_of[step])
-  }
+  for step in need { lowest = min(lowest, group_of[step]) }
 
   for at, step in need {
     invariant need.all(other => lowest <= group_of[other])

@@ -20,7 +20,6 @@ pub proof fn share_gains_deposit(buildup: Buildup, rank: Rank) {
     == buildup.share_of_first(rank.source, rank.listed_at) + buildup.amount_of(rank)
 
   remnants_count_at_their_ranks(buildup)
-  prove buildup.amount_of(rank) == amount_ranked(buildup.remnants.items(), rank)
 }
 
 pub proof fn share_is_whole(buildup: Buildup, source: Int, count: Int) {
@@ -36,20 +35,9 @@ pub proof fn share_is_whole(buildup: Buildup, source: Int, count: Int) {
 pub proof fn faded_rank_is_empty(buildup: Buildup, rank: Rank, later: Int) {
   require buildup.total == buildup.amount_at(later)
   claim rank.gone_by > later or buildup.amount_of(rank) == 0
-
-  prove buildup.remnants.items().all(remnant => later < remnant.lifespan.gone_by)
-  prove buildup.amount_of(rank) == amount_ranked(buildup.remnants.items(), rank)
 }
 
 proof fn remnants_count_at_their_ranks(buildup: Buildup) {
   spec remnants = buildup.remnants.items()
   claim every remnant in remnants { buildup.amount_of(remnant.rank()) > 0 }
-
-  prove every remnant in remnants { buildup.amount_of(remnant.rank()) > 0 } by {
-    prove buildup.amount_of(remnant.rank()) == amount_ranked(remnants, remnant.rank())
-  }
-}
-
-spec fn amount_ranked(remnants: [Remnant], rank: Rank) -> Int {
-  remnants.sum(remnant => if remnant.rank() == rank { remnant.amount } else { 0 })
 }
