@@ -53,7 +53,7 @@ Amounts and costs are whole numbers, in units of your choice. No number or time 
 
 ## What you get
 
-`plan(rules, jobs).gaps[n].steps` is what to do before `jobs[n]`. A plan and a gap each have a `cost()`. Each step has one or more `reasons`, which are `Conflict`s: a `residue`, the `earlier_job` that left it, the `later_job` that can't start with it, the `amount` that would be there and that job's `limit`.
+`plan(rules, jobs).gaps[n].steps` is what to do before `jobs[n]`. A plan and a gap each have a `cost()`. Each step has one or more `reasons`, which are `Conflict`s: a `residue`, the `earlier_job` that left it, the `later_job` that can't start with it, the `amount` that would be there from all sources together, and that job's `limit`.
 
 Otherwise `plan` fails with a `PlanError`, which prints as a sentence:
 - `:unremovable(conflicts)` has every conflict that no step clears, for the first job that has any.
@@ -61,7 +61,13 @@ Otherwise `plan` fails with a `PlanError`, which prints as a sentence:
 
 Gaps are settled in order. Each is as cheap as it can be after the ones before it, which isn't always the cheapest for the whole sequence.
 
-A million jobs take a second or two with up to 50 residues and steps, even when hundreds of thousands of deposits are on the line. Each job looks at every residue that's on the line, and each conflict at every step. The search in a gap is exact, and at worst exponential in the conflicts that the gap has at once. With randomly overlapping steps, 50 conflicts and 50 steps take a millisecond or two, and 100 of each can take ten seconds. Unrelated conflicts in one gap, each with a step of its own, take time with the square of their number, but little memory: 8,000 take 2 seconds and 10 MB.
+## How long it takes
+
+A million jobs take a second or two if each leaves a deposit or so and each gap has a conflict or so, with up to 50 steps. That holds even when hundreds of thousands of deposits are on the line, and residues that have gone cost nothing. These take longer:
+- **Many residues on the line at once.** Each job looks at all of them. 20,000 jobs that each add one for good take 5 seconds.
+- **Many steps.** Each conflict looks at all of them. 20,000 jobs that each need a step of their own take 12 seconds.
+- **Many unrelated conflicts in a gap,** each with a step of its own. 50 take 0.15 ms, so a million such gaps take minutes. Time grows with the square of their number, but memory doesn't: 8,000 take 2 seconds and 10 MB.
+- **Conflicts that are linked by shared steps.** The search is exact, and at worst exponential. With randomly overlapping steps, 50 conflicts and 50 steps take a millisecond or two, and 100 of each can take ten seconds. Its memory can grow with their square: a chain of 8,000, where each step clears two neighbors, takes 5 seconds and 800 MB.
 
 ## What's proved
 
@@ -85,7 +91,7 @@ These hold for all rules and sequences, by the definitions in src/meaning.stet a
 - Its earlier job has the largest share of what remains after the cleanings so far, or is the latest of those that tie. NOTES.md says which deposits a partial cleaning leaves.
 - If any job's share would be too much by itself, so would the named job's. If the rest would be tolerated without any one job's share, it would be without the named job's.
 
-**Of every call:** `plan` ends, and doesn't panic unless it runs out of memory or stack. The search recurses, so a gap with tens of thousands of conflicts or steps could do either.
+**Of every call:** `plan` ends, and doesn't panic unless it runs out of memory or stack. The search recurses, so a gap with tens of thousands of linked conflicts or steps could do either.
 
 ## What's only tested
 
@@ -94,4 +100,4 @@ These hold for all rules and sequences, by the definitions in src/meaning.stet a
 - That adding jobs at the end changes no earlier gap's steps or amounts.
 - That listing a deposit in parts changes no conflict.
 - That a step lists no reason twice, and the messages.
-- Speed, by a script with a million jobs. The times and sizes above were measured by hand.
+- Speed, by a script with a million jobs, and the memory that unrelated conflicts take. The times and sizes above were measured by hand.

@@ -55,8 +55,8 @@ pub PlanError is Shown {
 pub fn plan(rules: Rules, jobs: [Job]) -> Plan fails PlanError {
   claim terminates
 
-  // The search recurses, so a gap with tens of thousands of conflicts could run out of stack. A
-  // SortedMap panics at 2^48 entries, which no memory holds.
+  // The search recurses, so a gap with tens of thousands of linked conflicts could run out of
+  // stack. A SortedMap panics at 2^48 entries, which no memory holds.
   claim never panics except ["deep recursion", sorted.SortedMap.count_one_more]
 
   // No sequence that could be run safely is turned away.
