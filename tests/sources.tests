@@ -93,3 +93,32 @@ test "a job whose deposit fades in stages is named ahead of one that made no dif
   expect plan(rules, [jobs[0], jobs[2]]).cost() == 0
   expect plan(rules, jobs).gaps[2].steps[0].reasons[0].earlier_job.name == "sanding"
 }
+
+// Each of the first three kinds leaves peanut and tolerates any amount. The rest leave nothing.
+fn peanut_kitchen() -> Rules {
+  var rules = Rules { residues: ["peanut"] }
+  rules.kinds["satay"] = leaving_peanut(500)
+  rules.kinds["brittle"] = leaving_peanut(100)
+  rules.kinds["cookie"] = leaving_peanut(12)
+  rules.kinds["soup"] = Kind { tolerates_others: :up_to(20) }
+  rules.kinds["salad"] = Kind { tolerates_others: :up_to(15) }
+  rules.kinds["rice"] = Kind { tolerates_others: :up_to(0) }
+  rules.steps = [
+    Step { name: "wipe", cost: 1, reduces_to: Map.of_pairs([("peanut", 20)]) },
+    Step { name: "wash", cost: 5, reduces_to: Map.of_pairs([("peanut", 0)]) },
+  ]
+
+  rules
+}
+
+fn leaving_peanut(amount: Amount, lingers: Linger = :until_removed) -> Kind {
+  Kind { leaves: [Deposit { residue: "peanut", amount, lingers }], tolerates_others: :unlimited }
+}
+
+// Each job is named for its kind.
+fn jobs_of(kinds: Str) -> List<Job> { kinds.words().map(kind => Job { name: kind, kind }) }
+
+test "a reason doesn't say that one job left what several did" {
+  reason = plan(peanut_kitchen(), jobs_of("satay cookie soup")).gaps[2].steps[0].reasons[0]
+  expect "{reason}" == "peanut is at 512, and soup tolerates 20 (main source: satay)"
+}
