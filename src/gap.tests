@@ -43,3 +43,10 @@ test "one step can have several reasons" {
 test "a conflict prints as a sentence that names both jobs" {
   expect "{conflict("peanut", 2)}" == "peanut from satay is at 100, and salad tolerates 2"
 }
+
+test "a sentence's amount is the line's, whichever job is named" (given: Conflict, other: JobRef) {
+  facts = "{given}".strip_suffix(" (main source: {given.earlier_job.name})")
+  renamed = Conflict { ..given, earlier_job: other }
+  expect facts is some(text) and text.contains(" {given.amount},")
+  expect "{renamed}".strip_suffix(" (main source: {other.name})") == facts
+}
