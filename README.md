@@ -33,7 +33,7 @@ fn main() {
 
 That prints:
 
-    wash before order 3: peanut from order 1 is at 500, and order 3 tolerates 2
+    wash before order 3: peanut is at 500, and order 3 tolerates 2 (main source: order 1)
 
 demo/main.stet is a longer example, with residues that fade and one that can't be removed.
 

@@ -6,16 +6,16 @@ test "the demo prints a plan and a refusal" {
   expect stdout.out.utf8_lossy() == """
     red door
       quick flush, $15
-        red pigment from red door is at 900, and silver wheel tolerates 50
+        red pigment is at 900, and silver wheel tolerates 50 (main source: red door)
     silver wheel
     primed frame
       full purge, $60
-        red pigment from red door is at 40, and white hood tolerates 5
+        red pigment is at 40, and white hood tolerates 5 (main source: red door)
       new filter, $25
-        metal flake from silver wheel is at 300, and white hood tolerates 5
+        metal flake is at 300, and white hood tolerates 5 (main source: silver wheel)
     white hood
     Total: $100
-    This order can't be run: no step removes enough: solvent vapor from silver wheel is at 80, and white hood tolerates 5
+    This order can't be run: no step removes enough: solvent vapor is at 80, and white hood tolerates 5 (main source: silver wheel)
 
     """
 }

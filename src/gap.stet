@@ -34,7 +34,8 @@ pub data JobRef { position: Size, name: Text }
 
 pub Conflict is Shown {
   fn text(self) -> Text {
-    "{@residue} from {@earlier_job.name} is at {@amount}, and {@later_job.name} tolerates {@limit}"
+    "{@residue} is at {@amount}, and {@later_job.name} tolerates {@limit}"
+      + " (main source: {@earlier_job.name})"
   }
 }
 

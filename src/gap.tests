@@ -41,7 +41,7 @@ test "one step can have several reasons" {
 }
 
 test "a conflict prints as a sentence that names both jobs" {
-  expect "{conflict("peanut", 2)}" == "peanut from satay is at 100, and salad tolerates 2"
+  expect "{conflict("peanut", 2)}" == "peanut is at 100, and salad tolerates 2 (main source: satay)"
 }
 
 test "a sentence's amount is the line's, whichever job is named" (given: Conflict, other: JobRef) {

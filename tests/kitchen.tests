@@ -80,7 +80,7 @@ test "a step also removes residues that it wasn't chosen for" {
 
 test "an unremovable residue is reported with its source, unless it fades in time" {
   expect refusal(kitchen(), "satay kipper stock salad")
-    == "no step removes enough: smoke from kipper is at 1, and salad tolerates 0"
+    == "no step removes enough: smoke is at 1, and salad tolerates 0 (main source: kipper)"
   expect planned("kipper stock stock salad") == ""
 }
 
@@ -88,15 +88,15 @@ test "every unremovable residue of a job is reported, even one that a step reduc
   var rules = kitchen()
   rules.steps.retain(step => step.name != "wash")
   expect refusal(rules, "chips satay meringue")
-    == "no step removes enough: grease from chips is at 10, and meringue tolerates 0; "
-      + "peanut from satay is at 1, and meringue tolerates 0"
+    == "no step removes enough: grease is at 10, and meringue tolerates 0 (main source: chips); "
+      + "peanut is at 1, and meringue tolerates 0 (main source: satay)"
 }
 
 test "a refusal is for the first job that can't start, and counts the cleanings before it" {
   var rules = kitchen()
   rules.steps.retain(step => step.name != "wash")
   expect refusal(rules, "chips chips chips salad aioli meringue kipper salad")
-    == "no step removes enough: grease from chips is at 5, and meringue tolerates 0"
+    == "no step removes enough: grease is at 5, and meringue tolerates 0 (main source: chips)"
 }
 
 test "mistakes in the input are reported before anything is planned" {
