@@ -122,3 +122,66 @@ test "a reason doesn't say that one job left what several did" {
   reason = plan(peanut_kitchen(), jobs_of("satay cookie soup")).gaps[2].steps[0].reasons[0]
   expect "{reason}" == "peanut is at 512, and soup tolerates 20 (main source: satay)"
 }
+
+// Lists each reason in the plan as "STEP EARLIER>LATER AMOUNT/LIMIT".
+fn planned(rules: Rules, kinds: Str) -> List<Text> {
+  plan(rules, jobs_of(kinds)).gaps.flat_map(gap => gap.steps).flat_map(step => {
+    step.reasons.map(reason => {
+      "{step.name} {reason.earlier_job.position}>{reason.later_job.position}"
+        + " {reason.amount}/{reason.limit}"
+    })
+  })
+}
+
+test "after a wipe, a wash doesn't name a job that made no difference" {
+  rules = peanut_kitchen()
+  expect planned(rules, "satay cookie soup salad") == ["wipe 0>2 512/20", "wash 0>3 20/15"]
+  expect plan(rules, jobs_of("satay cookie soup salad")).cost() == 6
+
+  // The wash is needed without the cookie, and isn't without the satay.
+  expect planned(rules, "satay soup salad") == ["wipe 0>1 500/20", "wash 0>2 20/15"]
+  expect planned(rules, "cookie soup salad") == []
+}
+
+test "after a wipe, a refusal names the same job as a wash would" {
+  var rules = peanut_kitchen()
+  rules.steps.retain(step => step.name != "wash")
+  _ = plan(rules, jobs_of("satay cookie soup salad")) catch problem {
+    expect "{problem}"
+      == "no step removes enough: peanut is at 20, and salad tolerates 15 (main source: satay)"
+    return
+  }
+
+  panic("the sequence should have been refused")
+}
+
+test "of jobs that a wipe would bring down to the same amount, the latest is named" {
+  expect planned(peanut_kitchen(), "satay brittle soup salad")
+    == ["wipe 0>2 600/20", "wash 1>3 20/15"]
+}
+
+test "a job isn't named once its deposit has faded" {
+  var rules = peanut_kitchen()
+  rules.kinds["satay"] = leaving_peanut(500, :for_jobs(3))
+  expect planned(rules, "satay cookie soup soup rice") == ["wipe 0>2 512/20", "wash 1>4 12/0"]
+}
+
+test "a job from before a wipe is named ahead of later ones that each leave less" {
+  expect planned(peanut_kitchen(), "satay soup cookie cookie cookie salad")
+    == ["wipe 0>1 500/20", "wash 0>5 56/15"]
+}
+
+test "a job from before a wash isn't named again" {
+  expect planned(peanut_kitchen(), "satay salad cookie cookie salad")
+    == ["wash 0>1 500/15", "wash 3>4 24/15"]
+}
+
+test "a large deposit is named even if small ones could make up most of what a wipe leaves" {
+  var rules = peanut_kitchen()
+  rules.steps[0].reduces_to["peanut"] = 10
+  rules.kinds["large"] = leaving_peanut(1_000)
+  rules.kinds["small"] = leaving_peanut(4)
+  rules.kinds["ten"] = Kind { tolerates_others: :up_to(10) }
+  rules.kinds["nine"] = Kind { tolerates_others: :up_to(9) }
+  expect planned(rules, "large small small ten nine") == ["wipe 0>3 1008/10", "wash 0>4 10/9"]
+}
