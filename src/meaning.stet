@@ -94,6 +94,22 @@ pub spec fn carried(rules: Rules, jobs: [Job], done: [Gap], residue: Str, later:
     + left_by(rules, jobs, latest, residue, later)
 }
 
+// The same, with the same steps, if no job but the one at `source` had left any.
+pub spec fn carried_alone(
+  rules: Rules,
+  jobs: [Job],
+  done: [Gap],
+  source: Int,
+  residue: Str,
+  later: Int,
+) -> Int {
+  gap = done.last() else return 0
+  latest = done.size - 1
+  older = carried_alone(rules, jobs, done[..latest], source, residue, later)
+  after_steps(rules.steps, gap.positions(), residue, older)
+    + if latest == source { left_by(rules, jobs, latest, residue, later) } else { 0 }
+}
+
 // How much of a residue from the job at `source` would reach the job at `later`, with no cleaning.
 pub spec fn left_by(rules: Rules, jobs: [Job], source: Int, residue: Str, later: Int) -> Int {
   kind = kind_at(rules, jobs, source) else return 0
@@ -185,13 +201,15 @@ pub spec fn is_main_source(
   }
 }
 
-// If any job's share would be too much by itself, so would the named job's. And if the rest would
-// be tolerated without any one job's share, it would be without the named job's.
+// If any one job would leave too much by itself, so would the named job. The same goes for leaving
+// as much as the amount is over the limit. Where there's been no partial cleaning, that's what it
+// takes for the rest to be tolerated without that job.
 pub spec fn is_to_blame(rules: Rules, jobs: [Job], done: [Gap], conflict: Conflict) -> Bool {
-  named = share(rules, jobs, done, conflict.residue, conflict.earlier_job.position)
+  residue = conflict.residue
+  named = carried_alone(rules, jobs, done, conflict.earlier_job.position, residue, done.size)
   excess = conflict.amount - conflict.limit
   every other in 0..done.size {
-    theirs = share(rules, jobs, done, conflict.residue, other)
+    theirs = carried_alone(rules, jobs, done, other, residue, done.size)
     (theirs <= conflict.limit or named > conflict.limit) and (theirs < excess or named >= excess)
   }
 }

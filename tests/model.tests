@@ -81,6 +81,29 @@ fn Model.main_source(self, residue: Str) -> Int? {
   )?.source
 }
 
+// How much would reach the next job if no other job had left any. This follows each unit through
+// the gaps since, and a partial cleaning takes those that would go first.
+fn Model.left_alone(self, source: Int, residue: Str) -> Int {
+  var units = List<Linger>()
+  for deposit in @rules.kinds[@jobs[source].kind].leaves {
+    if deposit.residue == residue { units.grow_by(deposit.amount, deposit.lingers) }
+  }
+
+  units.sort_by(lingers => @gone_by(source, lingers))
+  for position in source + 1..@done.size {
+    units.retain(lingers => @reaches(source, lingers, position))
+    units.remove_range(0, units.size - cleaned(units.size, residue, @done[position]))
+  }
+
+  units.count(lingers => @reaches(source, lingers, @done.size))
+}
+
+fn Model.gone_by(self, source: Int, lingers: Linger) -> Int {
+  var later = source + 1
+  while later < @jobs.size and @reaches(source, lingers, later) { later += 1 }
+  later
+}
+
 fn Model.tolerance(self, residue: Str) -> Tolerance {
   kind = @rules.kinds[@jobs[@done.size].kind]
   if kind.tolerates.has(residue) { kind.tolerates[residue] } else { kind.tolerates_others }
@@ -106,6 +129,12 @@ fn Model.check_conflicts(self, conflicts: [Conflict], expected_residues: [Text])
     expect cleaned(@left_by(source, residue), residue, @done[source + 1..].flat_map(steps => steps))
       > 0
     expect source == @main_source(residue)
+    for other in 0..@done.size {
+      if @left_alone(other, residue) > conflict.limit {
+        expect @left_alone(source, residue) > conflict.limit
+      }
+    }
+
     expect conflict.amount == @amount(residue)
     expect @tolerance(residue) == :up_to(conflict.limit)
   }
@@ -211,39 +240,24 @@ test "plans and refusals agree with the model" {
   expect cleaned_count > 1_000 and refused_count > 500
 }
 
-fn Model.mixes_jobs_and_time(self, residue: Str) -> Bool {
-  deposits = @rules.kinds.values()
-    .flat_map(kind => kind.leaves)
-    .filter(deposit => deposit.residue == residue)
-  deposits.any(deposit => deposit.lingers is :for_jobs(_))
-    and deposits.any(deposit => deposit.lingers is :for_time(_))
-}
+// The gaps of a plan for the first `count` jobs.
+fn Model.first_gaps(self, count: Int) -> List<Gap> { plan(@rules, @jobs[..count]).gaps }
 
-// Plans the first `count` jobs. Whether a number of jobs outlasts a time depends on the jobs after
-// those, so this hides the source of a residue that has both.
-fn Model.settled_gaps(self, count: Int) -> List<Gap> {
-  var gaps = plan(@rules, @jobs[..count]).gaps
-  for edit gap in gaps {
-    for edit step in gap.steps {
-      for edit reason in step.reasons {
-        if @mixes_jobs_and_time(reason.residue) { reason.earlier_job = reason.later_job }
-      }
-    }
-  }
-
-  gaps
-}
-
-test "jobs that are added at the end don't change the gaps before them" {
+test "jobs that are added at the end change nothing about the gaps before them" {
   var rng = random.new(2), compared_count = 0
-  for _ in 0..1_000 {
+  for _ in 0..3_000 {
     model = random_model(edit rng)
-    whole = model.settled_gaps(model.jobs.size) catch :unremovable(_) { continue }
-    for count in 0..model.jobs.size { expect model.settled_gaps(count) == whole[..count] }
+    whole = model.first_gaps(model.jobs.size) catch :unremovable(conflicts) {
+      refused = conflicts[0].later_job.position
+      expect model.first_gaps(refused + 1) fails :unremovable(conflicts)
+      continue
+    }
+
+    for count in 0..model.jobs.size { expect model.first_gaps(count) == whole[..count] }
     compared_count += whole.count(gap => gap.steps.size > 0)
   }
 
-  expect compared_count > 300
+  expect compared_count > 900
 }
 
 // The same rules, with each deposit listed in parts of random sizes.
