@@ -99,7 +99,6 @@ pub fn plan(rules: Rules, jobs: [Job]) -> Plan fails PlanError {
   var line = Line.clean(), gaps = List<Gap>()
   for position, job in jobs {
     invariant gaps.size == position and line.follows(rules, jobs, gaps)
-    invariant line.follows_by_rank(rules, jobs, gaps)
     invariant every at, gap in gaps { is_right(rules, jobs, gaps[..at], gap) }
 
     conflicts = line.conflicts(rules, jobs, position)
@@ -118,13 +117,12 @@ pub fn plan(rules: Rules, jobs: [Job]) -> Plan fails PlanError {
     gap = Gap.clearing(conflicts, rules.steps)
     proof lemmas.clearing_is_right(rules, jobs, gaps, conflicts, gap)
     spec dirty = line
-    line.carry_out(gap, rules.steps)
+    line.carry_out(gap, rules.steps, position)
     spec cleaned = line
     line.run_job(position, rules.kinds[job.kind].leaves, times)
     spec used = line
     line.fade_to(position + 1)
     proof lemmas.line_still_follows(rules, jobs, gaps, gap, dirty, cleaned, used, line)
-    proof lemmas.ranks_still_follow(rules, jobs, gaps, gap, dirty, cleaned, used, line)
     gaps.push(gap)
   }
 

@@ -1,95 +1,102 @@
 // How much of one residue is on the line, and which jobs left it.
 
-part lemmas/buildup
-
-import ./rank { Rank }
 import ./rules { Amount }
 import ./shares { Shares }
-import ./timeline { Lifespan }
 
-// What remains of the deposit at `leaves[listed_at]` of the job at `source`.
-pub data Remnant { source: Size, listed_at: Size, lifespan: Lifespan, amount: Amount }
+// Some of a deposit from the job at `source`. The first job that it doesn't reach is at `gone_by`.
+pub data Remnant { source: Size, gone_by: Size, amount: Amount }
 
-pub type Buildup { remnants: Heap<Remnant>, shares: Shares, pub readonly total: i128 }
+pub type Buildup {
+  // What the cleanings have left, which makes up the total.
+  remnants: Heap<Remnant>,
+  pub readonly total: i128,
+  // The deposits in full, which make up the shares. A job can be named even if a partial cleaning
+  // is taken to have left none of its remnants.
+  deposits: Heap<Remnant>,
+  shares: Shares,
+}
   claim @total == @remnants.items().sum(remnant => remnant.amount)
   claim @remnants.items().all(remnant => remnant.amount > 0)
-  claim is_heap(@remnants.items(), goes_before)
-  claim are_shares_of(@shares, @remnants.items())
+  claim is_heap(@remnants.items(), goes_before) and is_heap(@deposits.items(), goes_before)
+  claim every source: Size {
+    @shares.deposited_by(source) == sum_from(@deposits.items(), source, -1)
+  }
 
 pub fn Buildup.new() -> Buildup {
   claim result.total == 0 and every later: Int { result.amount_at(later) == 0 }
-  claim every lowest: Rank { result.amount_from(lowest) == 0 }
-
-  Buildup { remnants: Heap(), shares: Shares(), total: 0 }
-}
-
-pub fn Buildup.add(edit self, remnant: Remnant) {
-  claim every later: Int {
-    @has_gained(old self, later, remnant.source, remnant.amount_at(later))
+  claim result.is_from_before(0)
+  claim every source: Size {
+    every later: Int { result.share_at(source, later) == 0 }
   }
 
-  claim every lowest: Rank {
-    @amount_from(lowest) == (old self).amount_from(lowest) + remnant.amount_from(lowest)
+  Buildup { remnants: Heap(), total: 0, deposits: Heap(), shares: Shares() }
+}
+
+pub fn Buildup.add(edit self, deposit: Remnant) {
+  proved require @is_open_to(deposit.source)
+  claim @is_open_to(deposit.source)
+  claim every later: Int {
+    @has_gained(old self, later, deposit.source, deposit.amount_at(later))
   }
 
   // A job that left nothing mustn't be named as a source.
-  if remnant.amount > 0 { @insert(remnant) }
+  if deposit.amount == 0 { return }
+  @insert(deposit)
+  proof sum_bounds(@deposits.items(), other => other.amount, 0, Int.max_value())
+  @deposits.push(deposit, goes_before)
+  @shares.adjust(deposit.source, deposit.amount)
 }
 
 // Drops what doesn't linger as far as the job at this position.
 pub fn Buildup.fade_to(edit self, position: Size) {
   claim @is_faded(old self, position)
 
-  while @remnants.peek() is some(first) and first.lifespan.gone_by <= position {
+  while @remnants.peek() is some(first) and first.gone_by <= position {
     decreases @remnants.size
-    invariant @has_no_new_source(old self)
 
     // What has been dropped wouldn't have reached any job that's still to run.
     invariant every later: Int {
       later < position or @amount_at(later) == (old self).amount_at(later)
     }
 
-    // So nothing changes for the ranks that do reach one.
-    invariant every lowest: Rank {
-      lowest.gone_by <= position or @amount_from(lowest) == (old self).amount_from(lowest)
-    }
-
     _ = @remove_first()
   }
 
-  prove @remnants.items().all(remnant => position < remnant.lifespan.gone_by)
+  while @deposits.peek() is some(first) and first.gone_by <= position {
+    decreases @deposits.size
+
+    @shares.adjust(first.source, -first.amount)
+    @deposits.pop(goes_before)
+  }
 }
 
-// Leaves at most `limit`. The rules don't say whose deposits a partial cleaning takes, so to be
-// safe it leaves those that would linger longest.
-pub fn Buildup.reduce_to(edit self, limit: Amount) {
+// Leaves at most `limit`, in the gap before the job at `position`. The rules don't say whose
+// deposits a partial cleaning takes, so to be safe it leaves those that would linger longest.
+pub fn Buildup.reduce_to(edit self, limit: Amount, position: Size) {
+  proved require @is_from_before(position)
   claim terminates
-  claim @is_reduced(old self, limit)
+  claim @is_reduced(old self, limit) and @is_from_before(position)
 
   while @total > limit {
     decreases @total
-    invariant min(@total, limit) == min(old @total, limit) and @has_no_new_source(old self)
+    invariant min(@total, limit) == min(old @total, limit)
     invariant every later: Int {
       min(@amount_at(later), limit) == min((old self).amount_at(later), limit)
-    }
-
-    invariant every lowest: Rank {
-      min(@amount_from(lowest), limit) == min((old self).amount_from(lowest), limit)
     }
 
     first = @remove_first()
     if @total < limit { @insert(Remnant { ..first, amount: limit - Int(@total) }) }
   }
+
+  @shares.reduce_to(limit, position)
 }
 
-// Returns the job whose remnants add up to the most, or the latest of those that tie.
+// Returns the job that would leave the most by itself, or the latest of those that tie.
 pub fn Buildup.main_source(self) -> Size {
-  require @total > 0
-  claim every later: Int { @amount_at(later) < @total or @has_source(result, later) }
-  claim @is_main_source(result) and @has_source(result, -1)
+  proved require @has_source()
+  claim @is_main_source(result)
 
-  prove @shares.amount_of(@remnants.items()[0].source) > 0
-  @shares.largest() else panic("a total above zero has a remnant")
+  @shares.largest() else panic("a total above zero has a source")
 }
 
 fn Buildup.insert(edit self, remnant: Remnant) {
@@ -97,55 +104,31 @@ fn Buildup.insert(edit self, remnant: Remnant) {
   claim is_permutation(@remnants.items(), (old @remnants).items() + [remnant])
 
   proof sum_bounds(@remnants.items(), other => other.amount, 0, Int.max_value())
-  prove @share(remnant.source) <= @total
   @remnants.push(remnant, goes_before)
   @total += remnant.amount
-  @shares.adjust(remnant.source, remnant.amount)
 }
 
 fn Buildup.remove_first(edit self) -> Remnant {
   proved require @remnants.size > 0
   claim @total == old @total - result.amount and result.amount > 0
   claim @remnants.size == old @remnants.size - 1 and result == (old @remnants).items()[0]
-  claim @has_no_new_source(old self)
   claim every later: Int {
     @amount_at(later) == (old self).amount_at(later) - result.amount_at(later)
   }
 
-  claim every later: Int {
-    later >= result.lifespan.gone_by or @amount_at(later) == @total
-  }
-
-  claim every lowest: Rank {
-    @amount_from(lowest) == (old self).amount_from(lowest) - result.amount_from(lowest)
-  }
-
-  claim every lowest: Rank {
-    if result.rank().is_at_least(lowest) { @amount_from(lowest) == @total }
-  }
+  claim every later: Int { later >= result.gone_by or @amount_at(later) == @total }
 
   first = @remnants.pop(goes_before) else panic("a total above zero has a remnant")
   @total -= first.amount
-  @shares.adjust(first.source, -first.amount)
   first
 }
 
-fn goes_before(a: Remnant, b: Remnant) -> Bool {
-  (a.lifespan, a.source, a.listed_at) < (b.lifespan, b.source, b.listed_at)
-}
+fn goes_before(a: Remnant, b: Remnant) -> Bool { a.gone_by < b.gone_by }
 
 // The claims above are written in terms of these definitions.
 
-spec fn are_shares_of(shares: Shares, remnants: [Remnant]) -> Bool {
-  every source: Size { shares.amount_of(source) == share_in(remnants, source) }
-}
-
-spec fn share_in(remnants: [Remnant], source: Int) -> Int {
-  remnants.sum(remnant => if remnant.source == source { remnant.amount } else { 0 })
-}
-
 pub spec fn Remnant.amount_at(self, later: Int) -> Int {
-  if later < @lifespan.gone_by { @amount } else { 0 }
+  if later < @gone_by { @amount } else { 0 }
 }
 
 // How much of what's here now would linger until the job at `later`.
@@ -153,48 +136,32 @@ pub spec fn Buildup.amount_at(self, later: Int) -> Int {
   @remnants.items().sum(remnant => remnant.amount_at(later))
 }
 
-pub spec fn Remnant.rank(self) -> Rank { @lifespan.rank(@source, @listed_at) }
-
-pub spec fn Remnant.amount_from(self, lowest: Rank) -> Int {
-  if @rank().is_at_least(lowest) { @amount } else { 0 }
+// The same, if no job but the one at `source` had left any.
+pub spec fn Buildup.share_at(self, source: Size, later: Int) -> Int {
+  @shares.cleanings.left_of(source, sum_from(@deposits.items(), source, later))
 }
 
-// How much of what's here has this rank or a higher one.
-pub spec fn Buildup.amount_from(self, lowest: Rank) -> Int {
-  @remnants.items().sum(remnant => remnant.amount_from(lowest))
+// Every deposit lingers until -1.
+pub spec fn Buildup.share(self, source: Size) -> Int { @share_at(source, -1) }
+
+spec fn sum_from(deposits: [Remnant], source: Int, later: Int) -> Int {
+  deposits.sum(deposit => if deposit.source == source { deposit.amount_at(later) } else { 0 })
 }
 
-pub spec fn Buildup.amount_of(self, rank: Rank) -> Int {
-  @amount_from(rank) - @amount_from(rank.next())
+pub spec fn Buildup.has_source(self) -> Bool {
+  any source: Size { @share(source) > 0 }
 }
 
-pub spec fn Buildup.share(self, source: Int) -> Int { share_in(@remnants.items(), source) }
-
-pub spec fn Buildup.is_main_source(self, source: Int) -> Bool {
-  @share(source) > 0
-    and every other: Size { (@share(other), Int(other)) <= (@share(source), source) }
+pub spec fn Buildup.is_main_source(self, source: Size) -> Bool {
+  @share(source) > 0 and every other: Size { (@share(other), other) <= (@share(source), source) }
 }
 
-// Whether any of what would linger until `later` came from the job at `source`.
-pub spec fn Buildup.has_source(self, source: Int, later: Int) -> Bool {
-  any remnant in @remnants.items() {
-    remnant.source == source and later < remnant.lifespan.gone_by
-  }
-}
+// Whether every deposit and cleaning came before the job at this position.
+pub spec fn Buildup.is_from_before(self, position: Int) -> Bool { @shares.is_from_before(position) }
 
-// Whether all that's here came from jobs before this one. Every remnant lingers until -1.
-pub spec fn Buildup.is_from_before(self, position: Int) -> Bool {
-  every source: Int {
-    if @has_source(source, -1) { source < position }
-  }
-}
-
-pub spec fn Buildup.has_no_new_source(self, before: Buildup) -> Bool {
-  every source: Int {
-    every later: Int {
-      if @has_source(source, later) { before.has_source(source, later) }
-    }
-  }
+// The same, except that this job may have left some of its deposits.
+pub spec fn Buildup.is_open_to(self, position: Int) -> Bool {
+  @is_from_before(position + 1) and @shares.cleanings.are_all_before(position)
 }
 
 // Whether `amount` more would reach the job at `later`, all from the job at `position`.
@@ -205,31 +172,37 @@ pub spec fn Buildup.has_gained(
   position: Int,
   amount: Int,
 ) -> Bool {
-  @amount_at(later) == before.amount_at(later) + amount and every source: Int {
-    if @has_source(source, later) {
-      before.has_source(source, later) or (source == position and amount > 0)
-    }
+  @amount_at(later) == before.amount_at(later) + amount and every source: Size {
+    @share_at(source, later)
+      == before.share_at(source, later) + if source == position { amount } else { 0 }
   }
 }
 
+// Nothing has changed for the jobs from `position` on, except that the shares of a residue that's
+// gone may have been forgotten.
 pub spec fn Buildup.is_faded(self, before: Buildup, position: Int) -> Bool {
-  @total == @amount_at(position)
-    and @has_no_new_source(before)
+  @is_current(position)
+    and (@is_from_before(position) or not before.is_from_before(position))
     and every later: Int {
-      later < position or @amount_at(later) == before.amount_at(later)
-    }
-    and every lowest: Rank {
-      lowest.gone_by <= position or @amount_from(lowest) == before.amount_from(lowest)
+      if later >= position {
+        @amount_at(later) == before.amount_at(later) and every source: Size {
+          @share_at(source, later) == before.share_at(source, later)
+            or (@share_at(source, later) == 0 and @amount_at(later) == 0)
+        }
+      }
     }
 }
 
+// Whether all that's here lingers until the job at this position.
+pub spec fn Buildup.is_current(self, position: Int) -> Bool {
+  @total == @amount_at(position)
+    and every source: Size { @share(source) == @share_at(source, position) }
+}
+
 pub spec fn Buildup.is_reduced(self, before: Buildup, limit: Int) -> Bool {
-  @has_no_new_source(before)
-    and every later: Int {
-      @amount_at(later) == min(before.amount_at(later), limit)
-        and every source: Int { limit > 0 or not @has_source(source, later) }
+  every later: Int {
+    @amount_at(later) == min(before.amount_at(later), limit) and every source: Size {
+      @share_at(source, later) == min(before.share_at(source, later), limit)
     }
-    and every lowest: Rank {
-      @amount_from(lowest) == min(before.amount_from(lowest), limit)
-    }
+  }
 }

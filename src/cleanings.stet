@@ -42,6 +42,16 @@ pub fn Cleanings.limit_since(self, source: Size) -> Amount? {
   @history.get(@history.partition_point(cleaning => cleaning.position <= source))?.limit
 }
 
+// Whether they'd leave less than this amount from the job at `source`.
+pub fn Cleanings.caps(self, source: Size, amount: i128) -> Bool {
+  @limit_since(source) is some(limit) and amount > limit
+}
+
+// What they'd leave of an amount from the job at `source`.
+pub spec fn Cleanings.left_of(self, source: Size, amount: Int) -> Int {
+  if @limit_since(source) is some(limit) { min(amount, limit) } else { amount }
+}
+
 // Whether every cleaning came before the job at this position.
 pub spec fn Cleanings.are_all_before(self, position: Int) -> Bool {
   @history.all(cleaning => cleaning.position <= position)

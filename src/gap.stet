@@ -20,7 +20,7 @@ pub data ChosenStep {
 // More of a residue than a later job can start with.
 pub data Conflict {
   residue: Text,
-  // If several jobs left the residue, this one left the most of what remains.
+  // If several jobs left the residue, this one would leave the most by itself.
   earlier_job: JobRef,
   later_job: JobRef,
   // How much there would be, from all sources, with no steps in the gap before the later job.

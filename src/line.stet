@@ -2,10 +2,7 @@
 
 import ./buildup { Buildup, Remnant }
 import ./gap { Conflict, Gap, JobRef }
-import ./meaning {
-  after_step, after_steps, carried, is_source, kept, lingering, ranked_from, tolerance,
-}
-import ./rank { Rank }
+import ./meaning { after_steps, carried, carried_alone, lingering, tolerance }
 import ./rules { Deposit, Rules, Step }
 import ./timeline { Job, Timeline }
 
@@ -18,16 +15,14 @@ pub fn Line.run_job(edit self, position: Size, leaves: [Deposit], times: Timelin
   proved require position < times.jobs.size, @is_from_before(position)
   claim @is_from_before(position + 1)
   claim @has_gained(old self, leaves, times.jobs, position)
-  claim @has_gained_by_rank(old self, leaves, times.jobs, position)
 
   for at, deposit in leaves {
-    invariant @is_from_before(position + 1)
+    invariant every residue: Text { @buildup(residue).is_open_to(position) }
     invariant @has_gained(old self, leaves[..at], times.jobs, position)
-    invariant @has_gained_by_rank(old self, leaves[..at], times.jobs, position)
 
-    lifespan = times.lifespan(position, deposit.lingers)
+    gone_by = times.gone_by(position, deposit.lingers)
     edit buildup = @buildups.get_or_insert(deposit.residue, Buildup())
-    buildup.add(Remnant { source: position, listed_at: at, lifespan, amount: deposit.amount })
+    buildup.add(Remnant { source: position, gone_by, amount: deposit.amount })
   }
 }
 
@@ -44,20 +39,21 @@ pub fn Line.fade_to(edit self, position: Size) {
   @buildups.retain((_, buildup) => buildup.total > 0)
 }
 
-pub fn Line.carry_out(edit self, gap: Gap, steps: [Step]) {
-  proved require gap.steps.all(chosen => chosen.position < steps.size)
-  claim @is_cleaned(old self, steps, gap.positions())
-  claim @is_cleaned_by_rank(old self, steps, gap.positions())
+// Carries out the gap before the job at `position`.
+pub fn Line.carry_out(edit self, gap: Gap, steps: [Step], position: Size) {
+  proved require gap.steps.all(chosen => chosen.position < steps.size), @is_from_before(position)
+  claim @is_cleaned(old self, steps, gap.positions()) and @is_from_before(position)
 
   for at, chosen in gap.steps {
-    invariant @is_cleaned(old self, steps, gap.positions()[..at])
-    invariant @is_cleaned_by_rank(old self, steps, gap.positions()[..at])
+    invariant @is_cleaned(old self, steps, gap.positions()[..at]) and @is_from_before(position)
 
-    @apply(steps[chosen.position])
+    @apply(steps[chosen.position], position)
   }
 }
 
-fn Line.apply(edit self, step: Step) {
+fn Line.apply(edit self, step: Step, position: Size) {
+  proved require @is_from_before(position)
+  claim @is_from_before(position)
   claim every residue: Text {
     is_applied(step, residue, (old self).buildup(residue), @buildup(residue))
   }
@@ -65,13 +61,14 @@ fn Line.apply(edit self, step: Step) {
   // Either the line or the step may have far more residues, so this goes through the smaller.
   if @buildups.size < step.reduces_to.size {
     for residue, edit buildup in @buildups {
-      if step.reduces_to.get(residue) is some(limit) { buildup.reduce_to(limit) }
+      if step.reduces_to.get(residue) is some(limit) { buildup.reduce_to(limit, position) }
     }
 
     return
   }
 
   for residue, limit in step.reduces_to {
+    invariant @is_from_before(position)
     invariant every other: Text {
       if _rest.has(other) {
         identical(@buildup(other), (old self).buildup(other))
@@ -80,13 +77,14 @@ fn Line.apply(edit self, step: Step) {
       }
     }
 
-    if edit @buildups.get(residue) is some(buildup) { buildup.reduce_to(limit) }
+    if edit @buildups.get(residue) is some(buildup) { buildup.reduce_to(limit, position) }
   }
 }
 
 // Returns what would stop the job at `later` from starting now.
 pub fn Line.conflicts(self, rules: Rules, jobs: [Job], later: Size) -> List<Conflict> {
   proved require later < jobs.size, rules.kinds.has(jobs[later].kind), @is_from_before(later)
+  proved require @has_sources()
   claim result.all_distinct(conflict => conflict.residue)
   claim every conflict in result { @has_conflict(rules, jobs, later, conflict) }
   claim every residue: Text {
@@ -130,6 +128,12 @@ pub spec fn Line.is_from_before(self, position: Int) -> Bool {
   every residue: Text { @buildup(residue).is_from_before(position) }
 }
 
+pub spec fn Line.has_sources(self) -> Bool {
+  every residue: Text {
+    @buildup(residue).total == 0 or @buildup(residue).has_source()
+  }
+}
+
 pub spec fn Line.has_gained(
   self,
   before: Line,
@@ -149,41 +153,18 @@ pub spec fn Line.has_gained(
   }
 }
 
-pub spec fn Line.has_gained_by_rank(
-  self,
-  before: Line,
-  leaves: [Deposit],
-  jobs: [Job],
-  position: Int,
-) -> Bool {
-  every residue: Text {
-    every lowest: Rank {
-      @buildup(residue).amount_from(lowest)
-        == before.buildup(residue).amount_from(lowest)
-          + ranked_from(leaves, jobs, position, residue, lowest)
-    }
-  }
-}
-
-pub spec fn Line.is_cleaned_by_rank(self, before: Line, steps: [Step], positions: [Size]) -> Bool {
-  every residue: Text {
-    every lowest: Rank {
-      @buildup(residue).amount_from(lowest)
-        == after_steps(steps, positions, residue, before.buildup(residue).amount_from(lowest))
-    }
-  }
-}
-
 pub spec fn Line.is_cleaned(self, before: Line, steps: [Step], positions: [Size]) -> Bool {
   every residue: Text {
     every later: Int {
       @buildup(residue).amount_at(later)
           == after_steps(steps, positions, residue, before.buildup(residue).amount_at(later))
-        and every source: Int {
-          if @buildup(residue).has_source(source, later) {
-            before.buildup(residue).has_source(source, later)
-              and after_steps(steps, positions, residue, 1) > 0
-          }
+        and every source: Size {
+          @buildup(residue).share_at(source, later) == after_steps(
+            steps,
+            positions,
+            residue,
+            before.buildup(residue).share_at(source, later),
+          )
         }
     }
   }
@@ -209,8 +190,6 @@ pub spec fn Line.has_conflict(
   meaning.is_named_rightly(jobs, conflict.earlier_job)
     and meaning.is_named_rightly(jobs, conflict.later_job)
     and conflict.later_job.position == later
-    and (buildup.amount_at(later) < buildup.total
-      or buildup.has_source(conflict.earlier_job.position, later))
     and buildup.is_main_source(conflict.earlier_job.position)
     and tolerance(rules, jobs, later, conflict.residue) == :up_to(conflict.limit)
     and conflict.amount == buildup.total
@@ -220,25 +199,14 @@ pub spec fn Line.has_conflict(
 // Whether the line holds just what the rules say that it does, after these gaps and their jobs.
 pub spec fn Line.follows(self, rules: Rules, jobs: [Job], done: [Gap]) -> Bool {
   every residue: Text {
-    @buildup(residue).total == @buildup(residue).amount_at(done.size)
+    @buildup(residue).is_current(done.size)
       and @buildup(residue).is_from_before(done.size)
       and every later in done.size..jobs.size {
         @buildup(residue).amount_at(later) == carried(rules, jobs, done, residue, later)
-          and every source: Int {
-            if @buildup(residue).has_source(source, later) {
-              is_source(rules, jobs, done, source, residue, later)
-            }
+          and every source: Size {
+            @buildup(residue).share_at(source, later)
+              == carried_alone(rules, jobs, done, source, residue, later)
           }
       }
-  }
-}
-
-// The same, for how much of each deposit it holds.
-pub spec fn Line.follows_by_rank(self, rules: Rules, jobs: [Job], done: [Gap]) -> Bool {
-  every residue: Text {
-    every lowest: Rank {
-      lowest.gone_by <= done.size
-        or @buildup(residue).amount_from(lowest) == kept(rules, jobs, done, residue, lowest)
-    }
   }
 }

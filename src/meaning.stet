@@ -187,7 +187,7 @@ pub spec fn is_source(
     }
 }
 
-// The job at `source` has the largest share of what remains, or is the latest of those that tie.
+// The job at `source` would leave the most by itself, or is the latest of those that tie.
 pub spec fn is_main_source(
   rules: Rules,
   jobs: [Job],
@@ -195,9 +195,9 @@ pub spec fn is_main_source(
   source: Int,
   residue: Str,
 ) -> Bool {
-  most = share(rules, jobs, done, residue, source)
+  most = carried_alone(rules, jobs, done, source, residue, done.size)
   most > 0 and every other in 0..done.size {
-    (share(rules, jobs, done, residue, other), other) <= (most, source)
+    (carried_alone(rules, jobs, done, other, residue, done.size), other) <= (most, source)
   }
 }
 

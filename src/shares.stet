@@ -1,47 +1,112 @@
-// How much of one residue each job has left on the line, and which job has left the most.
+// How much of one residue each job would leave on the line by itself, and which would leave the
+// most.
+// That's its share: what lingers of its deposits, up to the strictest cleaning since.
 
 import sorted { SortedMap }
 
-// Each job goes by its position, and one whose share is 0 has no entry.
-pub type Shares { amounts: Map<Size, i128>, by_size: SortedMap<(i128, Size), ()> }
-  claim @by_size.is_valid()
-  claim every source, amount in @amounts { amount > 0 and @by_size.has((amount, source)) }
-  claim every entry in @by_size.entries() { @amounts.get(entry.key.1) == entry.key.0 }
+import ./cleanings { Cleanings }
+import ./rules { Amount }
+
+// Each job goes by its position. A cleaning would be slow if it had to lower every share, so the
+// jobs that one has capped are kept apart. A later job has been through fewer cleanings, so of
+// those, the latest has the largest share.
+pub type Shares {
+  // What lingers of each job's deposits, as if nothing had been cleaned. None is 0.
+  deposited: Map<Size, i128>,
+  pub readonly cleanings: Cleanings,
+  whole: SortedMap<(i128, Size), ()>,
+  capped: SortedMap<Size, ()>,
+}
+  claim @whole.is_valid() and @capped.is_valid()
+  claim every source, amount in @deposited {
+    amount > 0 and (@whole.has((amount, source)) or @capped.has(source))
+  }
+
+  claim every entry in @whole.entries() {
+    @deposited.get(entry.key.1) == entry.key.0 and not @cleanings.caps(entry.key.1, entry.key.0)
+  }
+
+  claim every entry in @capped.entries() {
+    @deposited.get(entry.key) is some(amount) and @cleanings.caps(entry.key, amount)
+  }
 
 pub fn Shares.new() -> Shares {
-  claim every source: Size { result.amount_of(source) == 0 }
+  claim every source: Size { result.deposited_by(source) == 0 }
+  claim result.cleanings.are_all_before(0)
 
-  Shares { amounts: Map(), by_size: SortedMap() }
+  Shares { deposited: Map(), cleanings: Cleanings(), whole: SortedMap(), capped: SortedMap() }
 }
 
-pub fn Shares.amount_of(self, source: Size) -> i128 { @amounts.get(source) else 0 }
-
-// Adds to a job's share, or takes from it if the change is negative.
+// Adds to what a job deposited, or takes from it if the change is negative.
 pub fn Shares.adjust(edit self, source: Size, change: Int) {
-  proved require 0 <= @amount_of(source) + change <= i128.max_value()
+  proved require 0 <= @deposited_by(source) + change <= i128.max_value()
+  claim @cleanings == (old self).cleanings
   claim every other: Size {
-    @amount_of(other) == (old self).amount_of(other) + if other == source { change } else { 0 }
+    @deposited_by(other)
+      == (old self).deposited_by(other) + if other == source { change } else { 0 }
   }
 
   var amount = i128(change)
-  if @amounts.swap_remove(source) is some(before) {
-    _ = @by_size.remove((before, source))
+  if @deposited.swap_remove(source) is some(before) {
+    _ = @whole.remove((before, source))
+    _ = @capped.remove(source)
     amount += before
   }
 
-  if amount > 0 {
-    @amounts[source] = amount
-    _ = @by_size.put((amount, source), ())
+  if amount == 0 { return }
+  @deposited[source] = amount
+  if @cleanings.caps(source, amount) {
+    _ = @capped.put(source, ())
+  } else {
+    _ = @whole.put((amount, source), ())
+  }
+}
+
+// Caps every share, for a cleaning in the gap before the job at `position`.
+pub fn Shares.reduce_to(edit self, limit: Amount, position: Size) {
+  proved require @is_from_before(position)
+  claim terminates
+  claim @is_from_before(position)
+  claim every source: Size { @deposited_by(source) == (old self).deposited_by(source) }
+  claim every source in 0..position {
+    @cleanings.limit_since(source)
+      == min((old self).cleanings.limit_since(source) else limit, limit)
+  }
+
+  @cleanings.record(position, limit)
+  while @whole.last()?.key is some((amount, source)) and amount > limit {
+    decreases @whole.size
+
+    _ = @whole.remove((amount, source))
+    _ = @capped.put(source, ())
   }
 }
 
 // Returns the job with the largest share, or the latest of those that tie.
 pub fn Shares.largest(self) -> Size? {
-  claim (result is none) == every source: Size { @amount_of(source) == 0 }
+  claim (result is none) == every source: Size { @deposited_by(source) == 0 }
   claim if result is some(named) {
-    @amount_of(named) > 0
-      and every other: Size { (@amount_of(other), other) <= (@amount_of(named), named) }
+    @deposited_by(named) > 0 and every other: Size {
+      @deposited_by(other) == 0 or (@share(other), other) <= (@share(named), named)
+    }
   }
 
-  @by_size.last()?.key.1
+  whole = @whole.last()?.key
+  latest = @capped.last()?.key else return whole?.1
+  limit = @cleanings.limit_since(latest) else panic("a capped job has been through a cleaning")
+  if whole is some(rival) and rival > (i128(limit), latest) { rival.1 } else { latest }
+}
+
+// The claims above are written in terms of these definitions.
+
+pub spec fn Shares.deposited_by(self, source: Size) -> Int { @deposited.get(source) else 0 }
+
+pub spec fn Shares.share(self, source: Size) -> Int {
+  @cleanings.left_of(source, @deposited_by(source))
+}
+
+// Whether every deposit and cleaning came before the job at this position.
+pub spec fn Shares.is_from_before(self, position: Int) -> Bool {
+  @cleanings.are_all_before(position)
+    and every source: Size { source < position or @deposited_by(source) == 0 }
 }

@@ -68,7 +68,7 @@ pub fn Timeline.lifespan(self, source: Size, lingers: Linger) -> Lifespan {
 
 // Returns the position of the first job after `source` that its deposit doesn't reach, or the
 // number of jobs if it reaches them all.
-fn Timeline.gone_by(self, source: Size, lingers: Linger) -> Size {
+pub fn Timeline.gone_by(self, source: Size, lingers: Linger) -> Size {
   require source < @jobs.size
   claim source < result <= @jobs.size
   claim every later in source + 1..@jobs.size {

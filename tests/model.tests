@@ -47,40 +47,6 @@ fn Model.amount(self, residue: Str) -> Int {
   amount
 }
 
-// One unit of a deposit from the job at `source`.
-data Grain { source: Int, lingers: Linger }
-
-// Greater for a grain that would linger longer.
-fn Model.lifespan(self, grain: Grain) -> (Int, Int, Int) {
-  var gone_by = grain.source + 1
-  while gone_by < @jobs.size and @reaches(grain.source, grain.lingers, gone_by) { gone_by += 1 }
-  match grain.lingers {
-    :for_time(span) => (gone_by, 0, (time_taken(@jobs[..grain.source + 1]) + span).micros())
-    :for_jobs(count) => (gone_by, 1, grain.source + count)
-    :until_removed => (gone_by, 2, 0)
-  }
-}
-
-// Follows each grain of a residue, and returns the job that has the most of them left.
-fn Model.main_source(self, residue: Str) -> Int? {
-  var grains = List<Grain>()
-  for source, steps in @done {
-    grains.sort_by(grain => @lifespan(grain))
-    grains.remove_range(0, grains.size - cleaned(grains.size, residue, steps))
-    for deposit in @rules.kinds[@jobs[source].kind].leaves {
-      if deposit.residue == residue {
-        grains.grow_by(deposit.amount, Grain { source, lingers: deposit.lingers })
-      }
-    }
-
-    grains.retain(grain => @reaches(grain.source, grain.lingers, source + 1))
-  }
-
-  grains.max_by(
-    grain => (grains.count(other => other.source == grain.source), grain.source)
-  )?.source
-}
-
 // How much would reach the next job if no other job had left any. This follows each unit through
 // the gaps since, and a partial cleaning takes those that would go first.
 fn Model.left_alone(self, source: Int, residue: Str) -> Int {
@@ -96,6 +62,10 @@ fn Model.left_alone(self, source: Int, residue: Str) -> Int {
   }
 
   units.count(lingers => @reaches(source, lingers, @done.size))
+}
+
+fn Model.main_source(self, residue: Str) -> Int? {
+  List.filled_by(@done.size, source => (@left_alone(source, residue), source)).max()?.1
 }
 
 fn Model.gone_by(self, source: Int, lingers: Linger) -> Int {

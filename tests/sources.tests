@@ -28,7 +28,7 @@ fn named_after_wipe(a: List<Deposit>, b: List<Deposit>, jobs_after: Size) -> Tex
   planned.gaps[3].steps[0].reasons[0].earlier_job.name
 }
 
-test "a wipe leaves what would linger longest, even if both would outlast the sequence" {
+test "which of two deposits would linger longer has no say in which job is named" {
   pairs: List<(Linger, Linger)> = [
     (:until_removed, :for_jobs(5)),
     (:until_removed, :for_time(5h)),
@@ -42,10 +42,13 @@ test "a wipe leaves what would linger longest, even if both would outlast the se
   ]
 
   (longer, shorter) = pairs[each(0..pairs.size)]
-  expect named_after_wipe([dust(10, longer)], [dust(10, shorter)], each(0..8)) == "a"
+  jobs_after = each(0..8)
+  expect named_after_wipe([dust(10, longer)], [dust(10, shorter)], jobs_after) == "b"
+  expect named_after_wipe([dust(9, longer)], [dust(10, shorter)], jobs_after) == "b"
+  expect named_after_wipe([dust(10, shorter)], [dust(9, longer)], jobs_after) == "a"
 }
 
-test "of deposits that would go at the same moment, a wipe leaves the latest" {
+test "a job that a wipe would bring down ties with a later one that leaves just its limit" {
   pairs: List<(Linger, Linger)> = [
     (:until_removed, :until_removed),
     (:for_jobs(6), :for_jobs(5)),
@@ -56,15 +59,13 @@ test "of deposits that would go at the same moment, a wipe leaves the latest" {
   expect named_after_wipe([dust(50, first)], [dust(10, second)], each(0..8)) == "b"
 }
 
-test "a number of jobs outlasts a time, unless the time reaches a later job" {
+test "jobs at the end don't change the name, even if only one of the deposits would reach them" {
   a: List<Deposit> = [dust(10, :for_jobs(4))]
   b: List<Deposit> = [dust(10, :for_time(100h))]
-  expect named_after_wipe(a, b, 1) == "a"
-  expect named_after_wipe(a, b, 2) == "b"
+  expect named_after_wipe(a, b, each(0..8)) == "b"
 }
 
 test "the order of one job's deposits makes no difference" {
-  // The wipe takes 2 of a's 8.
   expect named_after_wipe([dust(3), dust(5)], [dust(4)], 0) == "a"
   expect named_after_wipe([dust(5), dust(3)], [dust(4)], 0) == "a"
 }

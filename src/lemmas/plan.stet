@@ -1,12 +1,11 @@
 // Why the planner's answers are right by the definitions in meaning.stet.
 
-import ./shares { share_is_right }
 import ../gap { Conflict, Gap, clear, clear_all }
 import ../line { Line }
 import ../meaning {
-  after_steps, carried, is_cheapest, is_enough, is_explained, is_full_report, is_main_source,
-  is_real, is_removable, is_right, is_safe, is_source, is_to_blame, is_tolerated, is_unavoidable,
-  kind_at, left_by, needs_every_step, omits_no_reason, share,
+  after_steps, carried, carried_alone, is_cheapest, is_enough, is_explained, is_full_report,
+  is_main_source, is_real, is_removable, is_right, is_safe, is_source, is_to_blame, is_tolerated,
+  is_unavoidable, kind_at, left_by, needs_every_step, omits_no_reason,
 }
 import ../rules { Rules, Step }
 import ../timeline { Job }
@@ -29,7 +28,6 @@ pub proof fn conflicts_are_exact(
   conflicts: [Conflict],
 ) {
   require done.size < jobs.size, line.follows(rules, jobs, done)
-  require line.follows_by_rank(rules, jobs, done)
   require conflicts.all_distinct(conflict => conflict.residue)
   require every conflict in conflicts { line.has_conflict(rules, jobs, done.size, conflict) }
   require every residue: Text {
@@ -39,38 +37,6 @@ pub proof fn conflicts_are_exact(
   }
 
   claim are_exact(rules, jobs, done, conflicts)
-
-  prove every conflict in conflicts {
-    is_main_source(rules, jobs, done, conflict.earlier_job.position, conflict.residue)
-      and is_to_blame(rules, jobs, done, conflict)
-  } by {
-    main_source_is_right(rules, jobs, done, line, conflict)
-  }
-}
-
-proof fn main_source_is_right(
-  rules: Rules,
-  jobs: [Job],
-  done: [Gap],
-  line: Line,
-  conflict: Conflict,
-) {
-  spec residue = conflict.residue
-  spec source = conflict.earlier_job.position
-  spec buildup = line.buildup(residue)
-
-  require line.follows_by_rank(rules, jobs, done), done.size < jobs.size
-  require buildup.is_main_source(source), buildup.total == buildup.amount_at(done.size)
-
-  claim is_main_source(rules, jobs, done, source, residue)
-  claim is_to_blame(rules, jobs, done, conflict)
-
-  share_is_right(rules, jobs, done, line, residue, source)
-  prove every other in 0..done.size {
-    buildup.share(other) == share(rules, jobs, done, residue, other)
-  } by {
-    share_is_right(rules, jobs, done, line, residue, other)
-  }
 }
 
 pub proof fn clearing_is_right(
@@ -164,27 +130,6 @@ pub proof fn line_still_follows(
       faded.buildup(residue).amount_at(later) == carried(rules, jobs, done + [gap], residue, later)
     }
   }
-}
-
-pub proof fn ranks_still_follow(
-  rules: Rules,
-  jobs: [Job],
-  done: [Gap],
-  gap: Gap,
-  dirty: Line,
-  cleaned: Line,
-  used: Line,
-  faded: Line,
-) {
-  require dirty.follows_by_rank(rules, jobs, done)
-  require cleaned.is_cleaned_by_rank(dirty, rules.steps, gap.positions())
-  require kind_at(rules, jobs, done.size) is some(kind)
-    and used.has_gained_by_rank(cleaned, kind.leaves, jobs, done.size)
-  require every residue: Text {
-    faded.buildup(residue).is_faded(used.buildup(residue), done.size + 1)
-  }
-
-  claim faded.follows_by_rank(rules, jobs, done + [gap])
 }
 
 pub proof fn stuck_is_unavoidable(rules: Rules, jobs: [Job], done: [Gap], conflict: Conflict) {
