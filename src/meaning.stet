@@ -4,7 +4,6 @@
 // `done` is always the gaps whose jobs have already run, so the next job is `jobs[done.size]`.
 
 import ./gap { Conflict, Gap, JobRef, price_of }
-import ./rank { Rank, rank_of }
 import ./rules { Deposit, Kind, Rules, Step, Tolerance }
 import ./timeline { Job, reaches }
 
@@ -212,63 +211,6 @@ pub spec fn is_to_blame(rules: Rules, jobs: [Job], done: [Gap], conflict: Confli
     theirs = carried_alone(rules, jobs, done, other, residue, done.size)
     (theirs <= conflict.limit or named > conflict.limit) and (theirs < excess or named >= excess)
   }
-}
-
-// How much of all that the job at `source` left of a residue reaches the next job.
-pub spec fn share(rules: Rules, jobs: [Job], done: [Gap], residue: Str, source: Int) -> Int {
-  kind = kind_at(rules, jobs, source) else return 0
-  remaining_of(rules, jobs, done, residue, source, kind.leaves)
-}
-
-pub spec fn remaining_of(
-  rules: Rules,
-  jobs: [Job],
-  done: [Gap],
-  residue: Str,
-  source: Int,
-  deposits: [Deposit],
-) -> Int {
-  deposit = deposits.last() else return 0
-  at = deposits.size - 1
-  remaining_of(rules, jobs, done, residue, source, deposits[..at])
-    + remaining(rules, jobs, done, residue, rank_of(jobs, source, at, deposit.lingers))
-}
-
-// How much of the deposit with this rank reaches the next job. It's 0 if there's no such deposit.
-pub spec fn remaining(rules: Rules, jobs: [Job], done: [Gap], residue: Str, rank: Rank) -> Int {
-  if rank.gone_by <= done.size { return 0 }
-  kept(rules, jobs, done, residue, rank) - kept(rules, jobs, done, residue, rank.next())
-}
-
-// How much the cleanings have left of the deposits with this rank or a higher one. A cleaning takes
-// the lower ones first, so it treats these as if they were all that's there.
-pub spec fn kept(rules: Rules, jobs: [Job], done: [Gap], residue: Str, lowest: Rank) -> Int {
-  gap = done.last() else return 0
-  latest = done.size - 1
-  older = after_steps(
-    rules.steps,
-    gap.positions(),
-    residue,
-    kept(rules, jobs, done[..latest], residue, lowest),
-  )
-  kind = kind_at(rules, jobs, latest) else return older
-  older + ranked_from(kind.leaves, jobs, latest, residue, lowest)
-}
-
-// How much of a residue one job's deposits have at this rank or a higher one.
-pub spec fn ranked_from(
-  deposits: [Deposit],
-  jobs: [Job],
-  source: Int,
-  residue: Str,
-  lowest: Rank,
-) -> Int {
-  deposit = deposits.last() else return 0
-  at = deposits.size - 1
-  counts =
-    deposit.residue == residue and rank_of(jobs, source, at, deposit.lingers).is_at_least(lowest)
-  ranked_from(deposits[..at], jobs, source, residue, lowest)
-    + if counts { deposit.amount } else { 0 }
 }
 
 // The report has one real conflict for each residue that no steps would clear for the next job, and

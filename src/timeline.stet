@@ -1,6 +1,5 @@
 // A fixed sequence of jobs, and how far along it a deposit reaches.
 
-import ./rank { Rank, rank_of }
 import ./rules { Linger, Span }
 
 // The two times only matter to deposits that linger `for_time`. If they're left out, no time
@@ -14,19 +13,6 @@ pub data Job {
   gap_before: Span = 0s,
   duration: Span = 0s,
 }
-
-// How long a deposit would linger. Of two, the greater lingers longer.
-pub data Lifespan {
-  // The first job that it doesn't reach. This is the same for all that outlast the sequence.
-  gone_by: Size,
-  // 0 for a time, 1 for a number of jobs, and 2 if it stays until it's removed. While no job runs,
-  // only a time can run out.
-  tier: u8,
-  // The time or the position at which it would go, even if that's after the sequence.
-  end: i128,
-}
-
-Lifespan is Ordered
 
 // When each job starts and ends, in microseconds. These aren't Durations, whose sums are clamped.
 pub type Timeline { pub readonly jobs: [Job], starts: List<i128>, ends: List<i128> }
@@ -51,21 +37,6 @@ pub fn Timeline.new(jobs: [Job]) -> Timeline {
   Timeline { jobs, starts, ends }
 }
 
-pub fn Timeline.lifespan(self, source: Size, lingers: Linger) -> Lifespan {
-  require source < @jobs.size
-  claim every listed_at: Size {
-    result.rank(source, listed_at) == rank_of(@jobs, source, listed_at, lingers)
-  }
-
-  gone_by = @gone_by(source, lingers)
-  proof counts_jobs_reached(@jobs, source, lingers, gone_by, @jobs.size)
-  match lingers {
-    :for_time(span) => Lifespan { gone_by, tier: 0, end: @ends[source] + span.micros() }
-    :for_jobs(count) => Lifespan { gone_by, tier: 1, end: i128(source) + 1 + count }
-    :until_removed => Lifespan { gone_by, tier: 2, end: 0 }
-  }
-}
-
 // Returns the position of the first job after `source` that its deposit doesn't reach, or the
 // number of jobs if it reaches them all.
 pub fn Timeline.gone_by(self, source: Size, lingers: Linger) -> Size {
@@ -84,10 +55,6 @@ pub fn Timeline.gone_by(self, source: Size, lingers: Linger) -> Size {
       next + @starts[next..].partition_point(start => start < fades_at)
     }
   }
-}
-
-pub spec fn Lifespan.rank(self, source: Int, listed_at: Int) -> Rank {
-  Rank { gone_by: @gone_by, tier: @tier, end: @end, source, listed_at }
 }
 
 // Whether a deposit from the job at `source` lingers until the start of the one at `later`.
@@ -110,17 +77,4 @@ spec fn are_times_of(jobs: [Job], starts: [i128], ends: [i128]) -> Bool {
     starts[position] == time_taken(jobs[..position]) + job.gap_before.micros()
       and ends[position] == time_taken(jobs[..position + 1])
   }
-}
-
-proof fn counts_jobs_reached(jobs: [Job], source: Int, lingers: Linger, gone_by: Int, end: Int) {
-  require source < gone_by, source < end
-  require every later in source + 1..end {
-    (later < gone_by) == reaches(jobs, source, lingers, later)
-  }
-
-  decreases end - source
-  claim range_list(source + 1, end).count(later => reaches(jobs, source, lingers, later))
-    == min(gone_by, end) - (source + 1)
-
-  if end > source + 1 { counts_jobs_reached(jobs, source, lingers, gone_by, end - 1) }
 }
