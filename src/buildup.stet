@@ -32,18 +32,19 @@ pub fn Buildup.new() -> Buildup {
   Buildup { remnants: Heap(), total: 0, deposits: Heap(), shares: Shares() }
 }
 
-pub fn Buildup.add(edit self, deposit: Remnant) {
+// The deposit only counts toward its job's share until the position `forgotten_by`.
+pub fn Buildup.add(edit self, deposit: Remnant, forgotten_by: Size) {
   proved require @is_open_to(deposit.source)
   claim @is_open_to(deposit.source)
   claim every later: Int {
-    @has_gained(old self, later, deposit.source, deposit.amount_at(later))
+    @has_gained(old self, later, deposit.source, deposit.amount_at(later), later >= forgotten_by)
   }
 
   // A job that left nothing mustn't be named as a source.
   if deposit.amount == 0 { return }
   @insert(deposit)
   proof sum_bounds(@deposits.items(), other => other.amount, 0, Int.max_value())
-  @deposits.push(deposit, goes_before)
+  @deposits.push(Remnant { ..deposit, gone_by: min(deposit.gone_by, forgotten_by) }, goes_before)
   @shares.adjust(deposit.source, deposit.amount)
 }
 
@@ -136,7 +137,7 @@ pub spec fn Buildup.amount_at(self, later: Int) -> Int {
   @remnants.items().sum(remnant => remnant.amount_at(later))
 }
 
-// The same, if no job but the one at `source` had left any.
+// The same, if no job but the one at `source` had left any, or 0 if that job is forgotten by then.
 pub spec fn Buildup.share_at(self, source: Size, later: Int) -> Int {
   @shares.cleanings.left_of(source, sum_from(@deposits.items(), source, later))
 }
@@ -171,10 +172,12 @@ pub spec fn Buildup.has_gained(
   later: Int,
   position: Int,
   amount: Int,
+  is_forgotten: Bool,
 ) -> Bool {
   @amount_at(later) == before.amount_at(later) + amount and every source: Size {
     @share_at(source, later)
-      == before.share_at(source, later) + if source == position { amount } else { 0 }
+      == before.share_at(source, later)
+        + if source == position and not is_forgotten { amount } else { 0 }
   }
 }
 

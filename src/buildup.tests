@@ -1,7 +1,7 @@
 // Each pair is an amount and the position that it's gone by. The nth comes from the nth job.
 fn left_by_jobs(deposits: [(Amount, Size)]) -> Buildup {
   var buildup = Buildup()
-  for source, (amount, gone_by) in deposits { buildup.add(Remnant { source, gone_by, amount }) }
+  for source, (amount, gone_by) in deposits { buildup.add(Remnant { source, gone_by, amount }, 9) }
 
   buildup
 }
@@ -44,7 +44,7 @@ test "after a partial cleaning, the main source follows what's added and what fa
   var buildup = left_by_jobs([(50, 4), (7, 5), (1, 9)])
   buildup.reduce_to(14, 3)
   expect buildup.main_source() == 0
-  buildup.add(Remnant { source: 3, gone_by: 6, amount: 8 })
+  buildup.add(Remnant { source: 3, gone_by: 6, amount: 8 }, 9)
   expect buildup.main_source() == 0
   buildup.fade_to(4)
   expect buildup.main_source() == 3
@@ -54,11 +54,20 @@ test "after a partial cleaning, the main source follows what's added and what fa
 
 test "a job that a cleaning capped counts for less once it has faded below the cap" {
   var buildup = left_by_jobs([(8, 9), (50, 4)])
-  buildup.add(Remnant { source: 1, gone_by: 9, amount: 5 })
+  buildup.add(Remnant { source: 1, gone_by: 9, amount: 5 }, 9)
   buildup.reduce_to(10, 2)
   expect buildup.main_source() == 1
   buildup.fade_to(4)
   expect buildup.main_source() == 0
+}
+
+test "a job that's forgotten still counts toward the total" {
+  var buildup = left_by_jobs([(5, 9)])
+  buildup.add(Remnant { source: 1, gone_by: 9, amount: 50 }, 4)
+  buildup.fade_to(3)
+  expect (buildup.total, buildup.main_source()) == (55, 1)
+  buildup.fade_to(4)
+  expect (buildup.total, buildup.main_source()) == (55, 0)
 }
 
 test "a total can be larger than any one amount" {

@@ -4,7 +4,7 @@ import ./buildup { Buildup, Remnant }
 import ./gap { Conflict, Gap, JobRef }
 import ./meaning { after_steps, carried, carried_alone, lingering, tolerance }
 import ./rules { Deposit, Rules, Step }
-import ./timeline { Job, Timeline }
+import ./timeline { Job, Timeline, is_repeated }
 
 pub type Line { buildups: Map<Text, Buildup> }
 
@@ -16,13 +16,16 @@ pub fn Line.run_job(edit self, position: Size, leaves: [Deposit], times: Timelin
   claim @is_from_before(position + 1)
   claim @has_gained(old self, leaves, times.jobs, position)
 
+  // A later job of the same kind would leave at least as much by itself, so once one has run, this
+  // one can't be named. Forgetting it then keeps the shares from growing with the sequence.
+  forgotten_by = times.repeated_by(position)
   for at, deposit in leaves {
     invariant every residue: Text { @buildup(residue).is_open_to(position) }
     invariant @has_gained(old self, leaves[..at], times.jobs, position)
 
     gone_by = times.gone_by(position, deposit.lingers)
     edit buildup = @buildups.get_or_insert(deposit.residue, Buildup())
-    buildup.add(Remnant { source: position, gone_by, amount: deposit.amount })
+    buildup.add(Remnant { source: position, gone_by, amount: deposit.amount }, forgotten_by)
   }
 }
 
@@ -148,6 +151,7 @@ pub spec fn Line.has_gained(
         later,
         position,
         lingering(leaves, jobs, position, residue, later),
+        is_repeated(jobs, position, later),
       )
     }
   }
@@ -205,7 +209,11 @@ pub spec fn Line.follows(self, rules: Rules, jobs: [Job], done: [Gap]) -> Bool {
         @buildup(residue).amount_at(later) == carried(rules, jobs, done, residue, later)
           and every source: Size {
             @buildup(residue).share_at(source, later)
-              == carried_alone(rules, jobs, done, source, residue, later)
+              == if is_repeated(jobs, source, later) {
+                0
+              } else {
+                carried_alone(rules, jobs, done, source, residue, later)
+              }
           }
       }
   }

@@ -15,7 +15,15 @@ pub data Job {
 }
 
 // When each job starts and ends, in microseconds. These aren't Durations, whose sums are clamped.
-pub type Timeline { pub readonly jobs: [Job], starts: List<i128>, ends: List<i128> }
+pub type Timeline {
+  pub readonly jobs: [Job],
+  starts: List<i128>,
+  ends: List<i128>,
+  // For each job, the position of the next one of its kind, or the number of jobs if it's the last.
+  repeats: List<Size>,
+}
+  claim @repeats.size == @jobs.size
+  claim every source, next in @repeats { is_next_of_kind(@jobs, source, next) }
   claim are_times_of(@jobs, @starts, @ends)
   claim @ends.all(end => 0 <= end < 1 << 120)
 
@@ -34,7 +42,35 @@ pub fn Timeline.new(jobs: [Job]) -> Timeline {
     ends.push(now)
   }
 
-  Timeline { jobs, starts, ends }
+  Timeline { jobs, starts, ends, repeats: find_repeats(jobs) }
+}
+
+fn find_repeats(jobs: [Job]) -> List<Size> {
+  claim result.size == jobs.size
+  claim every source, next in result { is_next_of_kind(jobs, source, next) }
+
+  var repeats = List<Size>.filled(jobs.size, jobs.size), next_of = Map<Str, Size>()
+  for position, job in reverse jobs {
+    invariant repeats.size == jobs.size
+    invariant every source in position..jobs.size { is_next_of_kind(jobs, source, repeats[source]) }
+    invariant every kind: Text {
+      is_first_of_kind(jobs, position, kind, next_of.get(kind) else jobs.size)
+    }
+
+    repeats[position] = next_of.put(job.kind, position) else jobs.size
+  }
+
+  repeats
+}
+
+// Returns the first position by which another job of the same kind has run since `source`.
+pub fn Timeline.repeated_by(self, source: Size) -> Size {
+  require source < @jobs.size
+  claim every later in source + 1..@jobs.size {
+    (later >= result) == is_repeated(@jobs, source, later)
+  }
+
+  @repeats[source] + 1
 }
 
 // Returns the position of the first job after `source` that its deposit doesn't reach, or the
@@ -66,6 +102,24 @@ pub spec fn reaches(jobs: [Job], source: Int, lingers: Linger, later: Int) -> Bo
     :for_time(span) =>
       time_taken(jobs[source + 1..later]) + jobs[later].gap_before.micros() < span.micros()
   }
+}
+
+// Whether another job of the same kind comes between those at `source` and `later`.
+pub spec fn is_repeated(jobs: [Job], source: Int, later: Int) -> Bool {
+  any between in source + 1..later {
+    0 <= source and between < jobs.size and jobs[between].kind == jobs[source].kind
+  }
+}
+
+spec fn is_next_of_kind(jobs: [Job], source: Int, next: Int) -> Bool {
+  jobs.get(source) is some(job) and is_first_of_kind(jobs, source + 1, job.kind, next)
+}
+
+// Whether `first` is the first position from `start` on that has this kind, or the end if none has.
+spec fn is_first_of_kind(jobs: [Job], start: Int, kind: Str, first: Int) -> Bool {
+  0 <= start <= first <= jobs.size
+    and (first == jobs.size or jobs[first].kind == kind)
+    and every position in start..first { jobs[position].kind != kind }
 }
 
 pub spec fn time_taken(jobs: [Job]) -> Int {

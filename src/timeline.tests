@@ -36,3 +36,9 @@ test "times stay exact when they add up to more than a Duration holds" {
   timeline = Timeline([job(longest, longest), job(longest, 1h), job(1h, 1h), job(1h, 1h)])
   expect timeline.gone_by(1, :for_time(2h)) == 3
 }
+
+test "a job is repeated once the next of its kind has run" {
+  jobs = "a b a a c b".words().map(kind => Job { name: "", kind })
+  timeline = Timeline(jobs)
+  expect List.filled_by(6, source => timeline.repeated_by(source)) == [3, 6, 4, 7, 7, 7]
+}

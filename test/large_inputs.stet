@@ -65,6 +65,54 @@ fn repeated_partial_cleaning() {
   check_cost(rules, List.filled(job_count, Job { name: "panel", kind: "sanding" }), half - 1)
 }
 
+// Every gap needs a wipe, which leaves some of twenty residues. Remembering each job as a source of
+// each would take over a hundred megabytes.
+fn endless_wiping() {
+  residues = List.filled_by(20, number => "spice {number}")
+  var rules = Rules { residues }
+  rules.kinds["curry"] = Kind {
+    leaves: residues.map(residue => Deposit { residue, amount: 500 }),
+    tolerates: Map.of_pairs([(residues[0], :up_to(20))]),
+    tolerates_others: :unlimited,
+  }
+
+  rules.steps = [
+    Step { name: "wipe", cost: 1, reduces_to: Map.of(residues, name => (name, Amount(20))) },
+  ]
+  jobs = List.filled(100_000, Job { name: "order", kind: "curry" })
+  tasks.isolated(limits: tasks.Limits { memory: 60 << 20 }, () => {
+    check_cost(rules, jobs, jobs.size - 1)
+  })
+}
+
+// Any of 200,000 jobs could be named, and each of 5,000 wipes lowers what they all would leave.
+fn ever_stricter_wipes() {
+  source_count = 200_000
+  wipe_count = 5_000
+  var rules = Rules { residues: ["dust"] }
+  for number in 0..source_count {
+    rules.kinds["sanding {number}"] = Kind {
+      leaves: [Deposit { residue: "dust", amount: wipe_count + source_count - number }],
+      tolerates_others: :unlimited,
+    }
+  }
+
+  for limit in reverse 1..=wipe_count {
+    name = "down to {limit}"
+    rules.kinds[name] = Kind { tolerates_others: :up_to(limit) }
+    rules.steps.push(Step {
+      name,
+      cost: wipe_count - limit,
+      reduces_to: Map.of_pairs([("dust", limit)]),
+    })
+  }
+
+  jobs = rules.kinds.keys().map(kind => Job { name: kind, kind })
+  tasks.isolated(limits: tasks.Limits { cpu: :total(time_limit) }, () => {
+    check_cost(rules, jobs, wipe_count * (wipe_count - 1) / 2)
+  })
+}
+
 // Each order has a color of its own, and one purge removes them all.
 fn custom_colors() {
   colors = List.filled_by(100_000, number => "color {number}")
@@ -97,6 +145,8 @@ fn main() {
   many_colors()
   slow_buildup()
   repeated_partial_cleaning()
+  endless_wiping()
+  ever_stricter_wipes()
   custom_colors()
   crowded_gap()
 }
