@@ -5,6 +5,7 @@ pub module
 
 import ./src/gap
 import ./src/lemmas/plan as lemmas
+import ./src/lemmas/sources { line_has_sources }
 import ./src/line { Line }
 import ./src/meaning {
   is_cheapest, is_enough, is_explained, is_first_unknown, is_full_report, is_named_rightly,
@@ -101,6 +102,7 @@ pub fn plan(rules: Rules, jobs: [Job]) -> Plan fails PlanError {
     invariant gaps.size == position and line.follows(rules, jobs, gaps)
     invariant every at, gap in gaps { is_right(rules, jobs, gaps[..at], gap) }
 
+    proof line_has_sources(rules, jobs, gaps, line)
     conflicts = line.conflicts(rules, jobs, position)
     proof lemmas.conflicts_are_exact(rules, jobs, gaps, line, conflicts)
     stuck = conflicts.filter(conflict => not conflict.can_be_cleared(rules.steps))

@@ -44,6 +44,7 @@ pub fn Buildup.add(edit self, deposit: Remnant, forgotten_by: Size) {
   if deposit.amount == 0 { return }
   @insert(deposit)
   proof sum_bounds(@deposits.items(), other => other.amount, 0, Int.max_value())
+  prove @shares.deposited_by(deposit.source) <= @deposits.items().sum(other => other.amount)
   @deposits.push(Remnant { ..deposit, gone_by: min(deposit.gone_by, forgotten_by) }, goes_before)
   @shares.adjust(deposit.source, deposit.amount)
 }
@@ -65,6 +66,18 @@ pub fn Buildup.fade_to(edit self, position: Size) {
 
   while @deposits.peek() is some(first) and first.gone_by <= position {
     decreases @deposits.size
+    invariant @shares.cleanings == (old @shares).cleanings
+    invariant every source: Size {
+      @shares.deposited_by(source) <= (old @shares).deposited_by(source)
+    }
+
+    invariant every source: Size {
+      every later: Int {
+        later < position
+          or sum_from(@deposits.items(), source, later)
+            == sum_from((old @deposits).items(), source, later)
+      }
+    }
 
     @shares.adjust(first.source, -first.amount)
     @deposits.pop(goes_before)

@@ -76,6 +76,11 @@ pub fn Shares.reduce_to(edit self, limit: Amount, position: Size) {
   @cleanings.record(position, limit)
   while @whole.last()?.key is some((amount, source)) and amount > limit {
     decreases @whole.size
+    invariant every entry in @capped.entries() {
+      @deposited.get(entry.key) is some(whole) and @cleanings.caps(entry.key, whole)
+    }
+
+    invariant every entry in @whole.entries() { (old @whole).has(entry.key) }
 
     _ = @whole.remove((amount, source))
     _ = @capped.put(source, ())

@@ -1,5 +1,6 @@
 // Why the planner's answers are right by the definitions in meaning.stet.
 
+import ./sources { alone_is_part_of_all, main_source_is_right, steps_keep_order }
 import ../gap { Conflict, Gap, clear, clear_all }
 import ../line { Line }
 import ../meaning {
@@ -8,7 +9,7 @@ import ../meaning {
   is_unavoidable, kind_at, left_by, needs_every_step, omits_no_reason,
 }
 import ../rules { Rules, Step }
-import ../timeline { Job }
+import ../timeline { Job, is_repeated }
 
 // Each of these conflicts is real, and the next job has no others.
 pub spec fn are_exact(rules: Rules, jobs: [Job], done: [Gap], conflicts: [Conflict]) -> Bool {
@@ -27,7 +28,7 @@ pub proof fn conflicts_are_exact(
   line: Line,
   conflicts: [Conflict],
 ) {
-  require done.size < jobs.size, line.follows(rules, jobs, done)
+  require done.size < jobs.size <= 1 << 56, line.follows(rules, jobs, done)
   require conflicts.all_distinct(conflict => conflict.residue)
   require every conflict in conflicts { line.has_conflict(rules, jobs, done.size, conflict) }
   require every residue: Text {
@@ -37,6 +38,10 @@ pub proof fn conflicts_are_exact(
   }
 
   claim are_exact(rules, jobs, done, conflicts)
+
+  prove every conflict in conflicts { is_real(rules, jobs, done, conflict) } by {
+    main_source_is_right(rules, jobs, done, line, conflict.earlier_job.position, conflict.residue)
+  }
 }
 
 pub proof fn clearing_is_right(
@@ -129,6 +134,22 @@ pub proof fn line_still_follows(
     every later in done.size + 1..jobs.size {
       faded.buildup(residue).amount_at(later) == carried(rules, jobs, done + [gap], residue, later)
     }
+  }
+
+  prove every residue: Text {
+    every later in done.size + 1..jobs.size {
+      every source: Size {
+        faded.buildup(residue).share_at(source, later)
+          == if is_repeated(jobs, source, later) {
+            0
+          } else {
+            carried_alone(rules, jobs, done + [gap], source, residue, later)
+          }
+      }
+    }
+  } by {
+    alone_is_part_of_all(rules, jobs, done + [gap], source, residue, later)
+    steps_keep_order(rules.steps, gap.positions(), residue, 0, 0)
   }
 }
 
