@@ -222,3 +222,51 @@ pub proof fn steps_keep_order(
     steps_keep_order(steps, positions[..positions.size - 1], residue, less, more)
   }
 }
+
+// After the same steps, the main source is the same whatever jobs come after the next one.
+pub proof fn later_jobs_change_no_source(
+  rules: Rules,
+  jobs: [Job],
+  done: [Gap],
+  source: Int,
+  residue: Str,
+) {
+  require done.size < jobs.size
+  claim is_main_source(rules, jobs, done, source, residue)
+    == is_main_source(rules, jobs[..done.size + 1], done, source, residue)
+
+  prove every other: Int {
+    carried_alone(rules, jobs, done, other, residue, done.size)
+      == carried_alone(rules, jobs[..done.size + 1], done, other, residue, done.size)
+  } by {
+    later_jobs_change_no_share(rules, jobs, done, other, residue, done.size)
+  }
+
+  later_jobs_change_no_share(rules, jobs, done, source, residue, done.size)
+}
+
+proof fn later_jobs_change_no_share(
+  rules: Rules,
+  jobs: [Job],
+  done: [Gap],
+  source: Int,
+  residue: Str,
+  later: Int,
+) {
+  spec so_far = jobs[..later + 1]
+
+  require done.size <= later < jobs.size
+
+  claim carried_alone(rules, jobs, done, source, residue, later)
+    == carried_alone(rules, so_far, done, source, residue, later)
+
+  if done.size == 0 { return }
+  last = done.size - 1
+  later_jobs_change_no_share(rules, jobs, done[..last], source, residue, later)
+  prove so_far[last + 1..later] == jobs[last + 1..later]
+  prove every lingers: Linger {
+    reaches(jobs, last, lingers, later) == reaches(so_far, last, lingers, later)
+  }
+
+  prove left_by(rules, jobs, last, residue, later) == left_by(rules, so_far, last, residue, later)
+}
