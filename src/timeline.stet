@@ -51,8 +51,6 @@ fn find_repeats(jobs: [Job]) -> List<Size> {
 
   var repeats = List<Size>.filled(jobs.size, jobs.size), next_of = Map<Str, Size>()
   for position, job in reverse jobs {
-    invariant repeats.size == jobs.size
-    invariant every source in position..jobs.size { is_next_of_kind(jobs, source, repeats[source]) }
     invariant every kind: Text {
       is_first_of_kind(jobs, position, kind, next_of.get(kind) else jobs.size)
     }

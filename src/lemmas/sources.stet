@@ -179,26 +179,6 @@ proof fn repeat_leaves_as_much(
     steps_keep_order(rules.steps, done[last].positions(), residue, of_first, of_second)
   } else {
     steps_keep_order(rules.steps, done[last].positions(), residue, 0, of_second)
-    leaves = rules.kinds.get(jobs[first].kind)?.leaves else []
-    later_deposits_linger(leaves, jobs, first, second, residue, later)
-  }
-}
-
-proof fn later_deposits_linger(
-  deposits: [Deposit],
-  jobs: [Job],
-  first: Int,
-  second: Int,
-  residue: Str,
-  later: Int,
-) {
-  require 0 <= first < second < later < jobs.size
-  claim lingering(deposits, jobs, first, residue, later)
-    <= lingering(deposits, jobs, second, residue, later)
-
-  prove time_taken(jobs[second + 1..later]) <= time_taken(jobs[first + 1..later])
-  prove every lingers: Linger {
-    if reaches(jobs, first, lingers, later) { reaches(jobs, second, lingers, later) }
   }
 }
 
@@ -263,10 +243,4 @@ proof fn later_jobs_change_no_share(
   if done.size == 0 { return }
   last = done.size - 1
   later_jobs_change_no_share(rules, jobs, done[..last], source, residue, later)
-  prove so_far[last + 1..later] == jobs[last + 1..later]
-  prove every lingers: Linger {
-    reaches(jobs, last, lingers, later) == reaches(so_far, last, lingers, later)
-  }
-
-  prove left_by(rules, jobs, last, residue, later) == left_by(rules, so_far, last, residue, later)
 }
