@@ -1,6 +1,5 @@
-// How much of one residue each job would leave on the line by itself, and which would leave the
-// most.
-// That's its share: what lingers of its deposits, up to the strictest cleaning since.
+// Each job's share of one residue, which is how much it would leave on the line by itself. That's
+// what lingers of its deposits, up to the strictest cleaning since.
 
 import sorted { SortedMap }
 
@@ -11,9 +10,10 @@ import ./rules { Amount }
 // jobs that one has capped are kept apart. A later job has been through fewer cleanings, so of
 // those, the latest has the largest share.
 pub type Shares {
-  // What lingers of each job's deposits, as if nothing had been cleaned. None is 0.
+  // What lingers of each job's deposits, as if nothing had been cleaned. 0 has no entry.
   deposited: Map<Size, i128>,
   pub readonly cleanings: Cleanings,
+  // Each of those jobs is in one of these: by amount if no cleaning caps it, and else by position.
   whole: SortedMap<(i128, Size), ()>,
   capped: SortedMap<Size, ()>,
 }
@@ -77,7 +77,7 @@ pub fn Shares.reduce_to(edit self, limit: Amount, position: Size) {
   while @whole.last()?.key is some((amount, source)) and amount > limit {
     decreases @whole.size
     invariant every entry in @capped.entries() {
-      @deposited.get(entry.key) is some(whole) and @cleanings.caps(entry.key, whole)
+      @deposited.get(entry.key) is some(uncleaned) and @cleanings.caps(entry.key, uncleaned)
     }
 
     invariant every entry in @whole.entries() { (old @whole).has(entry.key) }

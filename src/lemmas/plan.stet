@@ -5,8 +5,8 @@ import ../gap { Conflict, Gap, clear, clear_all }
 import ../line { Line }
 import ../meaning {
   after_steps, carried, carried_alone, is_cheapest, is_enough, is_explained, is_full_report,
-  is_main_source, is_real, is_removable, is_right, is_safe, is_source, is_to_blame, is_tolerated,
-  is_unavoidable, kind_at, left_by, needs_every_step, omits_no_reason,
+  is_real, is_removable, is_right, is_safe, is_source, is_tolerated, is_unavoidable, kind_at,
+  left_by, needs_every_step, omits_no_reason,
 }
 import ../rules { Rules, Step }
 import ../timeline { Job, is_repeated }

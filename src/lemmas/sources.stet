@@ -2,11 +2,9 @@
 
 import ../gap { Gap }
 import ../line { Line }
-import ../meaning {
-  after_steps, carried, carried_alone, is_main_source, is_source, left_by, lingering,
-}
-import ../rules { Deposit, Linger, Rules, Step }
-import ../timeline { Job, is_repeated, reaches, time_taken }
+import ../meaning { after_steps, carried, carried_alone, is_main_source, is_source, left_by }
+import ../rules { Rules, Step }
+import ../timeline { Job, is_repeated }
 
 pub proof fn line_has_sources(rules: Rules, jobs: [Job], done: [Gap], line: Line) {
   require done.size < jobs.size <= 1 << 56, line.follows(rules, jobs, done)
