@@ -55,7 +55,11 @@ Amounts and costs are whole numbers, in units of your choice. No number or time 
 
 `plan(rules, jobs).gaps[n].steps` is what to do before `jobs[n]`. A plan and a gap each have a `cost()`. Each step has one or more `reasons`, which are `Conflict`s: a `residue`, the `earlier_job` that left it, the `later_job` that can't start with it, the `amount` that would be there from all sources together, and that job's `limit`.
 
-Otherwise `plan` fails with a `PlanError`, which prints as a sentence:
+If several jobs left the residue, `earlier_job` is its main source. That's the job that would leave the most of it at that point if no other job had left any, with the same steps in the earlier gaps and the same fading. A job's deposits count together, and of jobs that tie, the latest is named. A refusal goes by the same rule.
+
+**Moving the named job won't always save the step,** least of all after a partial cleaning. Say that satay leaves 500 of peanut, brittle leaves 100, and a wipe brings that down to 20. Either would leave 20 by itself, so a wash for a job that tolerates 15 names the brittle, and would still be needed without it.
+
+If there's no plan, `plan` fails with a `PlanError`, which prints as a sentence:
 - `:unremovable(conflicts)` has every conflict that no step clears, for the first job that has any.
 - `:unknown_kind(job, kind)` and `:invalid_rules(mistake)` are mistakes in the input.
 
@@ -88,16 +92,17 @@ These hold for all rules and sequences, by the definitions in src/meaning.stet a
 
 **Of a conflict,** in either:
 - It has the later job, that job's limit, and the amount that would be there.
-- Its earlier job has the largest share of what remains after the cleanings so far, or is the latest of those that tie. NOTES.md says which deposits a partial cleaning leaves.
-- If any job's share would be too much by itself, so would the named job's. If the rest would be tolerated without any one job's share, it would be without the named job's.
+- Its earlier job is the one that would leave the most by itself, or the latest of those that tie, and would leave some.
+- If any one job would leave too much by itself, so would the named job. The same goes for leaving as much as the amount is over the limit.
+- Given the same steps in the earlier gaps, the jobs after its later job make no difference to which job is named.
 
 **Of every call:** `plan` ends, and doesn't panic unless it runs out of memory or stack. The search recurses, so a gap with tens of thousands of linked conflicts or steps could do either.
 
 ## What's only tested
 
-- That the definitions say what's meant. Worked examples check that, and so does a slow model, which tries every set of steps and follows each unit of a residue, on random rules.
+- That the definitions say what's meant. Worked examples check that, and so does a slow model, which tries every set of steps and follows each unit that a job leaves, on random rules.
 - Which steps are chosen when they tie in both cost and number, and that a refusal assumes the same choices as the plan for the jobs before it.
-- That adding jobs at the end changes no earlier gap's steps or amounts.
+- That adding jobs at the end changes nothing else about the earlier gaps, or about a refusal.
 - That listing a deposit in parts changes no conflict.
 - That a step lists no reason twice, and the messages.
-- Speed, by a script with a million jobs, and the memory that unrelated conflicts take. The times and sizes above were measured by hand.
+- Speed, by a script with a million jobs, and the memory that unrelated conflicts and repeated partial cleanings take. The times and sizes above were measured by hand.
