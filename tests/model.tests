@@ -213,13 +213,19 @@ test "plans and refusals agree with the model" {
 // The gaps of a plan for the first `count` jobs.
 fn Model.first_gaps(self, count: Int) -> List<Gap> { plan(@rules, @jobs[..count]).gaps }
 
+// The conflicts that the first `count` jobs are refused for, if they are.
+fn Model.first_refusal(self, count: Int) -> List<Conflict> {
+  _ = @first_gaps(count) catch :unremovable(conflicts) { return conflicts }
+  []
+}
+
 test "jobs that are added at the end change nothing about the gaps before them" {
   var rng = random.new(2), compared_count = 0
   for _ in 0..3_000 {
     model = random_model(edit rng)
     whole = model.first_gaps(model.jobs.size) catch :unremovable(conflicts) {
       refused = conflicts[0].later_job.position
-      expect model.first_gaps(refused + 1) fails :unremovable(conflicts)
+      expect model.first_refusal(refused + 1) == conflicts
       continue
     }
 
