@@ -18,6 +18,7 @@ pub type Amount = rules.Amount
 pub type ChosenStep = gap.ChosenStep
 pub type Conflict = gap.Conflict
 pub type Cost = rules.Cost
+pub type DelayPrice = rules.DelayPrice
 pub type Deposit = rules.Deposit
 pub type Gap = gap.Gap
 pub type InvalidRules = rules.InvalidRules

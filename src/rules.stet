@@ -4,7 +4,7 @@
 // An amount of a residue, in any unit, so long as each residue keeps to one.
 pub type Amount = Int where it >= 0
 
-// The price of a step, in any unit that all the steps share, such as cents or minutes of labor.
+// The price of a step or a delay, in any unit that they all share, such as cents.
 pub type Cost = Int where it >= 0
 
 // The most names that a Set holds. With no more steps than this, the search's sums fit in an i128.
@@ -20,7 +20,12 @@ pub data Rules {
   kinds: Map<Text, Kind> = Map(),
   // The steps to choose from, in the order in which they're carried out.
   steps: List<Step> = [],
+  // With no price, no job is ever delayed.
+  delay_price: DelayPrice? = none,
 }
+
+// What it costs to delay a job, for each period that's begun.
+pub data DelayPrice { cost: Cost, period: Span }
 
 pub data Kind {
   // A residue may be listed more than once, if parts of it linger for different lengths.
@@ -47,12 +52,16 @@ pub data Step {
   // The most of each residue that's left after the step, so 0 removes it all. The step has no
   // effect on a residue that isn't listed.
   reduces_to: Map<Text, Amount>,
+  // A step can only take time if the rules have a price for delay.
+  duration: Span = 0s,
 }
 
 pub type InvalidRules =
   | unknown_residue_in_kind(kind: Text, residue: Text)
   | unknown_residue_in_step(step: Text, residue: Text)
   | repeated_step(step: Text)
+  | timed_step_without_price(step: Text)
+  | zero_period
 
 InvalidRules is Shown {
   fn text(self) -> Text {
@@ -62,6 +71,9 @@ InvalidRules is Shown {
       :unknown_residue_in_step(step, residue) =>
         "the step {step} names an unknown residue, {residue}"
       :repeated_step(step) => "there's more than one step named {step}"
+      :timed_step_without_price(step) =>
+        "the step {step} takes time, but there's no price for delay"
+      :zero_period => "the price for delay has a period of zero"
     }
   }
 }
@@ -104,6 +116,12 @@ pub fn Rules.validate(self) fails InvalidRules {
     if step_names.has(step.name) { fail :repeated_step(step.name) }
     step_names.add(step.name)
   }
+
+  if @delay_price is some(price) {
+    if price.period == 0s { fail :zero_period }
+  } else if @steps.first_where(step => step.duration > 0s) is some(step) {
+    fail :timed_step_without_price(step.name)
+  }
 }
 
 // The claims above are written in terms of these definitions.
@@ -111,6 +129,8 @@ pub fn Rules.validate(self) fails InvalidRules {
 pub spec fn Rules.are_valid(self) -> Bool {
   @steps.all(step => step.only_names(@residues))
     and @steps.all_distinct(step => step.name)
+    and @delay_price?.period != 0s
+    and (@delay_price is not none or @steps.all(step => step.duration == 0s))
     and every _, kind in @kinds { kind.only_names(@residues) }
 }
 
@@ -131,5 +151,8 @@ pub spec fn Rules.have_mistake(self, mistake: InvalidRules) -> Bool {
     :unknown_residue_in_step(name, residue) => not @residues.has(residue)
       and @steps.any(step => step.name == name and step.reduces_to.has(residue))
     :repeated_step(name) => @steps.count(step => step.name == name) > 1
+    :timed_step_without_price(name) =>
+      @delay_price is none and @steps.any(step => step.name == name and step.duration > 0s)
+    :zero_period => @delay_price?.period == 0s
   }
 }

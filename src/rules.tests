@@ -43,3 +43,16 @@ test "two steps can't share a name" {
   rules.steps.push(Step { name: "wash", cost: 1, reduces_to: Map() })
   expect rules.validate() fails :repeated_step("wash")
 }
+
+test "a step can only take time if delay has a price, which may be nothing" {
+  var rules = kitchen()
+  rules.steps.push(Step { name: "soak", cost: 1, reduces_to: Map(), duration: 1us })
+  expect rules.validate() fails :timed_step_without_price("soak")
+  rules.delay_price = DelayPrice { cost: 0, period: 1us }
+  rules.validate()
+}
+
+test "a price for delay can't have a period of zero" {
+  rules = Rules { ..kitchen(), delay_price: DelayPrice { cost: each(0, 1), period: 0s } }
+  expect rules.validate() fails :zero_period
+}
