@@ -14,6 +14,16 @@ pub data Job {
   duration: Span = 0s,
 }
 
+// A length of time, or a time counted from the start of the first gap, in microseconds. It isn't a
+// Duration, whose sums are clamped.
+pub type Micros = i128
+
+// The job at a position, starting at a certain time.
+pub data Start { position: Size, time: Micros }
+
+// When a deposit goes, if no step removes it.
+pub type Expiry = stays | at_position(Size) | at_time(Micros)
+
 // When each job starts and ends, in microseconds. These aren't Durations, whose sums are clamped.
 pub type Timeline {
   pub readonly jobs: [Job],
@@ -88,6 +98,19 @@ pub fn Timeline.gone_by(self, source: Size, lingers: Linger) -> Size {
       fades_at = @ends[source] + span.micros()
       next + @starts[next..].partition_point(start => start < fades_at)
     }
+  }
+}
+
+// Whether this is no sooner than `now`, in position or in time.
+pub spec fn Start.is_from(self, now: Start) -> Bool {
+  @position >= now.position and @time >= now.time
+}
+
+pub spec fn Expiry.is_after(self, start: Start) -> Bool {
+  match self {
+    :stays => true
+    :at_position(position) => start.position < position
+    :at_time(time) => start.time < time
   }
 }
 
