@@ -1,0 +1,55 @@
+// The time that a gap has, and what it costs to take longer.
+
+import ./rules { Cost, DelayPrice }
+import ./timeline { Micros }
+
+// No job is due later than this, which leaves room in an i128 to add any gap's steps.
+pub const latest_time: Micros = i128(1) << 126
+
+// A gap `opens` as the job before it ends, and its own job is `due` once the given time has passed.
+pub data Slot { opens: Micros, due: Micros, price: DelayPrice? }
+  where 0 <= opens <= due <= latest_time and price?.period != 0s
+
+// What some steps cost together, and when the job would start after them.
+pub data Outcome { step_cost: i128, start: Micros } where step_cost >= 0
+
+// Returns the soonest that the job could start, after steps that take this long.
+pub fn Slot.ready_after(self, step_time: Micros) -> Micros { max(@due, @opens + step_time) }
+
+// Returns how many periods of delay have begun, if the job starts at this time.
+pub fn Slot.periods_until(self, start: Micros) -> i128 {
+  claim never panics
+  claim result >= 0 and result == periods_begun(@price, start - @due)
+
+  price = @price else return 0
+  if start <= @due { 0 } else { (start - @due - 1) / price.period.micros() + 1 }
+}
+
+pub fn Slot.period_cost(self) -> Cost { @price?.cost else 0 }
+
+// Whether `a` costs less than `b` with its delay, or costs the same and starts sooner. A cost may
+// not fit in an i128, so this only works out their difference.
+pub fn Slot.prefers(self, a: Outcome, b: Outcome) -> Bool {
+  claim never panics
+  claim result == (@rank(a.step_cost, a.start) < @rank(b.step_cost, b.start))
+
+  more_periods = @periods_until(a.start) - @periods_until(b.start)
+  more_cost = more_periods.checked_mul(@period_cost()) else return more_periods < 0
+  (more_cost, a.start) < (b.step_cost - a.step_cost, b.start)
+}
+
+// The claims above are written in terms of these definitions.
+
+// A lower rank is better.
+pub spec fn Slot.rank(self, step_cost: Int, start: Int) -> (Int, Int) {
+  (step_cost + price_of_delay(@price, start - @due), start)
+}
+
+pub spec fn price_of_delay(price: DelayPrice?, delay: Int) -> Int {
+  periods_begun(price, delay) * (price?.cost else 0)
+}
+
+pub spec fn periods_begun(price: DelayPrice?, delay: Int) -> Int {
+  period = price?.period.micros() else return 0
+  if delay <= 0 or period == 0 { 0 } else { (delay + period - 1) / period }
+}
