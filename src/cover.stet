@@ -92,7 +92,7 @@ inline fn Cover.joined(self, other: Cover) -> Cover {
 
 // No cover weighs less than this. Each need in turn is given the highest price that all of its
 // steps can still pay out of their weights, and a cover has to pay for every need at least once.
-fn lower_bound(weights: [i128], needs: [Need]) -> i128 {
+pub fn lower_bound(weights: [i128], needs: [Need]) -> i128 {
   proved require are_well_formed(needs, weights.size), weights.all(weight => weight >= 0)
   proved require weights.sum() < i128.max_value()
   claim never panics
@@ -130,7 +130,7 @@ fn charge(edit unspent: [i128], need: Need) -> i128 {
 }
 
 // Divides the needs into two parts that share no step. The second is empty if they're all linked.
-fn split_in_two(step_count: Size, needs: [Need]) -> (List<Need>, List<Need>) {
+pub fn split_in_two(step_count: Size, needs: [Need]) -> (List<Need>, List<Need>) {
   proved require are_well_formed(needs, step_count), needs.size > 0
   claim terminates
   claim never panics
@@ -246,17 +246,17 @@ pub spec fn is_no_worse(costs: [Cost], steps: [Size], rival: [Size]) -> Bool {
   (cost_of(costs, steps), steps.size) <= (cost_of(costs, rival), rival.size)
 }
 
-spec fn weight_of(weights: [i128], steps: [Size]) -> Int {
+pub spec fn weight_of(weights: [i128], steps: [Size]) -> Int {
   steps.sum(step => weights.get(step) else 0)
 }
 
-spec fn none_lighter(bound: Int, weights: [i128], needs: [Need]) -> Bool {
+pub spec fn none_lighter(bound: Int, weights: [i128], needs: [Need]) -> Bool {
   every rival: [Size] {
     if covers(rival, needs) { weight_of(weights, rival) >= bound }
   }
 }
 
-spec fn share_no_step(group: [Need], rest: [Need]) -> Bool {
+pub spec fn share_no_step(group: [Need], rest: [Need]) -> Bool {
   every need in group {
     every other in rest {
       every step in need { not other.has(step) }
