@@ -2,6 +2,7 @@
 
 part lemmas/gap
 
+import ./choice { price_of }
 import ./cover { Need, cheapest_cover, covers, is_well_formed }
 import ./rules { Amount, Cost, Step, max_steps }
 
@@ -147,10 +148,6 @@ pub spec fn Gap.positions(self) -> [Size] { @steps.map(chosen => chosen.position
 
 pub spec fn ChosenStep.is_from(self, steps: [Step]) -> Bool {
   steps.get(@position) is some(step) and @name == step.name and @cost == step.cost
-}
-
-pub spec fn price_of(positions: [Size], steps: [Step]) -> Int {
-  positions.sum(position => steps.get(position)?.cost else 0)
 }
 
 pub spec fn clear(positions: [Size], conflict: Conflict, steps: [Step]) -> Bool {

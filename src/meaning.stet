@@ -3,7 +3,8 @@
 //
 // `done` is always the gaps whose jobs have already run, so the next job is `jobs[done.size]`.
 
-import ./gap { Conflict, Gap, JobRef, price_of }
+import ./choice { price_of }
+import ./gap { Conflict, Gap, JobRef }
 import ./rules { Deposit, Kind, Rules, Step, Tolerance }
 import ./timeline { Job, reaches }
 
