@@ -11,8 +11,9 @@ import ./src/meaning {
   is_cheapest, is_enough, is_explained, is_first_unknown, is_full_report, is_named_rightly,
   is_right, is_safe, is_unavoidable, is_valid_input, needs_every_step, omits_no_reason,
 }
+import ./src/overflow { sum_is_too_large }
 import ./src/rules
-import ./src/timeline { Timeline }
+import ./src/timeline { Micros, Start, Timeline }
 
 pub type Amount = rules.Amount
 pub type ChosenStep = gap.ChosenStep
@@ -58,8 +59,8 @@ pub fn plan(rules: Rules, jobs: [Job]) -> Plan fails PlanError {
   claim terminates
 
   // The search recurses, so a gap with tens of thousands of linked conflicts could run out of
-  // stack. A SortedMap panics at 2^48 entries, which no memory holds.
-  claim never panics except ["deep recursion", sorted.SortedMap.count_one_more]
+  // stack. A SortedMap panics at 2^48 entries, which no memory holds, and a sum at more still.
+  claim never panics except ["deep recursion", sorted.SortedMap.count_one_more, sum_is_too_large]
 
   // No sequence that could be run safely is turned away.
   claim every safe: [Gap] {
@@ -71,9 +72,9 @@ pub fn plan(rules: Rules, jobs: [Job]) -> Plan fails PlanError {
   claim if fails :unknown_kind(job, kind) { is_first_unknown(rules, jobs, job, kind) }
   claim if succeeds {
     result.gaps.size == jobs.size and every at, gap in result.gaps {
-      is_enough(rules, jobs, result.gaps[..at], gap.positions())
-        and needs_every_step(rules, jobs, result.gaps[..at], gap.positions())
-        and is_cheapest(rules, jobs, result.gaps[..at], gap.positions())
+      is_enough(rules, jobs, result.gaps[..at], gap.positions(), gap.start)
+        and needs_every_step(rules, jobs, result.gaps[..at], gap.positions(), gap.start)
+        and is_cheapest(rules, jobs, result.gaps[..at], gap.positions(), gap.start)
         and is_explained(rules, jobs, result.gaps[..at], gap)
         and omits_no_reason(rules, jobs, result.gaps[..at], gap)
         and gap.is_in_order()
@@ -91,41 +92,44 @@ pub fn plan(rules: Rules, jobs: [Job]) -> Plan fails PlanError {
   // The jobs before the refused one have a plan, and the report is of what that plan would leave.
   claim if fails :unremovable(reported) {
     any done: [Gap] {
-      is_full_report(rules, jobs, done, reported)
+      is_full_report(rules, jobs, done, meaning.due(jobs, done), reported)
         and every at, gap in done { is_right(rules, jobs, done[..at], gap) }
     }
   }
 
   check_input(rules, jobs)
   times = Timeline(jobs)
-  var line = Line.clean(), gaps = List<Gap>()
+  var line = Line.clean(), gaps = List<Gap>(), ended: Micros = 0
   for position, job in jobs {
-    invariant gaps.size == position and line.follows(rules, jobs, gaps)
+    invariant gaps.size == position and line.follows(rules, jobs, gaps, ended)
     invariant every at, gap in gaps { is_right(rules, jobs, gaps[..at], gap) }
 
-    proof line_has_sources(rules, jobs, gaps, line)
+    now = Start { position, time: ended + job.gap_before.micros() }
+    spec unfaded = line
+    line.fade_to(now)
+    proof lemmas.fading_keeps_up(rules, jobs, gaps, unfaded, ended, line, now)
+    proof line_has_sources(rules, jobs, gaps, line, now)
     conflicts = line.conflicts(rules, jobs, position)
-    proof lemmas.conflicts_are_exact(rules, jobs, gaps, line, conflicts)
+    proof lemmas.conflicts_are_exact(rules, jobs, gaps, line, now, conflicts)
     stuck = conflicts.filter(conflict => not conflict.can_be_cleared(rules.steps))
     prove every conflict in stuck { is_unavoidable(rules, jobs, conflict) } by {
-      lemmas.stuck_is_unavoidable(rules, jobs, gaps, conflict)
+      lemmas.stuck_is_unavoidable(rules, jobs, gaps, now.time, conflict)
     }
 
-    proof lemmas.stuck_is_full_report(rules, jobs, gaps, conflicts)
+    proof lemmas.stuck_is_full_report(rules, jobs, gaps, now.time, conflicts)
     if not stuck.is_empty() {
       proof lemmas.nothing_is_safe(rules, jobs, stuck[0])
       fail :unremovable(stuck)
     }
 
-    gap = Gap.clearing(conflicts, rules.steps)
+    gap = Gap.clearing(conflicts, rules.steps, now.time)
     proof lemmas.clearing_is_right(rules, jobs, gaps, conflicts, gap)
     spec dirty = line
     line.carry_out(gap, rules.steps, position)
     spec cleaned = line
-    line.run_job(position, rules.kinds[job.kind].leaves, times)
-    spec used = line
-    line.fade_to(position + 1)
-    proof lemmas.line_still_follows(rules, jobs, gaps, gap, dirty, cleaned, used, line)
+    ended = gap.start + job.duration.micros()
+    line.run_job(position, ended, rules.kinds[job.kind].leaves, times, rules.can_delay())
+    proof lemmas.line_still_follows(rules, jobs, gaps, gap, dirty, cleaned, line)
     gaps.push(gap)
   }
 

@@ -1,107 +1,76 @@
 // How much of one residue is on the line, and which jobs left it.
 
+import ./level { Level }
 import ./rules { Amount }
 import ./shares { Shares }
+import ./timeline { Expiry, Start }
 
-// Some of a deposit from the job at `source`. The first job that it doesn't reach is at `gone_by`.
-pub data Remnant { source: Size, gone_by: Size, amount: Amount }
+// A deposit from the job at `source`, which counts toward its share until a position or a time.
+data Part { source: Size, gone_at: i128, amount: Amount }
 
 pub type Buildup {
-  // What the cleanings have left, which makes up the total.
-  remnants: Heap<Remnant>,
-  pub readonly total: i128,
+  pub readonly level: Level,
   // The deposits in full, which make up the shares. A job can be named even if a partial cleaning
-  // is taken to have left none of its remnants.
-  deposits: Heap<Remnant>,
+  // is taken to have left none of its own.
+  by_position: Heap<Part>,
+  by_time: Heap<Part>,
   shares: Shares,
 }
-  claim @total == @remnants.items().sum(remnant => remnant.amount)
-  claim @remnants.items().all(remnant => remnant.amount > 0)
-  claim is_heap(@remnants.items(), goes_before) and is_heap(@deposits.items(), goes_before)
+  claim is_heap(@by_position.items(), goes_before) and is_heap(@by_time.items(), goes_before)
   claim every source: Size {
-    @shares.deposited_by(source) == sum_from(@deposits.items(), source, -1)
+    @shares.deposited_by(source)
+      == total_from(@by_position.items(), source) + total_from(@by_time.items(), source)
   }
 
 pub fn Buildup.new() -> Buildup {
-  claim result.total == 0 and every later: Int { result.amount_at(later) == 0 }
-  claim result.is_from_before(0)
+  claim result.level.total == 0 and result.is_from_before(0)
+  claim every later: Start { result.amount_at(later) == 0 and result.is_current(later) }
   claim every source: Size {
-    every later: Int { result.share_at(source, later) == 0 }
+    every later: Start { result.share_at(source, later) == 0 }
   }
 
-  Buildup { remnants: Heap(), total: 0, deposits: Heap(), shares: Shares() }
+  Buildup { level: Level(), by_position: Heap(), by_time: Heap(), shares: Shares() }
 }
 
-// The deposit only counts toward its job's share until the position `forgotten_by`.
-pub fn Buildup.add(edit self, deposit: Remnant, forgotten_by: Size) {
-  proved require @is_open_to(deposit.source)
-  claim @is_open_to(deposit.source)
-  claim every later: Int {
-    @has_gained(old self, later, deposit.source, deposit.amount_at(later), later >= forgotten_by)
+// Unless the deposit goes at a time, it only counts toward its job's share until the position
+// `forgotten_by`.
+pub fn Buildup.add(edit self, source: Size, amount: Amount, expiry: Expiry, forgotten_by: Size) {
+  proved require @is_open_to(source)
+  claim @is_open_to(source)
+  claim every later: Start {
+    lingering = if expiry.is_after(later) { amount } else { 0 }
+    @has_gained(old self, later, source, lingering, later.position >= forgotten_by)
   }
 
   // A job that left nothing mustn't be named as a source.
-  if deposit.amount == 0 { return }
-  @insert(deposit)
-  proof sum_bounds(@deposits.items(), other => other.amount, 0, Int.max_value())
-  prove @shares.deposited_by(deposit.source) <= @deposits.items().sum(other => other.amount)
-  @deposits.push(Remnant { ..deposit, gone_by: min(deposit.gone_by, forgotten_by) }, goes_before)
-  @shares.adjust(deposit.source, deposit.amount)
-}
-
-// Drops what doesn't linger as far as the job at this position.
-pub fn Buildup.fade_to(edit self, position: Size) {
-  claim @is_faded(old self, position)
-
-  while @remnants.peek() is some(first) and first.gone_by <= position {
-    decreases @remnants.size
-
-    // What has been dropped wouldn't have reached any job that's still to run.
-    invariant every later: Int {
-      later < position or @amount_at(later) == (old self).amount_at(later)
-    }
-
-    _ = @remove_first()
+  if amount == 0 { return }
+  @level.add(amount, expiry)
+  match expiry {
+    :stays => @by_position.push(Part { source, gone_at: forgotten_by, amount }, goes_before)
+    :at_position(gone_by) =>
+      @by_position.push(Part { source, gone_at: min(gone_by, forgotten_by), amount }, goes_before)
+    :at_time(gone_at) => @by_time.push(Part { source, gone_at, amount }, goes_before)
   }
 
-  while @deposits.peek() is some(first) and first.gone_by <= position {
-    decreases @deposits.size
-    invariant @shares.cleanings == (old @shares).cleanings
-    invariant every source: Size {
-      @shares.deposited_by(source) <= (old @shares).deposited_by(source)
-    }
-
-    invariant every source: Size {
-      every later: Int {
-        later < position
-          or sum_from(@deposits.items(), source, later)
-            == sum_from((old @deposits).items(), source, later)
-      }
-    }
-
-    @shares.adjust(first.source, -first.amount)
-    @deposits.pop(goes_before)
-  }
+  @shares.adjust(source, amount)
 }
 
-// Leaves at most `limit`, in the gap before the job at `position`. The rules don't say whose
-// deposits a partial cleaning takes, so to be safe it leaves those that would linger longest.
+// Drops what's gone by `now`.
+pub fn Buildup.fade_to(edit self, now: Start) {
+  claim @is_faded(old self, now)
+
+  @level.fade_to(now)
+  drop_parts(edit @by_position, edit @shares, now.position)
+  drop_parts(edit @by_time, edit @shares, now.time)
+}
+
+// Leaves at most `limit`, in the gap before the job at `position`.
 pub fn Buildup.reduce_to(edit self, limit: Amount, position: Size) {
   proved require @is_from_before(position)
   claim terminates
   claim @is_reduced(old self, limit) and @is_from_before(position)
 
-  while @total > limit {
-    decreases @total
-    invariant min(@total, limit) == min(old @total, limit)
-    invariant every later: Int {
-      min(@amount_at(later), limit) == min((old self).amount_at(later), limit)
-    }
-
-    first = @remove_first()
-    if @total < limit { @insert(Remnant { ..first, amount: limit - Int(@total) }) }
-  }
-
+  @level.reduce_to(limit)
   @shares.reduce_to(limit, position)
 }
 
@@ -113,53 +82,75 @@ pub fn Buildup.main_source(self) -> Size {
   @shares.largest() else panic("a total above zero has a source")
 }
 
-fn Buildup.insert(edit self, remnant: Remnant) {
-  proved require remnant.amount > 0
-  claim is_permutation(@remnants.items(), (old @remnants).items() + [remnant])
-
-  proof sum_bounds(@remnants.items(), other => other.amount, 0, Int.max_value())
-  @remnants.push(remnant, goes_before)
-  @total += remnant.amount
-}
-
-fn Buildup.remove_first(edit self) -> Remnant {
-  proved require @remnants.size > 0
-  claim @total == old @total - result.amount and result.amount > 0
-  claim @remnants.size == old @remnants.size - 1 and result == (old @remnants).items()[0]
-  claim every later: Int {
-    @amount_at(later) == (old self).amount_at(later) - result.amount_at(later)
+fn drop_parts(edit parts: Heap<Part>, edit shares: Shares, now: i128) {
+  proved require is_heap(parts.items(), goes_before)
+  proved require every source: Size {
+    total_from(parts.items(), source) <= shares.deposited_by(source)
   }
 
-  claim every later: Int { later >= result.gone_by or @amount_at(later) == @total }
+  claim is_heap(parts.items(), goes_before) and shares.cleanings == (old shares).cleanings
+  claim has_only_dropped(parts.items(), shares, (old parts).items(), old shares, now)
+  claim every source: Size {
+    total_from(parts.items(), source) == left_from(parts.items(), source, now)
+  }
 
-  first = @remnants.pop(goes_before) else panic("a total above zero has a remnant")
-  @total -= first.amount
-  first
+  while parts.peek() is some(first) and first.gone_at <= now {
+    decreases parts.size
+    invariant is_heap(parts.items(), goes_before) and shares.cleanings == (old shares).cleanings
+    invariant has_only_dropped(parts.items(), shares, (old parts).items(), old shares, now)
+
+    shares.adjust(first.source, -first.amount)
+    parts.pop(goes_before)
+  }
 }
 
-fn goes_before(a: Remnant, b: Remnant) -> Bool { a.gone_by < b.gone_by }
+fn goes_before(a: Part, b: Part) -> Bool { a.gone_at < b.gone_at }
 
 // The claims above are written in terms of these definitions.
 
-pub spec fn Remnant.amount_at(self, later: Int) -> Int {
-  if later < @gone_by { @amount } else { 0 }
+// How much of what's here now would linger until a later start.
+pub spec fn Buildup.amount_at(self, later: Start) -> Int { @level.amount_at(later) }
+
+// The same, if no job but the one at `source` had left any. It may be less once that job is
+// forgotten.
+pub spec fn Buildup.share_at(self, source: Size, later: Start) -> Int {
+  @shares.cleanings.left_of(
+    source,
+    left_from(@by_position.items(), source, later.position)
+      + left_from(@by_time.items(), source, later.time),
+  )
 }
 
-// How much of what's here now would linger until the job at `later`.
-pub spec fn Buildup.amount_at(self, later: Int) -> Int {
-  @remnants.items().sum(remnant => remnant.amount_at(later))
+pub spec fn Buildup.share(self, source: Size) -> Int { @shares.share(source) }
+
+spec fn total_from(parts: [Part], source: Int) -> Int {
+  claim 0 <= result <= parts.size * Int.max_value()
+
+  parts.sum(part => if part.source == source { part.amount } else { 0 })
 }
 
-// The same, if no job but the one at `source` had left any, or 0 if that job is forgotten by then.
-pub spec fn Buildup.share_at(self, source: Size, later: Int) -> Int {
-  @shares.cleanings.left_of(source, sum_from(@deposits.items(), source, later))
+spec fn left_from(parts: [Part], source: Int, later: Int) -> Int {
+  claim result >= 0
+
+  parts.sum(part => if part.source == source and later < part.gone_at { part.amount } else { 0 })
 }
 
-// Every deposit lingers until -1.
-pub spec fn Buildup.share(self, source: Size) -> Int { @share_at(source, -1) }
-
-spec fn sum_from(deposits: [Remnant], source: Int, later: Int) -> Int {
-  deposits.sum(deposit => if deposit.source == source { deposit.amount_at(later) } else { 0 })
+// What has been dropped was gone by `now`, and the shares have lost just that.
+spec fn has_only_dropped(
+  parts: [Part],
+  shares: Shares,
+  parts_before: [Part],
+  shares_before: Shares,
+  now: Int,
+) -> Bool {
+  every source: Size {
+    dropped = total_from(parts_before, source) - total_from(parts, source)
+    dropped >= 0
+      and shares.deposited_by(source) == shares_before.deposited_by(source) - dropped
+      and every later: i128 {
+        later < now or left_from(parts, source, later) == left_from(parts_before, source, later)
+      }
+  }
 }
 
 pub spec fn Buildup.has_source(self) -> Bool {
@@ -178,29 +169,32 @@ pub spec fn Buildup.is_open_to(self, position: Int) -> Bool {
   @is_from_before(position + 1) and @shares.cleanings.are_all_before(position)
 }
 
-// Whether `amount` more would reach the job at `later`, all from the job at `position`.
+// Whether `amount` more would reach a later start, all from the job at `position`.
 pub spec fn Buildup.has_gained(
   self,
   before: Buildup,
-  later: Int,
+  later: Start,
   position: Int,
   amount: Int,
   is_forgotten: Bool,
 ) -> Bool {
   @amount_at(later) == before.amount_at(later) + amount and every source: Size {
-    @share_at(source, later)
-      == before.share_at(source, later)
-        + if source == position and not is_forgotten { amount } else { 0 }
+    gained = @share_at(source, later) - before.share_at(source, later)
+    if source == position {
+      gained == amount or (is_forgotten and 0 <= gained < amount)
+    } else {
+      gained == 0
+    }
   }
 }
 
-// Nothing has changed for the jobs from `position` on, except that the shares of a residue that's
-// gone may have been forgotten.
-pub spec fn Buildup.is_faded(self, before: Buildup, position: Int) -> Bool {
-  @is_current(position)
-    and (@is_from_before(position) or not before.is_from_before(position))
-    and every later: Int {
-      if later >= position {
+// Nothing has changed for the starts from `now` on, except that the shares of a residue that's gone
+// may have been forgotten.
+pub spec fn Buildup.is_faded(self, before: Buildup, now: Start) -> Bool {
+  @is_current(now)
+    and (@is_from_before(now.position) or not before.is_from_before(now.position))
+    and every later: Start {
+      if later.is_from(now) {
         @amount_at(later) == before.amount_at(later) and every source: Size {
           @share_at(source, later) == before.share_at(source, later)
             or (@share_at(source, later) == 0 and @amount_at(later) == 0)
@@ -209,14 +203,13 @@ pub spec fn Buildup.is_faded(self, before: Buildup, position: Int) -> Bool {
     }
 }
 
-// Whether all that's here lingers until the job at this position.
-pub spec fn Buildup.is_current(self, position: Int) -> Bool {
-  @total == @amount_at(position)
-    and every source: Size { @share(source) == @share_at(source, position) }
+// Whether all that's here lingers until this start.
+pub spec fn Buildup.is_current(self, now: Start) -> Bool {
+  @level.is_current(now) and every source: Size { @share(source) == @share_at(source, now) }
 }
 
 pub spec fn Buildup.is_reduced(self, before: Buildup, limit: Int) -> Bool {
-  every later: Int {
+  every later: Start {
     @amount_at(later) == min(before.amount_at(later), limit) and every source: Size {
       @share_at(source, later) == min(before.share_at(source, later), limit)
     }

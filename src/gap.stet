@@ -5,9 +5,14 @@ part lemmas/gap
 import ./choice { price_of }
 import ./cover { Need, cheapest_cover, covers, is_well_formed }
 import ./rules { Amount, Cost, Step, max_steps }
+import ./timeline { Micros }
 
-// The steps are in the same order as in the rules.
-pub data Gap { steps: List<ChosenStep> }
+pub data Gap {
+  // The steps are in the same order as in the rules.
+  steps: List<ChosenStep> = [],
+  // When the job after this gap starts, counted from the start of the first gap.
+  start: Micros = 0,
+}
 
 pub data ChosenStep {
   // Where the step is in `Rules.steps`.
@@ -49,18 +54,18 @@ pub fn Conflict.can_be_cleared(self, steps: [Step]) -> Bool {
 }
 
 // Picks the cheapest steps that clear all the conflicts.
-pub fn Gap.clearing(conflicts: [Conflict], steps: [Step]) -> Gap {
+pub fn Gap.clearing(conflicts: [Conflict], steps: [Step], start: Micros) -> Gap {
   proved require conflicts.all(conflict => conflict.can_be_cleared(steps))
   proved require steps.size <= max_steps
   claim never panics except ["deep recursion"]
-  claim result.is_best_for(conflicts, steps)
+  claim result.is_best_for(conflicts, steps) and result.start == start
   claim result.is_in_order() and result.has_every_reason(conflicts, steps)
 
-  if conflicts.is_empty() { return Gap { steps: [] } }
+  if conflicts.is_empty() { return Gap { start } }
 
   needs = conflicts.map(conflict => steps_that_clear(conflict, steps))
   chosen = cheapest_cover(steps.map(step => step.cost), needs)
-  gap = Gap { steps: chosen.map(position => explain(position, chosen, conflicts, steps)) }
+  gap = Gap { steps: chosen.map(position => explain(position, chosen, conflicts, steps)), start }
   prove every rival: [Size] { clear_all(rival, conflicts, steps) == covers(rival, needs) }
 
   prove every at, step in gap.steps {

@@ -15,7 +15,7 @@ const kitchen_steps: List<Step> = [
 ]
 
 fn step_names(conflicts: [Conflict]) -> List<Text> {
-  Gap.clearing(conflicts, kitchen_steps).steps.map(step => step.name)
+  Gap.clearing(conflicts, kitchen_steps, 0).steps.map(step => step.name)
 }
 
 test "a partial cleaning is enough only if the job tolerates what it leaves" {
@@ -26,7 +26,7 @@ test "a partial cleaning is enough only if the job tolerates what it leaves" {
 test "a step's reasons leave out a conflict that another chosen step also clears" {
   grease = conflict("grease", 10)
   peanut = conflict("peanut", 0)
-  gap = Gap.clearing([peanut, conflict("crumbs", 0), grease], kitchen_steps)
+  gap = Gap.clearing([peanut, conflict("crumbs", 0), grease], kitchen_steps, 0)
   expect gap.cost() == 6
   expect gap.steps == [
     ChosenStep { position: 0, name: "wipe", cost: 1, reasons: [grease] },
@@ -36,7 +36,7 @@ test "a step's reasons leave out a conflict that another chosen step also clears
 
 test "one step can have several reasons" {
   reasons: List<Conflict> = [conflict("grease", 0), conflict("peanut", 0)]
-  expect Gap.clearing(reasons, kitchen_steps).steps
+  expect Gap.clearing(reasons, kitchen_steps, 0).steps
     == [ChosenStep { position: 2, name: "scour", cost: 9, reasons }]
 }
 

@@ -1,45 +1,51 @@
 // All the residues that are on the line between two jobs.
 
-import ./buildup { Buildup, Remnant }
+import ./buildup { Buildup }
 import ./gap { Conflict, Gap, JobRef }
 import ./meaning { after_steps, carried, carried_alone, lingering, tolerance }
 import ./rules { Deposit, Rules, Step }
-import ./timeline { Job, Timeline, is_repeated }
+import ./timeline { Job, Micros, Start, Timeline, could_happen, is_repeated, time_taken }
 
 pub type Line { buildups: Map<Text, Buildup> }
 
 pub fn Line.clean() -> Line { Line { buildups: Map() } }
 
-// Adds what the job at `position` leaves behind.
-pub fn Line.run_job(edit self, position: Size, leaves: [Deposit], times: Timeline) {
+// Adds what the job at `position` leaves behind, as it ends.
+pub fn Line.run_job(
+  edit self,
+  position: Size,
+  ended: Micros,
+  leaves: [Deposit],
+  times: Timeline,
+  can_delay: Bool,
+) {
   proved require position < times.jobs.size, @is_from_before(position)
+  proved require can_delay or ended == time_taken(times.jobs[..position + 1])
   claim @is_from_before(position + 1)
-  claim @has_gained(old self, leaves, times.jobs, position)
+  claim @has_gained(old self, leaves, times.jobs, position, ended, can_delay)
 
   // A later job of the same kind would leave at least as much by itself, so once one has run, this
   // one can't be named. Forgetting it then keeps the shares from growing with the sequence.
   forgotten_by = times.repeated_by(position)
   for at, deposit in leaves {
     invariant every residue: Text { @buildup(residue).is_open_to(position) }
-    invariant @has_gained(old self, leaves[..at], times.jobs, position)
+    invariant @has_gained(old self, leaves[..at], times.jobs, position, ended, can_delay)
 
-    gone_by = times.gone_by(position, deposit.lingers)
+    expiry = times.expiry(position, ended, deposit.lingers, can_delay)
     edit buildup = @buildups.get_or_insert(deposit.residue, Buildup())
-    buildup.add(Remnant { source: position, gone_by, amount: deposit.amount }, forgotten_by)
+    buildup.add(position, deposit.amount, expiry, forgotten_by)
   }
 }
 
-// Drops what doesn't linger as far as the job at this position.
-pub fn Line.fade_to(edit self, position: Size) {
-  claim every residue: Text {
-    @buildup(residue).is_faded((old self).buildup(residue), position)
-  }
+// Drops what's gone by `now`.
+pub fn Line.fade_to(edit self, now: Start) {
+  claim every residue: Text { @buildup(residue).is_faded((old self).buildup(residue), now) }
 
   // Every later job and step looks through the line, so it holds no residue that's gone.
-  claim every _, buildup in @buildups { buildup.total > 0 }
+  claim every _, buildup in @buildups { buildup.level.total > 0 }
 
-  for _, edit buildup in @buildups { buildup.fade_to(position) }
-  @buildups.retain((_, buildup) => buildup.total > 0)
+  for _, edit buildup in @buildups { buildup.fade_to(now) }
+  @buildups.retain((_, buildup) => buildup.level.total > 0)
 }
 
 // Carries out the gap before the job at `position`.
@@ -107,12 +113,12 @@ pub fn Line.conflicts(self, rules: Rules, jobs: [Job], later: Size) -> List<Conf
       }
     }
 
-    if kind.tolerance_of(residue) is :up_to(limit) and buildup.total > limit {
+    if kind.tolerance_of(residue) is :up_to(limit) and buildup.level.total > limit {
       conflicts.push(Conflict {
         residue,
         earlier_job: job_ref(jobs, buildup.main_source()),
         later_job: job_ref(jobs, later),
-        amount: buildup.total,
+        amount: buildup.level.total,
         limit,
       })
     }
@@ -133,7 +139,7 @@ pub spec fn Line.is_from_before(self, position: Int) -> Bool {
 
 pub spec fn Line.has_sources(self) -> Bool {
   every residue: Text {
-    @buildup(residue).total == 0 or @buildup(residue).has_source()
+    @buildup(residue).level.total == 0 or @buildup(residue).has_source()
   }
 }
 
@@ -143,23 +149,27 @@ pub spec fn Line.has_gained(
   leaves: [Deposit],
   jobs: [Job],
   position: Int,
+  ended: Int,
+  can_delay: Bool,
 ) -> Bool {
   every residue: Text {
-    every later in position + 1..jobs.size {
-      @buildup(residue).has_gained(
-        before.buildup(residue),
-        later,
-        position,
-        lingering(leaves, jobs, position, residue, later),
-        is_repeated(jobs, position, later),
-      )
+    every later: Start {
+      if position < later.position and could_happen(jobs, later, can_delay) {
+        @buildup(residue).has_gained(
+          before.buildup(residue),
+          later,
+          position,
+          lingering(leaves, residue, later.position - position, later.time - ended),
+          is_repeated(jobs, position, later.position),
+        )
+      }
     }
   }
 }
 
 pub spec fn Line.is_cleaned(self, before: Line, steps: [Step], positions: [Size]) -> Bool {
   every residue: Text {
-    every later: Int {
+    every later: Start {
       @buildup(residue).amount_at(later)
           == after_steps(steps, positions, residue, before.buildup(residue).amount_at(later))
         and every source: Size {
@@ -180,7 +190,7 @@ spec fn is_applied(step: Step, residue: Str, before: Buildup, after: Buildup) ->
 }
 
 pub spec fn Line.has_too_much(self, rules: Rules, jobs: [Job], later: Int, residue: Str) -> Bool {
-  tolerance(rules, jobs, later, residue) is :up_to(limit) and @buildup(residue).total > limit
+  tolerance(rules, jobs, later, residue) is :up_to(limit) and @buildup(residue).level.total > limit
 }
 
 pub spec fn Line.has_conflict(
@@ -196,25 +206,46 @@ pub spec fn Line.has_conflict(
     and conflict.later_job.position == later
     and buildup.is_main_source(conflict.earlier_job.position)
     and tolerance(rules, jobs, later, conflict.residue) == :up_to(conflict.limit)
-    and conflict.amount == buildup.total
+    and conflict.amount == buildup.level.total
     and conflict.amount > conflict.limit
 }
 
-// Whether the line holds just what the rules say that it does, after these gaps and their jobs.
-pub spec fn Line.follows(self, rules: Rules, jobs: [Job], done: [Gap]) -> Bool {
-  every residue: Text {
-    @buildup(residue).is_current(done.size)
-      and @buildup(residue).is_from_before(done.size)
-      and every later in done.size..jobs.size {
-        @buildup(residue).amount_at(later) == carried(rules, jobs, done, residue, later)
-          and every source: Size {
-            @buildup(residue).share_at(source, later)
-              == if is_repeated(jobs, source, later) {
-                0
-              } else {
-                carried_alone(rules, jobs, done, source, residue, later)
-              }
-          }
+// Whether the line holds just what the next job would meet, if it started now.
+pub spec fn Line.is_at(self, rules: Rules, jobs: [Job], done: [Gap], now: Start) -> Bool {
+  now.position == done.size
+    and could_happen(jobs, now, rules.can_delay())
+    and @follows(rules, jobs, done, now.time)
+    and every residue: Text { @buildup(residue).is_current(now) }
+}
+
+// Whether the line holds just what the rules say that it does, after these gaps and their jobs, for
+// any start from the time `now` on.
+pub spec fn Line.follows(self, rules: Rules, jobs: [Job], done: [Gap], now: Int) -> Bool {
+  @is_from_before(done.size) and every residue: Text {
+    every later: Start {
+      if is_ahead(rules, jobs, done.size, now, later) {
+        is_right_at(@buildup(residue), rules, jobs, done, residue, later)
       }
+    }
   }
+}
+
+pub spec fn is_ahead(rules: Rules, jobs: [Job], next: Int, now: Int, later: Start) -> Bool {
+  later.position >= next and later.time >= now and could_happen(jobs, later, rules.can_delay())
+}
+
+pub spec fn is_right_at(
+  buildup: Buildup,
+  rules: Rules,
+  jobs: [Job],
+  done: [Gap],
+  residue: Str,
+  later: Start,
+) -> Bool {
+  buildup.amount_at(later) == carried(rules, jobs, done, residue, later.position, later.time)
+    and every source: Size {
+      share = buildup.share_at(source, later)
+      alone = carried_alone(rules, jobs, done, source, residue, later.position, later.time)
+      share == alone or (is_repeated(jobs, source, later.position) and 0 <= share < alone)
+    }
 }

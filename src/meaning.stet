@@ -2,6 +2,7 @@
 // of these definitions, which share no code with the planner.
 //
 // `done` is always the gaps whose jobs have already run, so the next job is `jobs[done.size]`.
+// `start` is a time at which a job might start, in microseconds from the start of the first gap.
 
 import ./choice { price_of }
 import ./gap { Conflict, Gap, JobRef }
@@ -20,34 +21,56 @@ pub spec fn is_first_unknown(rules: Rules, jobs: [Job], job: JobRef, kind: Str) 
     and is_valid_input(rules, jobs[..job.position])
 }
 
+// When the job at this position ended, or 0 if there's no such job.
+pub spec fn end_of(jobs: [Job], done: [Gap], position: Int) -> Int {
+  if not 0 <= position < min(done.size, jobs.size) { return 0 }
+  done[position].start + jobs[position].duration.micros()
+}
+
+// When the next job would start, with no delay of its own.
+pub spec fn due(jobs: [Job], done: [Gap]) -> Int {
+  end_of(jobs, done, done.size - 1) + (jobs.get(done.size)?.gap_before.micros() else 0)
+}
+
+pub spec fn is_on_schedule(jobs: [Job], done: [Gap]) -> Bool {
+  every at, gap in done { gap.start == due(jobs, done[..at]) }
+}
+
 // Whether every job could start, with these gaps.
 pub spec fn is_safe(rules: Rules, jobs: [Job], gaps: [Gap]) -> Bool {
-  gaps.size == jobs.size
-    and every at, gap in gaps { is_enough(rules, jobs, gaps[..at], gap.positions()) }
+  gaps.size == jobs.size and is_on_schedule(jobs, gaps) and every at, gap in gaps {
+    is_enough(rules, jobs, gaps[..at], gap.positions(), gap.start)
+  }
 }
 
 pub spec fn is_right(rules: Rules, jobs: [Job], done: [Gap], gap: Gap) -> Bool {
-  is_enough(rules, jobs, done, gap.positions())
-    and needs_every_step(rules, jobs, done, gap.positions())
-    and is_cheapest(rules, jobs, done, gap.positions())
+  is_enough(rules, jobs, done, gap.positions(), gap.start)
+    and needs_every_step(rules, jobs, done, gap.positions(), gap.start)
+    and is_cheapest(rules, jobs, done, gap.positions(), gap.start)
     and is_explained(rules, jobs, done, gap)
     and omits_no_reason(rules, jobs, done, gap)
     and gap.is_in_order()
 }
 
 // Whether the next job could start after the steps at these positions.
-pub spec fn is_enough(rules: Rules, jobs: [Job], done: [Gap], steps: [Size]) -> Bool {
-  every residue: Text { is_tolerated(rules, jobs, done, steps, residue) }
+pub spec fn is_enough(rules: Rules, jobs: [Job], done: [Gap], steps: [Size], start: Int) -> Bool {
+  every residue: Text { is_tolerated(rules, jobs, done, steps, start, residue) }
 }
 
-pub spec fn needs_every_step(rules: Rules, jobs: [Job], done: [Gap], steps: [Size]) -> Bool {
-  every at in 0..steps.size { not is_enough(rules, jobs, done, steps.without(at)) }
+pub spec fn needs_every_step(
+  rules: Rules,
+  jobs: [Job],
+  done: [Gap],
+  steps: [Size],
+  start: Int,
+) -> Bool {
+  every at in 0..steps.size { not is_enough(rules, jobs, done, steps.without(at), start) }
 }
 
 // Nothing that would be enough costs less, or costs the same with fewer steps.
-pub spec fn is_cheapest(rules: Rules, jobs: [Job], done: [Gap], steps: [Size]) -> Bool {
+pub spec fn is_cheapest(rules: Rules, jobs: [Job], done: [Gap], steps: [Size], start: Int) -> Bool {
   every rival: [Size] {
-    if is_enough(rules, jobs, done, rival) {
+    if is_enough(rules, jobs, done, rival, start) {
       (price_of(steps, rules.steps), steps.size) <= (price_of(rival, rules.steps), rival.size)
     }
   }
@@ -57,8 +80,15 @@ pub spec fn is_cheapest(rules: Rules, jobs: [Job], done: [Gap], steps: [Size]) -
 pub spec fn is_explained(rules: Rules, jobs: [Job], done: [Gap], gap: Gap) -> Bool {
   every at, chosen in gap.steps {
     chosen.is_from(rules.steps) and chosen.reasons.size > 0 and every reason in chosen.reasons {
-      is_real(rules, jobs, done, reason)
-        and not is_tolerated(rules, jobs, done, gap.positions().without(at), reason.residue)
+      is_real(rules, jobs, done, gap.start, reason)
+        and not is_tolerated(
+          rules,
+          jobs,
+          done,
+          gap.positions().without(at),
+          gap.start,
+          reason.residue,
+        )
     }
   }
 }
@@ -67,7 +97,7 @@ pub spec fn is_explained(rules: Rules, jobs: [Job], done: [Gap], gap: Gap) -> Bo
 pub spec fn omits_no_reason(rules: Rules, jobs: [Job], done: [Gap], gap: Gap) -> Bool {
   every at, chosen in gap.steps {
     every residue: Text {
-      is_tolerated(rules, jobs, done, gap.positions().without(at), residue)
+      is_tolerated(rules, jobs, done, gap.positions().without(at), gap.start, residue)
         or chosen.reasons.any(reason => reason.residue == residue)
     }
   }
@@ -79,19 +109,28 @@ pub spec fn is_tolerated(
   jobs: [Job],
   done: [Gap],
   steps: [Size],
+  start: Int,
   residue: Str,
 ) -> Bool {
   :up_to(limit) = tolerance(rules, jobs, done.size, residue) else return true
-  after_steps(rules.steps, steps, residue, carried(rules, jobs, done, residue, done.size)) <= limit
+  after_steps(rules.steps, steps, residue, carried(rules, jobs, done, residue, done.size, start))
+    <= limit
 }
 
 // How much of a residue the jobs so far would pass on to the job at `later`, with no more cleaning.
-pub spec fn carried(rules: Rules, jobs: [Job], done: [Gap], residue: Str, later: Int) -> Int {
+pub spec fn carried(
+  rules: Rules,
+  jobs: [Job],
+  done: [Gap],
+  residue: Str,
+  later: Int,
+  start: Int,
+) -> Int {
   gap = done.last() else return 0
   latest = done.size - 1
-  older = carried(rules, jobs, done[..latest], residue, later)
+  older = carried(rules, jobs, done[..latest], residue, later, start)
   after_steps(rules.steps, gap.positions(), residue, older)
-    + left_by(rules, jobs, latest, residue, later)
+    + left_by(rules, jobs, done, latest, residue, later, start)
 }
 
 // The same, with the same steps, if no job but the one at `source` had left any.
@@ -102,31 +141,34 @@ pub spec fn carried_alone(
   source: Int,
   residue: Str,
   later: Int,
+  start: Int,
 ) -> Int {
   gap = done.last() else return 0
   latest = done.size - 1
-  older = carried_alone(rules, jobs, done[..latest], source, residue, later)
+  older = carried_alone(rules, jobs, done[..latest], source, residue, later, start)
   after_steps(rules.steps, gap.positions(), residue, older)
-    + if latest == source { left_by(rules, jobs, latest, residue, later) } else { 0 }
+    + if latest == source { left_by(rules, jobs, done, latest, residue, later, start) } else { 0 }
 }
 
 // How much of a residue from the job at `source` would reach the job at `later`, with no cleaning.
-pub spec fn left_by(rules: Rules, jobs: [Job], source: Int, residue: Str, later: Int) -> Int {
-  kind = kind_at(rules, jobs, source) else return 0
-  lingering(kind.leaves, jobs, source, residue, later)
-}
-
-pub spec fn lingering(
-  deposits: [Deposit],
+pub spec fn left_by(
+  rules: Rules,
   jobs: [Job],
+  done: [Gap],
   source: Int,
   residue: Str,
   later: Int,
+  start: Int,
 ) -> Int {
+  kind = kind_at(rules, jobs, source) else return 0
+  lingering(kind.leaves, residue, later - source, start - end_of(jobs, done, source))
+}
+
+pub spec fn lingering(deposits: [Deposit], residue: Str, jobs_since: Int, time_since: Int) -> Int {
   claim result >= 0
 
   deposits.sum(deposit => {
-    if deposit.residue == residue and reaches(jobs, source, deposit.lingers, later) {
+    if deposit.residue == residue and reaches(deposit.lingers, jobs_since, time_since) {
       deposit.amount
     } else {
       0
@@ -157,16 +199,22 @@ pub spec fn kind_at(rules: Rules, jobs: [Job], position: Int) -> Kind? {
 }
 
 // Whether the next job really has this conflict, with these amounts, from the job that it names.
-pub spec fn is_real(rules: Rules, jobs: [Job], done: [Gap], conflict: Conflict) -> Bool {
+pub spec fn is_real(
+  rules: Rules,
+  jobs: [Job],
+  done: [Gap],
+  start: Int,
+  conflict: Conflict,
+) -> Bool {
   residue = conflict.residue
   is_named_rightly(jobs, conflict.earlier_job)
     and is_named_rightly(jobs, conflict.later_job)
     and conflict.later_job.position == done.size
-    and is_source(rules, jobs, done, conflict.earlier_job.position, residue, done.size)
-    and is_main_source(rules, jobs, done, conflict.earlier_job.position, residue)
-    and is_to_blame(rules, jobs, done, conflict)
+    and is_source(rules, jobs, done, conflict.earlier_job.position, residue, done.size, start)
+    and is_main_source(rules, jobs, done, start, conflict.earlier_job.position, residue)
+    and is_to_blame(rules, jobs, done, start, conflict)
     and tolerance(rules, jobs, done.size, residue) == :up_to(conflict.limit)
-    and conflict.amount == carried(rules, jobs, done, residue, done.size)
+    and conflict.amount == carried(rules, jobs, done, residue, done.size, start)
     and conflict.amount > conflict.limit
 }
 
@@ -179,9 +227,10 @@ pub spec fn is_source(
   source: Int,
   residue: Str,
   later: Int,
+  start: Int,
 ) -> Bool {
   0 <= source < done.size
-    and left_by(rules, jobs, source, residue, later) > 0
+    and left_by(rules, jobs, done, source, residue, later, start) > 0
     and every at in source + 1..done.size {
       after_steps(rules.steps, done[at].positions(), residue, 1) > 0
     }
@@ -192,49 +241,67 @@ pub spec fn is_main_source(
   rules: Rules,
   jobs: [Job],
   done: [Gap],
+  start: Int,
   source: Int,
   residue: Str,
 ) -> Bool {
-  most = carried_alone(rules, jobs, done, source, residue, done.size)
+  most = carried_alone(rules, jobs, done, source, residue, done.size, start)
   most > 0 and every other in 0..done.size {
-    (carried_alone(rules, jobs, done, other, residue, done.size), other) <= (most, source)
+    (carried_alone(rules, jobs, done, other, residue, done.size, start), other) <= (most, source)
   }
 }
 
 // If any one job would leave too much by itself, so would the named job. The same goes for leaving
 // as much as the amount is over the limit. Where there's been no partial cleaning, that's what it
 // takes for the rest to be tolerated without that job.
-pub spec fn is_to_blame(rules: Rules, jobs: [Job], done: [Gap], conflict: Conflict) -> Bool {
+pub spec fn is_to_blame(
+  rules: Rules,
+  jobs: [Job],
+  done: [Gap],
+  start: Int,
+  conflict: Conflict,
+) -> Bool {
   residue = conflict.residue
-  named = carried_alone(rules, jobs, done, conflict.earlier_job.position, residue, done.size)
+  named = carried_alone(rules, jobs, done, conflict.earlier_job.position, residue, done.size, start)
   excess = conflict.amount - conflict.limit
   every other in 0..done.size {
-    theirs = carried_alone(rules, jobs, done, other, residue, done.size)
+    theirs = carried_alone(rules, jobs, done, other, residue, done.size, start)
     (theirs <= conflict.limit or named > conflict.limit) and (theirs < excess or named >= excess)
   }
 }
 
 // The report has one real conflict for each residue that no steps would clear for the next job, and
 // nothing else.
-pub spec fn is_full_report(rules: Rules, jobs: [Job], done: [Gap], reported: [Conflict]) -> Bool {
-  reported.all(conflict => is_real(rules, jobs, done, conflict))
+pub spec fn is_full_report(
+  rules: Rules,
+  jobs: [Job],
+  done: [Gap],
+  start: Int,
+  reported: [Conflict],
+) -> Bool {
+  reported.all(conflict => is_real(rules, jobs, done, start, conflict))
     and reported.all_distinct(conflict => conflict.residue)
     and every residue: Text {
       reported.any(conflict => conflict.residue == residue)
-        != is_removable(rules, jobs, done, residue)
+        != is_removable(rules, jobs, done, start, residue)
     }
 }
 
-pub spec fn is_removable(rules: Rules, jobs: [Job], done: [Gap], residue: Str) -> Bool {
-  any steps: [Size] { is_tolerated(rules, jobs, done, steps, residue) }
+pub spec fn is_removable(rules: Rules, jobs: [Job], done: [Gap], start: Int, residue: Str) -> Bool {
+  any steps: [Size] { is_tolerated(rules, jobs, done, steps, start, residue) }
 }
 
 // Whether the later job would have too much of the residue, whatever was done in every gap.
 pub spec fn is_unavoidable(rules: Rules, jobs: [Job], conflict: Conflict) -> Bool {
   every done: [Gap] {
-    if done.size == conflict.later_job.position {
-      is_source(rules, jobs, done, conflict.earlier_job.position, conflict.residue, done.size)
-        and every steps: [Size] { not is_tolerated(rules, jobs, done, steps, conflict.residue) }
+    if done.size == conflict.later_job.position and is_on_schedule(jobs, done) {
+      start = due(jobs, done)
+      is_source(
+        rules, jobs, done, conflict.earlier_job.position, conflict.residue, done.size, start,
+      )
+        and every steps: [Size] {
+          not is_tolerated(rules, jobs, done, steps, start, conflict.residue)
+        }
     }
   }
 }

@@ -82,6 +82,8 @@ pub fn Kind.tolerance_of(self, residue: Str) -> Tolerance {
   @tolerates.get(residue) else @tolerates_others
 }
 
+pub fn Rules.can_delay(self) -> Bool { @delay_price is not none }
+
 // Fails with the first mistake in the rules, if there is one.
 pub fn Rules.validate(self) fails InvalidRules {
   claim succeeds == @are_valid()

@@ -2,14 +2,14 @@
 
 import ./rules { Linger, Span }
 
-// The two times only matter to deposits that linger `for_time`. If they're left out, no time
-// passes, so such a deposit never fades.
+// If the two times are left out, no time passes unless the plan delays a job.
 pub data Job {
   // What a plan calls this job. It needn't be unique, since a plan also gives its position.
   name: Text,
   // A key of `Rules.kinds`.
   kind: Text,
-  // The time from the end of the previous job to the start of this one, including any steps.
+  // The time from the end of the previous job to the start of this one, including any steps. A
+  // plan can make it longer, if delay has a price.
   gap_before: Span = 0s,
   duration: Span = 0s,
 }
@@ -24,7 +24,7 @@ pub data Start { position: Size, time: Micros }
 // When a deposit goes, if no step removes it.
 pub type Expiry = stays | at_position(Size) | at_time(Micros)
 
-// When each job starts and ends, in microseconds. These aren't Durations, whose sums are clamped.
+// When each job would start and end, if none were delayed.
 pub type Timeline {
   pub readonly jobs: [Job],
   starts: List<i128>,
@@ -87,7 +87,8 @@ pub fn Timeline.gone_by(self, source: Size, lingers: Linger) -> Size {
   require source < @jobs.size
   claim source < result <= @jobs.size
   claim every later in source + 1..@jobs.size {
-    (later < result) == reaches(@jobs, source, lingers, later)
+    time_since = given_start(@jobs, later) - time_taken(@jobs[..source + 1])
+    (later < result) == reaches(lingers, later - source, time_since)
   }
 
   next = source + 1
@@ -98,6 +99,29 @@ pub fn Timeline.gone_by(self, source: Size, lingers: Linger) -> Size {
       fades_at = @ends[source] + span.micros()
       next + @starts[next..].partition_point(start => start < fades_at)
     }
+  }
+}
+
+// Returns when a deposit from the job at `source` goes, given when that job ended. If no job can be
+// delayed, it's already known which jobs a time reaches, and cleanings are quicker by position.
+pub fn Timeline.expiry(
+  self,
+  source: Size,
+  ended: Micros,
+  lingers: Linger,
+  can_delay: Bool,
+) -> Expiry {
+  proved require source < @jobs.size, can_delay or ended == time_taken(@jobs[..source + 1])
+  claim every later: Start {
+    if source < later.position and could_happen(@jobs, later, can_delay) {
+      result.is_after(later) == reaches(lingers, later.position - source, later.time - ended)
+    }
+  }
+
+  match lingers {
+    :until_removed => :stays
+    :for_time(span) if can_delay => :at_time(ended + span.micros())
+    else => :at_position(@gone_by(source, lingers))
   }
 }
 
@@ -114,15 +138,24 @@ pub spec fn Expiry.is_after(self, start: Start) -> Bool {
   }
 }
 
-// Whether a deposit from the job at `source` lingers until the start of the one at `later`.
-pub spec fn reaches(jobs: [Job], source: Int, lingers: Linger, later: Int) -> Bool {
-  if not 0 <= source < later < jobs.size { return false }
+// Whether a deposit reaches a job that's this many after its own, and starts this long after its
+// own ended.
+pub spec fn reaches(lingers: Linger, jobs_since: Int, time_since: Int) -> Bool {
   match lingers {
     :until_removed => true
-    :for_jobs(count) => later - source <= count
-    :for_time(span) =>
-      time_taken(jobs[source + 1..later]) + jobs[later].gap_before.micros() < span.micros()
+    :for_jobs(count) => jobs_since <= count
+    :for_time(span) => time_since < span.micros()
   }
+}
+
+pub spec fn could_happen(jobs: [Job], start: Start, can_delay: Bool) -> Bool {
+  start.position < jobs.size and (can_delay or start.time == given_start(jobs, start.position))
+}
+
+// When the job at this position would start, if none were delayed.
+pub spec fn given_start(jobs: [Job], position: Int) -> Int {
+  job = jobs.get(position) else return 0
+  time_taken(jobs[..position]) + job.gap_before.micros()
 }
 
 // Whether another job of the same kind comes between those at `source` and `later`.

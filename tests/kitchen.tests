@@ -126,3 +126,11 @@ test "amounts and costs stay exact when they add up to more than an Int holds" {
   expect result.gaps[3].steps[1].reasons[0].amount == i128(most) * 2
   expect result.cost() == i128(most) * 3
 }
+
+test "each gap says when its job starts, counted from the start of the first gap" {
+  var jobs = jobs_of("satay stock salad")
+  jobs[0].gap_before = 5m
+  jobs[2].gap_before = 10m
+  expect plan(kitchen(), jobs).gaps.map(gap => gap.start)
+    == [5m, 65m, 135m].map(time => i128(time.micros()))
+}

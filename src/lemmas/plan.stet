@@ -2,20 +2,26 @@
 
 import ./sources { alone_is_part_of_all, main_source_is_right, steps_keep_order }
 import ../gap { Conflict, Gap, clear, clear_all }
-import ../line { Line }
+import ../line { Line, is_ahead, is_right_at }
 import ../meaning {
-  after_steps, carried, carried_alone, is_cheapest, is_enough, is_explained, is_full_report,
+  after_steps, carried, carried_alone, end_of, is_cheapest, is_enough, is_explained, is_full_report,
   is_real, is_removable, is_right, is_safe, is_source, is_tolerated, is_unavoidable, kind_at,
   left_by, needs_every_step, omits_no_reason,
 }
 import ../rules { Rules, Step }
-import ../timeline { Job, is_repeated }
+import ../timeline { Job, Start, is_repeated }
 
 // Each of these conflicts is real, and the next job has no others.
-pub spec fn are_exact(rules: Rules, jobs: [Job], done: [Gap], conflicts: [Conflict]) -> Bool {
-  conflicts.all(conflict => is_real(rules, jobs, done, conflict))
+pub spec fn are_exact(
+  rules: Rules,
+  jobs: [Job],
+  done: [Gap],
+  start: Int,
+  conflicts: [Conflict],
+) -> Bool {
+  conflicts.all(conflict => is_real(rules, jobs, done, start, conflict))
     and every residue: Text {
-      is_tolerated(rules, jobs, done, [], residue)
+      is_tolerated(rules, jobs, done, [], start, residue)
         or conflicts.any(conflict => conflict.residue == residue)
     }
     and conflicts.all_distinct(conflict => conflict.residue)
@@ -26,9 +32,10 @@ pub proof fn conflicts_are_exact(
   jobs: [Job],
   done: [Gap],
   line: Line,
+  now: Start,
   conflicts: [Conflict],
 ) {
-  require done.size < jobs.size <= 1 << 56, line.follows(rules, jobs, done)
+  require done.size < jobs.size <= 1 << 56, line.is_at(rules, jobs, done, now)
   require conflicts.all_distinct(conflict => conflict.residue)
   require every conflict in conflicts { line.has_conflict(rules, jobs, done.size, conflict) }
   require every residue: Text {
@@ -37,10 +44,12 @@ pub proof fn conflicts_are_exact(
     }
   }
 
-  claim are_exact(rules, jobs, done, conflicts)
+  claim are_exact(rules, jobs, done, now.time, conflicts)
 
-  prove every conflict in conflicts { is_real(rules, jobs, done, conflict) } by {
-    main_source_is_right(rules, jobs, done, line, conflict.earlier_job.position, conflict.residue)
+  prove every conflict in conflicts { is_real(rules, jobs, done, now.time, conflict) } by {
+    main_source_is_right(
+      rules, jobs, done, line, now, conflict.earlier_job.position, conflict.residue,
+    )
   }
 }
 
@@ -51,30 +60,31 @@ pub proof fn clearing_is_right(
   conflicts: [Conflict],
   gap: Gap,
 ) {
-  require are_exact(rules, jobs, done, conflicts), gap.is_best_for(conflicts, rules.steps)
+  require are_exact(rules, jobs, done, gap.start, conflicts),
+    gap.is_best_for(conflicts, rules.steps)
   require gap.is_in_order(), gap.has_every_reason(conflicts, rules.steps)
   claim is_right(rules, jobs, done, gap)
 
-  enough_means_clearing(rules, jobs, done, conflicts, gap.positions())
+  enough_means_clearing(rules, jobs, done, gap.start, conflicts, gap.positions())
 
   prove every at, chosen in gap.steps {
-    not is_enough(rules, jobs, done, gap.positions().without(at))
+    not is_enough(rules, jobs, done, gap.positions().without(at), gap.start)
       and every reason in chosen.reasons {
-        not is_tolerated(rules, jobs, done, gap.positions().without(at), reason.residue)
+        not is_tolerated(rules, jobs, done, gap.positions().without(at), gap.start, reason.residue)
       }
   } by {
     // Without this step, its first reason is a conflict that nothing clears.
-    enough_means_clearing(rules, jobs, done, conflicts, gap.positions().without(at))
+    enough_means_clearing(rules, jobs, done, gap.start, conflicts, gap.positions().without(at))
     prove conflicts.has(chosen.reasons[0])
   }
 
   prove every at, chosen in gap.steps {
     every residue: Text {
-      is_tolerated(rules, jobs, done, gap.positions().without(at), residue)
+      is_tolerated(rules, jobs, done, gap.positions().without(at), gap.start, residue)
         or chosen.reasons.any(reason => reason.residue == residue)
     }
   } by {
-    enough_means_clearing(rules, jobs, done, conflicts, gap.positions().without(at))
+    enough_means_clearing(rules, jobs, done, gap.start, conflicts, gap.positions().without(at))
   }
 }
 
@@ -82,17 +92,20 @@ proof fn enough_means_clearing(
   rules: Rules,
   jobs: [Job],
   done: [Gap],
+  start: Int,
   conflicts: [Conflict],
   steps: [Size],
 ) {
-  require are_exact(rules, jobs, done, conflicts)
-  claim is_enough(rules, jobs, done, steps) == clear_all(steps, conflicts, rules.steps)
+  require are_exact(rules, jobs, done, start, conflicts)
+  claim is_enough(rules, jobs, done, steps, start) == clear_all(steps, conflicts, rules.steps)
   claim every conflict in conflicts {
-    is_tolerated(rules, jobs, done, steps, conflict.residue) == clear(steps, conflict, rules.steps)
+    is_tolerated(rules, jobs, done, steps, start, conflict.residue)
+      == clear(steps, conflict, rules.steps)
   }
 
   prove every conflict in conflicts {
-    is_tolerated(rules, jobs, done, steps, conflict.residue) == clear(steps, conflict, rules.steps)
+    is_tolerated(rules, jobs, done, steps, start, conflict.residue)
+      == clear(steps, conflict, rules.steps)
   } by {
     one_step_clears(rules.steps, steps, conflict)
   }
@@ -109,6 +122,41 @@ proof fn one_step_clears(steps: [Step], positions: [Size], conflict: Conflict) {
   }
 }
 
+pub proof fn fading_keeps_up(
+  rules: Rules,
+  jobs: [Job],
+  done: [Gap],
+  before: Line,
+  since: Int,
+  after: Line,
+  now: Start,
+) {
+  require before.follows(rules, jobs, done, since)
+  require now.position == done.size, is_ahead(rules, jobs, done.size, since, now)
+  require every residue: Text {
+    after.buildup(residue).is_faded(before.buildup(residue), now)
+  }
+
+  claim after.is_at(rules, jobs, done, now)
+
+  prove every residue: Text {
+    every later: Start {
+      if is_ahead(rules, jobs, done.size, now.time, later) {
+        is_right_at(after.buildup(residue), rules, jobs, done, residue, later)
+      }
+    }
+  } by {
+    prove is_right_at(before.buildup(residue), rules, jobs, done, residue, later)
+    prove every source: Size {
+      0
+        <= carried_alone(rules, jobs, done, source, residue, later.position, later.time)
+        <= carried(rules, jobs, done, residue, later.position, later.time)
+    } by {
+      alone_is_part_of_all(rules, jobs, done, source, residue, later.position, later.time)
+    }
+  }
+}
+
 pub proof fn line_still_follows(
   rules: Rules,
   jobs: [Job],
@@ -117,55 +165,64 @@ pub proof fn line_still_follows(
   dirty: Line,
   cleaned: Line,
   used: Line,
-  faded: Line,
 ) {
-  require dirty.follows(rules, jobs, done)
+  spec ended = end_of(jobs, done + [gap], done.size)
+
+  require dirty.follows(rules, jobs, done, gap.start)
   require cleaned.is_cleaned(dirty, rules.steps, gap.positions())
   require kind_at(rules, jobs, done.size) is some(kind)
-    and used.has_gained(cleaned, kind.leaves, jobs, done.size)
-  require every residue: Text {
-    faded.buildup(residue).is_faded(used.buildup(residue), done.size + 1)
-  }
+    and used.has_gained(cleaned, kind.leaves, jobs, done.size, ended, rules.can_delay())
 
   require used.is_from_before(done.size + 1), jobs.size <= Int.max_value()
-  claim faded.follows(rules, jobs, done + [gap])
+
+  claim used.follows(rules, jobs, done + [gap], ended)
 
   prove every residue: Text {
-    every later in done.size + 1..jobs.size {
-      faded.buildup(residue).amount_at(later) == carried(rules, jobs, done + [gap], residue, later)
-    }
-  }
-
-  prove every residue: Text {
-    every later in done.size + 1..jobs.size {
-      every source: Size {
-        faded.buildup(residue).share_at(source, later)
-          == if is_repeated(jobs, source, later) {
-            0
-          } else {
-            carried_alone(rules, jobs, done + [gap], source, residue, later)
-          }
+    every later: Start {
+      if is_ahead(rules, jobs, done.size + 1, ended, later) {
+        is_right_at(used.buildup(residue), rules, jobs, done + [gap], residue, later)
       }
     }
   } by {
-    alone_is_part_of_all(rules, jobs, done + [gap], source, residue, later)
-    steps_keep_order(rules.steps, gap.positions(), residue, 0, 0)
+    prove is_right_at(dirty.buildup(residue), rules, jobs, done, residue, later)
+    prove every source: Size {
+      share = used.buildup(residue).share_at(source, later)
+      alone = carried_alone(rules, jobs, done + [gap], source, residue, later.position, later.time)
+      share == alone or (is_repeated(jobs, source, later.position) and 0 <= share < alone)
+    } by {
+      alone_is_part_of_all(rules, jobs, done, source, residue, later.position, later.time)
+      steps_keep_order(
+        rules.steps,
+        gap.positions(),
+        residue,
+        dirty.buildup(residue).share_at(source, later),
+        carried_alone(rules, jobs, done, source, residue, later.position, later.time),
+      )
+    }
   }
 }
 
-pub proof fn stuck_is_unavoidable(rules: Rules, jobs: [Job], done: [Gap], conflict: Conflict) {
-  require is_real(rules, jobs, done, conflict), not conflict.can_be_cleared(rules.steps)
+pub proof fn stuck_is_unavoidable(
+  rules: Rules,
+  jobs: [Job],
+  done: [Gap],
+  start: Int,
+  conflict: Conflict,
+) {
+  require is_real(rules, jobs, done, start, conflict), not conflict.can_be_cleared(rules.steps)
   claim is_unavoidable(rules, jobs, conflict)
 
   prove every other: [Gap] {
     if other.size == done.size {
-      is_source(rules, jobs, other, conflict.earlier_job.position, conflict.residue, other.size)
+      is_source(
+        rules, jobs, other, conflict.earlier_job.position, conflict.residue, other.size, start,
+      )
         and every steps: [Size] {
-          not is_tolerated(rules, jobs, other, steps, conflict.residue)
+          not is_tolerated(rules, jobs, other, steps, start, conflict.residue)
         }
     }
   } by {
-    no_plan_helps(rules, jobs, done, other, conflict)
+    no_plan_helps(rules, jobs, done, start, other, conflict)
     prove every gap in other {
       after_steps(rules.steps, gap.positions(), conflict.residue, 1) > 0
     } by {
@@ -182,29 +239,42 @@ pub proof fn nothing_is_safe(rules: Rules, jobs: [Job], conflict: Conflict) {
   prove every gaps: [Gap] {
     if gaps.size == jobs.size { not is_safe(rules, jobs, gaps) }
   } by {
-    prove not is_tolerated(rules, jobs, gaps[..later], gaps[later].positions(), conflict.residue)
+    prove not is_tolerated(
+      rules,
+      jobs,
+      gaps[..later],
+      gaps[later].positions(),
+      gaps[later].start,
+      conflict.residue,
+    )
   }
 }
 
-pub proof fn stuck_is_full_report(rules: Rules, jobs: [Job], done: [Gap], conflicts: [Conflict]) {
+pub proof fn stuck_is_full_report(
+  rules: Rules,
+  jobs: [Job],
+  done: [Gap],
+  start: Int,
+  conflicts: [Conflict],
+) {
   spec stuck = conflicts.filter(conflict => not conflict.can_be_cleared(rules.steps))
 
-  require are_exact(rules, jobs, done, conflicts)
+  require are_exact(rules, jobs, done, start, conflicts)
 
-  claim is_full_report(rules, jobs, done, stuck)
+  claim is_full_report(rules, jobs, done, start, stuck)
 
   prove every conflict in conflicts {
-    is_removable(rules, jobs, done, conflict.residue) == conflict.can_be_cleared(rules.steps)
+    is_removable(rules, jobs, done, start, conflict.residue) == conflict.can_be_cleared(rules.steps)
   } by {
     prove every steps: [Size] {
-      is_tolerated(rules, jobs, done, steps, conflict.residue)
+      is_tolerated(rules, jobs, done, steps, start, conflict.residue)
         == clear(steps, conflict, rules.steps)
     } by {
       one_step_clears(rules.steps, steps, conflict)
     }
 
     if rules.steps.find_where(step => conflict.is_cleared_by(step)) is some(position) {
-      prove is_tolerated(rules, jobs, done, [position], conflict.residue)
+      prove is_tolerated(rules, jobs, done, [position], start, conflict.residue)
     }
   }
 }
@@ -222,19 +292,26 @@ proof fn no_steps_help(rules: Rules, positions: [Size], conflict: Conflict, amou
 }
 
 // So any two plans leave the same amount, unless both leave too much.
-proof fn no_plan_helps(rules: Rules, jobs: [Job], done: [Gap], other: [Gap], conflict: Conflict) {
+proof fn no_plan_helps(
+  rules: Rules,
+  jobs: [Job],
+  done: [Gap],
+  start: Int,
+  other: [Gap],
+  conflict: Conflict,
+) {
   require not conflict.can_be_cleared(rules.steps), other.size == done.size
 
-  spec ours = carried(rules, jobs, done, conflict.residue, conflict.later_job.position)
-  spec theirs = carried(rules, jobs, other, conflict.residue, conflict.later_job.position)
+  spec ours = carried(rules, jobs, done, conflict.residue, conflict.later_job.position, start)
+  spec theirs = carried(rules, jobs, other, conflict.residue, conflict.later_job.position, start)
   claim ours == theirs or min(ours, theirs) > conflict.limit
 
   if done.size == 0 { return }
   last = done.size - 1
   later = conflict.later_job.position
-  no_plan_helps(rules, jobs, done[..last], other[..last], conflict)
-  ours_before = carried(rules, jobs, done[..last], conflict.residue, later)
-  theirs_before = carried(rules, jobs, other[..last], conflict.residue, later)
+  no_plan_helps(rules, jobs, done[..last], start, other[..last], conflict)
+  ours_before = carried(rules, jobs, done[..last], conflict.residue, later, start)
+  theirs_before = carried(rules, jobs, other[..last], conflict.residue, later, start)
   no_steps_help(rules, done[last].positions(), conflict, ours_before)
 
   // The other plan's last gap can't help either.

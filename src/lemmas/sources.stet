@@ -4,27 +4,34 @@ import ../gap { Gap }
 import ../line { Line }
 import ../meaning { after_steps, carried, carried_alone, is_main_source, is_source, left_by }
 import ../rules { Rules, Step }
-import ../timeline { Job, is_repeated }
+import ../timeline { Job, Start, is_repeated }
 
-pub proof fn line_has_sources(rules: Rules, jobs: [Job], done: [Gap], line: Line) {
-  require done.size < jobs.size <= 1 << 56, line.follows(rules, jobs, done)
+pub proof fn line_has_sources(rules: Rules, jobs: [Job], done: [Gap], line: Line, now: Start) {
+  require done.size < jobs.size <= 1 << 56, line.is_at(rules, jobs, done, now)
   claim line.has_sources()
 
   prove every residue: Text {
-    if line.buildup(residue).total != 0 { line.buildup(residue).has_source() }
+    if line.buildup(residue).level.total != 0 { line.buildup(residue).has_source() }
   } by {
-    residue_has_source(rules, jobs, done, line, residue)
+    residue_has_source(rules, jobs, done, line, now, residue)
   }
 }
 
-proof fn residue_has_source(rules: Rules, jobs: [Job], done: [Gap], line: Line, residue: Text) {
-  require done.size < jobs.size <= 1 << 56, line.follows(rules, jobs, done)
-  require line.buildup(residue).total != 0
+proof fn residue_has_source(
+  rules: Rules,
+  jobs: [Job],
+  done: [Gap],
+  line: Line,
+  now: Start,
+  residue: Text,
+) {
+  require done.size < jobs.size <= 1 << 56, line.is_at(rules, jobs, done, now)
+  require line.buildup(residue).level.total != 0
   claim line.buildup(residue).has_source()
 
-  last_source_leaves_some(rules, jobs, done, residue, done.size)
-  source = last_source(rules, jobs, done, residue, done.size)
-  last_of_kind_stands_in(rules, jobs, done, line, source, residue)
+  last_source_leaves_some(rules, jobs, done, residue, done.size, now.time)
+  source = last_source(rules, jobs, done, residue, done.size, now.time)
+  last_of_kind_stands_in(rules, jobs, done, line, now, source, residue)
 }
 
 pub proof fn main_source_is_right(
@@ -32,23 +39,24 @@ pub proof fn main_source_is_right(
   jobs: [Job],
   done: [Gap],
   line: Line,
+  now: Start,
   source: Size,
   residue: Text,
 ) {
   spec buildup = line.buildup(residue)
 
-  require done.size < jobs.size <= 1 << 56, line.follows(rules, jobs, done)
+  require done.size < jobs.size <= 1 << 56, line.is_at(rules, jobs, done, now)
   require buildup.is_main_source(source)
 
-  claim is_main_source(rules, jobs, done, source, residue)
-  claim is_source(rules, jobs, done, source, residue, done.size)
+  claim is_main_source(rules, jobs, done, now.time, source, residue)
+  claim is_source(rules, jobs, done, source, residue, done.size, now.time)
 
-  alone_is_part_of_all(rules, jobs, done, source, residue, done.size)
+  alone_is_part_of_all(rules, jobs, done, source, residue, done.size, now.time)
   prove every other in 0..done.size {
-    (carried_alone(rules, jobs, done, other, residue, done.size), other)
+    (carried_alone(rules, jobs, done, other, residue, done.size, now.time), other)
       <= (buildup.share(source), Int(source))
   } by {
-    last_of_kind_stands_in(rules, jobs, done, line, other, residue)
+    last_of_kind_stands_in(rules, jobs, done, line, now, other, residue)
   }
 }
 
@@ -59,52 +67,67 @@ pub proof fn alone_is_part_of_all(
   source: Int,
   residue: Str,
   later: Int,
+  start: Int,
 ) {
-  spec alone = carried_alone(rules, jobs, done, source, residue, later)
+  spec alone = carried_alone(rules, jobs, done, source, residue, later, start)
 
-  claim 0 <= alone <= carried(rules, jobs, done, residue, later)
-  claim alone <= left_by(rules, jobs, source, residue, later)
-  claim if alone > 0 { is_source(rules, jobs, done, source, residue, later) }
+  claim 0 <= alone <= carried(rules, jobs, done, residue, later, start)
+  claim alone <= left_by(rules, jobs, done, source, residue, later, start)
+  claim if alone > 0 { is_source(rules, jobs, done, source, residue, later, start) }
 
   if done.size == 0 { return }
   last = done.size - 1
-  alone_is_part_of_all(rules, jobs, done[..last], source, residue, later)
+  alone_is_part_of_all(rules, jobs, done[..last], source, residue, later, start)
   steps_keep_order(
     rules.steps,
     done[last].positions(),
     residue,
-    carried_alone(rules, jobs, done[..last], source, residue, later),
-    carried(rules, jobs, done[..last], residue, later),
+    carried_alone(rules, jobs, done[..last], source, residue, later, start),
+    carried(rules, jobs, done[..last], residue, later, start),
   )
 }
 
 // The latest job whose deposits of the residue would linger until `later`, or -1 if there's none.
-spec fn last_source(rules: Rules, jobs: [Job], done: [Gap], residue: Str, later: Int) -> Int {
+spec fn last_source(
+  rules: Rules,
+  jobs: [Job],
+  done: [Gap],
+  residue: Str,
+  later: Int,
+  start: Int,
+) -> Int {
   if done.size == 0 { return -1 }
   last = done.size - 1
-  if left_by(rules, jobs, last, residue, later) > 0 { return last }
-  last_source(rules, jobs, done[..last], residue, later)
+  if left_by(rules, jobs, done, last, residue, later, start) > 0 { return last }
+  last_source(rules, jobs, done[..last], residue, later, start)
 }
 
-proof fn last_source_leaves_some(rules: Rules, jobs: [Job], done: [Gap], residue: Str, later: Int) {
-  spec all = carried(rules, jobs, done, residue, later)
-  spec source = last_source(rules, jobs, done, residue, later)
+proof fn last_source_leaves_some(
+  rules: Rules,
+  jobs: [Job],
+  done: [Gap],
+  residue: Str,
+  later: Int,
+  start: Int,
+) {
+  spec all = carried(rules, jobs, done, residue, later, start)
+  spec source = last_source(rules, jobs, done, residue, later, start)
 
   claim all >= 0
   claim if all > 0 {
-    0 <= source < done.size and carried_alone(rules, jobs, done, source, residue, later) > 0
+    0 <= source < done.size and carried_alone(rules, jobs, done, source, residue, later, start) > 0
   }
 
   if done.size == 0 { return }
   last = done.size - 1
-  last_source_leaves_some(rules, jobs, done[..last], residue, later)
-  alone_is_part_of_all(rules, jobs, done[..last], source, residue, later)
+  last_source_leaves_some(rules, jobs, done[..last], residue, later, start)
+  alone_is_part_of_all(rules, jobs, done[..last], source, residue, later, start)
   steps_keep_order(
     rules.steps,
     done[last].positions(),
     residue,
-    carried_alone(rules, jobs, done[..last], source, residue, later),
-    carried(rules, jobs, done[..last], residue, later),
+    carried_alone(rules, jobs, done[..last], source, residue, later, start),
+    carried(rules, jobs, done[..last], residue, later, start),
   )
 }
 
@@ -135,20 +158,21 @@ proof fn last_of_kind_stands_in(
   jobs: [Job],
   done: [Gap],
   line: Line,
+  now: Start,
   source: Int,
   residue: Text,
 ) {
   spec last = last_of_kind(jobs, source, done.size)
 
-  require 0 <= source < done.size < jobs.size <= 1 << 56, line.follows(rules, jobs, done)
+  require 0 <= source < done.size < jobs.size <= 1 << 56, line.is_at(rules, jobs, done, now)
 
   claim source <= last < done.size
-  claim carried_alone(rules, jobs, done, source, residue, done.size)
+  claim carried_alone(rules, jobs, done, source, residue, done.size, now.time)
     <= line.buildup(residue).share(last)
 
   last_of_kind_is_last(jobs, source, done.size)
   if source < last {
-    repeat_leaves_as_much(rules, jobs, done, source, last, residue, done.size)
+    repeat_leaves_as_much(rules, jobs, done, source, last, residue, done.size, now.time)
   }
 }
 
@@ -161,19 +185,20 @@ proof fn repeat_leaves_as_much(
   second: Int,
   residue: Str,
   later: Int,
+  start: Int,
 ) {
   require 0 <= first < second < done.size <= later < jobs.size
   require jobs[first].kind == jobs[second].kind
-  claim carried_alone(rules, jobs, done, first, residue, later)
-    <= carried_alone(rules, jobs, done, second, residue, later)
+  claim carried_alone(rules, jobs, done, first, residue, later, start)
+    <= carried_alone(rules, jobs, done, second, residue, later, start)
 
   last = done.size - 1
-  alone_is_part_of_all(rules, jobs, done[..last], first, residue, later)
-  alone_is_part_of_all(rules, jobs, done[..last], second, residue, later)
-  of_first = carried_alone(rules, jobs, done[..last], first, residue, later)
-  of_second = carried_alone(rules, jobs, done[..last], second, residue, later)
+  alone_is_part_of_all(rules, jobs, done[..last], first, residue, later, start)
+  alone_is_part_of_all(rules, jobs, done[..last], second, residue, later, start)
+  of_first = carried_alone(rules, jobs, done[..last], first, residue, later, start)
+  of_second = carried_alone(rules, jobs, done[..last], second, residue, later, start)
   if second < last {
-    repeat_leaves_as_much(rules, jobs, done[..last], first, second, residue, later)
+    repeat_leaves_as_much(rules, jobs, done[..last], first, second, residue, later, start)
     steps_keep_order(rules.steps, done[last].positions(), residue, of_first, of_second)
   } else {
     steps_keep_order(rules.steps, done[last].positions(), residue, 0, of_second)
@@ -206,21 +231,22 @@ pub proof fn later_jobs_change_no_source(
   rules: Rules,
   jobs: [Job],
   done: [Gap],
+  start: Int,
   source: Int,
   residue: Str,
 ) {
   require done.size < jobs.size
-  claim is_main_source(rules, jobs, done, source, residue)
-    == is_main_source(rules, jobs[..done.size + 1], done, source, residue)
+  claim is_main_source(rules, jobs, done, start, source, residue)
+    == is_main_source(rules, jobs[..done.size + 1], done, start, source, residue)
 
   prove every other: Int {
-    carried_alone(rules, jobs, done, other, residue, done.size)
-      == carried_alone(rules, jobs[..done.size + 1], done, other, residue, done.size)
+    carried_alone(rules, jobs, done, other, residue, done.size, start)
+      == carried_alone(rules, jobs[..done.size + 1], done, other, residue, done.size, start)
   } by {
-    later_jobs_change_no_share(rules, jobs, done, other, residue, done.size)
+    later_jobs_change_no_share(rules, jobs, done, other, residue, done.size, start)
   }
 
-  later_jobs_change_no_share(rules, jobs, done, source, residue, done.size)
+  later_jobs_change_no_share(rules, jobs, done, source, residue, done.size, start)
 }
 
 proof fn later_jobs_change_no_share(
@@ -230,15 +256,16 @@ proof fn later_jobs_change_no_share(
   source: Int,
   residue: Str,
   later: Int,
+  start: Int,
 ) {
   spec so_far = jobs[..later + 1]
 
   require done.size <= later < jobs.size
 
-  claim carried_alone(rules, jobs, done, source, residue, later)
-    == carried_alone(rules, so_far, done, source, residue, later)
+  claim carried_alone(rules, jobs, done, source, residue, later, start)
+    == carried_alone(rules, so_far, done, source, residue, later, start)
 
   if done.size == 0 { return }
   last = done.size - 1
-  later_jobs_change_no_share(rules, jobs, done[..last], source, residue, later)
+  later_jobs_change_no_share(rules, jobs, done[..last], source, residue, later, start)
 }
