@@ -82,7 +82,7 @@ pub fn Buildup.main_source(self) -> Size {
   @shares.largest() else panic("a total above zero has a source")
 }
 
-fn drop_parts(edit parts: Heap<Part>, edit shares: Shares, now: i128) {
+inline fn drop_parts(edit parts: Heap<Part>, edit shares: Shares, now: i128) {
   proved require is_heap(parts.items(), goes_before)
   proved require every source: Size {
     total_from(parts.items(), source) <= shares.deposited_by(source)

@@ -100,8 +100,9 @@ fn Bound.fade_to(edit self, now: Start) {
     if later.is_from(now) { @amount_at(later) == (old self).amount_at(later) }
   }
 
-  @by_position.fade_to(now.position)
-  @by_time.fade_to(now.time)
+  // Every job fades every residue on the line, so it pays to skip the call for an empty pile.
+  if @by_position.total > 0 { @by_position.fade_to(now.position) }
+  if @by_time.total > 0 { @by_time.fade_to(now.time) }
 }
 
 // Drops what can only matter while the bound is over the limit.
