@@ -5,15 +5,17 @@ pub module
 
 import ./src/gap
 import ./src/lemmas/plan as lemmas
-import ./src/lemmas/sources { line_has_sources }
 import ./src/line { Line }
 import ./src/meaning {
-  is_cheapest, is_enough, is_explained, is_first_unknown, is_full_report, is_named_rightly,
-  is_right, is_safe, is_unavoidable, is_valid_input, needs_every_step, omits_no_reason,
+  end_of, has_true_delay, is_cheapest, is_explained, is_first_unknown, is_named_rightly,
+  is_on_schedule, is_refusal, is_right, is_safe, is_soonest, is_unavoidable, is_valid_input,
+  is_wait_explained, needs_every_step, omits_no_reason, works,
 }
 import ./src/overflow { sum_is_too_large }
 import ./src/rules
-import ./src/timeline { Micros, Start, Timeline }
+import ./src/settle { settle }
+import ./src/slot { Slot, time_after }
+import ./src/timeline { Timeline }
 
 pub type Amount = rules.Amount
 pub type ChosenStep = gap.ChosenStep
@@ -28,6 +30,7 @@ pub type JobCount = rules.JobCount
 pub type JobRef = gap.JobRef
 pub type Kind = rules.Kind
 pub type Linger = rules.Linger
+pub type Micros = timeline.Micros
 pub type Rules = rules.Rules
 pub type Span = rules.Span
 pub type Step = rules.Step
@@ -41,20 +44,33 @@ pub type PlanError =
   | unknown_kind(job: JobRef, kind: Text)
   // Each conflict that no step can clear, for the first job that has any.
   | unremovable(List<Conflict>)
+  // The same if delay has a price, as they'd be once all that fades with time has gone.
+  | unremovable_despite_waiting(List<Conflict>)
 
 pub PlanError is Shown {
   fn text(self) -> Text {
     match self {
       :invalid_rules(mistake) => "{mistake}"
       :unknown_kind(job, kind) => "the job {job.name} has an unknown kind, {kind}"
-      :unremovable(conflicts) =>
-        "no step removes enough: " + conflicts.map(conflict => "{conflict}").join("; ")
+      :unremovable(conflicts) => "no step removes enough: {listed(conflicts)}"
+      :unremovable_despite_waiting(conflicts) =>
+        "no step or wait removes enough: {listed(conflicts)}"
     }
   }
 }
 
-// Picks the cheapest sufficient steps for each gap, given those that were picked for the gaps
-// before it.
+fn listed(conflicts: [Conflict]) -> Text { conflicts.map(conflict => "{conflict}").join("; ") }
+
+// Returns what can't be removed, with or without a price, or none for a mistake in the input.
+pub fn PlanError.conflicts(self) -> [Conflict]? {
+  match self {
+    :unremovable(conflicts) | :unremovable_despite_waiting(conflicts) => conflicts[..]
+    :invalid_rules(_) | :unknown_kind(_, _) => none
+  }
+}
+
+// Picks the cheapest sufficient steps and delay for each gap, given those that were picked for the
+// gaps before it.
 pub fn plan(rules: Rules, jobs: [Job]) -> Plan fails PlanError {
   claim terminates
 
@@ -67,21 +83,27 @@ pub fn plan(rules: Rules, jobs: [Job]) -> Plan fails PlanError {
     if is_valid_input(rules, jobs) and is_safe(rules, jobs, safe) { succeeds }
   }
 
-  claim (succeeds or fails :unremovable(_)) == is_valid_input(rules, jobs)
+  claim (succeeds or fails :unremovable(_) or fails :unremovable_despite_waiting(_))
+    == is_valid_input(rules, jobs)
+  claim if fails :unremovable(_) { rules.delay_price is none }
+  claim if fails :unremovable_despite_waiting(_) { rules.delay_price is not none }
   claim if fails :invalid_rules(mistake) { rules.have_mistake(mistake) }
   claim if fails :unknown_kind(job, kind) { is_first_unknown(rules, jobs, job, kind) }
   claim if succeeds {
     result.gaps.size == jobs.size and every at, gap in result.gaps {
-      is_enough(rules, jobs, result.gaps[..at], gap.positions(), gap.start)
+      works(rules, jobs, result.gaps[..at], gap.positions(), gap.start)
         and needs_every_step(rules, jobs, result.gaps[..at], gap.positions(), gap.start)
+        and is_soonest(rules, jobs, result.gaps[..at], gap.positions(), gap.start)
         and is_cheapest(rules, jobs, result.gaps[..at], gap.positions(), gap.start)
+        and has_true_delay(rules, jobs, result.gaps[..at], gap)
         and is_explained(rules, jobs, result.gaps[..at], gap)
         and omits_no_reason(rules, jobs, result.gaps[..at], gap)
+        and is_wait_explained(rules, jobs, result.gaps[..at], gap)
         and gap.is_in_order()
     }
   }
 
-  claim if fails :unremovable(reported) {
+  claim if fails problem and problem.conflicts() is some(reported) {
     reported.size > 0 and every conflict in reported {
       is_unavoidable(rules, jobs, conflict)
         and is_named_rightly(jobs, conflict.earlier_job)
@@ -90,9 +112,9 @@ pub fn plan(rules: Rules, jobs: [Job]) -> Plan fails PlanError {
   }
 
   // The jobs before the refused one have a plan, and the report is of what that plan would leave.
-  claim if fails :unremovable(reported) {
+  claim if fails problem and problem.conflicts() is some(reported) {
     any done: [Gap] {
-      is_full_report(rules, jobs, done, meaning.due(jobs, done), reported)
+      is_refusal(rules, jobs, done, reported)
         and every at, gap in done { is_right(rules, jobs, done[..at], gap) }
     }
   }
@@ -103,31 +125,19 @@ pub fn plan(rules: Rules, jobs: [Job]) -> Plan fails PlanError {
   for position, job in jobs {
     invariant gaps.size == position and line.follows(rules, jobs, gaps, ended)
     invariant every at, gap in gaps { is_right(rules, jobs, gaps[..at], gap) }
+    invariant 0 <= ended == end_of(jobs, gaps, position - 1) and is_on_schedule(rules, jobs, gaps)
 
-    now = Start { position, time: ended + job.gap_before.micros() }
-    spec unfaded = line
-    line.fade_to(now)
-    proof lemmas.fading_keeps_up(rules, jobs, gaps, unfaded, ended, line, now)
-    proof line_has_sources(rules, jobs, gaps, line, now)
-    conflicts = line.conflicts(rules, jobs, position)
-    proof lemmas.conflicts_are_exact(rules, jobs, gaps, line, now, conflicts)
-    stuck = conflicts.filter(conflict => not conflict.can_be_cleared(rules.steps))
-    prove every conflict in stuck { is_unavoidable(rules, jobs, conflict) } by {
-      lemmas.stuck_is_unavoidable(rules, jobs, gaps, now.time, conflict)
+    slot = Slot { opens: ended, due: time_after(ended, job.gap_before), price: rules.delay_price }
+    gap = settle(edit line, rules, jobs, gaps, slot) catch stuck {
+      proof lemmas.nothing_is_safe(rules, jobs, stuck.conflicts[0])
+      if rules.can_delay() { fail :unremovable_despite_waiting(stuck.conflicts) }
+      fail :unremovable(stuck.conflicts)
     }
 
-    proof lemmas.stuck_is_full_report(rules, jobs, gaps, now.time, conflicts)
-    if not stuck.is_empty() {
-      proof lemmas.nothing_is_safe(rules, jobs, stuck[0])
-      fail :unremovable(stuck)
-    }
-
-    gap = Gap.clearing(conflicts, rules.steps, now.time)
-    proof lemmas.clearing_is_right(rules, jobs, gaps, conflicts, gap)
     spec dirty = line
     line.carry_out(gap, rules.steps, position)
     spec cleaned = line
-    ended = gap.start + job.duration.micros()
+    ended = time_after(gap.start, job.duration)
     line.run_job(position, ended, rules.kinds[job.kind].leaves, times, rules.can_delay())
     proof lemmas.line_still_follows(rules, jobs, gaps, gap, dirty, cleaned, line)
     gaps.push(gap)
@@ -137,7 +147,7 @@ pub fn plan(rules: Rules, jobs: [Job]) -> Plan fails PlanError {
 }
 
 pub fn Plan.cost(self) -> i128 {
-  claim result == @gaps.sum(gap => gap.steps.sum(step => step.cost))
+  claim result == @gaps.sum(gap => gap.steps.sum(step => step.cost) + gap.periods * gap.period_cost)
 
   @gaps.sum(gap => gap.cost())
 }
@@ -145,6 +155,7 @@ pub fn Plan.cost(self) -> i128 {
 fn check_input(rules: Rules, jobs: [Job]) fails PlanError {
   claim succeeds == is_valid_input(rules, jobs)
   claim never fails :unremovable(_)
+  claim never fails :unremovable_despite_waiting(_)
   claim if fails :invalid_rules(mistake) { rules.have_mistake(mistake) }
   claim if fails :unknown_kind(job, kind) { is_first_unknown(rules, jobs, job, kind) }
 

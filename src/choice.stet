@@ -16,6 +16,14 @@ data Candidate { steps: List<Size>, outcome: Outcome }
 
 pub fn Obstacle.can_be_passed(self) -> Bool { @steps.size > 0 or @gone_at is not none }
 
+pub fn Choice.time_taken(self, steps: [Step]) -> Micros {
+  proved require @steps.all(position => position < steps.size)
+  claim never panics
+  claim result == time_of(@steps, steps)
+
+  @steps.sum(position => i128(steps[position].duration.micros()))
+}
+
 // Picks the least cost, then the shortest delay, and then the fewest steps.
 pub fn best_choice(steps: [Step], obstacles: [Obstacle], slot: Slot) -> Choice {
   proved require are_passable(obstacles, steps.size), steps.size <= max_steps

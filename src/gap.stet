@@ -2,9 +2,8 @@
 
 part lemmas/gap
 
-import ./choice { price_of }
-import ./cover { Need, cheapest_cover, covers, is_well_formed }
-import ./rules { Amount, Cost, Step, max_steps }
+import ./cover { Need, is_well_formed }
+import ./rules { Amount, Cost, Step }
 import ./timeline { Micros }
 
 pub data Gap {
@@ -12,6 +11,15 @@ pub data Gap {
   steps: List<ChosenStep> = [],
   // When the job after this gap starts, counted from the start of the first gap.
   start: Micros = 0,
+  // How much longer this gap is than the job's `gap_before`.
+  delay: Micros = 0,
+  // The part of the delay that the steps don't need.
+  wait: Micros = 0,
+  // The conflicts that the steps would leave, if the job started without the wait.
+  wait_reasons: List<Conflict> = [],
+  // How many periods the delay is charged for, and the cost of each.
+  periods: i128 = 0,
+  period_cost: Cost = 0,
 }
 
 pub data ChosenStep {
@@ -53,22 +61,25 @@ pub fn Conflict.can_be_cleared(self, steps: [Step]) -> Bool {
   steps.any(step => @is_cleared_by(step))
 }
 
-// Picks the cheapest steps that clear all the conflicts.
-pub fn Gap.clearing(conflicts: [Conflict], steps: [Step], start: Micros) -> Gap {
-  proved require conflicts.all(conflict => conflict.can_be_cleared(steps))
-  proved require steps.size <= max_steps
-  claim never panics except ["deep recursion"]
-  claim result.is_best_for(conflicts, steps) and result.start == start
-  claim result.is_in_order() and result.has_every_reason(conflicts, steps)
+pub fn Conflict.is_cleared_by_any(self, chosen: [Size], steps: [Step]) -> Bool {
+  proved require chosen.all(position => position < steps.size)
+  claim result == clear(chosen, self, steps)
 
-  if conflicts.is_empty() { return Gap { start } }
+  chosen.any(position => @is_cleared_by(steps[position]))
+}
 
-  needs = conflicts.map(conflict => steps_that_clear(conflict, steps))
-  chosen = cheapest_cover(steps.map(step => step.cost), needs)
-  gap = Gap { steps: chosen.map(position => explain(position, chosen, conflicts, steps)), start }
-  prove every rival: [Size] { clear_all(rival, conflicts, steps) == covers(rival, needs) }
+// Gives each of the chosen steps its reasons.
+pub fn explain_steps(chosen: [Size], conflicts: [Conflict], steps: [Step]) -> List<ChosenStep> {
+  proved require chosen.all(position => position < steps.size), chosen.is_sorted()
+  proved require clear_all(chosen, conflicts, steps)
+  proved require every at in 0..chosen.size { not clear_all(chosen.without(at), conflicts, steps) }
 
-  prove every at, step in gap.steps {
+  spec gap = Gap { steps: result }
+  claim gap.positions() == chosen and gap.is_in_order()
+  claim gap.has_true_reasons(conflicts, steps) and gap.has_every_reason(conflicts, steps)
+
+  explained = chosen.map(position => explain(position, chosen, conflicts, steps))
+  prove every at, step in explained {
     step.reasons.size > 0 and every reason in step.reasons {
       conflicts.has(reason) and not clear(chosen.without(at), reason, steps)
     }
@@ -76,23 +87,33 @@ pub fn Gap.clearing(conflicts: [Conflict], steps: [Step], start: Micros) -> Gap 
     needed_step_has_reasons(at, chosen, conflicts, steps)
   }
 
-  prove every at, step in gap.steps {
+  prove every at, step in explained {
     every conflict in conflicts {
       step.reasons.has(conflict) or clear(chosen.without(at), conflict, steps)
     }
   }
 
-  gap
+  explained
 }
 
+// Returns the cost of the steps and the delay.
 pub fn Gap.cost(self) -> i128 {
-  claim never panics
-  claim result == @steps.sum(step => step.cost)
+  claim never panics except [cost_is_too_large]
+  claim result == @steps.sum(step => step.cost) + @periods * @period_cost
 
-  @steps.sum(step => i128(step.cost))
+  @steps.sum(step => i128(step.cost)).checked_add(@delay_cost()) else cost_is_too_large()
 }
 
-fn steps_that_clear(conflict: Conflict, steps: [Step]) -> Need {
+pub fn Gap.delay_cost(self) -> i128 {
+  claim result == @periods * @period_cost
+
+  @periods.checked_mul(@period_cost) else cost_is_too_large()
+}
+
+// Even at the highest price for each microsecond, this takes a delay of over 500,000 years.
+fn cost_is_too_large() -> never { panic("a gap's cost needs more than 128 bits") }
+
+pub fn steps_that_clear(conflict: Conflict, steps: [Step]) -> Need {
   claim lists_steps_for(result, conflict, steps)
   claim result.size == 0 or is_well_formed(result, steps.size)
 
@@ -117,22 +138,13 @@ fn explain(position: Size, chosen: [Size], conflicts: [Conflict], steps: [Step])
 
 // The claims above are written in terms of these definitions.
 
-// The steps clear every conflict at the lowest price, and each has reasons that the others don't
-// clear.
-pub spec fn Gap.is_best_for(self, conflicts: [Conflict], steps: [Step]) -> Bool {
-  is_cheapest = every rival: [Size] {
-    if clear_all(rival, conflicts, steps) {
-      (price_of(@positions(), steps), @positions().size) <= (price_of(rival, steps), rival.size)
-    }
-  }
-
-  is_explained = every at, chosen in @steps {
+// Each step has reasons, which are conflicts that the others don't clear.
+pub spec fn Gap.has_true_reasons(self, conflicts: [Conflict], steps: [Step]) -> Bool {
+  every at, chosen in @steps {
     chosen.is_from(steps) and chosen.reasons.size > 0 and every reason in chosen.reasons {
       conflicts.has(reason) and not clear(@positions().without(at), reason, steps)
     }
   }
-
-  clear_all(@positions(), conflicts, steps) and is_cheapest and is_explained
 }
 
 // The steps are in the order of the rules, and none is repeated.

@@ -1,3 +1,6 @@
+import ./choice { Obstacle, best_choice }
+import ./slot { Slot }
+
 fn conflict(residue: Str, limit: Amount) -> Conflict {
   Conflict {
     residue,
@@ -14,8 +17,19 @@ const kitchen_steps: List<Step> = [
   Step { name: "scour", cost: 9, reduces_to: Map.of_pairs([("grease", 0), ("peanut", 0)]) },
 ]
 
+// Returns the cheapest gap for these conflicts, if the job can't be delayed.
+fn clearing(conflicts: [Conflict]) -> Gap {
+  obstacles = conflicts.map(found => Obstacle {
+    steps: steps_that_clear(found, kitchen_steps),
+    gone_at: none,
+  })
+
+  choice = best_choice(kitchen_steps, obstacles, Slot { opens: 0, due: 0, price: none })
+  Gap { steps: explain_steps(choice.steps, conflicts, kitchen_steps) }
+}
+
 fn step_names(conflicts: [Conflict]) -> List<Text> {
-  Gap.clearing(conflicts, kitchen_steps, 0).steps.map(step => step.name)
+  clearing(conflicts).steps.map(step => step.name)
 }
 
 test "a partial cleaning is enough only if the job tolerates what it leaves" {
@@ -26,7 +40,7 @@ test "a partial cleaning is enough only if the job tolerates what it leaves" {
 test "a step's reasons leave out a conflict that another chosen step also clears" {
   grease = conflict("grease", 10)
   peanut = conflict("peanut", 0)
-  gap = Gap.clearing([peanut, conflict("crumbs", 0), grease], kitchen_steps, 0)
+  gap = clearing([peanut, conflict("crumbs", 0), grease])
   expect gap.cost() == 6
   expect gap.steps == [
     ChosenStep { position: 0, name: "wipe", cost: 1, reasons: [grease] },
@@ -36,8 +50,7 @@ test "a step's reasons leave out a conflict that another chosen step also clears
 
 test "one step can have several reasons" {
   reasons: List<Conflict> = [conflict("grease", 0), conflict("peanut", 0)]
-  expect Gap.clearing(reasons, kitchen_steps, 0).steps
-    == [ChosenStep { position: 2, name: "scour", cost: 9, reasons }]
+  expect clearing(reasons).steps == [ChosenStep { position: 2, name: "scour", cost: 9, reasons }]
 }
 
 test "a conflict prints as a sentence that names both jobs" {

@@ -3,7 +3,7 @@
 import ./buildup { Buildup }
 import ./gap { Conflict, Gap, JobRef }
 import ./meaning { after_steps, carried, carried_alone, lingering, tolerance }
-import ./rules { Deposit, Rules, Step }
+import ./rules { Amount, Deposit, Rules, Step }
 import ./timeline { Job, Micros, Start, Timeline, could_happen, is_repeated, time_taken }
 
 pub type Line { buildups: Map<Text, Buildup> }
@@ -125,6 +125,21 @@ pub fn Line.conflicts(self, rules: Rules, jobs: [Job], later: Size) -> List<Conf
   }
 
   conflicts
+}
+
+// Returns the first time at which the next job would meet no more than `limit` of a residue, or
+// none if no wait would be enough.
+pub fn Line.falls_to(self, residue: Str, limit: Amount) -> Micros? {
+  spec level = @buildup(residue).level
+
+  proved require limit < level.total
+  claim every later: Start {
+    if level.is_at(later.position) {
+      (level.amount_at(later) <= limit) == (result is some(time) and time <= later.time)
+    }
+  }
+
+  @buildups[residue].level.falls_to(limit)
 }
 
 fn job_ref(jobs: [Job], position: Size) -> JobRef { JobRef { position, name: jobs[position].name } }

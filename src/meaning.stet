@@ -4,10 +4,11 @@
 // `done` is always the gaps whose jobs have already run, so the next job is `jobs[done.size]`.
 // `start` is a time at which a job might start, in microseconds from the start of the first gap.
 
-import ./choice { price_of }
+import ./choice { price_of, time_of }
 import ./gap { Conflict, Gap, JobRef }
 import ./rules { Deposit, Kind, Rules, Step, Tolerance }
-import ./timeline { Job, reaches }
+import ./slot { Slot, periods_begun, price_of_delay }
+import ./timeline { Job, Micros, end_of_time, reaches }
 
 pub spec fn is_valid_input(rules: Rules, jobs: [Job]) -> Bool {
   rules.are_valid() and jobs.all(job => rules.kinds.has(job.kind))
@@ -32,27 +33,52 @@ pub spec fn due(jobs: [Job], done: [Gap]) -> Int {
   end_of(jobs, done, done.size - 1) + (jobs.get(done.size)?.gap_before.micros() else 0)
 }
 
-pub spec fn is_on_schedule(jobs: [Job], done: [Gap]) -> Bool {
-  every at, gap in done { gap.start == due(jobs, done[..at]) }
+pub spec fn is_slot_of(rules: Rules, jobs: [Job], done: [Gap], slot: Slot) -> Bool {
+  slot.opens == end_of(jobs, done, done.size - 1)
+    and slot.due == due(jobs, done)
+    and slot.price == rules.delay_price
+}
+
+// No gap is ever shortened, and with no price none is made longer.
+pub spec fn may_start(rules: Rules, jobs: [Job], done: [Gap], start: Int) -> Bool {
+  start == due(jobs, done) or (rules.delay_price is not none and start > due(jobs, done))
+}
+
+pub spec fn is_on_schedule(rules: Rules, jobs: [Job], done: [Gap]) -> Bool {
+  every at, gap in done { may_start(rules, jobs, done[..at], gap.start) }
+}
+
+// When the next job would start after the steps at these positions, with no wait.
+pub spec fn ready(rules: Rules, jobs: [Job], done: [Gap], steps: [Size]) -> Int {
+  max(due(jobs, done), end_of(jobs, done, done.size - 1) + time_of(steps, rules.steps))
+}
+
+// Whether the steps fit before this start, and the next job could start then.
+pub spec fn works(rules: Rules, jobs: [Job], done: [Gap], steps: [Size], start: Int) -> Bool {
+  may_start(rules, jobs, done, start)
+    and start >= ready(rules, jobs, done, steps)
+    and is_enough(rules, jobs, done, steps, start)
 }
 
 // Whether every job could start, with these gaps.
 pub spec fn is_safe(rules: Rules, jobs: [Job], gaps: [Gap]) -> Bool {
-  gaps.size == jobs.size and is_on_schedule(jobs, gaps) and every at, gap in gaps {
-    is_enough(rules, jobs, gaps[..at], gap.positions(), gap.start)
-  }
+  gaps.size == jobs.size
+    and every at, gap in gaps { works(rules, jobs, gaps[..at], gap.positions(), gap.start) }
 }
 
 pub spec fn is_right(rules: Rules, jobs: [Job], done: [Gap], gap: Gap) -> Bool {
-  is_enough(rules, jobs, done, gap.positions(), gap.start)
+  works(rules, jobs, done, gap.positions(), gap.start)
     and needs_every_step(rules, jobs, done, gap.positions(), gap.start)
+    and is_soonest(rules, jobs, done, gap.positions(), gap.start)
     and is_cheapest(rules, jobs, done, gap.positions(), gap.start)
+    and has_true_delay(rules, jobs, done, gap)
     and is_explained(rules, jobs, done, gap)
     and omits_no_reason(rules, jobs, done, gap)
+    and is_wait_explained(rules, jobs, done, gap)
     and gap.is_in_order()
 }
 
-// Whether the next job could start after the steps at these positions.
+// Whether the next job would tolerate what the steps at these positions leave.
 pub spec fn is_enough(rules: Rules, jobs: [Job], done: [Gap], steps: [Size], start: Int) -> Bool {
   every residue: Text { is_tolerated(rules, jobs, done, steps, start, residue) }
 }
@@ -67,13 +93,46 @@ pub spec fn needs_every_step(
   every at in 0..steps.size { not is_enough(rules, jobs, done, steps.without(at), start) }
 }
 
-// Nothing that would be enough costs less, or costs the same with fewer steps.
+pub spec fn is_soonest(rules: Rules, jobs: [Job], done: [Gap], steps: [Size], start: Int) -> Bool {
+  every sooner: Micros {
+    sooner >= start or not works(rules, jobs, done, steps, sooner)
+  }
+}
+
+// Nothing else that works has a lower cost, or else a shorter delay, or else fewer steps.
 pub spec fn is_cheapest(rules: Rules, jobs: [Job], done: [Gap], steps: [Size], start: Int) -> Bool {
   every rival: [Size] {
-    if is_enough(rules, jobs, done, rival, start) {
-      (price_of(steps, rules.steps), steps.size) <= (price_of(rival, rules.steps), rival.size)
+    every other: Micros {
+      if works(rules, jobs, done, rival, other) {
+        (gap_cost(rules, jobs, done, steps, start), start, steps.size)
+          <= (gap_cost(rules, jobs, done, rival, other), other, rival.size)
+      }
     }
   }
+}
+
+pub spec fn gap_cost(rules: Rules, jobs: [Job], done: [Gap], steps: [Size], start: Int) -> Int {
+  price_of(steps, rules.steps) + price_of_delay(rules.delay_price, start - due(jobs, done))
+}
+
+// The gap's delay, wait and charge are what its steps and its job's start make them.
+pub spec fn has_true_delay(rules: Rules, jobs: [Job], done: [Gap], gap: Gap) -> Bool {
+  gap.delay == gap.start - due(jobs, done)
+    and gap.wait == gap.start - ready(rules, jobs, done, gap.positions())
+    and gap.periods == periods_begun(rules.delay_price, gap.delay)
+    and gap.period_cost == (rules.delay_price?.cost else 0)
+}
+
+// The wait has one real conflict for each residue that there would be too much of without it, and
+// nothing else.
+pub spec fn is_wait_explained(rules: Rules, jobs: [Job], done: [Gap], gap: Gap) -> Bool {
+  sooner = gap.start - gap.wait
+  gap.wait_reasons.all(reason => is_real(rules, jobs, done, sooner, reason))
+    and gap.wait_reasons.all_distinct(reason => reason.residue)
+    and every residue: Text {
+      gap.wait_reasons.any(reason => reason.residue == residue)
+        != is_tolerated(rules, jobs, done, gap.positions(), sooner, residue)
+    }
 }
 
 // Every step has a reason, and each reason is a real conflict that the other steps wouldn't clear.
@@ -270,6 +329,18 @@ pub spec fn is_to_blame(
   }
 }
 
+// The next job can't be run, and the report says why. With a price, it's for when all that fades
+// with time has gone.
+pub spec fn is_refusal(rules: Rules, jobs: [Job], done: [Gap], reported: [Conflict]) -> Bool {
+  reported.size > 0
+    and is_full_report(rules, jobs, done, last_chance(rules, jobs, done), reported)
+    and reported.all(conflict => is_unavoidable(rules, jobs, conflict))
+}
+
+pub spec fn last_chance(rules: Rules, jobs: [Job], done: [Gap]) -> Int {
+  if rules.delay_price is none { due(jobs, done) } else { end_of_time }
+}
+
 // The report has one real conflict for each residue that no steps would clear for the next job, and
 // nothing else.
 pub spec fn is_full_report(
@@ -291,19 +362,31 @@ pub spec fn is_removable(rules: Rules, jobs: [Job], done: [Gap], start: Int, res
   any steps: [Size] { is_tolerated(rules, jobs, done, steps, start, residue) }
 }
 
-// Whether the later job would have too much of the residue, whatever was done in every gap.
+// Whether the later job would have too much of the residue, and some from the earlier job, whatever
+// steps and delays every gap had.
 pub spec fn is_unavoidable(rules: Rules, jobs: [Job], conflict: Conflict) -> Bool {
   every done: [Gap] {
-    if done.size == conflict.later_job.position and is_on_schedule(jobs, done) {
-      start = due(jobs, done)
-      is_source(
-        rules, jobs, done, conflict.earlier_job.position, conflict.residue, done.size, start,
-      )
-        and every steps: [Size] {
-          not is_tolerated(rules, jobs, done, steps, start, conflict.residue)
-        }
+    every start: Micros {
+      if done.size == conflict.later_job.position
+          and is_on_schedule(rules, jobs, done)
+          and may_start(rules, jobs, done, start) {
+        is_in_the_way(rules, jobs, done, start, conflict)
+      }
     }
   }
+}
+
+pub spec fn is_in_the_way(
+  rules: Rules,
+  jobs: [Job],
+  done: [Gap],
+  start: Int,
+  conflict: Conflict,
+) -> Bool {
+  is_source(rules, jobs, done, conflict.earlier_job.position, conflict.residue, done.size, start)
+    and every steps: [Size] {
+      not is_tolerated(rules, jobs, done, steps, start, conflict.residue)
+    }
 }
 
 pub spec fn is_named_rightly(jobs: [Job], job: JobRef) -> Bool {

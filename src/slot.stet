@@ -1,6 +1,7 @@
 // The time that a gap has, and what it costs to take longer.
 
-import ./rules { Cost, DelayPrice }
+import ./overflow { sum_is_too_large }
+import ./rules { Cost, DelayPrice, Span }
 import ./timeline { Micros }
 
 // No job is due later than this, which leaves room in an i128 to add any gap's steps.
@@ -12,6 +13,14 @@ pub data Slot { opens: Micros, due: Micros, price: DelayPrice? }
 
 // What some steps cost together, and when the job would start after them.
 pub data Outcome { step_cost: i128, start: Micros } where step_cost >= 0
+
+// Returns the time that's `span` after another.
+pub fn time_after(time: Micros, span: Span) -> Micros {
+  claim result == time + span.micros() and result <= latest_time
+
+  if time > latest_time - span.micros() { sum_is_too_large() }
+  time + span.micros()
+}
 
 // Returns the soonest that the job could start, after steps that take this long.
 pub fn Slot.ready_after(self, step_time: Micros) -> Micros { max(@due, @opens + step_time) }

@@ -18,6 +18,9 @@ pub data Job {
 // Duration, whose sums are clamped.
 pub type Micros = i128
 
+// By now, all that fades with time has gone.
+pub const end_of_time: Micros = i128.max_value()
+
 // The job at a position, starting at a certain time.
 pub data Start { position: Size, time: Micros }
 

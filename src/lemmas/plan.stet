@@ -53,7 +53,7 @@ pub proof fn conflicts_are_exact(
   }
 }
 
-pub proof fn clearing_is_right(
+pub proof fn steps_are_explained(
   rules: Rules,
   jobs: [Job],
   done: [Gap],
@@ -61,9 +61,10 @@ pub proof fn clearing_is_right(
   gap: Gap,
 ) {
   require are_exact(rules, jobs, done, gap.start, conflicts),
-    gap.is_best_for(conflicts, rules.steps)
-  require gap.is_in_order(), gap.has_every_reason(conflicts, rules.steps)
-  claim is_right(rules, jobs, done, gap)
+    gap.has_true_reasons(conflicts, rules.steps)
+  require gap.has_every_reason(conflicts, rules.steps)
+  claim needs_every_step(rules, jobs, done, gap.positions(), gap.start)
+  claim is_explained(rules, jobs, done, gap) and omits_no_reason(rules, jobs, done, gap)
 
   enough_means_clearing(rules, jobs, done, gap.start, conflicts, gap.positions())
 
