@@ -1,16 +1,20 @@
 // Checks plans for random rules against a slow model, which keeps no state between jobs and tries
-// every set of steps.
+// every set of steps with every delay.
 
 import random { Rng }
 
 import changeover {
-  Amount, Conflict, Cost, Deposit, Gap, Job, Kind, Linger, Rules, Step, Tolerance, plan,
+  Amount, Conflict, Cost, DelayPrice, Deposit, Gap, Job, Kind, Linger, Rules, Step, Tolerance, plan,
 }
 
 const residues: List<Text> = ["red", "oil", "dust"]
 const kind_names: List<Text> = ["a", "b", "c", "d"]
 
+// This is longer than any random deposit lingers, and than all the random steps take.
+const long_delay = 16h
+
 // `done[n]` is the steps that were carried out before `jobs[n]`. The next job is `jobs[done.size]`.
+// To delay a job, the model makes its `gap_before` longer.
 data Model { rules: Rules, jobs: List<Job>, done: List<List<Step>> = [] }
 
 fn Model.reaches(self, source: Int, lingers: Linger, later: Int) -> Bool {
@@ -87,6 +91,39 @@ fn Model.too_much_after(self, steps: [Step]) -> List<Text> {
   )
 }
 
+fn Model.delay_next_job(edit self, delay: Duration) { @jobs[@done.size].gap_before += delay }
+
+fn Model.fits(self, steps: [Step]) -> Bool {
+  steps.sum(step => step.duration) <= @jobs[@done.size].gap_before
+}
+
+fn Model.delay_cost(self, delay: Duration) -> Int {
+  price = @rules.delay_price else return 0
+  var periods = 0
+  while price.period * periods < delay { periods += 1 }
+  periods * price.cost
+}
+
+// The least cost, delay and number of steps for the next gap. All of the random times are whole
+// hours, so no other delay could be better.
+fn Model.best(self) -> (i128, Duration, Size)? {
+  var found = List<(i128, Duration, Size)>(), later = copy self, untried = subsets(@rules.steps)
+  for hours in 0..=if @rules.delay_price is none { 0 } else { long_delay / 1h } {
+    delay = 1h * hours
+
+    // Once some steps work, a longer delay could only make them worse.
+    untried.retain(steps => {
+      if not later.fits(steps) or later.too_much_after(steps).size > 0 { return true }
+      found.push((steps.sum(step => i128(step.cost)) + @delay_cost(delay), delay, steps.size))
+      false
+    })
+
+    later.delay_next_job(1h)
+  }
+
+  found.min()
+}
+
 fn Model.check_conflicts(self, conflicts: [Conflict], expected_residues: [Text]) {
   expect conflicts.size > 0
   expect conflicts.map(conflict => conflict.residue).sorted() == expected_residues
@@ -122,13 +159,22 @@ fn Model.check_plan(edit self) {
   expect gaps.size == @jobs.size
   for gap in gaps {
     steps = gap.steps.map(chosen => @rules.steps[chosen.position])
-    expect @too_much_after(steps) == []
+    (delay, wait) = (1us * Int(gap.delay), 1us * Int(gap.wait))
     expect gap.steps.map(chosen => chosen.position).is_sorted()
+    expect (gap.cost(), delay, steps.size) == @best()
+    expect gap.delay_cost() == @delay_cost(delay)
+    expect delay - wait == max(0s, steps.sum(step => step.duration) - @jobs[@done.size].gap_before)
 
-    sufficient = subsets(@rules.steps).filter(subset => @too_much_after(subset).is_empty())
-    best = sufficient.map(subset => (subset.sum(step => i128(step.cost)), subset.size)).min()
-    expect (gap.cost(), steps.size) == best
+    @delay_next_job(delay - wait)
+    if wait > 0s {
+      @check_conflicts(gap.wait_reasons, @too_much_after(steps))
+    } else {
+      expect gap.wait_reasons == []
+    }
 
+    @delay_next_job(wait)
+    expect gap.start == (time_taken(@jobs[..@done.size]) + @jobs[@done.size].gap_before).micros()
+    expect @fits(steps) and @too_much_after(steps) == []
     for chosen in gap.steps {
       others = steps.filter(step => step.name != chosen.name)
       @check_conflicts(chosen.reasons, @too_much_after(others))
@@ -142,6 +188,8 @@ fn Model.check_refusal(edit self, conflicts: [Conflict]) {
   var earlier = Model { rules: @rules, jobs: @jobs[..conflicts[0].later_job.position] }
   earlier.check_plan()
   @done = earlier.done
+  @jobs = earlier.jobs + @jobs[@done.size..]
+  if @rules.delay_price is not none { @delay_next_job(long_delay) }
   @check_conflicts(conflicts, @too_much_after(@rules.steps))
 
   // Not even every step in every gap would have been enough.
@@ -163,7 +211,7 @@ fn random_deposit(edit rng: Rng) -> Deposit {
   Deposit { residue: residues[rng.below(residues.size)], amount: rng.below(8), lingers }
 }
 
-fn random_model(edit rng: Rng) -> Model {
+fn random_model(edit rng: Rng, has_price: Bool) -> Model {
   var rules = Rules { residues }
   for name in kind_names {
     var kind = Kind { tolerates_others: random_tolerance(edit rng) }
@@ -191,18 +239,60 @@ fn random_model(edit rng: Rng) -> Model {
     duration: 1h * rng.below(3),
   })
 
+  if has_price {
+    rules.delay_price = DelayPrice { cost: rng.below(4), period: 30m * (1 + rng.below(6)) }
+    for edit step in rules.steps { step.duration = 1h * rng.below(4) }
+  }
+
   Model { rules, jobs }
+}
+
+// A long run of one residue, which fades both ways and can only be partly cleaned.
+fn random_wiping(edit rng: Rng) -> Model {
+  var rules = Rules { residues, delay_price: DelayPrice { cost: 1 + rng.below(3), period: 1h } }
+  for name in kind_names {
+    rules.kinds[name] = Kind {
+      leaves: [
+        Deposit { residue: "oil", amount: rng.below(4), lingers: :for_jobs(rng.below(6)) },
+        Deposit { residue: "oil", amount: rng.below(12), lingers: :for_time(1h * rng.below(12)) },
+      ],
+      tolerates_others: :up_to(4 + rng.below(16)),
+    }
+  }
+
+  rules.steps = List.filled_by(3, number => Step {
+    name: "wipe {number}",
+    cost: (3 - number) * 2,
+    reduces_to: Map.of_pairs([("oil", 3 + number * 5 + rng.below(4))]),
+    duration: 1h * rng.below(2),
+  })
+
+  jobs = List.filled_by(25, number => Job {
+    name: "job {number}",
+    kind: kind_names[rng.below(kind_names.size)],
+    duration: 1h * rng.below(2),
+  })
+
+  Model { rules, jobs }
+}
+
+// Checks the plan or the refusal, and returns whether there was a plan.
+fn Model.check(edit self) -> Bool {
+  @check_plan() catch problem {
+    expect (problem is :unremovable(_)) == (@rules.delay_price is none)
+    @check_refusal(problem.conflicts() else fail problem)
+    return false
+  }
+
+  true
 }
 
 test "plans and refusals agree with the model" {
   var rng = random.new(1), cleaned_count = 0, refused_count = 0
+  has_price = each(false, true)
   for _ in 0..3_000 {
-    var model = random_model(edit rng)
-    model.check_plan() catch :unremovable(conflicts) {
-      model.check_refusal(conflicts)
-      refused_count += 1
-    }
-
+    var model = random_model(edit rng, has_price)
+    if not model.check() { refused_count += 1 }
     cleaned_count += model.done.count(steps => steps.size > 0)
   }
 
@@ -210,27 +300,40 @@ test "plans and refusals agree with the model" {
   expect cleaned_count > 1_000 and refused_count > 500
 }
 
+test "waits between partial cleanings agree with the model" {
+  var rng = random.new(4), gaps = List<Gap>()
+  for _ in 0..300 {
+    given = random_wiping(edit rng)
+    var model = copy given
+    if model.check() { gaps += plan(given.rules, given.jobs).gaps }
+  }
+
+  expect gaps.count(gap => gap.wait > 0) > 500 and gaps.count(gap => gap.steps.size > 0) > 500
+}
+
 // The gaps of a plan for the first `count` jobs.
 fn Model.first_gaps(self, count: Int) -> List<Gap> { plan(@rules, @jobs[..count]).gaps }
 
 // The conflicts that the first `count` jobs are refused for, if they are.
 fn Model.first_refusal(self, count: Int) -> List<Conflict> {
-  _ = @first_gaps(count) catch :unremovable(conflicts) { return conflicts }
+  _ = @first_gaps(count) catch problem { return problem.conflicts() else fail problem }
   []
 }
 
 test "jobs that are added at the end change nothing about the gaps before them" {
   var rng = random.new(2), compared_count = 0
+  has_price = each(false, true)
   for _ in 0..3_000 {
-    model = random_model(edit rng)
-    whole = model.first_gaps(model.jobs.size) catch :unremovable(conflicts) {
+    model = random_model(edit rng, has_price)
+    whole = model.first_gaps(model.jobs.size) catch problem {
+      conflicts = problem.conflicts() else fail problem
       refused = conflicts[0].later_job.position
       expect model.first_refusal(refused + 1) == conflicts
       continue
     }
 
     for count in 0..model.jobs.size { expect model.first_gaps(count) == whole[..count] }
-    compared_count += whole.count(gap => gap.steps.size > 0)
+    compared_count += whole.count(gap => gap.steps.size > 0 or gap.wait > 0)
   }
 
   expect compared_count > 900
@@ -258,10 +361,14 @@ fn in_parts(take rules: Rules, edit rng: Rng) -> Rules {
 // All the conflicts that a plan or a refusal gives. They're sorted, since no order of residues is
 // promised.
 fn conflicts_of(rules: Rules, jobs: [Job]) -> List<Conflict> {
-  conflicts = plan(rules, jobs).gaps
-      .flat_map(gap => gap.steps)
-      .flat_map(step => step.reasons) catch :unremovable(reported) {
-    reported
+  var conflicts = List<Conflict>()
+  gaps = plan(rules, jobs).gaps catch problem {
+    conflicts.extend(problem.conflicts() else fail problem)
+    []
+  }
+
+  for gap in gaps {
+    conflicts += gap.steps.flat_map(step => step.reasons) + gap.wait_reasons
   }
 
   conflicts.sorted_by(conflict => conflict.residue[..])
@@ -269,8 +376,9 @@ fn conflicts_of(rules: Rules, jobs: [Job]) -> List<Conflict> {
 
 test "listing a deposit in parts changes no conflict" {
   var rng = random.new(3), compared_count = 0
+  has_price = each(false, true)
   for _ in 0..1_000 {
-    model = random_model(edit rng)
+    model = random_model(edit rng, has_price)
     whole = conflicts_of(model.rules, model.jobs)
     expect conflicts_of(in_parts(model.rules, edit rng), model.jobs) == whole
     compared_count += whole.size
