@@ -3,10 +3,11 @@
 
 import tasks
 
-import changeover { Amount, Deposit, Job, Kind, Rules, Step, plan }
+import changeover { Amount, DelayPrice, Deposit, Job, Kind, Rules, Step, plan }
 
 const job_count = 1_000_000
 const time_limit = 60s
+const one_a_minute = DelayPrice { cost: 1, period: 1m }
 
 data WrongCost { expected: Int, found: i128 }
 data TooSlow { took: Duration }
@@ -141,6 +142,47 @@ fn crowded_gap() {
   })
 }
 
+// Gaps take turns to wait for vapor, and to choose between a quick step and a cheap one.
+fn endless_delays() {
+  var rules = Rules { residues: ["pigment", "vapor"], delay_price: one_a_minute }
+  rules.kinds["red"] = Kind { leaves: [Deposit { residue: "pigment" }] }
+  rules.kinds["lacquer"] = Kind { leaves: [Deposit { residue: "vapor", lingers: :for_time(23m) }] }
+  rules.steps = [
+    Step { name: "flush", cost: 15, duration: 20m, reduces_to: Map.of_pairs([("pigment", 0)]) },
+    Step { name: "jet", cost: 18, duration: 5m, reduces_to: Map.of_pairs([("pigment", 0)]) },
+    Step { name: "fan", cost: 50, duration: 10m, reduces_to: Map.of_pairs([("vapor", 0)]) },
+  ]
+
+  jobs = List.filled_by(job_count, number => Job {
+    name: "{number}",
+    kind: ["red", "lacquer"][number % 2],
+  })
+
+  check_cost(rules, jobs, (job_count - 1) * 23)
+}
+
+// Each of the later gaps could have a sweep, or wait for up to hundreds of thousands of deposits to
+// fade. Others linger for a number of jobs, so it isn't known which ones the sweep will have left.
+fn sweep_or_long_wait() {
+  most = 200_000
+  var rules = Rules { residues: ["dust"], delay_price: one_a_minute }
+  rules.kinds["sanding"] = Kind {
+    leaves: [
+      Deposit { residue: "dust", lingers: :for_time(400_000h) },
+      Deposit { residue: "dust", lingers: :for_jobs(most / 2) },
+    ],
+    tolerates_others: :up_to(most),
+  }
+
+  rules.steps = [
+    Step { name: "sweep", cost: 1, duration: 1m, reduces_to: Map.of_pairs([("dust", most)]) },
+  ]
+  jobs = List.filled(job_count, Job { name: "panel", kind: "sanding", duration: 1h })
+  tasks.isolated(limits: tasks.Limits { cpu: :total(time_limit) }, () => {
+    check_cost(rules, jobs, (job_count - most / 2 - 1) * 2)
+  })
+}
+
 fn main() {
   many_colors()
   slow_buildup()
@@ -149,4 +191,6 @@ fn main() {
   ever_stricter_wipes()
   custom_colors()
   crowded_gap()
+  endless_delays()
+  sweep_or_long_wait()
 }
