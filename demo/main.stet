@@ -1,7 +1,7 @@
-// A program that uses the package. It plans a day on a paint line, and then shows a day that no
-// cleaning can save.
+// A program that uses the package. It plans a day on a paint line, then shows a day that no
+// cleaning can save, and then how waiting saves it.
 
-import changeover { Deposit, Job, Kind, Rules, Step }
+import changeover { DelayPrice, Deposit, Job, Kind, Micros, Rules, Step }
 
 // Amounts are in parts per million, and costs are in dollars.
 fn paint_line() -> Rules {
@@ -36,8 +36,26 @@ fn paint_line() -> Rules {
   rules
 }
 
-fn print_plan(jobs: [Job]) {
-  plan = changeover.plan(paint_line(), jobs) catch problem {
+// The same line, where steps take time and a job may be delayed.
+fn paint_line_with_delays() -> Rules {
+  var rules = Rules { ..paint_line(), delay_price: DelayPrice { cost: 10, period: 15m } }
+  durations = Map<Text, Duration>.of_pairs([
+    ("quick flush", 10m),
+    ("full purge", 45m),
+    ("new filter", 5m),
+    ("strip down", 2h),
+  ])
+  for edit step in rules.steps { step.duration = durations[step.name] }
+  rules
+}
+
+fn hours_and_minutes(time: Micros) -> Text {
+  minutes = time / 1m.micros()
+  "{minutes / 60}:{Int(minutes % 60).zero_pad(2)}"
+}
+
+fn print_plan(rules: Rules, jobs: [Job]) {
+  plan = changeover.plan(rules, jobs) catch problem {
     Console.print("This order can't be run: {problem}")
     return
   }
@@ -48,7 +66,14 @@ fn print_plan(jobs: [Job]) {
       for reason in step.reasons { Console.print("    {reason}") }
     }
 
-    Console.print(jobs[position].name)
+    if gap.wait > 0 { Console.print("  wait {hours_and_minutes(gap.wait)}") }
+    for reason in gap.wait_reasons { Console.print("    {reason}") }
+    if gap.delay > 0 {
+      Console.print("  delay of {hours_and_minutes(gap.delay)}, ${gap.delay_cost()}")
+    }
+
+    start = if rules.can_delay() { "{hours_and_minutes(gap.start)} " } else { "" }
+    Console.print("{start}{jobs[position].name}")
   }
 
   Console.print("Total: ${plan.cost()}")
@@ -59,6 +84,8 @@ fn main() {
   wheel = Job { name: "silver wheel", kind: "metallic", duration: 1h }
   frame = Job { name: "primed frame", kind: "primer", duration: 90m }
   hood = Job { name: "white hood", kind: "white", gap_before: 30m, duration: 1h }
-  print_plan([door, wheel, frame, hood])
-  print_plan([door, frame, wheel, hood])
+  print_plan(paint_line(), [door, wheel, frame, hood])
+  print_plan(paint_line(), [door, frame, wheel, hood])
+  Console.print("The same order, if jobs can be delayed:")
+  print_plan(paint_line_with_delays(), [door, frame, wheel, hood])
 }
