@@ -12,9 +12,10 @@ import ./timeline { Expiry, Micros, Start }
 //
 // A residue without both sorts only ever has one bound. Any other has at most one more for each
 // limit that a step reduces it to.
-pub type Level { bounds: List<Bound>, pub readonly total: i128 }
+pub type Level { bounds: List<Bound>, pub readonly total: i128, can_fade: Bool = false }
   claim @bounds.all(bound => @total <= bound.exact_total() <= i128.max_value())
   claim @bounds.any(bound => bound.exact_total() == @total)
+  claim @can_fade or @bounds.all(bound => bound.exact_total() == bound.staying)
 
 // The most that there could be, divided by what it takes for each part to go.
 data Bound { staying: i128, by_position: Pile, by_time: Pile } where staying >= 0
@@ -35,6 +36,7 @@ pub fn Level.add(edit self, amount: Amount, expiry: Expiry) {
 
   for edit bound in @bounds { bound.add(amount, expiry) }
   @total += amount
+  if expiry is not :stays { @can_fade = true }
 }
 
 // Drops what's gone by `now`.
@@ -44,6 +46,7 @@ pub fn Level.fade_to(edit self, now: Start) {
     if later.is_from(now) { @amount_at(later) == (old self).amount_at(later) }
   }
 
+  if not @can_fade { return }
   for edit bound in @bounds { bound.fade_to(now) }
   lowest = @bounds.min_by(bound => bound.total()) else panic("there's always a bound")
   @total = lowest.total()
