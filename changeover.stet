@@ -5,6 +5,7 @@ pub module
 
 import ./src/gap
 import ./src/lemmas/plan as lemmas
+import ./src/lemmas/schedule { unpriced_jobs_are_on_time }
 import ./src/line { Line }
 import ./src/meaning {
   end_of, has_true_delay, is_cheapest, is_explained, is_first_unknown, is_named_rightly,
@@ -138,6 +139,7 @@ pub fn plan(rules: Rules, jobs: [Job]) -> Plan fails PlanError {
     line.carry_out(gap, rules.steps, position)
     spec cleaned = line
     ended = time_after(gap.start, job.duration)
+    proof unpriced_jobs_are_on_time(rules, jobs, gaps + [gap], position + 1)
     line.run_job(position, ended, rules.kinds[job.kind].leaves, times, rules.can_delay())
     proof lemmas.line_still_follows(rules, jobs, gaps, gap, dirty, cleaned, line)
     gaps.push(gap)

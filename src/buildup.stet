@@ -126,6 +126,13 @@ pub spec fn Buildup.share(self, source: Size) -> Int { @shares.share(source) }
 spec fn total_from(parts: [Part], source: Int) -> Int {
   claim 0 <= result <= parts.size * Int.max_value()
 
+  proof sum_bounds(
+    parts,
+    part => if part.source == source { part.amount } else { 0 },
+    0,
+    Int.max_value(),
+  )
+
   parts.sum(part => if part.source == source { part.amount } else { 0 })
 }
 

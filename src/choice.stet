@@ -1,6 +1,9 @@
 // Chooses a gap's steps and its job's start together.
 
-import ./cover { Need, cheapest_cover, is_well_formed }
+part lemmas/choice
+
+import ./cover { Need, are_well_formed, cheapest_cover, cost_of, covers, is_well_formed, weight_of }
+import ./lemmas/schedule { less_is_no_worse, longer_costs_no_less }
 import ./rules { Step, max_steps }
 import ./slot { Outcome, Slot }
 import ./timeline { Micros }
@@ -13,6 +16,9 @@ pub data Obstacle { steps: Need, gone_at: Micros? }
 pub data Choice { steps: List<Size>, start: Micros }
 
 data Candidate { steps: List<Size>, outcome: Outcome }
+
+// No choice that only waits for what's gone by `earliest` has a better outcome than `at_best`.
+data Prospect { earliest: Micros, at_best: Outcome }
 
 pub fn Obstacle.can_be_passed(self) -> Bool { @steps.size > 0 or @gone_at is not none }
 
@@ -30,79 +36,185 @@ pub fn best_choice(steps: [Step], obstacles: [Obstacle], slot: Slot) -> Choice {
   proved require slot.price is not none or takes_no_time(steps, obstacles)
   claim never panics except ["deep recursion"]
   claim result.steps.is_sorted() and result.steps.all(step => step < steps.size)
-  claim is_possible(steps, obstacles, slot, result.steps, result.start)
-  claim every rival: Choice {
-    if is_possible(steps, obstacles, slot, rival.steps, rival.start) {
-      rank_of(steps, slot, result.steps, result.start)
-        <= rank_of(steps, slot, rival.steps, rival.start)
-    }
-  }
+  claim is_best(steps, obstacles, slot, result.steps, result.start)
+  claim slot.price is not none or result.start == slot.due
 
+  if obstacles.is_empty() { return Choice { steps: [], start: slot.due } }
   if slot.price is none {
-    needs = obstacles.map(obstacle => obstacle.steps)
-    return Choice { steps: cheapest_cover(steps.map(step => step.cost), needs), start: slot.due }
+    return Choice { steps: cheapest_steps(steps, needs_at(obstacles, slot.due)), start: slot.due }
   }
 
   menu = Menu(steps)
+  prospects = prospects_for(menu, obstacles, slot)
   var best: Candidate? = none
-  for (earliest, hoped) in moments_to_try(menu, obstacles, slot) {
-    if best is some(found) and slot.prefers(found.outcome, hoped) { continue }
-    needs = needs_at(obstacles, earliest)
-    cheapest = menu.select(cheapest_cover(steps.map(step => step.cost), needs))
-    var leader = better(best, cheapest, slot, earliest)
-
-    // Dearer steps can only pay if the cheapest would hold the job up.
-    if slot.ready_after(cheapest.effort.time) > earliest {
-      goal = Goal { slot, earliest, best: leader.outcome }
-      for selection in menu.tradeoffs(needs, Effort {}, goal) {
-        leader = better(leader, selection, slot, earliest)
-      }
+  for at, prospect in prospects {
+    invariant if best is some(leader) {
+      leader.is_sound(menu, obstacles, slot)
+        and prospects[..at].all(tried => leader.is_unbeaten(menu, obstacles, slot, tried.earliest))
+    } else {
+      at == 0
     }
 
-    best = leader
+    if best is some(leader) and slot.prefers(leader.outcome, prospect.at_best) { continue }
+    best = best_from(prospect.earliest, best, steps, menu, obstacles, slot)
   }
 
   chosen = best else panic("every obstacle can be passed")
-  Choice { steps: chosen.steps.sorted(), start: chosen.outcome.start }
+  choice = Choice { steps: chosen.steps.sorted(), start: chosen.outcome.start }
+  proof unbeaten_is_best(steps, menu, obstacles, slot, prospects, chosen, choice)
+  choice
 }
 
-// Returns each moment that's worth waiting until, with the best outcome that it could lead to. The
-// most promising come first, so that the others can often be skipped.
-fn moments_to_try(menu: Menu, obstacles: [Obstacle], slot: Slot) -> List<(Micros, Outcome)> {
-  var moments = Set.of([slot.due])
-  for obstacle in obstacles {
-    if obstacle.gone_at is some(moment) { moments.add(moment) }
+// Returns the best choice in which the job waits until `earliest`, unless `best` is as good.
+fn best_from(
+  earliest: Micros,
+  take best: Candidate?,
+  steps: [Step],
+  menu: Menu,
+  obstacles: [Obstacle],
+  slot: Slot,
+) -> Candidate {
+  proved require menu.is_for(steps), steps.size <= max_steps
+  proved require are_passable_at(obstacles, steps.size, earliest)
+  proved require if best is some(given) { given.is_sound(menu, obstacles, slot) }
+  claim never panics except ["deep recursion"]
+  claim result.is_sound(menu, obstacles, slot)
+  claim result.is_unbeaten(menu, obstacles, slot, earliest)
+  claim if old best is some(given) { result.rank(slot) <= given.rank(slot) }
+
+  needs = needs_at(obstacles, earliest)
+  cheapest = menu.select(cheapest_steps(steps, needs))
+  var leader = Candidate.of(cheapest, slot, earliest)
+  prove leader.is_sound(menu, obstacles, slot)
+  if take best is some(given) and not leader.beats(given, slot) { leader = given }
+
+  // Dearer steps can only pay if the cheapest would hold the job up.
+  if slot.ready_after(cheapest.effort.time) <= earliest {
+    proof prompt_and_cheapest_is_unbeaten(steps, menu, obstacles, slot, earliest, cheapest, leader)
+    return leader
   }
 
-  var found = List<(Micros, Outcome)>()
-  for moment in moments {
-    needs = needs_at(obstacles, moment)
-    if needs.any(need => need.is_empty()) { continue }
-    found.push((moment, menu.least_effort(needs).outcome(slot, moment)))
+  goal = Goal { slot, earliest, best: leader.outcome }
+  found = menu.tradeoffs(needs, Effort {}, goal)
+  for at, selection in found {
+    invariant leader.is_sound(menu, obstacles, slot) and leader.matches_all(found[..at], goal)
+    invariant if old best is some(given) { leader.rank(slot) <= given.rank(slot) }
+
+    rival = Candidate.of(selection, slot, earliest)
+    prove rival.is_sound(menu, obstacles, slot)
+    if rival.beats(leader, slot) { leader = rival }
   }
 
-  found.sort_with((a, b) => slot.prefers(a.1, b.1))
-  found
+  proof best_tradeoff_is_unbeaten(menu, obstacles, needs, goal, found, leader)
+  leader
+}
+
+fn cheapest_steps(steps: [Step], needs: [Need]) -> List<Size> {
+  proved require are_well_formed(needs, steps.size), steps.size <= max_steps
+  claim covers(result, needs) and result.is_sorted() and result.all(step => step < steps.size)
+  claim every rival: [Size] {
+    if covers(rival, needs) {
+      (price_of(result, steps), result.size) <= (price_of(rival, steps), rival.size)
+    }
+  }
+
+  costs = steps.map(step => step.cost)
+  prove every positions: [Size] { cost_of(costs, positions) == price_of(positions, steps) }
+  cheapest_cover(costs, needs)
+}
+
+// Returns each moment that's worth waiting until. The most promising come first, so that the others
+// can often be skipped.
+fn prospects_for(menu: Menu, obstacles: [Obstacle], slot: Slot) -> List<Prospect> {
+  proved require are_passable(obstacles, menu.costs.size)
+  claim never panics
+  claim result.size > 0 and result.all(prospect => prospect.is_sound(menu, obstacles, slot))
+  claim misses_no_moment(result, obstacles, menu.costs.size, slot.due)
+
+  var moments: List<Micros> = [slot.due]
+  for at, obstacle in obstacles {
+    invariant every moment: Micros {
+      moments.has(moment) or not is_moment(obstacles[..at], slot.due, moment)
+    }
+
+    if obstacle.gone_at is some(moment) and not moments.has(moment) { moments.push(moment) }
+  }
+
+  var prospects = List<Prospect>()
+  for at, earliest in moments {
+    invariant prospects.all(prospect => prospect.is_sound(menu, obstacles, slot))
+    invariant every moment in moments[..at] {
+      if are_passable_at(obstacles, menu.costs.size, moment) {
+        prospects.any(prospect => prospect.earliest == moment)
+      }
+    }
+
+    if obstacles.any(obstacle => obstacle.steps.is_empty() and not obstacle.is_gone_by(earliest)) {
+      continue
+    }
+
+    prospects.push(Prospect.of(earliest, menu, obstacles, slot))
+  }
+
+  prove are_passable_at(
+    obstacles,
+    menu.costs.size,
+    last_moment(obstacles, slot.due, i128.max_value()),
+  )
+  prospects.sort_with((a, b) => slot.prefers(a.at_best, b.at_best))
+  prospects
+}
+
+fn Prospect.of(earliest: Micros, menu: Menu, obstacles: [Obstacle], slot: Slot) -> Prospect {
+  proved require are_passable_at(obstacles, menu.costs.size, earliest)
+  claim never panics
+  claim result.earliest == earliest and result.is_sound(menu, obstacles, slot)
+
+  least = menu.least_effort(needs_at(obstacles, earliest))
+  at_best = least.outcome(slot, earliest)
+  prove every rival: [Size] {
+    if pass_all(rival, obstacles, earliest) {
+      slot.rank(at_best.step_cost, at_best.start) <= rank_from(earliest, rival, menu, slot).0
+    }
+  } by {
+    less_is_no_worse(
+      slot,
+      earliest,
+      least.cost,
+      least.time,
+      weight_of(menu.costs, rival),
+      weight_of(menu.times, rival),
+    )
+  }
+
+  Prospect { earliest, at_best }
 }
 
 // Returns what steps have to do for a job that starts at this moment.
 fn needs_at(obstacles: [Obstacle], moment: Micros) -> List<Need> {
+  claim every positions: [Size] {
+    covers(positions, result) == pass_all(positions, obstacles, moment)
+  }
+
+  claim every count: Size {
+    are_well_formed(result, count) or not are_passable_at(obstacles, count, moment)
+  }
+
   obstacles.filter(obstacle => not obstacle.is_gone_by(moment)).map(obstacle => obstacle.steps)
 }
 
 fn Obstacle.is_gone_by(self, moment: Micros) -> Bool { @gone_at is some(time) and time <= moment }
 
-// Returns the selection, starting as soon as it can from `earliest` on, unless `best` is as good.
-fn better(take best: Candidate?, selection: Selection, slot: Slot, earliest: Micros) -> Candidate {
-  outcome = selection.effort.outcome(slot, earliest)
-  if take best is some(leader) {
-    is_beaten = slot.prefers(outcome, leader.outcome)
-      or (outcome == leader.outcome and selection.steps.size < leader.steps.size)
+// The job starts as soon as it can after these steps, from `earliest` on.
+fn Candidate.of(selection: Selection, slot: Slot, earliest: Micros) -> Candidate {
+  Candidate { steps: selection.steps, outcome: selection.effort.outcome(slot, earliest) }
+}
 
-    if not is_beaten { return leader }
-  }
+fn Candidate.beats(self, other: Candidate, slot: Slot) -> Bool {
+  claim result == (@rank(slot) < other.rank(slot))
 
-  Candidate { steps: selection.steps, outcome }
+  slot.prefers(@outcome, other.outcome)
+    or (@outcome == other.outcome and @steps.size < other.steps.size)
 }
 
 // The claims above are written in terms of these definitions.
@@ -118,6 +230,22 @@ pub spec fn takes_no_time(steps: [Step], obstacles: [Obstacle]) -> Bool {
   steps.all(step => step.duration == 0s) and obstacles.all(obstacle => obstacle.gone_at is none)
 }
 
+pub spec fn is_best(
+  steps: [Step],
+  obstacles: [Obstacle],
+  slot: Slot,
+  positions: [Size],
+  start: Int,
+) -> Bool {
+  is_possible(steps, obstacles, slot, positions, start) and every rival: [Size] {
+    every other: Micros {
+      if is_possible(steps, obstacles, slot, rival, other) {
+        rank_of(steps, slot, positions, start) <= rank_of(steps, slot, rival, other)
+      }
+    }
+  }
+}
+
 pub spec fn is_possible(
   steps: [Step],
   obstacles: [Obstacle],
@@ -126,7 +254,11 @@ pub spec fn is_possible(
   start: Int,
 ) -> Bool {
   start >= max(slot.due, slot.opens + time_of(positions, steps))
-    and every obstacle in obstacles { obstacle.is_passed(positions, start) }
+    and pass_all(positions, obstacles, start)
+}
+
+pub spec fn pass_all(positions: [Size], obstacles: [Obstacle], start: Int) -> Bool {
+  every obstacle in obstacles { obstacle.is_passed(positions, start) }
 }
 
 pub spec fn Obstacle.is_passed(self, positions: [Size], start: Int) -> Bool {

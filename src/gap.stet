@@ -61,11 +61,18 @@ pub fn Conflict.can_be_cleared(self, steps: [Step]) -> Bool {
   steps.any(step => @is_cleared_by(step))
 }
 
-pub fn Conflict.is_cleared_by_any(self, chosen: [Size], steps: [Step]) -> Bool {
+// Returns the conflicts that none of the chosen steps clears.
+pub fn uncleared(chosen: [Size], conflicts: [Conflict], steps: [Step]) -> List<Conflict> {
   proved require chosen.all(position => position < steps.size)
-  claim result == clear(chosen, self, steps)
+  proved require conflicts.all_distinct(conflict => conflict.residue)
+  claim result.all_distinct(conflict => conflict.residue)
+  claim every conflict in result {
+    conflicts.has(conflict) and not clear(chosen, conflict, steps)
+  }
 
-  chosen.any(position => @is_cleared_by(steps[position]))
+  claim every conflict in conflicts { result.has(conflict) or clear(chosen, conflict, steps) }
+
+  conflicts.filter(conflict => not chosen.any(position => conflict.is_cleared_by(steps[position])))
 }
 
 // Gives each of the chosen steps its reasons.
@@ -177,7 +184,7 @@ pub spec fn clear_all(positions: [Size], conflicts: [Conflict], steps: [Step]) -
   every conflict in conflicts { clear(positions, conflict, steps) }
 }
 
-spec fn lists_steps_for(need: [Size], conflict: Conflict, steps: [Step]) -> Bool {
+pub spec fn lists_steps_for(need: [Size], conflict: Conflict, steps: [Step]) -> Bool {
   need.all(position => position < steps.size and conflict.is_cleared_by(steps[position]))
     and every position, step in steps {
       if conflict.is_cleared_by(step) { need.has(position) }

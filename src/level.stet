@@ -66,13 +66,21 @@ pub fn Level.reduce_to(edit self, limit: Amount) {
 // would be enough.
 pub fn Level.falls_to(self, limit: Amount) -> Micros? {
   proved require limit < @total
-  claim every later: Start {
-    if @is_at(later.position) {
-      (@amount_at(later) <= limit) == (result is some(time) and time <= later.time)
+  claim @reaches_limit_at(limit, result)
+
+  var soonest: Micros? = none
+  for at, bound in @bounds {
+    invariant every later: Start {
+      if @is_at(later.position) {
+        @bounds[..at].any(tried => tried.amount_at(later) <= limit)
+          == (soonest is some(time) and time <= later.time)
+      }
     }
+
+    if bound.falls_to(limit) is some(time) { soonest = min(soonest else time, time) }
   }
 
-  @bounds.filter_map(bound => bound.falls_to(limit)).min()
+  soonest
 }
 
 fn Bound.fixed_at(limit: Amount) -> Bound {
@@ -148,6 +156,15 @@ spec fn lowest_at(bounds: [Bound], later: Start) -> Int {
   last = bounds.last() else return 0
   if bounds.size == 1 { return last.amount_at(later) }
   min(lowest_at(bounds[..bounds.size - 1], later), last.amount_at(later))
+}
+
+// Whether the next job would meet no more than `limit` from this moment on, and at no other time.
+pub spec fn Level.reaches_limit_at(self, limit: Int, moment: Micros?) -> Bool {
+  every later: Start {
+    if @is_at(later.position) {
+      (@amount_at(later) <= limit) == (moment is some(time) and time <= later.time)
+    }
+  }
 }
 
 // Whether all that's here lingers until this start.

@@ -4,7 +4,9 @@ import ./buildup { Buildup }
 import ./gap { Conflict, Gap, JobRef }
 import ./meaning { after_steps, carried, carried_alone, lingering, tolerance }
 import ./rules { Amount, Deposit, Rules, Step }
-import ./timeline { Job, Micros, Start, Timeline, could_happen, is_repeated, time_taken }
+import ./timeline {
+  Job, Micros, Start, Timeline, could_happen, is_repeated, latest_time, time_taken,
+}
 
 pub type Line { buildups: Map<Text, Buildup> }
 
@@ -20,7 +22,7 @@ pub fn Line.run_job(
   can_delay: Bool,
 ) {
   proved require position < times.jobs.size, @is_from_before(position)
-  proved require can_delay or ended == time_taken(times.jobs[..position + 1])
+  proved require ended <= latest_time, can_delay or ended == time_taken(times.jobs[..position + 1])
   claim @is_from_before(position + 1)
   claim @has_gained(old self, leaves, times.jobs, position, ended, can_delay)
 
@@ -130,14 +132,8 @@ pub fn Line.conflicts(self, rules: Rules, jobs: [Job], later: Size) -> List<Conf
 // Returns the first time at which the next job would meet no more than `limit` of a residue, or
 // none if no wait would be enough.
 pub fn Line.falls_to(self, residue: Str, limit: Amount) -> Micros? {
-  spec level = @buildup(residue).level
-
-  proved require limit < level.total
-  claim every later: Start {
-    if level.is_at(later.position) {
-      (level.amount_at(later) <= limit) == (result is some(time) and time <= later.time)
-    }
-  }
+  proved require limit < @buildup(residue).level.total
+  claim @buildup(residue).level.reaches_limit_at(limit, result)
 
   @buildups[residue].level.falls_to(limit)
 }
@@ -228,6 +224,7 @@ pub spec fn Line.has_conflict(
 // Whether the line holds just what the next job would meet, if it started now.
 pub spec fn Line.is_at(self, rules: Rules, jobs: [Job], done: [Gap], now: Start) -> Bool {
   now.position == done.size
+    and meaning.is_on_schedule(rules, jobs, done)
     and could_happen(jobs, now, rules.can_delay())
     and @follows(rules, jobs, done, now.time)
     and every residue: Text { @buildup(residue).is_current(now) }

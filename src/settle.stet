@@ -1,11 +1,19 @@
 // Settles one gap: its steps, its delay, and the reasons for them.
 
-import ./choice { Choice, Obstacle, best_choice, time_of }
-import ./gap { Conflict, Gap, explain_steps, steps_that_clear }
+import ./choice { Choice, Obstacle, best_choice }
+import ./cover { is_well_formed }
+import ./gap { Conflict, Gap, explain_steps, steps_that_clear, uncleared }
 import ./lemmas/plan as lemmas
+import ./lemmas/schedule { unpriced_jobs_are_on_time }
+import ./lemmas/obstacles {
+  best_is_cheapest, cheapest_wastes_nothing, every_step_clears_something, is_obstacle_on,
+  line_knows_when_gone, stands_for, stuck_is_refusal, wait_is_explained,
+}
 import ./lemmas/sources { line_has_sources }
 import ./line { Line }
-import ./meaning { is_on_schedule, is_refusal, is_right, is_slot_of, is_valid_input, may_start }
+import ./meaning {
+  is_cheapest, is_on_schedule, is_refusal, is_right, is_slot_of, is_valid_input, may_start, works,
+}
 import ./rules { Rules, max_steps }
 import ./slot { Slot }
 import ./timeline { Job, Micros, Start, end_of_time }
@@ -26,38 +34,22 @@ pub fn settle(edit line: Line, rules: Rules, jobs: [Job], done: [Gap], slot: Slo
   claim if fails stuck { is_refusal(rules, jobs, done, stuck.conflicts) }
 
   var conflicts = conflicts_at(edit line, rules, jobs, done, slot.due)
-  if conflicts.is_empty() {
-    return Gap { start: slot.due, period_cost: slot.period_cost() }
-  }
-
-  obstacles = conflicts.map(conflict => Obstacle {
-    steps: steps_that_clear(conflict, rules.steps),
-    gone_at: if rules.can_delay() { line.falls_to(conflict.residue, conflict.limit) } else { none },
-  })
-
-  if not obstacles.all(obstacle => obstacle.can_be_passed()) {
-    // A job whose deposits could be waited out isn't in the way, so it mustn't be named.
-    if rules.can_delay() {
-      conflicts = conflicts_at(edit line, rules, jobs, done, end_of_time)
-    }
-
-    fail Stuck { conflicts: conflicts.filter(conflict => not conflict.can_be_cleared(rules.steps)) }
-  }
-
-  choice = best_choice(rules.steps, obstacles, slot)
+  choice = choose(edit line, rules, jobs, done, slot, conflicts)
+  proof cheapest_wastes_nothing(rules, jobs, done, choice.steps, choice.start)
   ready = slot.ready_after(choice.time_taken(rules.steps))
   if ready > slot.due {
     conflicts = conflicts_at(edit line, rules, jobs, done, ready)
   }
 
+  spec when_ready = conflicts
   var wait_reasons = List<Conflict>()
   if choice.start > ready {
-    wait_reasons =
-      conflicts.filter(conflict => not conflict.is_cleared_by_any(choice.steps, rules.steps))
+    wait_reasons = uncleared(choice.steps, conflicts, rules.steps)
     conflicts = conflicts_at(edit line, rules, jobs, done, choice.start)
   }
 
-  Gap {
+  proof every_step_clears_something(rules, jobs, done, conflicts, choice.steps, choice.start)
+  gap = Gap {
     steps: explain_steps(choice.steps, conflicts, rules.steps),
     start: choice.start,
     delay: choice.start - slot.due,
@@ -65,6 +57,78 @@ pub fn settle(edit line: Line, rules: Rules, jobs: [Job], done: [Gap], slot: Slo
     wait_reasons,
     periods: slot.periods_until(choice.start),
     period_cost: slot.period_cost(),
+  }
+
+  proof lemmas.steps_are_explained(rules, jobs, done, conflicts, gap)
+  proof wait_is_explained(rules, jobs, done, when_ready, gap)
+  prove gap.positions() == choice.steps
+  prove meaning.has_true_delay(rules, jobs, done, gap)
+  prove works(rules, jobs, done, gap.positions(), gap.start)
+  prove is_cheapest(rules, jobs, done, gap.positions(), gap.start)
+  prove meaning.is_soonest(rules, jobs, done, gap.positions(), gap.start)
+  prove line.follows(rules, jobs, done, gap.start)
+  gap
+}
+
+// Returns the best way past the conflicts that the next job has when it's due. It only fades the
+// line if there's none.
+fn choose(
+  edit line: Line,
+  rules: Rules,
+  jobs: [Job],
+  done: [Gap],
+  slot: Slot,
+  conflicts: [Conflict],
+) -> Choice fails Stuck {
+  proved require is_under_way(rules, jobs, done), is_slot_of(rules, jobs, done, slot)
+  proved require line.is_at(rules, jobs, done, Start { position: done.size, time: slot.due })
+  proved require lemmas.are_exact(rules, jobs, done, slot.due, conflicts)
+  claim if succeeds {
+    identical(line, old line)
+      and result.steps.is_sorted()
+      and result.steps.all(step => step < rules.steps.size)
+      and works(rules, jobs, done, result.steps, result.start)
+      and is_cheapest(rules, jobs, done, result.steps, result.start)
+  }
+
+  claim if fails stuck { is_refusal(rules, jobs, done, stuck.conflicts) }
+
+  obstacles = conflicts.map(conflict => obstacle_for(conflict, line, rules))
+  prove every at, obstacle in obstacles {
+    stands_for(rules, jobs, done, obstacle, conflicts[at])
+  } by {
+    line_knows_when_gone(
+      rules,
+      jobs,
+      done,
+      line,
+      Start { position: done.size, time: slot.due },
+      obstacle,
+      conflicts[at],
+    )
+  }
+
+  if not obstacles.all(obstacle => obstacle.can_be_passed()) {
+    // A job whose deposits could be waited out isn't in the way, so it mustn't be named.
+    last = if rules.can_delay() { end_of_time } else { slot.due }
+    remaining = conflicts_at(edit line, rules, jobs, done, last)
+    proof stuck_is_refusal(rules, jobs, done, conflicts, obstacles, last, remaining)
+    fail Stuck { conflicts: remaining.filter(conflict => not conflict.can_be_cleared(rules.steps)) }
+  }
+
+  choice = best_choice(rules.steps, obstacles, slot)
+  proof best_is_cheapest(rules, jobs, done, conflicts, obstacles, slot, choice)
+  choice
+}
+
+fn obstacle_for(conflict: Conflict, line: Line, rules: Rules) -> Obstacle {
+  proved require conflict.limit < line.buildup(conflict.residue).level.total
+  claim is_obstacle_on(line, rules, result, conflict)
+  claim result.steps.size == 0 or is_well_formed(result.steps, rules.steps.size)
+
+  Obstacle {
+    steps: steps_that_clear(conflict, rules.steps),
+    gone_at: if rules.can_delay() { line.falls_to(conflict.residue, conflict.limit) } else { none },
   }
 }
 
@@ -83,6 +147,7 @@ fn conflicts_at(
 
   now = Start { position: done.size, time }
   line.fade_to(now)
+  proof unpriced_jobs_are_on_time(rules, jobs, done, done.size)
   proof lemmas.fading_keeps_up(rules, jobs, done, old line, time, line, now)
   proof line_has_sources(rules, jobs, done, line, now)
   conflicts = line.conflicts(rules, jobs, done.size)

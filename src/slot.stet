@@ -2,10 +2,7 @@
 
 import ./overflow { sum_is_too_large }
 import ./rules { Cost, DelayPrice, Span }
-import ./timeline { Micros }
-
-// No job is due later than this, which leaves room in an i128 to add any gap's steps.
-pub const latest_time: Micros = i128(1) << 126
+import ./timeline { Micros, latest_time }
 
 // A gap `opens` as the job before it ends, and its own job is `due` once the given time has passed.
 pub data Slot { opens: Micros, due: Micros, price: DelayPrice? }
@@ -54,7 +51,14 @@ pub spec fn Slot.rank(self, step_cost: Int, start: Int) -> (Int, Int) {
   (step_cost + price_of_delay(@price, start - @due), start)
 }
 
+// The same, for steps that take this long, if the job starts as soon as it can from `earliest` on.
+pub spec fn Slot.rank_after(self, step_cost: Int, step_time: Int, earliest: Int) -> (Int, Int) {
+  @rank(step_cost, max(earliest, max(@due, @opens + step_time)))
+}
+
 pub spec fn price_of_delay(price: DelayPrice?, delay: Int) -> Int {
+  claim result >= 0
+
   periods_begun(price, delay) * (price?.cost else 0)
 }
 

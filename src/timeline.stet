@@ -18,6 +18,9 @@ pub data Job {
 // Duration, whose sums are clamped.
 pub type Micros = i128
 
+// No job starts or ends later than this, which leaves room in an i128 to add any gap's steps.
+pub const latest_time: Micros = i128(1) << 126
+
 // By now, all that fades with time has gone.
 pub const end_of_time: Micros = i128.max_value()
 
@@ -115,6 +118,7 @@ pub fn Timeline.expiry(
   can_delay: Bool,
 ) -> Expiry {
   proved require source < @jobs.size, can_delay or ended == time_taken(@jobs[..source + 1])
+  proved require ended <= latest_time
   claim every later: Start {
     if source < later.position and could_happen(@jobs, later, can_delay) {
       result.is_after(later) == reaches(lingers, later.position - source, later.time - ended)

@@ -3,7 +3,13 @@
 // Steps that fit in the gap delay nothing, and a delay is charged by whole periods, so a step's
 // time has no fixed price that could be added to its cost.
 
-import ./cover { Need, are_well_formed, covers, lower_bound, none_lighter, split_in_two, weight_of }
+part lemmas/tradeoffs
+
+import ./cover {
+  Need, are_well_formed, covers, is_well_formed, lower_bound, none_lighter, share_no_step,
+  split_in_two, weight_of,
+}
+import ./lemmas/schedule { less_is_no_worse }
 import ./rules { Step, max_steps }
 import ./slot { Outcome, Slot }
 import ./timeline { Micros }
@@ -45,28 +51,53 @@ pub fn Menu.tradeoffs(self, needs: [Need], spent: Effort, goal: Goal) -> List<Se
   claim never panics except ["deep recursion"]
   claim @are_covers(result, needs) and @misses_none(result, needs, spent, goal)
 
-  if not goal.allows(spent.plus(@least_effort(needs))) { return [] }
+  least = @least_effort(needs)
+  if not goal.allows(spent.plus(least)) {
+    proof none_is_of_use(self, needs, spent, least, goal)
+    return []
+  }
+
   shortest = needs.min_by(need => need.size) else return [Selection {}]
 
   // Groups that share no step are solved apart, or the work on each would multiply.
   (lower, upper) = split_in_two(@costs.size, needs)
   if not upper.is_empty() {
-    firsts = @tradeoffs(lower, spent.plus(@least_effort(upper)), goal)
-    if firsts.is_empty() { return [] }
-    seconds = @tradeoffs(upper, spent.plus(@least_effort(lower)), goal)
-    return combinations(firsts, seconds)
+    (for_lower, for_upper) = (@least_effort(lower), @least_effort(upper))
+    firsts = @tradeoffs(lower, spent.plus(for_upper), goal)
+    seconds = if firsts.is_empty() { [] } else { @tradeoffs(upper, spent.plus(for_lower), goal) }
+    proof pairs_cover_both(self, needs, lower, upper, firsts, seconds)
+    combined = @combinations(firsts, seconds, proof_only(needs))
+    proof parts_miss_none(
+      self, needs, lower, upper, for_lower, for_upper, firsts, seconds, combined, spent, goal,
+    )
+    return combined
   }
 
   // Each pass finds the selections that have this step, and none of those before it.
   var found = List<Selection>()
   for at, step in shortest {
+    invariant @are_covers(found, needs)
+    invariant @misses_none_with(shortest[..at], found, needs, spent, goal)
+
     rest = needs_after(needs, step, shortest[..at])
-    if rest.any(need => need.is_empty()) { continue }
     taken = @select([step])
-    found += @tradeoffs(rest, spent.plus(taken.effort), goal).map(others => others.joined(taken))
+    others = if rest.any(need => need.is_empty()) {
+      []
+    } else {
+      @tradeoffs(rest, spent.plus(taken.effort), goal)
+    }
+
+    spec before = found
+    found += @each_joined(taken, others, proof_only(needs))
+    proof branch_misses_none(
+      self, needs, shortest, at, rest, taken, others, before, found, spent, goal,
+    )
   }
 
-  unbeaten(found)
+  spec all = found
+  kept = unbeaten(found)
+  proof unbeaten_miss_none(self, needs, shortest, all, kept, spent, goal)
+  kept
 }
 
 pub fn Menu.select(self, take steps: List<Size>) -> Selection {
@@ -94,6 +125,7 @@ pub fn Menu.least_effort(self, needs: [Need]) -> Effort {
   claim none_lighter(result.cost, @costs, needs) and none_lighter(result.time, @times, needs)
 
   if needs.is_empty() { return Effort {} }
+  prove covers(first_of_each(self, needs), needs)
   Effort { cost: lower_bound(@costs, needs), time: lower_bound(@times, needs) }
 }
 
@@ -113,33 +145,74 @@ fn Effort.plus(self, other: Effort) -> Effort {
   Effort { cost: @cost + other.cost, time: @time + other.time }
 }
 
-fn Selection.joined(self, other: Selection) -> Selection {
-  Selection { steps: @steps + other.steps, effort: @effort.plus(other.effort) }
-}
-
 // Returns the needs that `step` doesn't meet, without the steps that have been ruled out.
 fn needs_after(needs: [Need], step: Size, ruled_out: [Size]) -> List<Need> {
+  claim result.size < needs.size or not needs.any(need => need.has(step))
+  claim are_left_after(needs, step, ruled_out, result)
+  claim every count: Size {
+    if are_well_formed(needs, count) {
+      result.all(need => need.is_empty() or is_well_formed(need, count))
+    }
+  }
+
   needs
     .filter(need => not need.has(step))
     .map(need => need.filter(other => not ruled_out.has(other)))
 }
 
-fn combinations(firsts: [Selection], seconds: [Selection]) -> List<Selection> {
+// Each pair of selections has to meet the needs together.
+fn Menu.combinations(
+  self,
+  firsts: [Selection],
+  seconds: [Selection],
+  needs: ProofOnly<List<Need>>,
+) -> List<Selection> {
+  proved require firsts.all(first => @all_complete(first, seconds, needs))
+  claim never panics
+  claim @are_covers(result, needs) and firsts.all(first => has_each_pair(result, first, seconds))
+
   var found = List<Selection>()
-  for first in firsts {
-    found = unbeaten(found + seconds.map(second => first.joined(second)))
+  for at, first in firsts {
+    invariant @are_covers(found, needs)
+    invariant firsts[..at].all(done => has_each_pair(found, done, seconds))
+
+    all = found + @each_joined(first, seconds, needs)
+    prove firsts[..at + 1].all(done => has_each_pair(all, done, seconds))
+    found = unbeaten(all)
   }
 
   found
 }
 
+fn Menu.each_joined(
+  self,
+  first: Selection,
+  seconds: [Selection],
+  needs: ProofOnly<List<Need>>,
+) -> List<Selection> {
+  proved require @all_complete(first, seconds, needs)
+  claim never panics
+  claim @are_covers(result, needs) and has_each_pair(result, first, seconds)
+
+  seconds.map(second => Selection {
+    steps: first.steps + second.steps,
+    effort: first.effort.plus(second.effort),
+  })
+}
+
 // Drops each selection that another matches in time, and in cost and then number of steps.
 fn unbeaten(take selections: List<Selection>) -> List<Selection> {
+  claim never panics
+  claim are_best_of(result, old selections)
+
   selections.sort_by(
     selection => (selection.effort.cost, selection.steps.size, selection.effort.time)
   )
   var kept = List<Selection>()
-  for selection in take selections {
+  spec in_order = selections
+  for at, selection in take selections {
+    invariant are_best_of(kept, in_order[..at])
+
     if kept.last() is some(last) and last.effort.time <= selection.effort.time { continue }
     kept.push(selection)
   }
@@ -191,13 +264,13 @@ pub spec fn Menu.is_of_use(self, steps: [Size], spent: Effort, goal: Goal) -> Bo
 }
 
 pub spec fn Goal.is_matched_by(self, cost: Int, time: Int) -> Bool {
-  start = max(@earliest, max(@slot.due, @slot.opens + time))
-  @slot.rank(cost, start) <= @slot.rank(@best.step_cost, @best.start)
+  @slot.rank_after(cost, time, @earliest) <= @slot.rank(@best.step_cost, @best.start)
 }
 
 pub spec fn has_as_good(found: [Selection], cost: Int, step_count: Int, time: Int) -> Bool {
-  any selection in found {
-    (selection.effort.cost, selection.steps.size) <= (cost, step_count)
-      and selection.effort.time <= time
-  }
+  any selection in found { selection.is_as_good(cost, step_count, time) }
+}
+
+pub spec fn Selection.is_as_good(self, cost: Int, step_count: Int, time: Int) -> Bool {
+  (@effort.cost, @steps.size) <= (cost, step_count) and @effort.time <= time
 }

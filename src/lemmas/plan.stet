@@ -1,15 +1,17 @@
 // Why the planner's answers are right by the definitions in meaning.stet.
 
+import ./schedule { last_chance_meets_least }
 import ./sources { alone_is_part_of_all, main_source_is_right, steps_keep_order }
 import ../gap { Conflict, Gap, clear, clear_all }
 import ../line { Line, is_ahead, is_right_at }
 import ../meaning {
-  after_steps, carried, carried_alone, end_of, is_cheapest, is_enough, is_explained, is_full_report,
-  is_real, is_removable, is_right, is_safe, is_source, is_tolerated, is_unavoidable, kind_at,
-  left_by, needs_every_step, omits_no_reason,
+  after_steps, carried, carried_alone, due, end_of, is_in_the_way, is_on_schedule, last_chance,
+  may_start, works, is_cheapest, is_enough, is_explained, is_full_report, is_real, is_removable,
+  is_right, is_safe, is_source, is_tolerated, is_unavoidable, kind_at, left_by, needs_every_step,
+  omits_no_reason,
 }
 import ../rules { Rules, Step }
-import ../timeline { Job, Start, is_repeated }
+import ../timeline { Job, Micros, Start, is_repeated, latest_time }
 
 // Each of these conflicts is real, and the next job has no others.
 pub spec fn are_exact(
@@ -89,7 +91,7 @@ pub proof fn steps_are_explained(
   }
 }
 
-proof fn enough_means_clearing(
+pub proof fn enough_means_clearing(
   rules: Rules,
   jobs: [Job],
   done: [Gap],
@@ -108,18 +110,17 @@ proof fn enough_means_clearing(
     is_tolerated(rules, jobs, done, steps, start, conflict.residue)
       == clear(steps, conflict, rules.steps)
   } by {
-    one_step_clears(rules.steps, steps, conflict)
+    one_step_clears(rules.steps, steps, conflict, conflict.amount)
   }
 }
 
 // Steps that are each too weak for a conflict are too weak together.
-proof fn one_step_clears(steps: [Step], positions: [Size], conflict: Conflict) {
-  require conflict.amount > conflict.limit
-  claim (after_steps(steps, positions, conflict.residue, conflict.amount) <= conflict.limit)
-    == clear(positions, conflict, steps)
+pub proof fn one_step_clears(steps: [Step], positions: [Size], conflict: Conflict, amount: Int) {
+  claim (after_steps(steps, positions, conflict.residue, amount) <= conflict.limit)
+    == (amount <= conflict.limit or clear(positions, conflict, steps))
 
   if positions.size > 0 {
-    one_step_clears(steps, positions[..positions.size - 1], conflict)
+    one_step_clears(steps, positions[..positions.size - 1], conflict, amount)
   }
 }
 
@@ -132,7 +133,7 @@ pub proof fn fading_keeps_up(
   after: Line,
   now: Start,
 ) {
-  require before.follows(rules, jobs, done, since)
+  require before.follows(rules, jobs, done, since), is_on_schedule(rules, jobs, done)
   require now.position == done.size, is_ahead(rules, jobs, done.size, since, now)
   require every residue: Text {
     after.buildup(residue).is_faded(before.buildup(residue), now)
@@ -203,31 +204,45 @@ pub proof fn line_still_follows(
   }
 }
 
-pub proof fn stuck_is_unavoidable(
-  rules: Rules,
-  jobs: [Job],
-  done: [Gap],
-  start: Int,
-  conflict: Conflict,
-) {
-  require is_real(rules, jobs, done, start, conflict), not conflict.can_be_cleared(rules.steps)
+pub proof fn stuck_is_unavoidable(rules: Rules, jobs: [Job], done: [Gap], conflict: Conflict) {
+  require done.size < jobs.size, is_on_schedule(rules, jobs, done), due(jobs, done) <= latest_time
+  require is_real(rules, jobs, done, last_chance(rules, jobs, done), conflict)
+  require not conflict.can_be_cleared(rules.steps)
   claim is_unavoidable(rules, jobs, conflict)
 
+  last = last_chance(rules, jobs, done)
   prove every other: [Gap] {
-    if other.size == done.size {
-      is_source(
-        rules, jobs, other, conflict.earlier_job.position, conflict.residue, other.size, start,
-      )
-        and every steps: [Size] {
-          not is_tolerated(rules, jobs, other, steps, start, conflict.residue)
-        }
+    every start: Micros {
+      if other.size == done.size
+          and is_on_schedule(rules, jobs, other)
+          and may_start(rules, jobs, other, start) {
+        is_in_the_way(rules, jobs, other, start, conflict)
+      }
     }
   } by {
-    no_plan_helps(rules, jobs, done, start, other, conflict)
+    prove every source in 0..done.size {
+      left_by(rules, jobs, done, source, conflict.residue, done.size, last)
+        <= left_by(rules, jobs, other, source, conflict.residue, done.size, start)
+    } by {
+      last_chance_meets_least(rules, jobs, done, other, start, source, conflict.residue)
+    }
+
+    no_plan_helps(rules, jobs, done, last, other, start, conflict)
     prove every gap in other {
       after_steps(rules.steps, gap.positions(), conflict.residue, 1) > 0
     } by {
       no_steps_help(rules, gap.positions(), conflict, 1)
+    }
+
+    prove every steps: [Size] {
+      not is_tolerated(rules, jobs, other, steps, start, conflict.residue)
+    } by {
+      no_steps_help(
+        rules,
+        steps,
+        conflict,
+        carried(rules, jobs, other, conflict.residue, done.size, start),
+      )
     }
   }
 }
@@ -240,14 +255,11 @@ pub proof fn nothing_is_safe(rules: Rules, jobs: [Job], conflict: Conflict) {
   prove every gaps: [Gap] {
     if gaps.size == jobs.size { not is_safe(rules, jobs, gaps) }
   } by {
-    prove not is_tolerated(
-      rules,
-      jobs,
-      gaps[..later],
-      gaps[later].positions(),
-      gaps[later].start,
-      conflict.residue,
-    )
+    if is_safe(rules, jobs, gaps) {
+      prove is_on_schedule(rules, jobs, gaps[..later])
+      prove works(rules, jobs, gaps[..later], gaps[later].positions(), gaps[later].start)
+      prove is_in_the_way(rules, jobs, gaps[..later], gaps[later].start, conflict)
+    }
   }
 }
 
@@ -271,7 +283,7 @@ pub proof fn stuck_is_full_report(
       is_tolerated(rules, jobs, done, steps, start, conflict.residue)
         == clear(steps, conflict, rules.steps)
     } by {
-      one_step_clears(rules.steps, steps, conflict)
+      one_step_clears(rules.steps, steps, conflict, conflict.amount)
     }
 
     if rules.steps.find_where(step => conflict.is_cleared_by(step)) is some(position) {
@@ -292,28 +304,40 @@ proof fn no_steps_help(rules: Rules, positions: [Size], conflict: Conflict, amou
   }
 }
 
-// So any two plans leave the same amount, unless both leave too much.
+// So if no less lingers in another plan, it leaves no less, unless it still leaves too much.
 proof fn no_plan_helps(
   rules: Rules,
   jobs: [Job],
   done: [Gap],
   start: Int,
   other: [Gap],
+  other_start: Int,
   conflict: Conflict,
 ) {
-  require not conflict.can_be_cleared(rules.steps), other.size == done.size
+  spec residue = conflict.residue
+  spec later = conflict.later_job.position
+  spec theirs = carried(rules, jobs, other, residue, later, other_start)
 
-  spec ours = carried(rules, jobs, done, conflict.residue, conflict.later_job.position, start)
-  spec theirs = carried(rules, jobs, other, conflict.residue, conflict.later_job.position, start)
-  claim ours == theirs or min(ours, theirs) > conflict.limit
+  require not conflict.can_be_cleared(rules.steps), other.size == done.size
+  require every source in 0..done.size {
+    left_by(rules, jobs, done, source, residue, later, start)
+      <= left_by(rules, jobs, other, source, residue, later, other_start)
+  }
+
+  claim theirs >= carried(rules, jobs, done, residue, later, start) or theirs > conflict.limit
 
   if done.size == 0 { return }
   last = done.size - 1
-  later = conflict.later_job.position
-  no_plan_helps(rules, jobs, done[..last], start, other[..last], conflict)
-  ours_before = carried(rules, jobs, done[..last], conflict.residue, later, start)
-  theirs_before = carried(rules, jobs, other[..last], conflict.residue, later, start)
-  no_steps_help(rules, done[last].positions(), conflict, ours_before)
+  prove every source in 0..last {
+    left_by(rules, jobs, done[..last], source, residue, later, start)
+      <= left_by(rules, jobs, other[..last], source, residue, later, other_start)
+  } by {
+    prove left_by(rules, jobs, done, source, residue, later, start)
+      <= left_by(rules, jobs, other, source, residue, later, other_start)
+  }
+
+  no_plan_helps(rules, jobs, done[..last], start, other[..last], other_start, conflict)
+  theirs_before = carried(rules, jobs, other[..last], residue, later, other_start)
 
   // The other plan's last gap can't help either.
   no_steps_help(rules, other[last].positions(), conflict, theirs_before)

@@ -1,8 +1,11 @@
 // Why the job with the largest share on the line is the main source that meaning.stet defines.
 
+import ./schedule { jobs_end_in_order }
 import ../gap { Gap }
 import ../line { Line }
-import ../meaning { after_steps, carried, carried_alone, is_main_source, is_source, left_by }
+import ../meaning {
+  after_steps, carried, carried_alone, is_main_source, is_on_schedule, is_source, left_by,
+}
 import ../rules { Rules, Step }
 import ../timeline { Job, Start, is_repeated }
 
@@ -188,7 +191,7 @@ proof fn repeat_leaves_as_much(
   start: Int,
 ) {
   require 0 <= first < second < done.size <= later < jobs.size
-  require jobs[first].kind == jobs[second].kind
+  require jobs[first].kind == jobs[second].kind, is_on_schedule(rules, jobs, done)
   claim carried_alone(rules, jobs, done, first, residue, later, start)
     <= carried_alone(rules, jobs, done, second, residue, later, start)
 
@@ -201,6 +204,7 @@ proof fn repeat_leaves_as_much(
     repeat_leaves_as_much(rules, jobs, done[..last], first, second, residue, later, start)
     steps_keep_order(rules.steps, done[last].positions(), residue, of_first, of_second)
   } else {
+    jobs_end_in_order(rules, jobs, done, first, second)
     steps_keep_order(rules.steps, done[last].positions(), residue, 0, of_second)
   }
 }
