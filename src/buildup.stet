@@ -96,7 +96,6 @@ inline fn drop_parts(edit parts: Heap<Part>, edit shares: Shares, now: i128) {
 
   while parts.peek() is some(first) and first.gone_at <= now {
     decreases parts.size
-    invariant is_heap(parts.items(), goes_before) and shares.cleanings == (old shares).cleanings
     invariant has_only_dropped(parts.items(), shares, (old parts).items(), old shares, now)
 
     shares.adjust(first.source, -first.amount)

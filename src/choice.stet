@@ -2,8 +2,8 @@
 
 part lemmas/choice
 
-import ./cover { Need, are_well_formed, cheapest_cover, cost_of, covers, is_well_formed, weight_of }
-import ./lemmas/schedule { less_is_no_worse, longer_costs_no_less }
+import ./cover { Need, are_well_formed, cheapest_cover, covers, is_well_formed, weight_of }
+import ./lemmas/schedule { longer_costs_no_less }
 import ./rules { Step, max_steps }
 import ./slot { Outcome, Slot }
 import ./timeline { Micros }
@@ -97,6 +97,7 @@ fn best_from(
   goal = Goal { slot, earliest, best: leader.outcome }
   found = menu.tradeoffs(needs, Effort {}, goal)
   for at, selection in found {
+    // The leader works, and is as good as each selection so far.
     invariant leader.is_sound(menu, obstacles, slot) and leader.matches_all(found[..at], goal)
     invariant if old best is some(given) { leader.rank(slot) <= given.rank(slot) }
 
@@ -118,9 +119,7 @@ fn cheapest_steps(steps: [Step], needs: [Need]) -> List<Size> {
     }
   }
 
-  costs = steps.map(step => step.cost)
-  prove every positions: [Size] { cost_of(costs, positions) == price_of(positions, steps) }
-  cheapest_cover(costs, needs)
+  cheapest_cover(steps.map(step => step.cost), needs)
 }
 
 // Returns each moment that's worth waiting until. The most promising come first, so that the others
@@ -171,23 +170,7 @@ fn Prospect.of(earliest: Micros, menu: Menu, obstacles: [Obstacle], slot: Slot) 
   claim result.earliest == earliest and result.is_sound(menu, obstacles, slot)
 
   least = menu.least_effort(needs_at(obstacles, earliest))
-  at_best = least.outcome(slot, earliest)
-  prove every rival: [Size] {
-    if pass_all(rival, obstacles, earliest) {
-      slot.rank(at_best.step_cost, at_best.start) <= rank_from(earliest, rival, menu, slot).0
-    }
-  } by {
-    less_is_no_worse(
-      slot,
-      earliest,
-      least.cost,
-      least.time,
-      weight_of(menu.costs, rival),
-      weight_of(menu.times, rival),
-    )
-  }
-
-  Prospect { earliest, at_best }
+  Prospect { earliest, at_best: least.outcome(slot, earliest) }
 }
 
 // Returns what steps have to do for a job that starts at this moment.

@@ -94,12 +94,6 @@ pub fn explain_steps(chosen: [Size], conflicts: [Conflict], steps: [Step]) -> Li
     needed_step_has_reasons(at, chosen, conflicts, steps)
   }
 
-  prove every at, step in explained {
-    every conflict in conflicts {
-      step.reasons.has(conflict) or clear(chosen.without(at), conflict, steps)
-    }
-  }
-
   explained
 }
 

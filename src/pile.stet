@@ -120,7 +120,6 @@ fn Pile.lift_sooner(edit self) {
   edit node = @root else return
   var lifted = replace(edit node.sooner, Pile())
   edit top = lifted.root else return
-  prove lifted.amount_at(node.gone_at) == 0
   swap(edit node.sooner, edit top.later)
   lifted.total = replace(edit @total, node.sooner.total + node.amount + node.later.total)
   swap(edit top.later, edit self)
@@ -133,7 +132,6 @@ fn Pile.lift_later(edit self) {
   edit node = @root else return
   var lifted = replace(edit node.later, Pile())
   edit top = lifted.root else return
-  prove lifted.amount_at(top.gone_at) < lifted.total
   swap(edit node.later, edit top.sooner)
   lifted.total = replace(edit @total, node.sooner.total + node.amount + node.later.total)
   swap(edit top.sooner, edit self)

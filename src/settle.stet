@@ -61,12 +61,6 @@ pub fn settle(edit line: Line, rules: Rules, jobs: [Job], done: [Gap], slot: Slo
 
   proof lemmas.steps_are_explained(rules, jobs, done, conflicts, gap)
   proof wait_is_explained(rules, jobs, done, when_ready, gap)
-  prove gap.positions() == choice.steps
-  prove meaning.has_true_delay(rules, jobs, done, gap)
-  prove works(rules, jobs, done, gap.positions(), gap.start)
-  prove is_cheapest(rules, jobs, done, gap.positions(), gap.start)
-  prove meaning.is_soonest(rules, jobs, done, gap.positions(), gap.start)
-  prove line.follows(rules, jobs, done, gap.start)
   gap
 }
 

@@ -9,7 +9,6 @@ import ./cover {
   Need, are_well_formed, covers, is_well_formed, lower_bound, none_lighter, share_no_step,
   split_in_two, weight_of,
 }
-import ./lemmas/schedule { less_is_no_worse }
 import ./rules { Step, max_steps }
 import ./slot { Outcome, Slot }
 import ./timeline { Micros }
@@ -77,6 +76,8 @@ pub fn Menu.tradeoffs(self, needs: [Need], spent: Effort, goal: Goal) -> List<Se
   var found = List<Selection>()
   for at, step in shortest {
     invariant @are_covers(found, needs)
+
+    // Every cover has one of this need's steps, so by the end none has been missed.
     invariant @misses_none_with(shortest[..at], found, needs, spent, goal)
 
     rest = needs_after(needs, step, shortest[..at])
@@ -94,10 +95,7 @@ pub fn Menu.tradeoffs(self, needs: [Need], spent: Effort, goal: Goal) -> List<Se
     )
   }
 
-  spec all = found
-  kept = unbeaten(found)
-  proof unbeaten_miss_none(self, needs, shortest, all, kept, spent, goal)
-  kept
+  unbeaten(found)
 }
 
 pub fn Menu.select(self, take steps: List<Size>) -> Selection {
@@ -108,8 +106,6 @@ pub fn Menu.select(self, take steps: List<Size>) -> Selection {
   var effort = Effort {}
   for at, step in steps {
     invariant effort.is_within(at)
-    invariant effort.cost == weight_of(@costs, steps[..at])
-    invariant effort.time == weight_of(@times, steps[..at])
 
     effort = effort.plus(Effort { cost: @costs[step], time: @times[step] })
   }
@@ -173,7 +169,6 @@ fn Menu.combinations(
 
   var found = List<Selection>()
   for at, first in firsts {
-    invariant @are_covers(found, needs)
     invariant firsts[..at].all(done => has_each_pair(found, done, seconds))
 
     all = found + @each_joined(first, seconds, needs)

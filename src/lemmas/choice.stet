@@ -111,17 +111,6 @@ proof fn prompt_and_cheapest_is_unbeaten(
   }
 
   claim leader.is_unbeaten(menu, obstacles, slot, earliest)
-
-  menu_adds_up(steps, menu, cheapest.steps)
-  prove every rival: [Size] {
-    if pass_all(rival, obstacles, earliest) {
-      leader.rank(slot) <= rank_from(earliest, rival, menu, slot)
-    }
-  } by {
-    menu_adds_up(steps, menu, rival)
-    ((_, start), _) = rank_from(earliest, rival, menu, slot)
-    longer_costs_no_less(slot.price, earliest - slot.due, start - slot.due)
-  }
 }
 
 proof fn best_tradeoff_is_unbeaten(
@@ -145,10 +134,6 @@ proof fn best_tradeoff_is_unbeaten(
     }
   } by {
     prove covers(rival, needs)
-    (cost, time) = (weight_of(menu.costs, rival), weight_of(menu.times, rival))
-    if found.first_where(selection => selection.is_as_good(cost, rival.size, time)) is some(ours) {
-      less_is_no_worse(goal.slot, goal.earliest, ours.effort.cost, ours.effort.time, cost, time)
-    }
   }
 }
 
@@ -180,10 +165,7 @@ proof fn unbeaten_is_best(
   } by {
     // The rival gains nothing by waiting past the last moment at which something goes.
     earliest = last_moment(obstacles, slot.due, other)
-    prove pass_all(rival, obstacles, earliest)
     prove are_passable_at(obstacles, steps.size, earliest)
-    prove chosen.is_unbeaten(menu, obstacles, slot, earliest)
-    menu_adds_up(steps, menu, rival)
     ((_, start), _) = rank_from(earliest, rival, menu, slot)
     longer_costs_no_less(slot.price, start - slot.due, other - slot.due)
   }

@@ -3,10 +3,10 @@
 import ./plan {
   are_exact, enough_means_clearing, one_step_clears, stuck_is_full_report, stuck_is_unavoidable,
 }
-import ./schedule { longer_costs_no_less, waiting_adds_nothing }
-import ../choice { Choice, Obstacle, is_best, is_possible, price_of, rank_of, time_of }
+import ./schedule { waiting_adds_nothing }
+import ../choice { Choice, Obstacle, is_best, is_possible }
 import ../gap { Conflict, Gap, clear, clear_all, lists_steps_for }
-import ../line { Line, is_right_at }
+import ../line { Line }
 import ../meaning {
   carried, due, is_cheapest, is_enough, is_on_schedule, is_refusal, is_slot_of, is_soonest,
   is_tolerated, is_unavoidable, is_wait_explained, last_chance, may_start, needs_every_step, works,
@@ -59,18 +59,6 @@ pub proof fn line_knows_when_gone(
   require meaning.is_real(rules, jobs, done, now.time, conflict),
     is_obstacle_on(line, rules, obstacle, conflict)
   claim stands_for(rules, jobs, done, obstacle, conflict)
-
-  prove every start: Micros {
-    if may_start(rules, jobs, done, start) {
-      (carried(rules, jobs, done, conflict.residue, done.size, start) <= conflict.limit)
-        == (obstacle.gone_at is some(time) and time <= start)
-    }
-  } by {
-    prove is_right_at(line.buildup(conflict.residue), rules, jobs, done, conflict.residue, Start {
-      ..now,
-      time: start,
-    })
-  }
 }
 
 // These are the conflicts that the next job has when it's due, and an obstacle for each.
@@ -105,7 +93,6 @@ proof fn enough_means_passing(
       == is_tolerated(rules, jobs, done, steps, start, conflicts[at].residue)
   } by {
     conflict = conflicts[at]
-    prove stands_for(rules, jobs, done, obstacle, conflict)
     one_step_clears(
       rules.steps,
       steps,
@@ -161,20 +148,6 @@ pub proof fn cheapest_wastes_nothing(
   require works(rules, jobs, done, steps, start), is_cheapest(rules, jobs, done, steps, start)
   claim needs_every_step(rules, jobs, done, steps, start)
   claim is_soonest(rules, jobs, done, steps, start)
-
-  prove every at in 0..steps.size {
-    not is_enough(rules, jobs, done, steps.without(at), start)
-  } by {
-    prove price_of(steps.without(at), rules.steps) <= price_of(steps, rules.steps)
-    prove time_of(steps.without(at), rules.steps) <= time_of(steps, rules.steps)
-    prove not works(rules, jobs, done, steps.without(at), start)
-  }
-
-  prove every sooner: Micros {
-    sooner >= start or not works(rules, jobs, done, steps, sooner)
-  } by {
-    longer_costs_no_less(rules.delay_price, sooner - due(jobs, done), start - due(jobs, done))
-  }
 }
 
 pub proof fn every_step_clears_something(

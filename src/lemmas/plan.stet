@@ -6,9 +6,8 @@ import ../gap { Conflict, Gap, clear, clear_all }
 import ../line { Line, is_ahead, is_right_at }
 import ../meaning {
   after_steps, carried, carried_alone, due, end_of, is_in_the_way, is_on_schedule, last_chance,
-  may_start, works, is_cheapest, is_enough, is_explained, is_full_report, is_real, is_removable,
-  is_right, is_safe, is_source, is_tolerated, is_unavoidable, kind_at, left_by, needs_every_step,
-  omits_no_reason,
+  may_start, is_enough, is_explained, is_full_report, is_real, is_removable, is_safe, is_tolerated,
+  is_unavoidable, kind_at, left_by, needs_every_step, omits_no_reason,
 }
 import ../rules { Rules, Step }
 import ../timeline { Job, Micros, Start, is_repeated, latest_time }
@@ -67,8 +66,6 @@ pub proof fn steps_are_explained(
   require gap.has_every_reason(conflicts, rules.steps)
   claim needs_every_step(rules, jobs, done, gap.positions(), gap.start)
   claim is_explained(rules, jobs, done, gap) and omits_no_reason(rules, jobs, done, gap)
-
-  enough_means_clearing(rules, jobs, done, gap.start, conflicts, gap.positions())
 
   prove every at, chosen in gap.steps {
     not is_enough(rules, jobs, done, gap.positions().without(at), gap.start)
@@ -148,7 +145,6 @@ pub proof fn fading_keeps_up(
       }
     }
   } by {
-    prove is_right_at(before.buildup(residue), rules, jobs, done, residue, later)
     prove every source: Size {
       0
         <= carried_alone(rules, jobs, done, source, residue, later.position, later.time)
@@ -192,7 +188,6 @@ pub proof fn line_still_follows(
       alone = carried_alone(rules, jobs, done + [gap], source, residue, later.position, later.time)
       share == alone or (is_repeated(jobs, source, later.position) and 0 <= share < alone)
     } by {
-      alone_is_part_of_all(rules, jobs, done, source, residue, later.position, later.time)
       steps_keep_order(
         rules.steps,
         gap.positions(),
@@ -233,17 +228,6 @@ pub proof fn stuck_is_unavoidable(rules: Rules, jobs: [Job], done: [Gap], confli
     } by {
       no_steps_help(rules, gap.positions(), conflict, 1)
     }
-
-    prove every steps: [Size] {
-      not is_tolerated(rules, jobs, other, steps, start, conflict.residue)
-    } by {
-      no_steps_help(
-        rules,
-        steps,
-        conflict,
-        carried(rules, jobs, other, conflict.residue, done.size, start),
-      )
-    }
   }
 }
 
@@ -255,11 +239,7 @@ pub proof fn nothing_is_safe(rules: Rules, jobs: [Job], conflict: Conflict) {
   prove every gaps: [Gap] {
     if gaps.size == jobs.size { not is_safe(rules, jobs, gaps) }
   } by {
-    if is_safe(rules, jobs, gaps) {
-      prove is_on_schedule(rules, jobs, gaps[..later])
-      prove works(rules, jobs, gaps[..later], gaps[later].positions(), gaps[later].start)
-      prove is_in_the_way(rules, jobs, gaps[..later], gaps[later].start, conflict)
-    }
+    if is_safe(rules, jobs, gaps) { prove is_on_schedule(rules, jobs, gaps[..later]) }
   }
 }
 
@@ -328,13 +308,6 @@ proof fn no_plan_helps(
 
   if done.size == 0 { return }
   last = done.size - 1
-  prove every source in 0..last {
-    left_by(rules, jobs, done[..last], source, residue, later, start)
-      <= left_by(rules, jobs, other[..last], source, residue, later, other_start)
-  } by {
-    prove left_by(rules, jobs, done, source, residue, later, start)
-      <= left_by(rules, jobs, other, source, residue, later, other_start)
-  }
 
   no_plan_helps(rules, jobs, done[..last], start, other[..last], other_start, conflict)
   theirs_before = carried(rules, jobs, other[..last], residue, later, other_start)

@@ -2,9 +2,7 @@
 
 import ./sources { steps_keep_order }
 import ../gap { Gap }
-import ../meaning {
-  carried, due, end_of, is_on_schedule, last_chance, left_by, lingering, may_start,
-}
+import ../meaning { carried, due, end_of, is_on_schedule, last_chance, left_by, may_start }
 import ../rules { DelayPrice, Rules }
 import ../slot { Slot, price_of_delay }
 import ../timeline { Job, latest_time, time_taken }
@@ -16,7 +14,6 @@ pub proof fn unpriced_jobs_are_on_time(rules: Rules, jobs: [Job], done: [Gap], c
 
   if count == 0 { return }
   unpriced_jobs_are_on_time(rules, jobs, done, count - 1)
-  prove may_start(rules, jobs, done[..count - 1], done[count - 1].start)
 }
 
 pub proof fn jobs_end_in_order(rules: Rules, jobs: [Job], done: [Gap], first: Int, second: Int) {
@@ -26,7 +23,6 @@ pub proof fn jobs_end_in_order(rules: Rules, jobs: [Job], done: [Gap], first: In
 
   if first == second { return }
   jobs_end_in_order(rules, jobs, done, first, second - 1)
-  prove may_start(rules, jobs, done[..second], done[second].start)
 }
 
 pub proof fn waiting_adds_nothing(
@@ -46,8 +42,6 @@ pub proof fn waiting_adds_nothing(
   if done.size == 0 { return }
   last = done.size - 1
   waiting_adds_nothing(rules, jobs, done[..last], residue, later, sooner, start)
-  prove left_by(rules, jobs, done, last, residue, later, start)
-    <= left_by(rules, jobs, done, last, residue, later, sooner)
   steps_keep_order(
     rules.steps,
     done[last].positions(),
@@ -78,7 +72,6 @@ pub proof fn last_chance_meets_least(
     unpriced_jobs_are_on_time(rules, jobs, other, source + 1)
     unpriced_jobs_are_on_time(rules, jobs, done, done.size)
     unpriced_jobs_are_on_time(rules, jobs, other, done.size)
-    prove start == last_chance(rules, jobs, done)
   } else {
     jobs_end_in_order(rules, jobs, done, source, done.size - 1)
   }
@@ -103,6 +96,4 @@ pub proof fn less_is_no_worse(
 
   claim if cost <= more_cost and time <= more_time { ours <= theirs }
   claim if cost < more_cost and time <= more_time { ours < theirs }
-
-  longer_costs_no_less(slot.price, ours.1 - slot.due, theirs.1 - slot.due)
 }

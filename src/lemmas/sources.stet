@@ -242,34 +242,4 @@ pub proof fn later_jobs_change_no_source(
   require done.size < jobs.size
   claim is_main_source(rules, jobs, done, start, source, residue)
     == is_main_source(rules, jobs[..done.size + 1], done, start, source, residue)
-
-  prove every other: Int {
-    carried_alone(rules, jobs, done, other, residue, done.size, start)
-      == carried_alone(rules, jobs[..done.size + 1], done, other, residue, done.size, start)
-  } by {
-    later_jobs_change_no_share(rules, jobs, done, other, residue, done.size, start)
-  }
-
-  later_jobs_change_no_share(rules, jobs, done, source, residue, done.size, start)
-}
-
-proof fn later_jobs_change_no_share(
-  rules: Rules,
-  jobs: [Job],
-  done: [Gap],
-  source: Int,
-  residue: Str,
-  later: Int,
-  start: Int,
-) {
-  spec so_far = jobs[..later + 1]
-
-  require done.size <= later < jobs.size
-
-  claim carried_alone(rules, jobs, done, source, residue, later, start)
-    == carried_alone(rules, so_far, done, source, residue, later, start)
-
-  if done.size == 0 { return }
-  last = done.size - 1
-  later_jobs_change_no_share(rules, jobs, done[..last], source, residue, later, start)
 }

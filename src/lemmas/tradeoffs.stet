@@ -71,12 +71,6 @@ proof fn none_is_of_use(menu: Menu, needs: [Need], spent: Effort, least: Effort,
   require none_lighter(least.cost, menu.costs, needs), none_lighter(least.time, menu.times, needs)
   require not goal.is_matched_by(spent.cost + least.cost, spent.time + least.time)
   claim menu.misses_none([], needs, spent, goal)
-
-  prove every rival: [Size] {
-    if covers(rival, needs) { not menu.is_of_use(rival, spent, goal) }
-  } by {
-    less_matches_too(menu, rival, spent, goal, least.cost, least.time)
-  }
 }
 
 proof fn less_matches_too(
@@ -91,15 +85,6 @@ proof fn less_matches_too(
   claim if menu.is_of_use(rival, spent, goal) {
     goal.is_matched_by(spent.cost + cost, spent.time + time)
   }
-
-  less_is_no_worse(
-    goal.slot,
-    goal.earliest,
-    spent.cost + cost,
-    spent.time + time,
-    spent.cost + weight_of(menu.costs, rival),
-    spent.time + weight_of(menu.times, rival),
-  )
 }
 
 proof fn pairs_cover_both(
@@ -113,14 +98,6 @@ proof fn pairs_cover_both(
   require is_permutation(lower + upper, needs)
   require menu.are_covers(firsts, lower), menu.are_covers(seconds, upper)
   claim firsts.all(first => menu.all_complete(first, seconds, needs))
-
-  prove every first in firsts {
-    every second in seconds { covers(first.steps + second.steps, needs) }
-  } by {
-    prove covers(first.steps + second.steps, lower)
-    prove covers(first.steps + second.steps, upper)
-    prove covers(first.steps + second.steps, lower + upper)
-  }
 }
 
 // A rival divides into the steps that serve each part, and each half has its match.
@@ -205,8 +182,6 @@ proof fn rival_divides(
     == weight_of(menu.costs, inside) + weight_of(menu.costs, outside)
   claim weight_of(menu.times, rival)
     == weight_of(menu.times, inside) + weight_of(menu.times, outside)
-
-  prove covers(rival, lower + upper)
 }
 
 // Without the step, a rival meets the needs that are left, so it has its match among the others.
@@ -241,8 +216,6 @@ proof fn branch_misses_none(
     if not has_any(rival, need[..at]) and rival.find(need[at]) is some(place) {
       without = rival.without(place)
       prove covers(without, rest)
-      prove weight_of(menu.costs, rival) == weight_of(menu.costs, without) + taken.effort.cost
-      prove weight_of(menu.times, rival) == weight_of(menu.times, without) + taken.effort.time
       prove has_as_good(
         others,
         weight_of(menu.costs, without),
@@ -251,18 +224,4 @@ proof fn branch_misses_none(
       )
     }
   }
-}
-
-proof fn unbeaten_miss_none(
-  menu: Menu,
-  needs: [Need],
-  need: Need,
-  found: [Selection],
-  kept: [Selection],
-  spent: Effort,
-  goal: Goal,
-) {
-  require needs.has(need), are_best_of(kept, found)
-  require menu.are_covers(found, needs), menu.misses_none_with(need, found, needs, spent, goal)
-  claim menu.are_covers(kept, needs) and menu.misses_none(kept, needs, spent, goal)
 }
