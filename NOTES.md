@@ -1,7 +1,7 @@
 # Notes
 
 ## Open questions about the spec
-None.
+- Should a cost over 2^127 be given exactly? It takes 500,000 years of delay at the highest price. Today the plan is right, but its `cost()` panics, since a wider type would break every caller.
 
 ## Rules that must always hold
 1. At the start times that the plan gives, every gap's steps fit, and no job starts with more of a residue than it tolerates, even when the source was several jobs back.

@@ -1,6 +1,6 @@
 # changeover
 
-Picks the cleaning or setup steps needed between consecutive jobs, on a paint line, in a kitchen or on a shared test machine. You say what each kind of job leaves behind and for how long, what each tolerates, and which steps remove what. For a fixed sequence, `plan` picks the cheapest sufficient steps for each gap, and each step names the two jobs that made it necessary.
+Picks the cleaning or setup steps needed between consecutive jobs, on a paint line, in a kitchen or on a shared test machine. You say what each kind of job leaves behind and for how long, what each tolerates, and which steps remove what. For a fixed sequence, `plan` picks the cheapest sufficient steps for each gap, and each step names the two jobs that made it necessary. If you put a price on delay, it also makes room for steps that take time, and lets a job wait for a residue to fade.
 
 Add it to a Stet program with `stet add DIR local/changeover`, where DIR is this folder.
 
@@ -35,7 +35,7 @@ That prints:
 
     wash before order 3: peanut is at 500, and order 3 tolerates 2 (main source: order 1)
 
-demo/main.stet is a longer example, with residues that fade and one that can't be removed.
+demo/main.stet is a longer example, with residues that fade, a day that no step can save, and the same day saved by waiting.
 
 ## What you give it
 
@@ -47,13 +47,15 @@ demo/main.stet is a longer example, with residues that fade and one that can't b
 | `Kind.tolerates` | For each residue, `:up_to(amount)` or `:unlimited`. |
 | `Kind.tolerates_others` | The same for residues that aren't listed. **By default a job tolerates none,** not even what its own kind leaves. |
 | `Step.reduces_to` | The most of each residue that's left after the step, so 0 removes it all. |
-| `Job.duration`, `Job.gap_before` | How long the job and the gap before it take. Only `:for_time` needs them, and without them no time passes. |
+| `Step.duration` | How long the step takes, which is no time by default. A step can only take time if delay has a price. |
+| `Rules.delay_price` | What it costs to delay a job, such as `DelayPrice { cost: 10, period: 15m }`. The cost may be zero, but the period may not. **With no price, no job is ever delayed.** |
+| `Job.duration`, `Job.gap_before` | How long the job and the gap before it take. Without them, no time passes except in delays. |
 
 Amounts and costs are whole numbers, in units of your choice. No number or time may be negative, and building a value with one panics, so check those from outside with `Amount.of(n)`, `Cost.of(n)`, `JobCount.of(n)` or `Span.of(duration)`. To plan setups, treat the old setup as a residue, such as "wide nozzle fitted".
 
 ## What you get
 
-`plan(rules, jobs).gaps[n].steps` is what to do before `jobs[n]`. A plan and a gap each have a `cost()`. Each step has one or more `reasons`, which are `Conflict`s: a `residue`, the `earlier_job` that left it, the `later_job` that can't start with it, the `amount` that would be there from all sources together, and that job's `limit`.
+`plan(rules, jobs).gaps[n].steps` is what to do before `jobs[n]`. A plan and a gap each have a `cost()`, which includes delays. Each step has one or more `reasons`, which are `Conflict`s: a `residue`, the `earlier_job` that left it, the `later_job` that can't start with it, the `amount` that would be there from all sources together, and that job's `limit`.
 
 If several jobs left the residue, `earlier_job` is its main source. That's the job that would leave the most of it at that point if no other job had left any, with the same steps in the earlier gaps and the same fading. A job's deposits count together, and of jobs that tie, the latest is named. A refusal goes by the same rule.
 
@@ -61,47 +63,77 @@ If several jobs left the residue, `earlier_job` is its main source. That's the j
 
 If there's no plan, `plan` fails with a `PlanError`, which prints as a sentence:
 - `:unremovable(conflicts)` has every conflict that no step clears, for the first job that has any.
+- `:unremovable_despite_waiting(conflicts)` takes its place if delay has a price, and has those that neither steps nor any wait would clear. Their amounts and main sources are as they'd be once all that fades with time has gone, so the named job is really in the way. `conflicts()` returns the list from either case.
 - `:unknown_kind(job, kind)` and `:invalid_rules(mistake)` are mistakes in the input.
 
 Gaps are settled in order. Each is as cheap as it can be after the ones before it, which isn't always the cheapest for the whole sequence.
 
+## Delays
+
+A gap's steps are done one after another, from its start. If they don't fit, its job is delayed until they do, and it may then wait longer for a residue to fade. A delay moves every later job by as much, and no gap is ever shortened. The whole of a gap helps residues fade, whether it's spent on steps or not.
+
+A gap costs its steps plus its delay, and a period that's begun is charged in full. Of all the steps and delays that would let the job start, `plan` picks the least cost, then the shortest delay, then the fewest steps.
+
+| Of a gap | What it says |
+|-|-|
+| `start` | When its job starts, counted from the start of the first gap. |
+| `delay` | How much longer it is than the job's `gap_before`. |
+| `wait` | The part of the delay that its steps don't need. |
+| `delay_cost()` | What the delay costs, which is `periods` times `period_cost`. |
+| `wait_reasons` | A conflict for each residue that there would be too much of after its steps, if the job started without the wait. |
+
+A step's reasons are for the job's real start, and a wait's are for that earlier moment. Like any conflict, their amounts and main sources leave out the gap's own steps.
+
+The three times are exact, and aren't rounded to periods. They're `Micros`, which is microseconds in an i128, since they can add up to more than a Duration holds. So `gap.wait / 1m.micros()` is the wait in whole minutes.
+
+**Partial cleanings are cautious.** What a job meets is worked out, through the earlier gaps' steps, from just the deposits that still linger when it really starts. Say that lacquer leaves 80 of vapor for ten hours, glue leaves 15 for two jobs, and an airing brings that down to 20. A job that waits out the lacquer still meets all 15 of the glue's.
+
 ## How long it takes
 
-A million jobs take a second or two if each leaves a deposit or so and each gap has a conflict or so, with up to 50 steps. That holds even when hundreds of thousands of deposits are on the line, and residues that have gone cost nothing. These take longer:
+A million jobs take a second or two, with or without delays, if each leaves a deposit or so and each gap has a conflict or so, with up to 50 steps. That holds even when hundreds of thousands of deposits are on the line, and residues that have gone cost nothing. These take longer:
 - **Many residues on the line at once.** Each job looks at all of them. 20,000 jobs that each add one for good take 5 seconds.
 - **Many steps.** Each conflict looks at all of them. 20,000 jobs that each need a step of their own take 12 seconds.
 - **Many unrelated conflicts in a gap,** each with a step of its own. 50 take 0.15 ms, so a million such gaps take minutes. Time grows with the square of their number, but memory doesn't: 8,000 take 2 seconds and 10 MB.
 - **Conflicts that are linked by shared steps.** The search is exact, and at worst exponential. With randomly overlapping steps, 50 conflicts and 50 steps take a millisecond or two, and 100 of each can take ten seconds. Its memory can grow with their square: a chain of 8,000, where each step clears two neighbors, takes 5 seconds and 800 MB.
+
+These only take longer if delay has a price:
+- **Many steps for one conflict, where each is quicker but dearer than the last.** A million gaps that each choose among 50 take 7 seconds.
+- **Many conflicts in a gap that each have a quick step and a cheap one.** They compete for the gap's time, even if they're unrelated. 50 take 5 ms. 200 take half a second, or 5 seconds if each could also be waited out at a different time.
+- **Linked conflicts whose steps don't fit in the gap.** 50 conflicts and 50 steps take 25 ms, and 75 of each can take 7 seconds.
+- **A residue that fades both by jobs and with time, and is partly cleaned to many different amounts.** Each of those amounts can add work for every deposit. A million jobs with 50 of them take 4 seconds.
+- **Deposits that linger for a long time.** Each is remembered until its time is up, unless its residue is all removed first. A million of them, with their jobs and the plan, take 600 MB.
 
 ## What's proved
 
 These hold for all rules and sequences, by the definitions in src/meaning.stet and those that it imports.
 
 **Of a plan:**
-- No job starts with more of a residue than it tolerates, however far back the source was.
-- No chosen step could be dropped from its gap and still leave the next job acceptable.
-- No cheaper choice of steps would have been enough for a gap, given the gaps before it, and nor would fewer steps at the same cost.
+- At the start times that it gives, every gap's steps fit, and no job starts with more of a residue than it tolerates, however far back the source was.
+- No gap is shortened, and with no price none is made longer.
+- No chosen step could be dropped from its gap with the next job still starting at the same moment, and with those steps the job couldn't start any sooner.
+- No other steps and delay would cost less for a gap, given the gaps before it. None at the same cost has a shorter delay, or the same delay and fewer steps.
 - Every step has reasons, which are for exactly the residues that there would be too much of without it.
-- A gap's steps are in the order of the rules, and each `cost()` is the sum of the steps' costs.
+- A wait has one reason for each residue that there would be too much of without it, and no others.
+- A gap's steps are in the order of the rules. Its delay, wait and periods agree with its steps and the start times, and each `cost()` is the sum of what the steps and delays cost.
 
 **Of a refusal:**
-- Valid input gets a plan if any choice of steps would let every job start.
-- Input is refused as mistaken exactly when it names an unknown residue or kind, or has two steps with one name. The mistake that's reported is really there.
-- For a residue that's reported as unremovable, no choice of steps, in that gap or any before it, would have been enough.
-- That report is for the first job that can't start. It lists each of that job's unremovable residues once, as they'd be after a cheapest plan for the jobs before it.
+- Valid input gets a plan if any choice of steps and delays would let every job start.
+- Input is refused as mistaken exactly when it names an unknown residue or kind, or has two steps with one name, a period of zero, or a step that takes time with no price. The mistake that's reported is really there.
+- For a residue that's reported as unremovable, no choice of steps and delays, in that gap or any before it, would have been enough.
+- That report is for the first job that can't start. It lists each of that job's unremovable residues once, as they'd be after a cheapest plan for the jobs before it. With a price, that's once all that fades with time has gone.
 
 **Of a conflict,** in either:
 - It has the later job, that job's limit, and the amount that would be there.
 - Its earlier job is the one that would leave the most by itself, or the latest of those that tie, and would leave some.
 - If any one job would leave too much by itself, so would the named job. The same goes for leaving as much as the amount is over the limit.
-- Given the same steps in the earlier gaps, the jobs after its later job make no difference to which job is named.
+- Given the same steps in the earlier gaps and the same start times, the jobs after its later job make no difference to which job is named.
 
-**Of every call:** `plan` ends, and doesn't panic unless it runs out of memory or stack. The search recurses, so a gap with tens of thousands of linked conflicts or steps could do either.
+**Of every call:** `plan` ends, and doesn't panic unless it runs out of memory or stack, or an amount or a time outgrows 128 bits. The search recurses, so a gap with tens of thousands of linked conflicts or steps could run out. No input that could be planned in a lifetime has sums that large. A `cost()` or a `delay_cost()` panics if it doesn't fit in an i128, which takes 500,000 years of delay even at the highest price.
 
 ## What's only tested
 
-- That the definitions say what's meant. Worked examples check that, and so does a slow model, which tries every set of steps and follows each unit that a job leaves, on random rules.
-- Which steps are chosen when they tie in both cost and number, and that a refusal assumes the same choices as the plan for the jobs before it.
+- That the definitions say what's meant. Worked examples check that, and so does a slow model, which tries every set of steps with every delay and follows each unit that a job leaves, on random rules.
+- Which steps are chosen when they tie in cost, delay and number, and that a refusal assumes the same choices as the plan for the jobs before it.
 - That adding jobs at the end changes nothing else about the earlier gaps, or about a refusal.
 - That listing a deposit in parts changes no conflict.
 - That a step lists no reason twice, and the messages.
