@@ -64,6 +64,12 @@ fn listed(conflicts: [Conflict]) -> Text { conflicts.map(conflict => "{conflict}
 
 // Returns what can't be removed, with or without a price, or none for a mistake in the input.
 pub fn PlanError.conflicts(self) -> [Conflict]? {
+  claim if self is :unremovable(conflicts) | :unremovable_despite_waiting(conflicts) {
+    result is some(returned) and returned == conflicts
+  } else {
+    result is none
+  }
+
   match self {
     :unremovable(conflicts) | :unremovable_despite_waiting(conflicts) => conflicts[..]
     :invalid_rules(_) | :unknown_kind(_, _) => none

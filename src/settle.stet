@@ -65,7 +65,7 @@ pub fn settle(edit line: Line, rules: Rules, jobs: [Job], done: [Gap], slot: Slo
 }
 
 // Returns the best way past the conflicts that the next job has when it's due. It only fades the
-// line if there's none.
+// line if it fails.
 fn choose(
   edit line: Line,
   rules: Rules,
