@@ -1,21 +1,24 @@
 # Notes
 
 ## Open questions about the spec
-- Should a cost over 2^127 be given exactly? It takes 500,000 years of delay at the highest price. Today the plan is right, but its `cost()` panics, since a wider type would break every caller.
+None.
 
 ## Rules that must always hold
 1. At the start times that the plan gives, every gap's steps fit, and no job starts with more of a residue than it tolerates, even when the source was several jobs back.
 2. No chosen step could be dropped from its gap with the next job still starting at the same moment.
-3. No other steps and delay would cost less for that gap, and with its gap's steps a job couldn't start any sooner.
+3. Of the delays that the rules allow, none would cost less for that gap with any steps, and none would let the job start sooner with its gap's steps.
 4. Every step names the earlier job and the later job that made it necessary. If any one job would leave too much by itself, so would the job that's named.
 5. A residue that can't be removed, by steps or by any wait that the rules allow, is reported with its source, and one that can is never reported so.
 6. Valid input that could be run safely gets a plan.
 7. Adding jobs at the end changes nothing about the earlier gaps, not even which jobs are named.
 8. With no price for delay, no job is ever delayed. No gap is ever shortened.
+9. With a block, every delay is a whole number of blocks.
+10. With no price for delay, no sum of amounts or times makes planning panic.
 
 ## Other rules
 - Cheapest is for each gap, so a dearer step or a longer wait is never chosen because it would save one later.
 - Of the choices that cost the least, the shortest delay wins, and then the fewest steps.
+- Steps are chosen by what their delay comes to once it's rounded to blocks. So a block can change which steps a gap has, and a residue that fades in the added time needs no step.
 - A period of delay that's begun is charged in full, in each gap by itself.
 - A job doesn't tolerate a residue that its kind doesn't mention, unless `tolerates_others` says so.
 - A step reduces a residue to a stated amount, so repeating it gains nothing.
