@@ -2,10 +2,11 @@
 
 import ./overflow { sum_is_too_large }
 import ./rules { Cost, DelayPrice, Span }
-import ./timeline { Micros, latest_time }
+import ./timeline { Micros, end_of_time, latest_time }
 
 // A gap `opens` as the job before it ends, and its own job is `due` once the given time has passed.
-pub data Slot { opens: Micros, due: Micros, price: DelayPrice? }
+// That job can only be delayed by whole blocks, unless `block` is zero.
+pub data Slot { opens: Micros, due: Micros, price: DelayPrice?, block: Span = 0s }
   where 0 <= opens <= due <= latest_time and price?.period != 0s
 
 // What some steps cost together, and when the job would start after them.
@@ -19,8 +20,19 @@ pub fn time_after(time: Micros, span: Span) -> Micros {
   time + span.micros()
 }
 
-// Returns the soonest that the job could start, after steps that take this long.
+// Returns the soonest that the job could start after steps that take this long, but for blocks.
 pub fn Slot.ready_after(self, step_time: Micros) -> Micros { max(@due, @opens + step_time) }
+
+// Returns the soonest that the job may start, from this time on.
+pub fn Slot.first_start_from(self, time: Micros) -> Micros {
+  claim result == @due + rounded_delay(@block, time - @due)
+
+  if time <= @due { return @due }
+  block = @block.micros()
+  if block == 0 { return time }
+  if time > end_of_time - block { sum_is_too_large() }
+  @due + ((time - @due - 1) / block + 1) * block
+}
 
 // Returns how many periods of delay have begun, if the job starts at this time.
 pub fn Slot.periods_until(self, start: Micros) -> i128 {
@@ -55,6 +67,20 @@ pub spec fn Slot.rank(self, step_cost: Int, start: Int) -> (Int, Int) {
 pub spec fn Slot.rank_after(self, step_cost: Int, step_time: Int, earliest: Int) -> (Int, Int) {
   @rank(step_cost, max(earliest, max(@due, @opens + step_time)))
 }
+
+// The shortest delay that's whole, and no shorter than this.
+pub spec fn rounded_delay(block: Span, delay: Int) -> Int {
+  claim result >= max(delay, 0) and is_whole(block, result)
+  claim every other: Int {
+    if other >= max(delay, 0) and is_whole(block, other) { result <= other }
+  }
+
+  if delay <= 0 { return 0 }
+  if is_whole(block, delay) { delay } else { delay + block.micros() - delay % block.micros() }
+}
+
+// Whether the delay is a whole number of blocks. With no block, any delay is.
+pub spec fn is_whole(block: Span, delay: Int) -> Bool { block == 0s or delay % block.micros() == 0 }
 
 pub spec fn price_of_delay(price: DelayPrice?, delay: Int) -> Int {
   claim result >= 0

@@ -6,6 +6,16 @@ test "steps only delay a job once they've filled its gap" {
   expect [0, 40, 41].map(time => slot_priced(1, 1us).ready_after(time)) == [100, 100, 101]
 }
 
+test "it's the delay that's rounded up to whole blocks, and not the start" {
+  slot = Slot { ..slot_priced(1, 1us), block: 15us }
+  expect [60, 100, 101, 115, 116].map(time => slot.first_start_from(time))
+    == [100, 100, 115, 115, 130]
+}
+
+test "with no block, a job may start at any time once it's due" {
+  expect [60, 100, 101].map(time => slot_priced(1, 1us).first_start_from(time)) == [100, 100, 101]
+}
+
 test "a period that's begun counts in full" {
   slot = slot_priced(10, 15us)
   expect [100, 101, 115, 116].map(start => slot.periods_until(start)) == [0, 1, 1, 2]
