@@ -110,6 +110,11 @@ pub fn plan(rules: Rules, jobs: [Job]) -> Plan fails PlanError {
     }
   }
 
+  // No delay takes the later jobs off the marks that they're booked on.
+  claim if succeeds and rules.delay_block > 0s {
+    result.gaps.all(gap => gap.delay % rules.delay_block.micros() == 0)
+  }
+
   claim if fails problem and problem.conflicts() is some(reported) {
     reported.size > 0 and every conflict in reported {
       is_unavoidable(rules, jobs, conflict)
@@ -134,7 +139,8 @@ pub fn plan(rules: Rules, jobs: [Job]) -> Plan fails PlanError {
     invariant every at, gap in gaps { is_right(rules, jobs, gaps[..at], gap) }
     invariant 0 <= ended == end_of(jobs, gaps, position - 1) and is_on_schedule(rules, jobs, gaps)
 
-    slot = Slot { opens: ended, due: time_after(ended, job.gap_before), price: rules.delay_price }
+    due = time_after(ended, job.gap_before)
+    slot = Slot { opens: ended, due, price: rules.delay_price, block: rules.delay_block }
     gap = settle(edit line, rules, jobs, gaps, slot) catch stuck {
       proof lemmas.nothing_is_safe(rules, jobs, stuck.conflicts[0])
       if rules.can_delay() { fail :unremovable_despite_waiting(stuck.conflicts) }

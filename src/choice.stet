@@ -34,6 +34,7 @@ pub fn Choice.time_taken(self, steps: [Step]) -> Micros {
 pub fn best_choice(steps: [Step], obstacles: [Obstacle], slot: Slot) -> Choice {
   proved require are_passable(obstacles, steps.size), steps.size <= max_steps
   proved require slot.price is not none or takes_no_time(steps, obstacles)
+  proved require go_at_allowed_starts(obstacles, slot)
   claim never panics except ["deep recursion"]
   claim result.steps.is_sorted() and result.steps.all(step => step < steps.size)
   claim is_best(steps, obstacles, slot, result.steps, result.start)
@@ -75,7 +76,7 @@ fn best_from(
   slot: Slot,
 ) -> Candidate {
   proved require menu.is_for(steps), steps.size <= max_steps
-  proved require are_passable_at(obstacles, steps.size, earliest)
+  proved require are_passable_at(obstacles, steps.size, earliest), slot.allows(earliest)
   proved require if best is some(given) { given.is_sound(menu, obstacles, slot) }
   claim never panics except ["deep recursion"]
   claim result.is_sound(menu, obstacles, slot)
@@ -125,7 +126,7 @@ fn cheapest_steps(steps: [Step], needs: [Need]) -> List<Size> {
 // Returns each moment that's worth waiting until. The most promising come first, so that the others
 // can often be skipped.
 fn prospects_for(menu: Menu, obstacles: [Obstacle], slot: Slot) -> List<Prospect> {
-  proved require are_passable(obstacles, menu.costs.size)
+  proved require are_passable(obstacles, menu.costs.size), go_at_allowed_starts(obstacles, slot)
   claim never panics
   claim result.size > 0 and result.all(prospect => prospect.is_sound(menu, obstacles, slot))
   claim misses_no_moment(result, obstacles, menu.costs.size, slot.due)
@@ -165,7 +166,7 @@ fn prospects_for(menu: Menu, obstacles: [Obstacle], slot: Slot) -> List<Prospect
 }
 
 fn Prospect.of(earliest: Micros, menu: Menu, obstacles: [Obstacle], slot: Slot) -> Prospect {
-  proved require are_passable_at(obstacles, menu.costs.size, earliest)
+  proved require are_passable_at(obstacles, menu.costs.size, earliest), slot.allows(earliest)
   claim never panics
   claim result.earliest == earliest and result.is_sound(menu, obstacles, slot)
 
@@ -209,6 +210,12 @@ pub spec fn are_passable(obstacles: [Obstacle], step_count: Int) -> Bool {
   }
 }
 
+pub spec fn go_at_allowed_starts(obstacles: [Obstacle], slot: Slot) -> Bool {
+  every obstacle in obstacles {
+    if obstacle.gone_at is some(time) { slot.allows(time) }
+  }
+}
+
 pub spec fn takes_no_time(steps: [Step], obstacles: [Obstacle]) -> Bool {
   steps.all(step => step.duration == 0s) and obstacles.all(obstacle => obstacle.gone_at is none)
 }
@@ -236,7 +243,8 @@ pub spec fn is_possible(
   positions: [Size],
   start: Int,
 ) -> Bool {
-  start >= max(slot.due, slot.opens + time_of(positions, steps))
+  slot.allows(start)
+    and start >= slot.opens + time_of(positions, steps)
     and pass_all(positions, obstacles, start)
 }
 

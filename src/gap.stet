@@ -13,7 +13,7 @@ pub data Gap {
   start: Micros = 0,
   // How much longer this gap is than the job's `gap_before`.
   delay: Micros = 0,
-  // The part of the delay that the steps don't need.
+  // The part of the delay that the steps don't need, including any that only fills out a block.
   wait: Micros = 0,
   // The conflicts that the steps would leave, if the job started without the wait.
   wait_reasons: List<Conflict> = [],

@@ -7,7 +7,7 @@
 import ./choice { price_of, time_of }
 import ./gap { Conflict, Gap, JobRef }
 import ./rules { Deposit, Kind, Rules, Step, Tolerance }
-import ./slot { Slot, periods_begun, price_of_delay }
+import ./slot { Slot, is_whole, periods_begun, price_of_delay }
 import ./timeline { Job, Micros, end_of_time, reaches }
 
 pub spec fn is_valid_input(rules: Rules, jobs: [Job]) -> Bool {
@@ -37,6 +37,7 @@ pub spec fn is_slot_of(rules: Rules, jobs: [Job], done: [Gap], slot: Slot) -> Bo
   slot.opens == end_of(jobs, done, done.size - 1)
     and slot.due == due(jobs, done)
     and slot.price == rules.delay_price
+    and slot.block == rules.delay_block
 }
 
 // No gap is ever shortened, and with no price none is made longer.
@@ -53,9 +54,11 @@ pub spec fn ready(rules: Rules, jobs: [Job], done: [Gap], steps: [Size]) -> Int 
   max(due(jobs, done), end_of(jobs, done, done.size - 1) + time_of(steps, rules.steps))
 }
 
-// Whether the steps fit before this start, and the next job could start then.
+// Whether the steps fit before this start, any delay is in whole blocks, and the next job could
+// start then.
 pub spec fn works(rules: Rules, jobs: [Job], done: [Gap], steps: [Size], start: Int) -> Bool {
   may_start(rules, jobs, done, start)
+    and is_whole(rules.delay_block, start - due(jobs, done))
     and start >= ready(rules, jobs, done, steps)
     and is_enough(rules, jobs, done, steps, start)
 }

@@ -22,6 +22,8 @@ pub data Rules {
   steps: List<Step> = [],
   // With no price, no job is ever delayed.
   delay_price: DelayPrice? = none,
+  // Each delay is rounded up to a whole number of blocks of this length, unless it's zero.
+  delay_block: Span = 0s,
 }
 
 // What it costs to delay a job, for each period that's begun.

@@ -87,19 +87,11 @@ fn choose(
 
   claim if fails stuck { is_refusal(rules, jobs, done, stuck.conflicts) }
 
-  obstacles = conflicts.map(conflict => obstacle_for(conflict, line, rules))
+  obstacles = conflicts.map(conflict => obstacle_for(conflict, line, rules, slot))
   prove every at, obstacle in obstacles {
     stands_for(rules, jobs, done, obstacle, conflicts[at])
   } by {
-    line_knows_when_gone(
-      rules,
-      jobs,
-      done,
-      line,
-      Start { position: done.size, time: slot.due },
-      obstacle,
-      conflicts[at],
-    )
+    line_knows_when_gone(rules, jobs, done, line, slot, obstacle, conflicts[at])
   }
 
   if not obstacles.all(obstacle => obstacle.can_be_passed()) {
@@ -115,14 +107,16 @@ fn choose(
   choice
 }
 
-fn obstacle_for(conflict: Conflict, line: Line, rules: Rules) -> Obstacle {
+fn obstacle_for(conflict: Conflict, line: Line, rules: Rules, slot: Slot) -> Obstacle {
   proved require conflict.limit < line.buildup(conflict.residue).level.total
-  claim is_obstacle_on(line, rules, result, conflict)
+  claim is_obstacle_on(line, rules, slot, result, conflict)
+  claim if result.gone_at is some(time) { slot.allows(time) }
   claim result.steps.size == 0 or is_well_formed(result.steps, rules.steps.size)
 
+  fades_at = if rules.can_delay() { line.falls_to(conflict.residue, conflict.limit) } else { none }
   Obstacle {
     steps: steps_that_clear(conflict, rules.steps),
-    gone_at: if rules.can_delay() { line.falls_to(conflict.residue, conflict.limit) } else { none },
+    gone_at: fades_at.map(time => slot.first_start_from(time)),
   }
 }
 

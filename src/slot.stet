@@ -58,6 +58,16 @@ pub fn Slot.prefers(self, a: Outcome, b: Outcome) -> Bool {
 
 // The claims above are written in terms of these definitions.
 
+// Whether the job is due by this time, and late by a whole number of blocks.
+pub spec fn Slot.allows(self, start: Int) -> Bool {
+  start >= @due and is_whole(@block, start - @due)
+}
+
+// The soonest that the job may start, after steps that take this long.
+pub spec fn Slot.start_after(self, step_time: Int) -> Int {
+  @due + rounded_delay(@block, @opens + step_time - @due)
+}
+
 // A lower rank is better.
 pub spec fn Slot.rank(self, step_cost: Int, start: Int) -> (Int, Int) {
   (step_cost + price_of_delay(@price, start - @due), start)
@@ -65,7 +75,7 @@ pub spec fn Slot.rank(self, step_cost: Int, start: Int) -> (Int, Int) {
 
 // The same, for steps that take this long, if the job starts as soon as it can from `earliest` on.
 pub spec fn Slot.rank_after(self, step_cost: Int, step_time: Int, earliest: Int) -> (Int, Int) {
-  @rank(step_cost, max(earliest, max(@due, @opens + step_time)))
+  @rank(step_cost, max(earliest, @start_after(step_time)))
 }
 
 // The shortest delay that's whole, and no shorter than this.

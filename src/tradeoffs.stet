@@ -126,7 +126,7 @@ pub fn Menu.least_effort(self, needs: [Need]) -> Effort {
 }
 
 pub fn Effort.outcome(self, slot: Slot, earliest: Micros) -> Outcome {
-  Outcome { step_cost: @cost, start: max(earliest, slot.ready_after(@time)) }
+  Outcome { step_cost: @cost, start: max(earliest, slot.first_start_from(slot.ready_after(@time))) }
 }
 
 pub fn Goal.allows(self, effort: Effort) -> Bool {

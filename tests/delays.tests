@@ -180,3 +180,88 @@ test "delays and their costs stay exact when they're more than a Duration or an 
   expect (planned.gaps[2].delay, planned.gaps[2].start) == (unit * 2, unit * 4)
   expect planned.cost() == unit * 2 * Int.max_value()
 }
+
+fn booked_line(take steps: List<Step> = [flush], block: Span = 15m) -> Rules {
+  Rules { ..paint_line(steps), delay_block: block }
+}
+
+test "a delay is rounded up to whole blocks, and a wait that only fills one out has no reasons" {
+  jobs = jobs_of("red white")
+  expect outline(booked_line(), jobs) == "[flush] delay 30, wait 10, start 90, cost 45"
+  expect plan(booked_line(), jobs).gaps[1].wait_reasons == []
+  expect outline(booked_line(block: 0m), jobs) == "[flush] delay 20, wait 0, start 80, cost 35"
+}
+
+test "a delay that's already whole, including none, stays as it is" {
+  expect outline(booked_line(), jobs_of("red white", 5m))
+    == "[flush] delay 15, wait 0, start 80, cost 30"
+  expect outline(booked_line(), jobs_of("red white", 22m))
+    == "[flush] delay 0, wait 0, start 82, cost 15"
+}
+
+test "it's the delay that's rounded, and not the start time" {
+  expect outline(booked_line(), jobs_of("red white", 7m))
+    == "[flush] delay 15, wait 2, start 82, cost 30"
+}
+
+test "a wait for a residue is rounded too, and a block needn't match the price's period" {
+  jobs = jobs_of("lacquer white", 80m)
+  expect outline(booked_line(), jobs) == "[] delay 45, wait 45, start 185, cost 45"
+  expect sentences(plan(booked_line(), jobs).gaps[1].wait_reasons)
+    == ["vapor is at 80, and white tolerates 5 (main source: lacquer)"]
+
+  rules = Rules { ..booked_line(), delay_price: DelayPrice { cost: 10, period: 20m } }
+  expect outline(rules, jobs) == "[] delay 45, wait 45, start 185, cost 30"
+}
+
+test "the rounded delay moves the later jobs, and helps residues fade for them" {
+  jobs = jobs_of("lacquer red cream white", duration: 45m)
+  expect outline(booked_line(), jobs) == "[] delay 0, wait 0, start 165, cost 45"
+  gap = plan(booked_line(), jobs).gaps[2]
+  expect gap.steps.map(chosen => chosen.name) == ["flush"]
+  expect (minutes(gap.delay), minutes(gap.start)) == (30, 120)
+}
+
+test "with no price, a block has no effect and isn't a mistake" {
+  rules = Rules { ..booked_line([]), delay_price: none }
+  expect refusal(rules, jobs_of("lacquer white", 80m))
+    == "no step removes enough: vapor is at 80, and white tolerates 5 (main source: lacquer)"
+  expect outline(rules, jobs_of("lacquer white", 127m)) == "[] delay 0, wait 0, start 187, cost 0"
+}
+
+test "a quick step or a wait is only chosen if it's cheaper once the delay is rounded" {
+  jobs = jobs_of("red white", 19m)
+  expect outline(booked_line([flush, jet], 0m), jobs)
+    == "[flush] delay 1, wait 0, start 80, cost 16"
+  expect outline(booked_line([flush, jet]), jobs) == "[jet] delay 0, wait 0, start 79, cost 18"
+
+  airing = jobs_of("lacquer white", 74m)
+  expect outline(booked_line([fan], 0m), airing) == "[] delay 46, wait 46, start 180, cost 46"
+  expect outline(booked_line([fan]), airing) == "[fan] delay 0, wait 0, start 134, cost 50"
+}
+
+test "a slow, cheap step is chosen if it fits in the block that a quick one would begin" {
+  jobs = jobs_of("red white")
+  expect outline(booked_line([flush, jet], 0m), jobs) == "[jet] delay 5, wait 0, start 65, cost 23"
+  expect outline(booked_line([flush, jet], 30m), jobs)
+    == "[flush] delay 30, wait 10, start 90, cost 45"
+}
+
+test "a residue that fades in the time that rounding adds needs no step, and is the wait's reason" {
+  var rules = paint_line([flush, step("blow", 1, 0m, "vapor")], 25m)
+  jobs = jobs_of("red lacquer white")
+  expect outline(rules, jobs) == "[flush blow] delay 20, wait 0, start 140, cost 36"
+
+  rules.delay_block = 15m
+  expect outline(rules, jobs) == "[flush] delay 30, wait 10, start 150, cost 45"
+  expect sentences(plan(rules, jobs).gaps[2].wait_reasons)
+    == ["vapor is at 80, and white tolerates 5 (main source: lacquer)"]
+}
+
+test "the longest blocks stay exact" {
+  longest = Duration.from_seconds(Int.max_value())
+  gaps = plan(booked_line(block: longest), jobs_of("red white red white", duration: 0m)).gaps
+  unit = i128(longest.micros())
+  expect gaps.map(gap => (gap.delay, gap.start))
+    == [(0, 0), (unit, unit), (0, unit), (unit, unit * 2)]
+}

@@ -46,11 +46,13 @@ spec fn rank_from(earliest: Int, steps: [Size], menu: Menu, slot: Slot) -> ((Int
 }
 
 spec fn Prospect.is_sound(self, menu: Menu, obstacles: [Obstacle], slot: Slot) -> Bool {
-  are_passable_at(obstacles, menu.costs.size, @earliest) and every rival: [Size] {
-    if pass_all(rival, obstacles, @earliest) {
-      slot.rank(@at_best.step_cost, @at_best.start) <= rank_from(@earliest, rival, menu, slot).0
+  slot.allows(@earliest)
+    and are_passable_at(obstacles, menu.costs.size, @earliest)
+    and every rival: [Size] {
+      if pass_all(rival, obstacles, @earliest) {
+        slot.rank(@at_best.step_cost, @at_best.start) <= rank_from(@earliest, rival, menu, slot).0
+      }
     }
-  }
 }
 
 spec fn Candidate.rank(self, slot: Slot) -> ((Int, Int), Int) {
@@ -60,7 +62,8 @@ spec fn Candidate.rank(self, slot: Slot) -> ((Int, Int), Int) {
 spec fn Candidate.is_sound(self, menu: Menu, obstacles: [Obstacle], slot: Slot) -> Bool {
   @steps.all(step => step < menu.costs.size)
     and @outcome.step_cost == weight_of(menu.costs, @steps)
-    and @outcome.start >= max(slot.due, slot.opens + weight_of(menu.times, @steps))
+    and slot.allows(@outcome.start)
+    and @outcome.start >= slot.opens + weight_of(menu.times, @steps)
     and pass_all(@steps, obstacles, @outcome.start)
 }
 

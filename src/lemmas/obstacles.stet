@@ -12,10 +12,11 @@ import ../meaning {
   is_tolerated, is_unavoidable, is_wait_explained, last_chance, may_start, needs_every_step, works,
 }
 import ../rules { Rules }
-import ../slot { Slot }
+import ../slot { Slot, is_whole }
 import ../timeline { Job, Micros, Start, latest_time }
 
-// The obstacle says just which steps clear the conflict, and just which starts avoid it.
+// The obstacle says just which steps clear the conflict, and just which starts in whole blocks
+// avoid it. If none does, nor does any other start.
 pub spec fn stands_for(
   rules: Rules,
   jobs: [Job],
@@ -24,7 +25,8 @@ pub spec fn stands_for(
   conflict: Conflict,
 ) -> Bool {
   lists_steps_for(obstacle.steps, conflict, rules.steps) and every start: Micros {
-    if may_start(rules, jobs, done, start) {
+    if may_start(rules, jobs, done, start)
+        and (is_whole(rules.delay_block, start - due(jobs, done)) or obstacle.gone_at is none) {
       (carried(rules, jobs, done, conflict.residue, done.size, start) <= conflict.limit)
         == (obstacle.gone_at is some(time) and time <= start)
     }
@@ -35,12 +37,19 @@ pub spec fn stands_for(
 pub spec fn is_obstacle_on(
   line: Line,
   rules: Rules,
+  slot: Slot,
   obstacle: Obstacle,
   conflict: Conflict,
 ) -> Bool {
+  level = line.buildup(conflict.residue).level
   lists_steps_for(obstacle.steps, conflict, rules.steps)
     and if rules.can_delay() {
-      line.buildup(conflict.residue).level.reaches_limit_at(conflict.limit, obstacle.gone_at)
+      every later: Start {
+        if level.is_at(later.position) and (slot.allows(later.time) or obstacle.gone_at is none) {
+          (level.amount_at(later) <= conflict.limit)
+            == (obstacle.gone_at is some(time) and time <= later.time)
+        }
+      }
     } else {
       obstacle.gone_at is none
     }
@@ -51,13 +60,14 @@ pub proof fn line_knows_when_gone(
   jobs: [Job],
   done: [Gap],
   line: Line,
-  now: Start,
+  slot: Slot,
   obstacle: Obstacle,
   conflict: Conflict,
 ) {
-  require line.is_at(rules, jobs, done, now), now.time == due(jobs, done)
-  require meaning.is_real(rules, jobs, done, now.time, conflict),
-    is_obstacle_on(line, rules, obstacle, conflict)
+  require done.size < jobs.size <= 1 << 56, is_slot_of(rules, jobs, done, slot)
+  require line.is_at(rules, jobs, done, Start { position: done.size, time: slot.due })
+  require meaning.is_real(rules, jobs, done, slot.due, conflict),
+    is_obstacle_on(line, rules, slot, obstacle, conflict)
   claim stands_for(rules, jobs, done, obstacle, conflict)
 }
 
@@ -85,6 +95,7 @@ proof fn enough_means_passing(
 ) {
   require are_obstacles(rules, jobs, done, conflicts, obstacles),
     may_start(rules, jobs, done, start)
+  require is_whole(rules.delay_block, start - due(jobs, done))
   claim is_enough(rules, jobs, done, steps, start)
     == every obstacle in obstacles { obstacle.is_passed(steps, start) }
 
