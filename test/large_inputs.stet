@@ -3,7 +3,7 @@
 
 import tasks
 
-import changeover { Amount, DelayPrice, Deposit, Job, Kind, Rules, Step, plan }
+import changeover { Amount, DelayPrice, Deposit, Job, Kind, Rules, Span, Step, plan }
 
 const job_count = 1_000_000
 const time_limit = 60s
@@ -142,9 +142,10 @@ fn crowded_gap() {
   })
 }
 
-// Gaps take turns to wait for vapor, and to choose between a quick step and a cheap one.
-fn endless_delays() {
-  var rules = Rules { residues: ["pigment", "vapor"], delay_price: one_a_minute }
+// Gaps take turns to wait for vapor, and to choose between a quick step and a cheap one. The costs
+// are those of the gap after each kind of job.
+fn endless_delays(delay_block: Span, red_cost: Int, lacquer_cost: Int) {
+  var rules = Rules { residues: ["pigment", "vapor"], delay_price: one_a_minute, delay_block }
   rules.kinds["red"] = Kind { leaves: [Deposit { residue: "pigment" }] }
   rules.kinds["lacquer"] = Kind { leaves: [Deposit { residue: "vapor", lingers: :for_time(23m) }] }
   rules.steps = [
@@ -158,7 +159,7 @@ fn endless_delays() {
     kind: ["red", "lacquer"][number % 2],
   })
 
-  check_cost(rules, jobs, (job_count - 1) * 23)
+  check_cost(rules, jobs, job_count / 2 * red_cost + (job_count / 2 - 1) * lacquer_cost)
 }
 
 // Each of the later gaps could have a sweep, or wait for up to hundreds of thousands of deposits to
@@ -191,6 +192,7 @@ fn main() {
   ever_stricter_wipes()
   custom_colors()
   crowded_gap()
-  endless_delays()
+  endless_delays(0m, red_cost: 23, lacquer_cost: 23)
+  endless_delays(15m, red_cost: 33, lacquer_cost: 30)
   sweep_or_long_wait()
 }

@@ -104,12 +104,13 @@ fn Model.delay_cost(self, delay: Duration) -> Int {
   periods * price.cost
 }
 
-// The least cost, delay and number of steps for the next gap. All of the random times are whole
-// hours, so no other delay could be better.
+// The least cost, delay and number of steps for the next gap. With no block, all of the random
+// times are whole hours, so no other delay could be better.
 fn Model.best(self) -> (i128, Duration, Size)? {
   var found = List<(i128, Duration, Size)>(), later = copy self, untried = subsets(@rules.steps)
-  for hours in 0..=if @rules.delay_price is none { 0 } else { long_delay / 1h } {
-    delay = 1h * hours
+  unit = if @rules.delay_block > 0s { @rules.delay_block } else { 1h }
+  for count in 0..=if @rules.delay_price is none { 0 } else { long_delay / unit + 1 } {
+    delay = unit * count
 
     // Once some steps work, a longer delay could only make them worse.
     untried.retain(steps => {
@@ -118,7 +119,7 @@ fn Model.best(self) -> (i128, Duration, Size)? {
       false
     })
 
-    later.delay_next_job(1h)
+    later.delay_next_job(unit)
   }
 
   found.min()
@@ -166,10 +167,11 @@ fn Model.check_plan(edit self) {
     expect delay - wait == max(0s, steps.sum(step => step.duration) - @jobs[@done.size].gap_before)
 
     @delay_next_job(delay - wait)
-    if wait > 0s {
+    if @too_much_after(steps).size > 0 {
       @check_conflicts(gap.wait_reasons, @too_much_after(steps))
     } else {
-      expect gap.wait_reasons == []
+      // Such a wait can only be there to fill out a block.
+      expect gap.wait_reasons == [] and (wait == 0s or wait < @rules.delay_block)
     }
 
     @delay_next_job(wait)
@@ -311,6 +313,25 @@ test "waits between partial cleanings agree with the model" {
   expect gaps.count(gap => gap.wait > 0) > 500 and gaps.count(gap => gap.steps.size > 0) > 500
 }
 
+// Some blocks are whole hours, like the other times, and most aren't.
+fn random_block(edit rng: Rng) -> Duration { 20m * (1 + rng.below(12)) }
+
+test "plans and refusals with blocks agree with the model" {
+  var rng = random.new(5), waits = List<Gap>()
+  is_wiping = each(false, true)
+  for _ in 0..if is_wiping { 200 } else { 3_000 } {
+    var given = if is_wiping { random_wiping(edit rng) } else { random_model(edit rng, true) }
+    given.rules.delay_block = random_block(edit rng)
+    var model = copy given
+    if model.check() {
+      waits += plan(given.rules, given.jobs).gaps.filter(gap => gap.wait > 0)
+    }
+  }
+
+  expect waits.count(gap => gap.wait_reasons.is_empty()) > 100
+  expect waits.count(gap => not gap.wait_reasons.is_empty()) > 100
+}
+
 // The gaps of a plan for the first `count` jobs.
 fn Model.first_gaps(self, count: Int) -> List<Gap> { plan(@rules, @jobs[..count]).gaps }
 
@@ -322,9 +343,10 @@ fn Model.first_refusal(self, count: Int) -> List<Conflict> {
 
 test "jobs that are added at the end change nothing about the gaps before them" {
   var rng = random.new(2), compared_count = 0
-  has_price = each(false, true)
+  (has_price, block) = each((false, 0m), (true, 0m), (true, 100m))
   for _ in 0..3_000 {
-    model = random_model(edit rng, has_price)
+    var model = random_model(edit rng, has_price)
+    model.rules.delay_block = block
     whole = model.first_gaps(model.jobs.size) catch problem {
       conflicts = problem.conflicts() else fail problem
       refused = conflicts[0].later_job.position
@@ -337,6 +359,19 @@ test "jobs that are added at the end change nothing about the gaps before them" 
   }
 
   expect compared_count > 900
+}
+
+test "with no price, a block changes no plan or refusal" {
+  var rng = random.new(6)
+  for _ in 0..1_000 {
+    given = random_model(edit rng, false)
+    booked = Model { ..given, rules: Rules { ..given.rules, delay_block: random_block(edit rng) } }
+    count = given.jobs.size
+    expect booked.first_refusal(count) == given.first_refusal(count)
+    if given.first_refusal(count) == [] {
+      expect booked.first_gaps(count) == given.first_gaps(count)
+    }
+  }
 }
 
 // The same rules, with each deposit listed in parts of random sizes.
