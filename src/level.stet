@@ -2,8 +2,15 @@
 
 import ./overflow { sum_is_too_large }
 import ./pile { Pile }
+import ./remnants { Remnants }
 import ./rules { Amount }
 import ./timeline { Expiry, Micros, Start }
+
+// A position that no job has.
+const past_every_job = Int.max_value()
+
+// This leaves room in an i128 for the other parts of a bound.
+const most_by_time: i128 = i128(1) << 126
 
 // The rules don't say which deposits a partial cleaning takes, so to be safe it leaves those that
 // would linger longest. But if one lingers for some jobs and another for a time, that depends on
@@ -13,12 +20,12 @@ import ./timeline { Expiry, Micros, Start }
 // A residue without both sorts only ever has one bound. Any other has at most one more for each
 // limit that a step reduces it to.
 pub type Level { bounds: List<Bound>, pub readonly total: i128, can_fade: Bool = false }
-  claim @bounds.all(bound => @total <= bound.exact_total() <= i128.max_value())
+  claim @bounds.all(bound => @total <= bound.exact_total() and bound.by_time.total <= most_by_time)
   claim @bounds.any(bound => bound.exact_total() == @total)
   claim @can_fade or @bounds.all(bound => bound.exact_total() == bound.staying)
 
 // The most that there could be, divided by what it takes for each part to go.
-data Bound { staying: i128, by_position: Pile, by_time: Pile } where staying >= 0
+data Bound { staying: Amount, by_position: Remnants, by_time: Pile }
 
 pub fn Level.new() -> Level {
   claim result.total == 0
@@ -36,7 +43,9 @@ pub fn Level.add(edit self, amount: Amount, expiry: Expiry) {
 
   for edit bound in @bounds { bound.add(amount, expiry) }
   @total += amount
-  if expiry is not :stays { @can_fade = true }
+  if not @can_fade {
+    @can_fade = @bounds.any(bound => bound.total() > bound.staying)
+  }
 }
 
 // Drops what's gone by `now`.
@@ -84,24 +93,27 @@ pub fn Level.falls_to(self, limit: Amount) -> Micros? {
 }
 
 fn Bound.fixed_at(limit: Amount) -> Bound {
-  Bound { staying: limit, by_position: Pile(), by_time: Pile() }
+  Bound { staying: limit, by_position: Remnants(), by_time: Pile() }
 }
 
 fn Bound.total(self) -> i128 { @staying + @by_position.total + @by_time.total }
 
 fn Bound.add(edit self, amount: Amount, expiry: Expiry) {
-  proved require amount > 0, @exact_total() <= i128.max_value()
-  claim (old self).exact_total() + amount == @exact_total() <= i128.max_value()
+  proved require amount > 0, @by_time.total <= most_by_time
+  claim @exact_total() == (old self).exact_total() + amount and @by_time.total <= most_by_time
   claim every later: Start {
     @amount_at(later)
       == (old self).amount_at(later) + if expiry.is_after(later) { amount } else { 0 }
   }
 
-  if @total() > i128.max_value() - amount { sum_is_too_large() }
   match expiry {
-    :stays => @staying += amount
+    :stays if @staying <= Int.max_value() - amount => @staying += amount
+    :stays => @by_position.add(past_every_job, amount)
     :at_position(position) => @by_position.add(position, amount)
-    :at_time(time) => @by_time.add(time, amount)
+    :at_time(time) => {
+      if @by_time.total > most_by_time - amount { sum_is_too_large() }
+      @by_time.add(time, amount)
+    }
   }
 }
 
@@ -111,7 +123,8 @@ fn Bound.fade_to(edit self, now: Start) {
     if later.is_from(now) { @amount_at(later) == (old self).amount_at(later) }
   }
 
-  // Every job fades every residue on the line, so it pays to skip the call for an empty pile.
+  // Every job fades every residue on the line, so it pays to skip the call if there's nothing to
+  // lose.
   if @by_position.total > 0 { @by_position.fade_to(now.position) }
   if @by_time.total > 0 { @by_time.fade_to(now.time) }
 }
@@ -129,7 +142,7 @@ fn Bound.reduce_to(edit self, limit: Amount) {
 }
 
 fn Bound.falls_to(self, limit: Amount) -> Micros? {
-  proved require limit < @exact_total() <= i128.max_value()
+  proved require limit < @exact_total(), @by_time.total <= most_by_time
   claim every later: Start {
     if @is_at(later.position) {
       (@amount_at(later) <= limit) == (result is some(time) and time <= later.time)

@@ -45,3 +45,14 @@ test "bounds don't pile up, however many cleanings there are" {
     expect level.bounds.size <= if is_mixed { 4 } else { 1 }
   }
 }
+
+test "more can stay than an Int holds, and it outlasts what fades" {
+  most = Int.max_value()
+  var level = level_of([(most, :stays), (most, :stays), (7, :stays), (1, :at_position(3))])
+  expect level.total_at(2, 0) == i128(most) * 2 + 8
+  expect level.total_at(1 << 56, i128.max_value()) == i128(most) * 2 + 7
+  expect level.falls_to(most) is none
+
+  level.reduce_to(20)
+  expect level.total_at(1 << 56, i128.max_value()) == 20
+}

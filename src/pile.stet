@@ -1,4 +1,4 @@
-// Amounts that each go at a known point on one scale, which may be of time or of positions.
+// Amounts that each go at a known point in time.
 
 import ./overflow { sum_is_too_large }
 

@@ -128,7 +128,11 @@ pub fn Timeline.expiry(
   match lingers {
     :until_removed => :stays
     :for_time(span) if can_delay => :at_time(ended + span.micros())
-    else => :at_position(@gone_by(source, lingers))
+    else => {
+      // Deposits that stay are only added up, where those that go each take memory.
+      position = @gone_by(source, lingers)
+      if position < @jobs.size { :at_position(position) } else { :stays }
+    }
   }
 }
 
