@@ -16,7 +16,7 @@ import ./src/overflow { sum_is_too_large }
 import ./src/rules
 import ./src/settle { settle }
 import ./src/slot { Slot, time_after }
-import ./src/timeline { Timeline }
+import ./src/timeline { Timeline, time_taken }
 
 pub type Amount = rules.Amount
 pub type ChosenStep = gap.ChosenStep
@@ -85,6 +85,9 @@ pub fn plan(rules: Rules, jobs: [Job]) -> Plan fails PlanError {
   // stack. A SortedMap panics at 2^48 entries, which no memory holds, and a sum at more still.
   claim never panics except ["deep recursion", sorted.SortedMap.count_one_more, sum_is_too_large]
 
+  // With no price for delay, no sum is ever too large.
+  claim before sum_is_too_large() { rules.delay_price is not none }
+
   // No sequence that could be run safely is turned away.
   claim every safe: [Gap] {
     if is_valid_input(rules, jobs) and is_safe(rules, jobs, safe) { succeeds }
@@ -138,6 +141,7 @@ pub fn plan(rules: Rules, jobs: [Job]) -> Plan fails PlanError {
     invariant gaps.size == position and line.follows(rules, jobs, gaps, ended)
     invariant every at, gap in gaps { is_right(rules, jobs, gaps[..at], gap) }
     invariant 0 <= ended == end_of(jobs, gaps, position - 1) and is_on_schedule(rules, jobs, gaps)
+    invariant rules.can_delay() or ended == time_taken(jobs[..position])
 
     due = time_after(ended, job.gap_before)
     slot = Slot { opens: ended, due, price: rules.delay_price, block: rules.delay_block }

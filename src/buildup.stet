@@ -1,6 +1,7 @@
 // How much of one residue is on the line, and which jobs left it.
 
 import ./level { Level }
+import ./overflow { sum_is_too_large }
 import ./rules { Amount }
 import ./shares { Shares }
 import ./timeline { Expiry, Start }
@@ -36,6 +37,7 @@ pub fn Buildup.new() -> Buildup {
 // `forgotten_by`.
 pub fn Buildup.add(edit self, source: Size, amount: Amount, expiry: Expiry, forgotten_by: Size) {
   proved require @is_open_to(source)
+  claim before sum_is_too_large() { expiry is :at_time(_) }
   claim @is_open_to(source)
   claim every later: Start {
     lingering = if expiry.is_after(later) { amount } else { 0 }

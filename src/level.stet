@@ -36,6 +36,7 @@ pub fn Level.new() -> Level {
 
 pub fn Level.add(edit self, amount: Amount, expiry: Expiry) {
   proved require amount > 0
+  claim before sum_is_too_large() { expiry is :at_time(_) }
   claim every later: Start {
     @amount_at(later)
       == (old self).amount_at(later) + if expiry.is_after(later) { amount } else { 0 }

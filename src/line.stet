@@ -3,6 +3,7 @@
 import ./buildup { Buildup }
 import ./gap { Conflict, Gap, JobRef }
 import ./meaning { after_steps, carried, carried_alone, lingering, tolerance }
+import ./overflow { sum_is_too_large }
 import ./rules { Amount, Deposit, Rules, Step }
 import ./timeline {
   Job, Micros, Start, Timeline, could_happen, is_repeated, latest_time, time_taken,
@@ -23,6 +24,7 @@ pub fn Line.run_job(
 ) {
   proved require position < times.jobs.size, @is_from_before(position)
   proved require ended <= latest_time, can_delay or ended == time_taken(times.jobs[..position + 1])
+  claim before sum_is_too_large() { can_delay }
   claim @is_from_before(position + 1)
   claim @has_gained(old self, leaves, times.jobs, position, ended, can_delay)
 

@@ -38,6 +38,9 @@ pub fn Remnants.fade_to(edit self, now: Int) {
 
   while @heap.peek() is some(first) and first.gone_at <= now {
     decreases @heap.size
+    invariant every position: Int {
+      position < now or @amount_at(position) == (old self).amount_at(position)
+    }
 
     _ = @remove_first()
   }

@@ -14,6 +14,7 @@ import ./line { Line }
 import ./meaning {
   is_cheapest, is_on_schedule, is_refusal, is_right, is_slot_of, is_valid_input, may_start, works,
 }
+import ./overflow { sum_is_too_large }
 import ./rules { Rules, max_steps }
 import ./slot { Slot }
 import ./timeline { Job, Micros, Start, end_of_time }
@@ -27,6 +28,7 @@ pub fn settle(edit line: Line, rules: Rules, jobs: [Job], done: [Gap], slot: Slo
     fails Stuck {
   proved require is_under_way(rules, jobs, done), is_slot_of(rules, jobs, done, slot)
   proved require line.follows(rules, jobs, done, slot.opens)
+  claim before sum_is_too_large() { rules.can_delay() }
   claim if succeeds {
     is_right(rules, jobs, done, result) and line.follows(rules, jobs, done, result.start)
   }
@@ -77,6 +79,7 @@ fn choose(
   proved require is_under_way(rules, jobs, done), is_slot_of(rules, jobs, done, slot)
   proved require line.is_at(rules, jobs, done, Start { position: done.size, time: slot.due })
   proved require lemmas.are_exact(rules, jobs, done, slot.due, conflicts)
+  claim before sum_is_too_large() { rules.can_delay() }
   claim if succeeds {
     identical(line, old line)
       and result.steps.is_sorted()
@@ -109,6 +112,7 @@ fn choose(
 
 fn obstacle_for(conflict: Conflict, line: Line, rules: Rules, slot: Slot) -> Obstacle {
   proved require conflict.limit < line.buildup(conflict.residue).level.total
+  claim before sum_is_too_large() { rules.can_delay() }
   claim is_obstacle_on(line, rules, slot, result, conflict)
   claim if result.gone_at is some(time) { slot.allows(time) }
   claim result.steps.size == 0 or is_well_formed(result.steps, rules.steps.size)

@@ -119,6 +119,7 @@ pub fn Timeline.expiry(
 ) -> Expiry {
   proved require source < @jobs.size, can_delay or ended == time_taken(@jobs[..source + 1])
   proved require ended <= latest_time
+  claim can_delay or result is not :at_time(_)
   claim every later: Start {
     if source < later.position and could_happen(@jobs, later, can_delay) {
       result.is_after(later) == reaches(lingers, later.position - source, later.time - ended)
@@ -188,6 +189,10 @@ spec fn is_first_of_kind(jobs: [Job], start: Int, kind: Str, first: Int) -> Bool
 }
 
 pub spec fn time_taken(jobs: [Job]) -> Int {
+  claim result <= jobs.size * (1 << 64)
+
+  proof sum_bounds(jobs, job => job.gap_before.micros() + job.duration.micros(), 0, 1 << 64)
+
   jobs.sum(job => job.gap_before.micros() + job.duration.micros())
 }
 
