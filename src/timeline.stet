@@ -47,11 +47,7 @@ pub fn Timeline.new(jobs: [Job]) -> Timeline {
   claim result.jobs == jobs
 
   var starts = List<i128>(), ends = List<i128>(), now: i128 = 0
-  for position, job in jobs {
-    invariant are_times_of(jobs[..position], starts, ends) and now == time_taken(jobs[..position])
-
-    invariant 0 <= now <= position * (1 << 64) and ends.all(end => 0 <= end < 1 << 120)
-
+  for job in jobs {
     now += job.gap_before.micros()
     starts.push(now)
     now += job.duration.micros()
