@@ -18,7 +18,6 @@ None.
 ## Other rules
 - Cheapest is for each gap, so a dearer step or a longer wait is never chosen because it would save one later.
 - Of the choices that cost the least, the shortest delay wins, and then the fewest steps.
-- Steps are chosen by what their delay comes to once it's rounded to blocks. So a block can change which steps a gap has, and a residue that fades in the added time needs no step.
 - A period of delay that's begun is charged in full, in each gap by itself.
 - A job doesn't tolerate a residue that its kind doesn't mention, unless `tolerates_others` says so.
 - A step reduces a residue to a stated amount, so repeating it gains nothing.

@@ -49,6 +49,7 @@ demo/main.stet is a longer example, with residues that fade, a day that no step 
 | `Step.reduces_to` | The most of each residue that's left after the step, so 0 removes it all. |
 | `Step.duration` | How long the step takes, which is no time by default. A step can only take time if delay has a price. |
 | `Rules.delay_price` | What it costs to delay a job, such as `DelayPrice { cost: 10, period: 15m }`. The cost may be zero, but the period may not. **With no price, no job is ever delayed.** |
+| `Rules.delay_block` | The length of a block, such as `15m`, if jobs can only be moved by whole blocks. The default is zero, which means no rounding. |
 | `Job.duration`, `Job.gap_before` | How long the job and the gap before it take. Without them, no time passes except in delays. |
 
 Amounts and costs are whole numbers, in units of your choice. No number or time may be negative, and building a value with one panics, so check those from outside with `Amount.of(n)`, `Cost.of(n)`, `JobCount.of(n)` or `Span.of(duration)`. To plan setups, treat the old setup as a residue, such as "wide nozzle fitted".
@@ -78,7 +79,7 @@ A gap costs its steps plus its delay, and a period that's begun is charged in fu
 |-|-|
 | `start` | When its job starts, counted from the start of the first gap. |
 | `delay` | How much longer it is than the job's `gap_before`. |
-| `wait` | The part of the delay that its steps don't need. |
+| `wait` | The part of the delay that its steps don't need, including any that only fills out a block. |
 | `delay_cost()` | What the delay costs, which is `periods` times `period_cost`. |
 | `wait_reasons` | A conflict for each residue that there would be too much of after its steps, if the job started without the wait. |
 
@@ -87,6 +88,15 @@ A step's reasons are for the job's real start, and a wait's are for that earlier
 The three times are exact, and aren't rounded to periods. They're `Micros`, which is microseconds in an i128, since they can add up to more than a Duration holds. So `gap.wait / 1m.micros()` is the wait in whole minutes.
 
 **Partial cleanings are cautious.** What a job meets is worked out, through the earlier gaps' steps, from just the deposits that still linger when it really starts. Say that lacquer leaves 80 of vapor for ten hours, glue leaves 15 for two jobs, and an airing brings that down to 20. A job that waits out the lacquer still meets all 15 of the glue's.
+
+## Blocks
+
+If a line is booked in blocks of time, such as quarter hours, set `rules.delay_block = 15m`. Each delay is then rounded up to a whole number of blocks, and one that's already whole, including none, stays as it is. It's the delay that's rounded, and not the start time. Say that a job is due at 1:07 after a gap of 7 minutes, and needs a flush that takes 20. It's delayed by 15 minutes instead of 13, so it starts at 1:22, after a wait of 2.
+
+- **The rounded delay is the real one.** It's what the gap gives and is charged for, it moves every later job, and it helps residues fade. A block needn't match the price's period.
+- **A block can change the steps,** since choices are compared by their rounded delays. A dearer step may be worth it to save a block, and a slow one may fit in a block that's begun anyway.
+- **The time that rounding adds is part of the wait.** A wait that only fills out a block has no reasons. If a residue fades in that time and so saves a step, it's a reason like any other.
+- **With no price for delay, a block has no effect,** and isn't a mistake.
 
 ## How long it takes
 
@@ -99,7 +109,7 @@ A million jobs take a second or two, with or without delays, if each leaves a de
 These only take longer if delay has a price:
 - **Many steps for one conflict, where each is quicker but dearer than the last.** A million gaps that each choose among 50 take 7 seconds.
 - **Many conflicts in a gap that each have a quick step and a cheap one.** They compete for the gap's time, even if they're unrelated. 50 take 5 ms. 200 take half a second, or 5 seconds if each could also be waited out at a different time.
-- **Linked conflicts whose steps don't fit in the gap.** 50 conflicts and 50 steps take 25 ms, and 75 of each can take 7 seconds.
+- **Linked conflicts whose steps don't fit in the gap.** 50 conflicts and 50 steps take 25 ms, and 75 of each can take 7 seconds. If a block or a period is about as long as all the chosen steps together, even 50 of each can take ten seconds.
 - **A residue that fades both by jobs and with time, and is partly cleaned to many different amounts.** Each of those amounts can add work for every deposit. A million jobs with 50 of them take 4 seconds.
 - **Deposits that linger for a long time.** Each is remembered until its time is up, unless its residue is all removed first. A million of them, with their jobs and the plan, take 600 MB.
 
@@ -107,9 +117,10 @@ These only take longer if delay has a price:
 
 These hold for all rules and sequences, by the definitions in src/meaning.stet and those that it imports.
 
-**Of a plan:**
+**Of a plan,** where the only delays that count as choices are those of whole blocks, if there's a block:
 - At the start times that it gives, every gap's steps fit, and no job starts with more of a residue than it tolerates, however far back the source was.
 - No gap is shortened, and with no price none is made longer.
+- With a block, every delay is a whole number of blocks.
 - No chosen step could be dropped from its gap with the next job still starting at the same moment, and with those steps the job couldn't start any sooner.
 - No other steps and delay would cost less for a gap, given the gaps before it. None at the same cost has a shorter delay, or the same delay and fewer steps.
 - Every step has reasons, which are for exactly the residues that there would be too much of without it.
@@ -128,7 +139,7 @@ These hold for all rules and sequences, by the definitions in src/meaning.stet a
 - If any one job would leave too much by itself, so would the named job. The same goes for leaving as much as the amount is over the limit.
 - Given the same steps in the earlier gaps and the same start times, the jobs after its later job make no difference to which job is named.
 
-**Of every call:** `plan` ends, and doesn't panic unless it runs out of memory or stack, or an amount or a time outgrows 128 bits. The search recurses, so a gap with tens of thousands of linked conflicts or steps could run out. No input that could be planned in a lifetime has sums that large. A `cost()` or a `delay_cost()` panics if it doesn't fit in an i128, which takes 500,000 years of delay even at the highest price.
+**Of every call:** `plan` ends, and doesn't panic unless it runs out of memory or stack, or delay has a price and an amount or a time outgrows 128 bits. The search recurses, so a gap with tens of thousands of linked conflicts or steps could run out. With no price, no sum of amounts or times can make it panic, since memory would run out first. With one, no input that could be planned in a lifetime has sums that large. A `cost()` or a `delay_cost()` panics if it doesn't fit in an i128, which takes 500,000 years of delay even at the highest price.
 
 ## What's only tested
 
@@ -136,5 +147,6 @@ These hold for all rules and sequences, by the definitions in src/meaning.stet a
 - Which steps are chosen when they tie in cost, delay and number, and that a refusal assumes the same choices as the plan for the jobs before it.
 - That adding jobs at the end changes nothing else about the earlier gaps, or about a refusal.
 - That listing a deposit in parts changes no conflict.
+- That with no price, a block makes no difference to which steps are chosen when they tie.
 - That a step lists no reason twice, and the messages.
 - Speed, by a script with a million jobs, and the memory that unrelated conflicts and repeated partial cleanings take. The times and sizes above were measured by hand.
