@@ -117,7 +117,7 @@ These only take longer if delay has a price:
 
 These hold for all rules and sequences, by the definitions in src/meaning.stet and those that it imports.
 
-**Of a plan,** where the only delays that count as choices are those of whole blocks, if there's a block:
+**Of a plan** (with a block, "sooner" and "cost less" only compare delays of whole blocks):
 - At the start times that it gives, every gap's steps fit, and no job starts with more of a residue than it tolerates, however far back the source was.
 - No gap is shortened, and with no price none is made longer.
 - With a block, every delay is a whole number of blocks.
@@ -136,10 +136,15 @@ These hold for all rules and sequences, by the definitions in src/meaning.stet a
 **Of a conflict,** in either:
 - It has the later job, that job's limit, and the amount that would be there.
 - Its earlier job is the one that would leave the most by itself, or the latest of those that tie, and would leave some.
-- If any one job would leave too much by itself, so would the named job. The same goes for leaving as much as the amount is over the limit.
-- Given the same steps in the earlier gaps and the same start times, the jobs after its later job make no difference to which job is named.
+- If any one job would leave too much by itself, so would the named job. If any one would leave at least the excess over the limit, so would the named job.
+- Jobs further on in the sequence don't change which job is named, so long as the earlier steps and the start times stay the same.
 
-**Of every call:** `plan` ends, and doesn't panic unless it runs out of memory or stack, or delay has a price and an amount or a time outgrows 128 bits. The search recurses, so a gap with tens of thousands of linked conflicts or steps could run out. With no price, no sum of amounts or times can make it panic, since memory would run out first. With one, no input that could be planned in a lifetime has sums that large. A `cost()` or a `delay_cost()` panics if it doesn't fit in an i128, which takes 500,000 years of delay even at the highest price.
+**Of every call:**
+- `plan` ends, though nothing is proved about how soon.
+- With no price for delay, it only panics if it runs out of memory or stack. The search recurses, so a gap with tens of thousands of linked conflicts or steps could run out.
+- With a price, it can also panic if one of its own checks finds that a sum of amounts or times is too large. Those checks are set near the limit of 128 bits, which no input that could be planned in a lifetime reaches. **That they never stop a smaller sum is only tested.**
+
+A `cost()` or a `delay_cost()` panics if it doesn't fit in an i128, which takes 500,000 years of delay even at the highest price.
 
 ## What's only tested
 
