@@ -120,12 +120,14 @@ fn charge(edit unspent: [i128], need: Need) -> i128 {
   proved require is_well_formed(need, unspent.size), unspent.all(weight => weight >= 0)
   claim result >= 0 and unspent.all(weight => weight >= 0)
   claim is_charged(old unspent, unspent, need, result)
-  claim result + unspent.sum() <= (old unspent).sum()
+  claim 0 <= unspent.sum() <= (old unspent).sum() - result
 
   var price = unspent[need[0]]
   for step in need { price = min(price, unspent[step]) }
   for step in need { unspent[step] -= price }
-  proof charge_is_paid(old unspent, unspent, need, price)
+
+  // Without this step, it takes a long search to show that nothing is overdrawn.
+  prove is_charged(old unspent, unspent, need, price)
   price
 }
 

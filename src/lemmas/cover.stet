@@ -139,8 +139,3 @@ spec fn first_steps(weights: [i128], count: Int) -> [Size] {
 
   if count == 0 { [] } else { first_steps(weights, count - 1) + [Size(count - 1)] }
 }
-
-proof fn charge_is_paid(before: [i128], after: [i128], need: [Size], price: Int) {
-  require is_charged(before, after, need, price), is_well_formed(need, before.size), price >= 0
-  claim price + after.sum() <= before.sum()
-}

@@ -157,6 +157,7 @@ pub proof fn cheapest_wastes_nothing(
   start: Micros,
 ) {
   require works(rules, jobs, done, steps, start), is_cheapest(rules, jobs, done, steps, start)
+  require steps.size <= Size.max_items()
   claim needs_every_step(rules, jobs, done, steps, start)
   claim is_soonest(rules, jobs, done, steps, start)
 }

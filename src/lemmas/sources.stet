@@ -29,7 +29,7 @@ proof fn residue_has_source(
   residue: Text,
 ) {
   require done.size < jobs.size <= 1 << 56, line.is_at(rules, jobs, done, now)
-  require line.buildup(residue).level.total != 0
+  require line.buildup(residue).level.total != 0, residue.size <= Size.max_items()
   claim line.buildup(residue).has_source()
 
   last_source_leaves_some(rules, jobs, done, residue, done.size, now.time)
@@ -49,7 +49,7 @@ pub proof fn main_source_is_right(
   spec buildup = line.buildup(residue)
 
   require done.size < jobs.size <= 1 << 56, line.is_at(rules, jobs, done, now)
-  require buildup.is_main_source(source)
+  require buildup.is_main_source(source), residue.size <= Size.max_items()
 
   claim is_main_source(rules, jobs, done, now.time, source, residue)
   claim is_source(rules, jobs, done, source, residue, done.size, now.time)
@@ -168,6 +168,7 @@ proof fn last_of_kind_stands_in(
   spec last = last_of_kind(jobs, source, done.size)
 
   require 0 <= source < done.size < jobs.size <= 1 << 56, line.is_at(rules, jobs, done, now)
+  require residue.size <= Size.max_items()
 
   claim source <= last < done.size
   claim carried_alone(rules, jobs, done, source, residue, done.size, now.time)
