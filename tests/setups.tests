@@ -1,6 +1,6 @@
 // Checks README.md's advice on setups. test/releases.sh runs the example that's there.
 
-import changeover { Cost, Deposit, Job, Kind, Rules, Step, plan }
+import changeover { Cost, DelayPrice, Deposit, Job, Kind, Rules, Step, plan }
 
 // Writes the rules as README.md advises. Each pair is a setup's name and the cost of fitting it.
 fn rules_for(setups: [(Text, Cost)]) -> Rules {
@@ -35,4 +35,26 @@ test "each of three nozzles is fitted before the job that needs it" {
   expect fittings(rules, ["wide", "narrow", "medium"]) == (["", "fit narrow", "fit medium"], 11)
   expect fittings(rules, ["wide", "wide", "narrow", "narrow", "wide"])
     == (["", "", "fit narrow", "", "fit wide"], 10)
+}
+
+test "on any day, a job has its own setup fitted if the last had another, and nothing else" {
+  // Costs may tie, differ or be nothing.
+  (first_cost, increase) = each((5, 0), (4, 1), (9, -2), (0, 0))
+  setups = List.filled_by(each(1..=5), n => ("setup {n}", Cost(first_cost + increase * n)))
+  var rules = rules_for(setups)
+  if each(false, true) {
+    rules.delay_price = DelayPrice { cost: 1, period: 1m }
+    for edit step in rules.steps { step.duration = 10m }
+  }
+
+  var days: List<List<Text>> = [[]]
+  for _ in 0..5 {
+    days = days.flat_map(day => setups.map(((setup, _)) => day + [setup]))
+  }
+
+  for day in days {
+    for at, steps in fittings(rules, day).0 {
+      expect steps == if at > 0 and day[at] != day[at - 1] { "fit {day[at]}" } else { "" }
+    }
+  }
 }
