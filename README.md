@@ -52,7 +52,7 @@ demo/main.stet is a longer example, with residues that fade, a day that no step 
 | `Rules.delay_block` | The length of a block, such as `15m`, if jobs can only be moved by whole blocks. The default is zero, which means no rounding. |
 | `Job.duration`, `Job.gap_before` | How long the job and the gap before it take. Without them, no time passes except in delays. |
 
-Amounts and costs are whole numbers, in units of your choice. No number or time may be negative, and building a value with one panics, so check those from outside with `Amount.of(n)`, `Cost.of(n)`, `JobCount.of(n)` or `Span.of(duration)`. To plan setups, treat the old setup as a residue, such as "wide nozzle fitted".
+Amounts and costs are whole numbers, in units of your choice. No number or time may be negative, and building a value with one panics, so check those from outside with `Amount.of(n)`, `Cost.of(n)`, `JobCount.of(n)` or `Span.of(duration)`.
 
 ## What you get
 
@@ -97,6 +97,52 @@ If a line is booked in blocks of time, such as quarter hours, set `rules.delay_b
 - **A block can change the steps,** since choices are compared by their rounded delays. A dearer step may be worth it to save a block, and a slow one may fit in a block that's begun anyway.
 - **The time that rounding adds is part of the wait.** A wait that only fills out a block has no reasons. If a residue fades in that time and so saves a step, it's a reason like any other.
 - **With no price for delay, a block has no effect,** and isn't a mistake.
+
+## Setups
+
+To plan changes among any number of setups, such as nozzles, give each a residue that says it's **missing**, such as "narrow isn't fitted".
+- A kind tolerates none of the residue for its own setup.
+- It leaves the residue for every other setup, until removed, and tolerates any amount of those.
+- The step that fits a setup reduces that setup's residue to 0, and no other step does.
+
+```stet
+import local/changeover { Cost, Deposit, Job, Kind, Rules, Step }
+
+fn main() {
+  nozzles: List<(Text, Cost)> = [("wide", 4), ("medium", 5), ("narrow", 6)]
+  var rules = Rules { residues: [] }
+  for (nozzle, cost) in nozzles {
+    missing = "{nozzle} isn't fitted"
+    rules.residues.push(missing)
+    rules.steps.push(Step { name: "fit {nozzle}", cost, reduces_to: Map.of_pairs([(missing, 0)]) })
+
+    var kind = Kind { tolerates: Map.of_pairs([(missing, :up_to(0))]) }
+    for (other, _) in nozzles {
+      if other == nozzle { continue }
+      kind.leaves.push(Deposit { residue: "{other} isn't fitted" })
+      kind.tolerates["{other} isn't fitted"] = :unlimited
+    }
+
+    rules.kinds[nozzle] = kind
+  }
+
+  jobs = ["wide", "narrow", "medium"].map(kind => Job { name: "the {kind} job", kind })
+  for position, gap in changeover.plan(rules, jobs).gaps {
+    for step in gap.steps {
+      Console.print("{step.name} before {jobs[position].name}, for {step.cost}")
+    }
+  }
+}
+```
+
+That prints:
+
+    fit narrow before the narrow job, for 6
+    fit medium before the medium job, for 5
+
+**This assumes that the line starts with the first job's setup,** since nothing is ever done before the first job. If it starts with another, put a job of that setup's kind first, which takes no time. A kind that runs with any setup leaves none of these residues and tolerates them all, and doesn't count as the first job.
+
+Don't make "wide is fitted" the residue. With three setups, fitting either of the other two would remove it, so the plan could fit the wrong one.
 
 ## How long it takes
 
@@ -153,5 +199,7 @@ A `cost()` or a `delay_cost()` panics if it doesn't fit in an i128, which takes 
 - That adding jobs at the end changes nothing else about the earlier gaps, or about a refusal.
 - That listing a deposit in parts changes no conflict.
 - That with no price, a block makes no difference to which steps are chosen when they tie.
+- That the advice on setups fits the right one, on every day of five jobs with up to five setups.
+- That a program that adds the package can be released, which is tried with the examples above and the demo.
 - That a step lists no reason twice, and the messages.
 - Speed, by a script with a million jobs, and the memory that unrelated conflicts and repeated partial cleanings take. The times and sizes above were measured by hand.

@@ -6,19 +6,18 @@ import changeover { Cost, DelayPrice, Deposit, Job, Kind, Rules, Step, plan }
 fn rules_for(setups: [(Text, Cost)]) -> Rules {
   var rules = Rules { residues: [] }
   for (setup, cost) in setups {
-    fitted = "{setup} is fitted"
-    rules.residues.push(fitted)
-    rules.kinds[setup] = Kind {
-      leaves: [Deposit { residue: fitted }],
-      tolerates: Map.of_pairs([(fitted, :unlimited)]),
-    }
+    missing = "{setup} isn't fitted"
+    rules.residues.push(missing)
+    rules.steps.push(Step { name: "fit {setup}", cost, reduces_to: Map.of_pairs([(missing, 0)]) })
 
-    var step = Step { name: "fit {setup}", cost, reduces_to: Map() }
+    var kind = Kind { tolerates: Map.of_pairs([(missing, :up_to(0))]) }
     for (other, _) in setups {
-      if other != setup { step.reduces_to["{other} is fitted"] = 0 }
+      if other == setup { continue }
+      kind.leaves.push(Deposit { residue: "{other} isn't fitted" })
+      kind.tolerates["{other} isn't fitted"] = :unlimited
     }
 
-    rules.steps.push(step)
+    rules.kinds[setup] = kind
   }
 
   rules
@@ -57,4 +56,11 @@ test "on any day, a job has its own setup fitted if the last had another, and no
       expect steps == if at > 0 and day[at] != day[at - 1] { "fit {day[at]}" } else { "" }
     }
   }
+}
+
+test "a job that runs with any setup changes none" {
+  var rules = rules_for([("wide", 4), ("medium", 5), ("narrow", 6)])
+  rules.kinds["any"] = Kind { tolerates_others: :unlimited }
+  expect fittings(rules, ["any", "wide", "any", "wide", "any", "narrow"]).0
+    == ["", "", "", "", "", "fit narrow"]
 }
