@@ -1,6 +1,7 @@
 // Gaps with many conflicts that are linked by shared steps, which have to be planned quickly
 // however the rules are listed.
 
+import random { Rng }
 import tasks
 
 import changeover { Amount, Cost, DelayPrice, Deposit, Job, Kind, Plan, Rules, Span, Step, plan }
@@ -71,4 +72,80 @@ test "a dear strip down is passed over, wherever it's listed" {
 test "a cheap strip down is the only step, wherever it's listed" {
   expect with_strip_down(50, each(60, 59, 30, 0)).outline()
     == "1 of 30, delay 240, wait 0, cost 290"
+}
+
+// The least cost, delay in minutes and number of steps, worked out along the pipe. For each number
+// of sections from its start, and each time, this keeps the best way to clean just those or more.
+fn Pipe.best(self) -> (Int, Int, Int)? {
+  var ways = List.filled(@sections.size + 1, Map<Int, (Int, Int)>())
+  ways[0][0] = (0, 0)
+  for clean in 0..@sections.size {
+    for flush in @flushes.filter(flush => flush.first <= clean < flush.first + flush.length) {
+      for minutes, (cost, count) in copy ways[clean] {
+        way = (cost + flush.cost, count + 1)
+        edit known = ways[flush.first + flush.length].get_or_insert(minutes + flush.minutes, way)
+        known = min(known, way)
+      }
+    }
+  }
+
+  ways[@sections.size]
+    .map((minutes, (cost, count)) => {
+      delay = max(0, minutes - @gap / 1m).round_up(max(1, @block / 1m))
+      (cost + delay * (@price?.cost else 0), delay, count)
+    })
+    .min()
+}
+
+// Lists the steps from the narrowest, from the broadest and at random, each time with the deposits
+// in order, in every third place and at random.
+fn Pipe.check_in_many_orders(self, edit rng: Rng) {
+  best = @best() else panic("every section has a flush")
+  var shuffled = copy self
+  rng.shuffle(edit shuffled.flushes)
+  rng.shuffle(edit shuffled.sections)
+  narrowest_first = @flushes.sorted_by(flush => flush.length)
+  for flushes in [narrowest_first, narrowest_first.reversed(), shuffled.flushes] {
+    for sections in [@sections, @sections.sorted_by(section => section % 3), shuffled.sections] {
+      planned = Pipe { ..self, flushes, sections }.planned()
+      gap = planned.gaps[1]
+      expect (Int(planned.cost()), Int(gap.delay / 1m.micros()), gap.steps.size) == best
+    }
+  }
+}
+
+// Dearer flushes tend to be quicker, so that few can be ruled out.
+fn random_flush(edit rng: Rng, first: Int, length: Int) -> Flush {
+  effort = rng.below(4)
+  Flush {
+    first,
+    length,
+    cost: length * (2 + effort),
+    minutes: length * (5 - effort) + rng.below(2),
+  }
+}
+
+fn Pipe.draw_gap_and_block(edit self, edit rng: Rng) {
+  @gap = 1m * (rng.below(2) * rng.below(100))
+  @block = 15m * rng.below(2)
+}
+
+test "small groups that only broad steps link are planned quickly in any order" {
+  var rng = random.new(each(0..10)), pipe = Pipe { sections: numbers_below(36), flushes: [] }
+  size = 1 + rng.below(3)
+  for first in 0..36 {
+    for length in 1..=size - first % size {
+      for _ in 0..2 { pipe.flushes.push(random_flush(edit rng, first, length)) }
+    }
+  }
+
+  // Each broad step cleans all of the sections, or all but a few at either end.
+  for _ in 0..=rng.below(3) {
+    first = rng.below(2) * rng.below(6)
+    length = 36 - first - rng.below(2) * rng.below(6)
+    pipe.flushes.push(Flush { first, length, cost: rng.below(300), minutes: rng.below(300) })
+  }
+
+  pipe.draw_gap_and_block(edit rng)
+  pipe.check_in_many_orders(edit rng)
 }
