@@ -3,6 +3,7 @@
 
 part lemmas/cover
 
+import ./branching { most_useful_step }
 import ./rules { Cost, max_steps }
 
 // The positions of some steps, any one of which would be enough.
@@ -199,27 +200,6 @@ fn link(need: Need, edit group_of: [Size]) {
 
     group_of[step] = lowest
   }
-}
-
-// Returns the step that meets the most needs. A tie goes to the lightest, and then to the first.
-fn most_useful_step(weights: [i128], needs: [Need]) -> Size {
-  proved require are_well_formed(needs, weights.size), needs.size > 0
-  claim never panics
-  claim needs.any(need => need.has(result))
-
-  var needs_met = List.filled(weights.size, 0), best = needs[0][0]
-  for done, need in needs {
-    for at, step in need {
-      invariant every other, count in needs_met { 0 <= count <= done + Int(need[..at].has(other)) }
-
-      needs_met[step] += 1
-      if (-needs_met[step], weights[step], step) < (-needs_met[best], weights[best], best) {
-        best = step
-      }
-    }
-  }
-
-  best
 }
 
 // The claims above are written in terms of these definitions.

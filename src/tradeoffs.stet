@@ -5,6 +5,7 @@
 
 part lemmas/tradeoffs
 
+import ./branching { broadest_first }
 import ./cover {
   Need, are_well_formed, covers, is_well_formed, lower_bound, none_lighter, share_no_step,
   split_in_two, weight_of,
@@ -73,14 +74,15 @@ pub fn Menu.tradeoffs(self, needs: [Need], spent: Effort, goal: Goal) -> List<Se
   }
 
   // Each pass finds the selections that have this step, and none of those before it.
+  tried = broadest_first(shortest, @costs.size, needs)
   var found = List<Selection>()
-  for at, step in shortest {
+  for at, step in tried {
     invariant @are_covers(found, needs)
 
     // Every cover has one of this need's steps, so by the end none has been missed.
-    invariant @misses_none_with(shortest[..at], found, needs, spent, goal)
+    invariant @misses_none_with(tried[..at], found, needs, spent, goal)
 
-    rest = needs_after(needs, step, shortest[..at])
+    rest = needs_after(needs, step, tried[..at])
     taken = @select([step])
     others = if rest.any(need => need.is_empty()) {
       []
@@ -91,7 +93,7 @@ pub fn Menu.tradeoffs(self, needs: [Need], spent: Effort, goal: Goal) -> List<Se
     spec before = found
     found += @each_joined(taken, others, proof_only(needs))
     proof branch_misses_none(
-      self, needs, shortest, at, rest, taken, others, before, found, spent, goal,
+      self, needs, tried, at, rest, taken, others, before, found, spent, goal,
     )
   }
 

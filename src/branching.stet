@@ -1,0 +1,50 @@
+// Picks the steps that the searches decide on first. They'd find the best cost with any, but their
+// work multiplies for as long as needs stay linked, so the aim is to part them soon.
+
+import ./cover { Need, are_well_formed }
+
+// Returns the step that meets the most needs. A tie goes to the lightest, and then to the first.
+pub fn most_useful_step(weights: [i128], needs: [Need]) -> Size {
+  proved require are_well_formed(needs, weights.size), needs.size > 0
+  claim never panics
+  claim needs.any(need => need.has(result))
+
+  needs_met = count_needs_met(weights.size, needs)
+  var best = needs[0][0]
+  for need in needs {
+    for step in need {
+      if (-needs_met[step], weights[step], step) < (-needs_met[best], weights[best], best) {
+        best = step
+      }
+    }
+  }
+
+  best
+}
+
+// Puts the steps that meet the most needs first, since they link the most until they're ruled out.
+pub fn broadest_first(steps: [Size], step_count: Size, needs: [Need]) -> List<Size> {
+  proved require are_well_formed(needs, step_count), steps.all(step => step < step_count)
+  claim never panics
+  claim is_permutation(result, steps)
+
+  needs_met = count_needs_met(step_count, needs)
+  steps.sorted_by(step => -needs_met[step])
+}
+
+fn count_needs_met(step_count: Size, needs: [Need]) -> List<Int> {
+  proved require are_well_formed(needs, step_count)
+  claim never panics
+  claim result.size == step_count and result.all(count => count >= 0)
+
+  var needs_met = List.filled(step_count, 0)
+  for done, need in needs {
+    for at, step in need {
+      invariant every other, count in needs_met { 0 <= count <= done + Int(need[..at].has(other)) }
+
+      needs_met[step] += 1
+    }
+  }
+
+  needs_met
+}
