@@ -149,3 +149,15 @@ test "small groups that only broad steps link are planned quickly in any order" 
   pipe.draw_gap_and_block(edit rng)
   pipe.check_in_many_orders(edit rng)
 }
+
+test "a chain whose deposits are out of order gets every second step" {
+  pipe = Pipe {
+    sections: numbers_below(100).sorted_by(section => section % 3),
+    flushes: List.filled_by(99, first => Flush { first, length: 2, cost: 1 }),
+    price: none,
+  }
+
+  planned = pipe.planned()
+  expect pipe.chosen(planned).map(flush => flush.first) == List.filled_by(50, n => n * 2)
+  expect planned.cost() == 50
+}
