@@ -161,3 +161,25 @@ test "a chain whose deposits are out of order gets every second step" {
   expect pipe.chosen(planned).map(flush => flush.first) == List.filled_by(50, n => n * 2)
   expect planned.cost() == 50
 }
+
+// Each stretch of neighboring sections, from `shortest` to `longest`, has a flush.
+fn pipe_of(count: Int, shortest: Int, longest: Int, flush: fn(Int, Int) -> Flush) -> Pipe {
+  var pipe = Pipe { sections: numbers_below(count), flushes: [] }
+  for first in 0..count {
+    for length in shortest..=min(longest, count - first) { pipe.flushes.push(flush(first, length)) }
+  }
+
+  pipe
+}
+
+test "with no price, long pipes are planned quickly in any order" {
+  var rng = random.new(each(0..10))
+  longest = 2 + rng.below(3)
+  spread = 1 + rng.below(2) * 3
+  var pipe = pipe_of(100 + rng.below(20), 1 + rng.below(longest), longest, (first, length) => {
+    Flush { first, length, cost: length + rng.below(spread) }
+  })
+
+  pipe.price = none
+  pipe.check_in_many_orders(edit rng)
+}
