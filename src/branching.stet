@@ -1,7 +1,37 @@
 // Picks the steps that the searches decide on first. They'd find the best cost with any, but their
 // work multiplies for as long as needs stay linked, so the aim is to part them soon.
 
-import ./cover { Need, are_well_formed }
+import ./cover { Need, are_well_formed, covers }
+
+// Fewer needs than this are quick to search in any way.
+const many_needs = 8
+
+// Lines the needs up so that those that share steps are near each other, whatever order they came
+// in. Along a pipe or a chain, that's from one end to the other.
+pub fn in_line(step_count: Size, take needs: List<Need>) -> List<Need> {
+  proved require are_well_formed(needs, step_count)
+  claim terminates
+  claim never panics
+  claim are_well_formed(result, step_count)
+  claim every steps: [Size] { covers(steps, result) == covers(steps, old needs) }
+
+  if needs.size < many_needs { return needs }
+
+  // Repeats add nothing, and the work below grows with the square of the needs.
+  needs.sort()
+  needs.dedup()
+
+  // The next need is the one with the fewest new steps, less those that the line already has.
+  var line = List<Need>(), is_in_line = List.filled(step_count, false)
+  while needs.find_min_by(need => need.size - 2 * need.count(step => is_in_line[step]))
+      is some(at) {
+    next = needs.remove(at)
+    for step in next { is_in_line[step] = true }
+    line.push(next)
+  }
+
+  line
+}
 
 // Returns the step that meets the most needs. A tie goes to the lightest, and then to the first.
 pub fn most_useful_step(weights: [i128], needs: [Need]) -> Size {

@@ -2,6 +2,7 @@
 
 part lemmas/choice
 
+import ./branching { in_line }
 import ./cover { Need, are_well_formed, cheapest_cover, covers, is_well_formed, weight_of }
 import ./lemmas/schedule { longer_costs_no_less }
 import ./rules { Step, max_steps }
@@ -42,7 +43,8 @@ pub fn best_choice(steps: [Step], obstacles: [Obstacle], slot: Slot) -> Choice {
 
   if obstacles.is_empty() { return Choice { steps: [], start: slot.due } }
   if slot.price is none {
-    return Choice { steps: cheapest_steps(steps, needs_at(obstacles, slot.due)), start: slot.due }
+    needs = in_line(steps.size, needs_at(obstacles, slot.due))
+    return Choice { steps: cheapest_steps(steps, needs), start: slot.due }
   }
 
   menu = Menu(steps)
@@ -83,7 +85,7 @@ fn best_from(
   claim result.is_unbeaten(menu, obstacles, slot, earliest)
   claim if old best is some(given) { result.rank(slot) <= given.rank(slot) }
 
-  needs = needs_at(obstacles, earliest)
+  needs = in_line(steps.size, needs_at(obstacles, earliest))
   cheapest = menu.select(cheapest_steps(steps, needs))
   var leader = Candidate.of(cheapest, slot, earliest)
   prove leader.is_sound(menu, obstacles, slot)
