@@ -183,3 +183,19 @@ test "with no price, long pipes are planned quickly in any order" {
   pipe.price = none
   pipe.check_in_many_orders(edit rng)
 }
+
+test "a pipe gets mostly flushes of three sections, with or without a gap and a block" {
+  pipe =
+    pipe_of(34, 1, 4, (first, n) => Flush { first, length: n, cost: 5 + n * n, minutes: 5 + n })
+  expect pipe.outline() == "10 of 3, 1 of 4, delay 89, wait 0, cost 250"
+  expect Pipe { ..pipe, gap: 60m, block: 15m }.outline()
+    == "10 of 3, 1 of 4, delay 30, wait 1, cost 191"
+}
+
+test "a gap that's a minute short gets the same steps, and a delay" {
+  var pipe =
+    pipe_of(40, 1, 2, (first, n) => Flush { first, length: n, cost: 2 * n, minutes: 10 * n })
+  pipe.flushes.sort_by(flush => flush.length)
+  expect Pipe { ..pipe, gap: 400m }.outline() == "20 of 2, delay 0, wait 0, cost 80"
+  expect Pipe { ..pipe, gap: 399m }.outline() == "20 of 2, delay 1, wait 0, cost 81"
+}
