@@ -199,3 +199,25 @@ test "a gap that's a minute short gets the same steps, and a delay" {
   expect Pipe { ..pipe, gap: 400m }.outline() == "20 of 2, delay 0, wait 0, cost 80"
   expect Pipe { ..pipe, gap: 399m }.outline() == "20 of 2, delay 1, wait 0, cost 81"
 }
+
+test "with a price, pipes are planned quickly in any order" {
+  var rng = random.new(each(0..10))
+  longest = 2 + rng.below(3)
+
+  // If every flush costs and takes the same for each section, all that fit exactly will tie.
+  is_even = rng.below(2) == 0
+  var pipe = pipe_of(34 + rng.below(7), 1 + rng.below(2), longest, (first, length) => {
+    if is_even {
+      Flush { first, length, cost: 2 * length, minutes: 10 * length }
+    } else {
+      random_flush(edit rng, first, length)
+    }
+  })
+
+  if rng.below(2) == 0 {
+    pipe.flushes.push(Flush { first: 0, length: pipe.sections.size, cost: 500, minutes: 60 })
+  }
+
+  pipe.draw_gap_and_block(edit rng)
+  pipe.check_in_many_orders(edit rng)
+}
