@@ -33,11 +33,60 @@ pub fn in_line(step_count: Size, take needs: List<Need>) -> List<Need> {
   line
 }
 
-// Returns the step that meets the most needs. A tie goes to the lightest, and then to the first.
-pub fn most_useful_step(weights: [i128], needs: [Need]) -> Size {
+// Returns a step for a search to take or rule out.
+pub fn step_to_try(weights: [i128], needs: [Need]) -> Size {
   proved require are_well_formed(needs, weights.size), needs.size > 0
   claim never panics
-  claim needs.any(need => need.has(result))
+  claim is_in_some_need(result, needs)
+
+  bridges(weights.size, needs).first() else most_useful_step(weights, needs)
+}
+
+// Returns steps for a search to take in turn, each without those before it.
+pub fn steps_to_try(step_count: Size, needs: [Need]) -> List<Size> {
+  proved require are_well_formed(needs, step_count), needs.size > 0
+  claim never panics
+  claim result.size > 0 and result.all(step => is_in_some_need(step, needs))
+
+  found = bridges(step_count, needs)
+  if not found.is_empty() { return found }
+  shortest = needs.min_by(need => need.size) else panic("there's a need")
+  broadest_first(shortest, step_count, needs)
+}
+
+// Returns the steps that link the two halves of the line, or none if that isn't worth cutting.
+// Once they're decided, each half is solved apart, so the work on a pipe grows with a power of its
+// length and not exponentially.
+fn bridges(step_count: Size, needs: [Need]) -> List<Size> {
+  proved require are_well_formed(needs, step_count)
+  claim never panics
+  claim result.all(step => is_in_some_need(step, needs))
+
+  if needs.size < many_needs { return [] }
+  middle = needs.size / 2
+  var is_behind = List.filled(step_count, false), found = List<Size>()
+  for need in needs[..middle] {
+    for step in need { is_behind[step] = true }
+  }
+
+  for need in needs[middle..] {
+    for step in need {
+      if replace(edit is_behind[step], false) { found.push(step) }
+    }
+
+    // Along a pipe, the middle need has every bridge, and a ring has as many again where it closes.
+    // Tangled needs have far more, and it's quicker to decide on other steps.
+    if found.size > 2 * needs[middle].size { return [] }
+  }
+
+  broadest_first(found, step_count, needs)
+}
+
+// Returns the step that meets the most needs. A tie goes to the lightest, and then to the first.
+fn most_useful_step(weights: [i128], needs: [Need]) -> Size {
+  proved require are_well_formed(needs, weights.size), needs.size > 0
+  claim never panics
+  claim is_in_some_need(result, needs)
 
   needs_met = count_needs_met(weights.size, needs)
   var best = needs[0][0]
@@ -53,7 +102,7 @@ pub fn most_useful_step(weights: [i128], needs: [Need]) -> Size {
 }
 
 // Puts the steps that meet the most needs first, since they link the most until they're ruled out.
-pub fn broadest_first(steps: [Size], step_count: Size, needs: [Need]) -> List<Size> {
+fn broadest_first(steps: [Size], step_count: Size, needs: [Need]) -> List<Size> {
   proved require are_well_formed(needs, step_count), steps.all(step => step < step_count)
   claim never panics
   claim is_permutation(result, steps)
@@ -77,4 +126,10 @@ fn count_needs_met(step_count: Size, needs: [Need]) -> List<Int> {
   }
 
   needs_met
+}
+
+// The claims above are written in terms of this definition.
+
+pub spec fn is_in_some_need(step: Size, needs: [Need]) -> Bool {
+  any need in needs { need.has(step) }
 }

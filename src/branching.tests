@@ -18,3 +18,24 @@ test "a pipe is lined up from one end, without its repeats" {
   rng.shuffle(edit needs)
   expect in_line(40, needs) == pipe(20)
 }
+
+test "a long pipe is cut in the middle, broadest step first" {
+  // Those steps clean sections 8 to 10, 9 to 11, and 9 and 10.
+  expect steps_to_try(40, pipe(20)) == [17, 19, 18]
+  expect step_to_try(List.filled(40, i128(1)), pipe(20)) == 17
+}
+
+test "a short pipe is begun at an end" { expect steps_to_try(12, pipe(6)) == [1, 0] }
+
+test "tangled needs aren't cut" {
+  // Each two of ten needs share a step.
+  var needs = List.filled(10, List<Size>())
+  for second in 0..10 {
+    for first in 0..second {
+      needs[first].push(second * 10 + first)
+      needs[second].push(second * 10 + first)
+    }
+  }
+
+  expect steps_to_try(100, needs) == needs[0]
+}

@@ -3,7 +3,7 @@
 
 part lemmas/cover
 
-import ./branching { most_useful_step }
+import ./branching { step_to_try }
 import ./rules { Cost, max_steps }
 
 // The positions of some steps, any one of which would be enough.
@@ -68,7 +68,7 @@ fn lightest_under(budget: i128, weights: [i128], needs: [Need]) -> Cover? {
     return first.joined(try second)
   }
 
-  step = most_useful_step(weights, needs)
+  step = step_to_try(weights, needs)
   still_unmet = needs.filter(need => not need.has(step))
   with_step = lightest_under(budget - weights[step], weights, still_unmet)
     .map(others => others.joined(Cover { steps: [step], weight: weights[step] }))
@@ -252,4 +252,4 @@ spec fn is_charged(before: [i128], after: [i128], steps: [Size], price: Int) -> 
   }
 }
 
-spec fn total_size(needs: [Need]) -> Int { needs.sum(need => need.size) }
+pub spec fn total_size(needs: [Need]) -> Int { needs.sum(need => need.size) }

@@ -5,10 +5,10 @@
 
 part lemmas/tradeoffs
 
-import ./branching { broadest_first }
+import ./branching { steps_to_try }
 import ./cover {
   Need, are_well_formed, covers, is_well_formed, lower_bound, none_lighter, share_no_step,
-  split_in_two, weight_of,
+  split_in_two, total_size, weight_of,
 }
 import ./rules { Step, max_steps }
 import ./slot { Outcome, Slot }
@@ -43,10 +43,10 @@ pub fn Menu.new(steps: [Step]) -> Menu {
 }
 
 // The steps for other needs will take at least `spent`.
-// allow(deep-input): each call has fewer needs than its caller, so the rules limit the depth.
+// allow(deep-input): each call has fewer needs or steps than its caller, so the rules limit the depth.
 pub fn Menu.tradeoffs(self, needs: [Need], spent: Effort, goal: Goal) -> List<Selection> {
   proved require are_well_formed(needs, @costs.size), spent.is_within((1 << 56) - needs.size)
-  decreases needs.size
+  decreases (needs.size, total_size(needs))
   claim terminates
   claim never panics except ["deep recursion"]
   claim @are_covers(result, needs) and @misses_none(result, needs, spent, goal)
@@ -57,7 +57,7 @@ pub fn Menu.tradeoffs(self, needs: [Need], spent: Effort, goal: Goal) -> List<Se
     return []
   }
 
-  shortest = needs.min_by(need => need.size) else return [Selection {}]
+  if needs.is_empty() { return [Selection {}] }
 
   // Groups that share no step are solved apart, or the work on each would multiply.
   (lower, upper) = split_in_two(@costs.size, needs)
@@ -74,12 +74,10 @@ pub fn Menu.tradeoffs(self, needs: [Need], spent: Effort, goal: Goal) -> List<Se
   }
 
   // Each pass finds the selections that have this step, and none of those before it.
-  tried = broadest_first(shortest, @costs.size, needs)
+  tried = steps_to_try(@costs.size, needs)
   var found = List<Selection>()
   for at, step in tried {
     invariant @are_covers(found, needs)
-
-    // Every cover has one of this need's steps, so by the end none has been missed.
     invariant @misses_none_with(tried[..at], found, needs, spent, goal)
 
     rest = needs_after(needs, step, tried[..at])
@@ -95,6 +93,11 @@ pub fn Menu.tradeoffs(self, needs: [Need], spent: Effort, goal: Goal) -> List<Se
     proof branch_misses_none(
       self, needs, tried, at, rest, taken, others, before, found, spent, goal,
     )
+  }
+
+  // That leaves those with none of these steps, if every need has another.
+  if needs.all(need => need.any(step => not tried.has(step))) {
+    found += @tradeoffs(narrowed(needs, tried), spent, goal)
   }
 
   unbeaten(found)
@@ -153,9 +156,11 @@ fn needs_after(needs: [Need], step: Size, ruled_out: [Size]) -> List<Need> {
     }
   }
 
-  needs
-    .filter(need => not need.has(step))
-    .map(need => need.filter(other => not ruled_out.has(other)))
+  narrowed(needs.filter(need => not need.has(step)), ruled_out)
+}
+
+fn narrowed(needs: [Need], ruled_out: [Size]) -> List<Need> {
+  needs.map(need => need.filter(step => not ruled_out.has(step)))
 }
 
 // Each pair of selections has to meet the needs together.
