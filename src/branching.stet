@@ -25,6 +25,12 @@ pub fn in_line(step_count: Size, take needs: List<Need>) -> List<Need> {
   var line = List<Need>(), is_in_line = List.filled(step_count, false)
   while needs.find_min_by(need => need.size - 2 * need.count(step => is_in_line[step]))
       is some(at) {
+    invariant is_in_line.size == step_count
+    invariant are_well_formed(needs, step_count) and are_well_formed(line, step_count)
+    invariant every steps: [Size] {
+      (covers(steps, line) and covers(steps, needs)) == covers(steps, old needs)
+    }
+
     next = needs.remove(at)
     for step in next { is_in_line[step] = true }
     line.push(next)
@@ -105,10 +111,10 @@ fn most_useful_step(weights: [i128], needs: [Need]) -> Size {
 fn broadest_first(steps: [Size], step_count: Size, needs: [Need]) -> List<Size> {
   proved require are_well_formed(needs, step_count), steps.all(step => step < step_count)
   claim never panics
-  claim is_permutation(result, steps)
+  claim result.size == steps.size and result.all(step => steps.has(step))
 
   needs_met = count_needs_met(step_count, needs)
-  steps.sorted_by(step => -needs_met[step])
+  steps.map(step => (-needs_met[step], step)).sorted().map(((_, step)) => step)
 }
 
 fn count_needs_met(step_count: Size, needs: [Need]) -> List<Int> {

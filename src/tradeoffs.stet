@@ -5,7 +5,7 @@
 
 part lemmas/tradeoffs
 
-import ./branching { steps_to_try }
+import ./branching { is_in_some_need, steps_to_try }
 import ./cover {
   Need, are_well_formed, covers, is_well_formed, lower_bound, none_lighter, share_no_step,
   split_in_two, total_size, weight_of,
@@ -97,7 +97,11 @@ pub fn Menu.tradeoffs(self, needs: [Need], spent: Effort, goal: Goal) -> List<Se
 
   // That leaves those with none of these steps, if every need has another.
   if needs.all(need => need.any(step => not tried.has(step))) {
-    found += @tradeoffs(narrowed(needs, tried), spent, goal)
+    rest = narrowed(needs, tried)
+    proof narrowing_shrinks(needs, tried, rest)
+    others = @tradeoffs(rest, spent, goal)
+    proof last_branch_misses_none(self, needs, tried, rest, found, others, spent, goal)
+    found += others
   }
 
   unbeaten(found)

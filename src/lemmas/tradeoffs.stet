@@ -225,3 +225,31 @@ proof fn branch_misses_none(
     }
   }
 }
+
+proof fn narrowing_shrinks(needs: [Need], tried: [Size], rest: [Need]) {
+  require rest == needs.map(need => need.filter(step => not tried.has(step)))
+  require tried.size > 0, is_in_some_need(tried[0], needs)
+  claim 0 <= total_size(rest) < total_size(needs)
+}
+
+// A rival that has none of the steps that were tried meets the needs with their other steps.
+proof fn last_branch_misses_none(
+  menu: Menu,
+  needs: [Need],
+  tried: [Size],
+  rest: [Need],
+  found: [Selection],
+  others: [Selection],
+  spent: Effort,
+  goal: Goal,
+) {
+  require rest == needs.map(need => need.filter(step => not tried.has(step)))
+  require menu.misses_none_with(tried, found, needs, spent, goal)
+  require menu.misses_none(others, rest, spent, goal), menu.are_covers(others, rest)
+  claim menu.are_covers(others, needs)
+  claim menu.misses_none(found + others, needs, spent, goal)
+
+  prove every rival: [Size] {
+    if covers(rival, needs) and not has_any(rival, tried) { covers(rival, rest) }
+  }
+}
