@@ -248,8 +248,4 @@ proof fn last_branch_misses_none(
   require menu.misses_none(others, rest, spent, goal), menu.are_covers(others, rest)
   claim menu.are_covers(others, needs)
   claim menu.misses_none(found + others, needs, spent, goal)
-
-  prove every rival: [Size] {
-    if covers(rival, needs) and not has_any(rival, tried) { covers(rival, rest) }
-  }
 }
