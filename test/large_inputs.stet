@@ -1,6 +1,7 @@
 // Plans very large inputs in a built program. Work that grew with the square of a sequence's length
 // would take minutes, where each of these takes a second or two.
 
+import random
 import tasks
 
 import changeover { Amount, DelayPrice, Deposit, Job, Kind, Rules, Span, Step, plan }
@@ -184,6 +185,30 @@ fn sweep_or_long_wait() {
   })
 }
 
+// Every stretch of a pipe from `shortest` to `longest` sections has a flush, and none fits in the
+// gap. The deposits and the steps are shuffled.
+fn long_pipe(section_count: Int, shortest: Int, longest: Int, expected: Int) {
+  var sections = List.filled_by(section_count, number => "section {number}"), rng = random.new(1)
+  var rules = Rules { residues: sections, delay_price: one_a_minute }
+  for length in shortest..=longest {
+    for first in 0..=section_count - length {
+      rules.steps.push(Step {
+        name: "flush {length} from {first}",
+        cost: 5 + length * length,
+        duration: 1m * (5 + length),
+        reduces_to: Map.of(sections[first..first + length], name => (name, Amount(0))),
+      })
+    }
+  }
+
+  rng.shuffle(edit sections)
+  rng.shuffle(edit rules.steps)
+  rules.kinds["paint"] = Kind { leaves: sections.map(residue => Deposit { residue }) }
+  tasks.isolated(limits: tasks.Limits { cpu: :total(time_limit), memory: 50 << 20 }, () => {
+    check_cost(rules, List.filled(2, Job { name: "panel", kind: "paint" }), expected)
+  })
+}
+
 fn main() {
   many_colors()
   slow_buildup()
@@ -195,4 +220,6 @@ fn main() {
   endless_delays(0m, red_cost: 23, lacquer_cost: 23)
   endless_delays(15m, red_cost: 33, lacquer_cost: 30)
   sweep_or_long_wait()
+  long_pipe(99, shortest: 1, longest: 4, expected: 33 * 22)
+  long_pipe(4_000, shortest: 2, longest: 2, expected: 2_000 * 16)
 }
