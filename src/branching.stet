@@ -3,7 +3,7 @@
 
 import ./cover { Need, are_well_formed, covers }
 
-// Fewer needs than this are quick to search in any way.
+// Fewer needs than this aren't worth lining up or cutting.
 const many_needs = 8
 
 // Lines the needs up so that those that share steps are near each other, whatever order they came
@@ -80,9 +80,9 @@ fn bridges(step_count: Size, needs: [Need]) -> List<Size> {
       if replace(edit is_behind[step], false) { found.push(step) }
     }
 
-    // Along a pipe, the middle need has every bridge, and a ring has as many again where it closes.
-    // Tangled needs have far more, and it's quicker to decide on other steps.
-    if found.size > 2 * needs[middle].size { return [] }
+    // Along a pipe, the middle need has every bridge. If there are more, the needs are tangled, and
+    // it's usually quicker to decide on other steps.
+    if found.size > needs[middle].size { return [] }
   }
 
   broadest_first(found, step_count, needs)

@@ -43,7 +43,7 @@ pub fn Menu.new(steps: [Step]) -> Menu {
 }
 
 // The steps for other needs will take at least `spent`.
-// allow(deep-input): each call has fewer needs or steps than its caller, so the rules limit the depth.
+// allow(deep-input): each call has fewer steps than its caller, so the rules limit the depth.
 pub fn Menu.tradeoffs(self, needs: [Need], spent: Effort, goal: Goal) -> List<Selection> {
   proved require are_well_formed(needs, @costs.size), spent.is_within((1 << 56) - needs.size)
   decreases (needs.size, total_size(needs))
