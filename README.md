@@ -2,7 +2,7 @@
 
 Picks the cleaning or setup steps needed between consecutive jobs, on a paint line, in a kitchen or on a shared test machine. You say what each kind of job leaves behind and for how long, what each tolerates, and which steps remove what. For a fixed sequence, `plan` picks the cheapest sufficient steps for each gap, and each step names the two jobs that made it necessary. If you put a price on delay, it also makes room for steps that take time, and lets a job wait for a residue to fade.
 
-Add it to a Stet program with `stet add DIR local/changeover`, where DIR is this folder.
+Add it to a Stet program with `stet add DIR local/changeover`, where DIR is this folder. The program's first `stet release` proves the package's claims again, which takes about a minute and needs nothing from you.
 
 ```stet
 import local/changeover { Deposit, Job, Kind, Rules, Step }
@@ -150,14 +150,32 @@ A million jobs take a second or two, with or without delays, if each leaves a de
 - **Many residues on the line at once.** Each job looks at all of them. 20,000 jobs that each add one for good take 5 seconds.
 - **Many steps.** Each conflict looks at all of them. 20,000 jobs that each need a step of their own take 12 seconds.
 - **Many unrelated conflicts in a gap,** each with a step of its own. 50 take 0.15 ms, so a million such gaps take minutes. Time grows with the square of their number, but memory doesn't: 8,000 take 2 seconds and 10 MB.
-- **Conflicts that are linked by shared steps.** The search is exact, and at worst exponential. With randomly overlapping steps, 50 conflicts and 50 steps take a millisecond or two, and 100 of each can take ten seconds. Its memory can grow with their square: a chain of 8,000, where each step clears two neighbors, takes 5 seconds and 800 MB.
+- **Conflicts that are linked by shared steps,** which are covered below.
 
 These only take longer if delay has a price:
 - **Many steps for one conflict, where each is quicker but dearer than the last.** A million gaps that each choose among 50 take 7 seconds.
-- **Many conflicts in a gap that each have a quick step and a cheap one.** They compete for the gap's time, even if they're unrelated. 50 take 5 ms. 200 take half a second, or 5 seconds if each could also be waited out at a different time.
-- **Linked conflicts whose steps don't fit in the gap.** 50 conflicts and 50 steps take 25 ms, and 75 of each can take 7 seconds. If a block or a period is about as long as all the chosen steps together, even 50 of each can take ten seconds.
+- **Many conflicts in a gap that each have a quick step and a cheap one.** They compete for the gap's time, even if they're unrelated. Often 50 take 5 ms, and 200 take half a second, or 5 seconds if each could also be waited out at a different time. But the time can double with each conflict, and so can the memory. If what each quick step adds in cost is in proportion to the time that it saves, and times vary by the millisecond, **just 20 can take half a minute.**
 - **A residue that fades both by jobs and with time, and is partly cleaned to many different amounts.** Each of those amounts can add work for every deposit. A million jobs with 50 of them take 4 seconds.
 - **Deposits that linger for a long time.** Each is remembered until its time is up, unless its residue is all removed first. A million of them, with their jobs and the plan, take 600 MB.
+
+### Linked conflicts
+
+The search is exact, and at worst exponential. Its time depends more on how a gap's conflicts are linked than on how many there are, so **a smaller input than these isn't always quicker.** They're examples, and not limits.
+
+These shapes are quick in whatever order the steps and deposits are listed:
+
+| How the conflicts are linked | With no price | With a price, if the steps don't fit in the gap |
+|-|-|-|
+| Only by a step that cleans everything, such as a strip down | About as if they were unrelated | 30 that each have a quick step and a cheap one take under a millisecond |
+| In a chain, with a step for each two neighbors | 100 take a millisecond, and 8,000 take 3 seconds | About the same |
+| Along a pipe, with a step for every 1 to 4 neighbors | 34 take a millisecond, and 1,000 take under a second | 34 take 30 ms, 100 take a second, and 200 take 15 seconds |
+
+A pipe's time also depends on its steps. With no price, 300 sections can take over a second if the costs are uneven. With a price and steps for up to 8 neighbors, 60 sections take ten seconds.
+
+Any other shape can be slow, even when it's small, and the order of the lists can then matter:
+- **A step for every pair.** 16 conflicts take 5 seconds, and **18 take over a minute.** With a price, so do 16.
+- **Steps that overlap at random.** With no price, 50 conflicts and 50 steps often take a millisecond or two, and 100 of each can take ten seconds. With a price, 50 of each often take 25 ms, and 75 can take 7 seconds. Even 50 can take ten seconds if delay is dear beside the steps, or if a block or a period is about as long as all the chosen steps together.
+- **Pipes that loop or branch.** With a price, a ring of 34 sections or a tree of 63 can take over a minute.
 
 ## What's proved
 
@@ -202,4 +220,4 @@ A `cost()` or a `delay_cost()` panics if it doesn't fit in an i128, which takes 
 - That the advice on setups fits the right one, on every day of five jobs with up to five setups.
 - That a program that adds the package can be released, which is tried with the examples above and the demo.
 - That a step lists no reason twice, and the messages.
-- Speed, by a script with a million jobs, and the memory that unrelated conflicts and repeated partial cleanings take. The times and sizes above were measured by hand.
+- Speed, by a script with a million jobs, and by strip downs, chains and pipes that are listed in many orders. So is the memory that unrelated conflicts, chains and repeated partial cleanings take. The times and sizes above were measured by hand.
