@@ -1,9 +1,9 @@
 // Steps that take time and jobs that wait, through the package's public interface.
 
 import changeover {
-  Amount, Conflict, Cost, DelayPrice, Deposit, Gap, Job, Kind, Linger, Micros, Rules, Span, Step,
-  plan,
+  Amount, Conflict, Cost, DelayPrice, Deposit, Job, Kind, Micros, Rules, Span, Step, plan,
 }
+import ./helpers { jobs_of, leaving, refusal }
 
 fn step(name: Str, cost: Cost, duration: Span, residue: Str, left: Amount = 0) -> Step {
   Step { name, cost, duration, reduces_to: Map.of_pairs([(residue, left)]) }
@@ -12,10 +12,6 @@ fn step(name: Str, cost: Cost, duration: Span, residue: Str, left: Amount = 0) -
 const flush = step("flush", 15, 20m, "pigment")
 const jet = step("jet", 18, 5m, "pigment")
 const fan = step("fan", 50, 10m, "vapor")
-
-fn leaving(residue: Str, amount: Amount, lingers: Linger = :until_removed) -> Kind {
-  Kind { leaves: [Deposit { residue, amount, lingers }], tolerates_others: :unlimited }
-}
 
 fn paint_line(take steps: List<Step> = [flush, fan], vapor_lingers: Span = 120m) -> Rules {
   var rules = Rules { residues: ["pigment", "vapor"], steps }
@@ -34,13 +30,6 @@ fn paint_line(take steps: List<Step> = [flush, fan], vapor_lingers: Span = 120m)
   rules
 }
 
-// Each job is named for its kind, and only the last has a gap.
-fn jobs_of(kinds: Str, last_gap: Span = 0m, duration: Span = 60m) -> List<Job> {
-  var jobs = kinds.words().map(kind => Job { name: kind, kind, duration })
-  jobs[jobs.size - 1].gap_before = last_gap
-  jobs
-}
-
 fn minutes(time: Micros) -> i128 {
   expect time % 1m.micros() == 0
   time / 1m.micros()
@@ -55,11 +44,6 @@ fn outline(rules: Rules, jobs: [Job]) -> Text {
 }
 
 fn sentences(conflicts: [Conflict]) -> List<Text> { conflicts.map(conflict => "{conflict}") }
-
-fn refusal(rules: Rules, jobs: [Job]) -> Text? {
-  _ = plan(rules, jobs) catch problem { return "{problem}" }
-  none
-}
 
 test "a step that doesn't fit delays its job, unless a quicker one costs less in all" {
   expect outline(paint_line(), jobs_of("red white", 15m))

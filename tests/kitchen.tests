@@ -1,13 +1,14 @@
 // Worked examples, through the package's public interface.
 
-import changeover { Deposit, Job, JobRef, Kind, Rules, Step, plan }
+import changeover { JobRef, Kind, Rules, Step, plan }
+import ./helpers { jobs_of, leaving, refusal, step_reasons }
 
 fn kitchen() -> Rules {
   var rules = Rules { residues: ["peanut", "garlic", "smoke", "grease"] }
-  rules.kinds["satay"] = leaving(Deposit { residue: "peanut" })
-  rules.kinds["aioli"] = leaving(Deposit { residue: "garlic", lingers: :for_jobs(2) })
-  rules.kinds["kipper"] = leaving(Deposit { residue: "smoke", lingers: :for_time(2h) })
-  rules.kinds["chips"] = leaving(Deposit { residue: "grease", amount: 10 })
+  rules.kinds["satay"] = leaving("peanut")
+  rules.kinds["aioli"] = leaving("garlic", lingers: :for_jobs(2))
+  rules.kinds["kipper"] = leaving("smoke", lingers: :for_time(2h))
+  rules.kinds["chips"] = leaving("grease", 10)
   rules.kinds["stock"] = Kind { tolerates_others: :unlimited }
   rules.kinds["salad"] = Kind { tolerates: Map.of_pairs([("grease", :up_to(20))]) }
   rules.kinds["meringue"] = Kind {}
@@ -20,34 +21,9 @@ fn kitchen() -> Rules {
   rules
 }
 
-fn leaving(deposit: Deposit) -> Kind { Kind { leaves: [deposit], tolerates_others: :unlimited } }
-
-// Each job is named for its kind, and takes an hour.
-fn jobs_of(kinds: Str) -> List<Job> {
-  kinds.words().map(kind => Job { name: kind, kind, duration: 1h })
-}
-
-// Lists each reason in the plan as "STEP EARLIER>LATER".
-fn planned(kinds: Str) -> Text {
-  var lines = List<Text>()
-  for gap in plan(kitchen(), jobs_of(kinds)).gaps {
-    for step in gap.steps {
-      for reason in step.reasons {
-        lines.push("{step.name} {reason.earlier_job.position}>{reason.later_job.position}")
-      }
-    }
-  }
-
-  lines.join(", ")
-}
-
-fn refusal(rules: Rules, kinds: Str) -> Text? {
-  _ = plan(rules, jobs_of(kinds)) catch problem { return "{problem}" }
-  none
-}
-
 test "no jobs, one job and jobs that don't clash need no steps" {
-  expect planned(each("", "meringue", "satay", "meringue satay stock")) == ""
+  jobs = jobs_of(each("", "meringue", "satay", "meringue satay stock"))
+  expect step_reasons(kitchen(), jobs) == []
 }
 
 test "a plan has a gap before each job, and a total cost" {
@@ -57,37 +33,38 @@ test "a plan has a gap before each job, and a total cost" {
 }
 
 test "a residue from several jobs back is removed just before the job that minds it" {
-  expect planned("satay stock stock salad salad") == "wash 0>3"
+  expect step_reasons(kitchen(), jobs_of("satay stock stock salad salad")) == ["wash 0>3 1/0"]
 }
 
 test "a residue needs no step once it has lingered for its number of jobs" {
-  expect planned("aioli stock salad") == "rinse 0>2"
-  expect planned("aioli stock stock salad") == ""
+  expect step_reasons(kitchen(), jobs_of("aioli stock salad")) == ["rinse 0>2 1/0"]
+  expect step_reasons(kitchen(), jobs_of("aioli stock stock salad")) == []
 }
 
 test "deposits that are each tolerated can add up to too much" {
-  expect planned("chips chips salad") == ""
-  expect planned("chips chips chips salad") == "wipe 2>3"
+  expect step_reasons(kitchen(), jobs_of("chips chips salad")) == []
+  expect step_reasons(kitchen(), jobs_of("chips chips chips salad")) == ["wipe 2>3 30/20"]
 }
 
 test "what a partial cleaning leaves still counts for a stricter job" {
-  expect planned("chips chips chips salad meringue") == "wipe 2>3, wash 2>4"
+  expect step_reasons(kitchen(), jobs_of("chips chips chips salad meringue"))
+    == ["wipe 2>3 30/20", "wash 2>4 5/0"]
 }
 
 test "a step also removes residues that it wasn't chosen for" {
-  expect planned("chips satay salad meringue") == "wash 1>2"
+  expect step_reasons(kitchen(), jobs_of("chips satay salad meringue")) == ["wash 1>2 1/0"]
 }
 
 test "an unremovable residue is reported with its source, unless it fades in time" {
-  expect refusal(kitchen(), "satay kipper stock salad")
+  expect refusal(kitchen(), jobs_of("satay kipper stock salad"))
     == "no step removes enough: smoke is at 1, and salad tolerates 0 (main source: kipper)"
-  expect planned("kipper stock stock salad") == ""
+  expect step_reasons(kitchen(), jobs_of("kipper stock stock salad")) == []
 }
 
 test "every unremovable residue of a job is reported, even one that a step reduces" {
   var rules = kitchen()
   rules.steps.retain(step => step.name != "wash")
-  expect refusal(rules, "chips satay meringue")
+  expect refusal(rules, jobs_of("chips satay meringue"))
     == "no step removes enough: grease is at 10, and meringue tolerates 0 (main source: chips); "
       + "peanut is at 1, and meringue tolerates 0 (main source: satay)"
 }
@@ -95,7 +72,7 @@ test "every unremovable residue of a job is reported, even one that a step reduc
 test "a refusal is for the first job that can't start, and counts the cleanings before it" {
   var rules = kitchen()
   rules.steps.retain(step => step.name != "wash")
-  expect refusal(rules, "chips chips chips salad aioli meringue kipper salad")
+  expect refusal(rules, jobs_of("chips chips chips salad aioli meringue kipper salad"))
     == "no step removes enough: grease is at 5, and meringue tolerates 0 (main source: chips)"
 }
 
@@ -104,23 +81,23 @@ test "mistakes in the input are reported before anything is planned" {
     JobRef { position: 2, name: "soup" },
     "soup",
   )
-  expect refusal(kitchen(), "soup") == "the job soup has an unknown kind, soup"
-  expect refusal(Rules { ..kitchen(), residues: [] }, "")
+  expect refusal(kitchen(), jobs_of("soup")) == "the job soup has an unknown kind, soup"
+  expect refusal(Rules { ..kitchen(), residues: [] }, [])
     == "the kind satay names an unknown residue, peanut"
 }
 
 test "a mistake in a step is reported by the step's name" {
   var rules = kitchen()
   rules.steps.push(Step { name: "wipe", cost: 1, reduces_to: Map() })
-  expect refusal(rules, "") == "there's more than one step named wipe"
+  expect refusal(rules, []) == "there's more than one step named wipe"
   rules.steps[1].reduces_to["onion"] = 0
-  expect refusal(rules, "") == "the step rinse names an unknown residue, onion"
+  expect refusal(rules, []) == "the step rinse names an unknown residue, onion"
 }
 
 test "amounts and costs stay exact when they add up to more than an Int holds" {
   most = Int.max_value()
   var rules = kitchen()
-  rules.kinds["chips"] = leaving(Deposit { residue: "grease", amount: most })
+  rules.kinds["chips"] = leaving("grease", most)
   for edit step in rules.steps { step.cost = most }
   result = plan(rules, jobs_of("chips chips aioli meringue satay salad"))
   expect result.gaps[3].steps[1].reasons[0].amount == i128(most) * 2

@@ -1,6 +1,7 @@
 // Which job is named when several left a residue, through the package's public interface.
 
-import changeover { Amount, Conflict, Deposit, Job, JobRef, Kind, Linger, Rules, Step, plan }
+import changeover { Amount, Conflict, Deposit, JobRef, Kind, Linger, Rules, Step, plan }
+import ./helpers { jobs_of, leaving, refusal, step_reasons }
 
 fn dust(amount: Amount, lingers: Linger = :until_removed) -> Deposit {
   Deposit { residue: "dust", amount, lingers }
@@ -22,8 +23,7 @@ fn named_after_wipe(a: List<Deposit>, b: List<Deposit>, jobs_after: Size) -> Tex
     rules.steps.push(Step { name: "wash", cost: 5, reduces_to: Map.of_pairs([("dust", 0)]) })
   }
 
-  kinds = "a b c d" + " idle".repeat(jobs_after)
-  jobs = kinds.words().map(kind => Job { name: kind, kind, duration: 1h })
+  jobs = jobs_of("a b c d" + " idle".repeat(jobs_after))
   planned = plan(rules, jobs) catch :unremovable(conflicts) { return conflicts[0].earlier_job.name }
   planned.gaps[3].steps[0].reasons[0].earlier_job.name
 }
@@ -76,14 +76,14 @@ test "the largest total is named, and not the largest deposit" {
 
 test "a job whose deposit fades in stages is named ahead of one that made no difference" {
   var rules = Rules { residues: ["dust"] }
-  rules.kinds["drilling"] = Kind { leaves: [dust(11)], tolerates_others: :unlimited }
+  rules.kinds["drilling"] = leaving("dust", 11)
   rules.kinds["sanding"] = Kind {
     leaves: List.filled_by(10, stage => dust(10, :for_jobs(stage + 1))),
     tolerates_others: :unlimited,
   }
 
   rules.kinds["varnish"] = Kind { tolerates_others: :up_to(20) }
-  jobs = "drilling sanding varnish".words().map(kind => Job { name: kind, kind })
+  jobs = jobs_of("drilling sanding varnish")
   expect plan(rules, jobs) fails :unremovable([
     Conflict { earlier_job: JobRef { position: 1, .. }, .. },
   ])
@@ -98,9 +98,9 @@ test "a job whose deposit fades in stages is named ahead of one that made no dif
 // Each of the first three kinds leaves peanut and tolerates any amount. The rest leave nothing.
 fn peanut_kitchen() -> Rules {
   var rules = Rules { residues: ["peanut"] }
-  rules.kinds["satay"] = leaving_peanut(500)
-  rules.kinds["brittle"] = leaving_peanut(100)
-  rules.kinds["cookie"] = leaving_peanut(12)
+  rules.kinds["satay"] = leaving("peanut", 500)
+  rules.kinds["brittle"] = leaving("peanut", 100)
+  rules.kinds["cookie"] = leaving("peanut", 12)
   rules.kinds["soup"] = Kind { tolerates_others: :up_to(20) }
   rules.kinds["salad"] = Kind { tolerates_others: :up_to(15) }
   rules.kinds["rice"] = Kind { tolerates_others: :up_to(0) }
@@ -112,77 +112,58 @@ fn peanut_kitchen() -> Rules {
   rules
 }
 
-fn leaving_peanut(amount: Amount, lingers: Linger = :until_removed) -> Kind {
-  Kind { leaves: [Deposit { residue: "peanut", amount, lingers }], tolerates_others: :unlimited }
-}
-
-// Each job is named for its kind.
-fn jobs_of(kinds: Str) -> List<Job> { kinds.words().map(kind => Job { name: kind, kind }) }
-
 test "a reason doesn't say that one job left what several did" {
   reason = plan(peanut_kitchen(), jobs_of("satay cookie soup")).gaps[2].steps[0].reasons[0]
   expect "{reason}" == "peanut is at 512, and soup tolerates 20 (main source: satay)"
 }
 
-// Lists each reason in the plan as "STEP EARLIER>LATER AMOUNT/LIMIT".
-fn planned(rules: Rules, kinds: Str) -> List<Text> {
-  plan(rules, jobs_of(kinds)).gaps.flat_map(gap => gap.steps).flat_map(step => {
-    step.reasons.map(reason => {
-      "{step.name} {reason.earlier_job.position}>{reason.later_job.position}"
-        + " {reason.amount}/{reason.limit}"
-    })
-  })
-}
-
 test "after a wipe, a wash doesn't name a job that made no difference" {
   rules = peanut_kitchen()
-  expect planned(rules, "satay cookie soup salad") == ["wipe 0>2 512/20", "wash 0>3 20/15"]
+  expect step_reasons(rules, jobs_of("satay cookie soup salad"))
+    == ["wipe 0>2 512/20", "wash 0>3 20/15"]
   expect plan(rules, jobs_of("satay cookie soup salad")).cost() == 6
 
   // The wash is needed without the cookie, and isn't without the satay.
-  expect planned(rules, "satay soup salad") == ["wipe 0>1 500/20", "wash 0>2 20/15"]
-  expect planned(rules, "cookie soup salad") == []
+  expect step_reasons(rules, jobs_of("satay soup salad")) == ["wipe 0>1 500/20", "wash 0>2 20/15"]
+  expect step_reasons(rules, jobs_of("cookie soup salad")) == []
 }
 
 test "after a wipe, a refusal names the same job as a wash would" {
   var rules = peanut_kitchen()
   rules.steps.retain(step => step.name != "wash")
-  _ = plan(rules, jobs_of("satay cookie soup salad")) catch problem {
-    expect "{problem}"
-      == "no step removes enough: peanut is at 20, and salad tolerates 15 (main source: satay)"
-    return
-  }
-
-  panic("the sequence should have been refused")
+  expect refusal(rules, jobs_of("satay cookie soup salad"))
+    == "no step removes enough: peanut is at 20, and salad tolerates 15 (main source: satay)"
 }
 
 test "of jobs that a wipe would bring down to the same amount, the latest is named" {
-  expect planned(peanut_kitchen(), "satay brittle soup salad")
+  expect step_reasons(peanut_kitchen(), jobs_of("satay brittle soup salad"))
     == ["wipe 0>2 600/20", "wash 1>3 20/15"]
 }
 
 test "a job isn't named once its deposit has faded" {
   var rules = peanut_kitchen()
-  rules.kinds["satay"] = leaving_peanut(500, :for_jobs(3))
-  expect planned(rules, "satay cookie soup soup rice") == ["wipe 0>2 512/20", "wash 1>4 12/0"]
+  rules.kinds["satay"] = leaving("peanut", 500, :for_jobs(3))
+  jobs = jobs_of("satay cookie soup soup rice", duration: each(0m, 1h))
+  expect step_reasons(rules, jobs) == ["wipe 0>2 512/20", "wash 1>4 12/0"]
 }
 
 test "a job from before a wipe is named ahead of later ones that each leave less" {
-  expect planned(peanut_kitchen(), "satay soup cookie cookie cookie salad")
+  expect step_reasons(peanut_kitchen(), jobs_of("satay soup cookie cookie cookie salad"))
     == ["wipe 0>1 500/20", "wash 0>5 56/15"]
 }
 
 test "a job from before a wash isn't named again" {
-  expect planned(peanut_kitchen(), "satay salad cookie cookie salad")
+  expect step_reasons(peanut_kitchen(), jobs_of("satay salad cookie cookie salad"))
     == ["wash 0>1 500/15", "wash 3>4 24/15"]
 }
 
 test "a large deposit is named even if small ones could make up most of what a wipe leaves" {
   var rules = peanut_kitchen()
   rules.steps[0].reduces_to["peanut"] = 10
-  rules.kinds["large"] = leaving_peanut(1_000)
-  rules.kinds["small"] = leaving_peanut(4)
+  rules.kinds["large"] = leaving("peanut", 1_000)
+  rules.kinds["small"] = leaving("peanut", 4)
   rules.kinds["ten"] = Kind { tolerates_others: :up_to(10) }
   rules.kinds["nine"] = Kind { tolerates_others: :up_to(9) }
-  expect planned(rules, "large small small ten nine") == ["wipe 0>3 1008/10", "wash 0>4 10/9"]
+  expect step_reasons(rules, jobs_of("large small small ten nine"))
+    == ["wipe 0>3 1008/10", "wash 0>4 10/9"]
 }
