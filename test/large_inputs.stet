@@ -5,6 +5,7 @@ import random
 import tasks
 
 import changeover { Amount, DelayPrice, Deposit, Job, Kind, Rules, Span, Step, plan }
+import ../tests/pipes { pipe_of, standard_flush }
 
 const job_count = 1_000_000
 const time_limit = 60s
@@ -188,24 +189,13 @@ fn sweep_or_long_wait() {
 // Every stretch of a pipe from `shortest` to `longest` sections has a flush, and none fits in the
 // gap. The deposits and the steps are shuffled.
 fn long_pipe(section_count: Int, shortest: Int, longest: Int, expected: Int) {
-  var sections = List.filled_by(section_count, number => "section {number}"), rng = random.new(1)
-  var rules = Rules { residues: sections, delay_price: one_a_minute }
-  for length in shortest..=longest {
-    for first in 0..=section_count - length {
-      rules.steps.push(Step {
-        name: "flush {length} from {first}",
-        cost: 5 + length * length,
-        duration: 1m * (5 + length),
-        reduces_to: Map.of(sections[first..first + length], name => (name, Amount(0))),
-      })
-    }
-  }
-
-  rng.shuffle(edit sections)
-  rng.shuffle(edit rules.steps)
-  rules.kinds["paint"] = Kind { leaves: sections.map(residue => Deposit { residue }) }
+  var pipe = pipe_of(section_count, shortest, longest, standard_flush), rng = random.new(1)
+  pipe.flushes.sort_by(flush => flush.length)
+  rng.shuffle(edit pipe.sections)
+  rng.shuffle(edit pipe.flushes)
+  (rules, jobs) = (pipe.rules(), pipe.jobs())
   tasks.isolated(limits: tasks.Limits { cpu: :total(time_limit), memory: 50 << 20 }, () => {
-    check_cost(rules, List.filled(2, Job { name: "panel", kind: "paint" }), expected)
+    check_cost(rules, jobs, expected)
   })
 }
 

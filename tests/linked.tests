@@ -4,38 +4,11 @@
 import random { Rng }
 import tasks
 
-import changeover { Amount, Cost, DelayPrice, Deposit, Job, Kind, Plan, Rules, Span, Step, plan }
-
-const one_a_minute = DelayPrice { cost: 1, period: 1m }
-
-// A step that cleans `length` neighboring sections.
-data Flush { first: Int, length: Int, cost: Cost, minutes: Int = 0 }
-
-// A job leaves a residue in each of the sections, in this order, and the next tolerates none.
-data Pipe {
-  sections: List<Int>,
-  flushes: List<Flush>,
-  price: DelayPrice? = one_a_minute,
-  gap: Span = 0m,
-  block: Span = 0m,
-}
-
-fn numbers_below(count: Int) -> List<Int> { List.filled_by(count, number => number) }
+import changeover { Cost, Plan, plan }
+import ./pipes { Flush, Pipe, numbers_below, pipe_of, standard_flush }
 
 fn Pipe.planned(self) -> Plan {
-  var rules = Rules { residues: @sections.map(section => "r{section}") }
-  (rules.delay_price, rules.delay_block) = (@price, @block)
-  rules.kinds["paint"] = Kind { leaves: rules.residues.map(residue => Deposit { residue }) }
-  for position, flush in @flushes {
-    rules.steps.push(Step {
-      name: "flush {position}",
-      cost: flush.cost,
-      duration: 1m * flush.minutes,
-      reduces_to: Map.of(numbers_below(flush.length), n => ("r{flush.first + n}", Amount(0))),
-    })
-  }
-
-  jobs = List.filled(2, Job { name: "panel", kind: "paint", gap_before: @gap })
+  (rules, jobs) = (@rules(), @jobs())
   tasks.isolated(limits: tasks.Limits { cpu: :total(5s) }, () => plan(rules, jobs))
 }
 
@@ -162,16 +135,6 @@ test "a chain whose deposits are out of order gets every second step" {
   expect planned.cost() == 50
 }
 
-// Each stretch of neighboring sections, from `shortest` to `longest`, has a flush.
-fn pipe_of(count: Int, shortest: Int, longest: Int, flush: fn(Int, Int) -> Flush) -> Pipe {
-  var pipe = Pipe { sections: numbers_below(count), flushes: [] }
-  for first in 0..count {
-    for length in shortest..=min(longest, count - first) { pipe.flushes.push(flush(first, length)) }
-  }
-
-  pipe
-}
-
 test "with no price, long pipes are planned quickly in any order" {
   var rng = random.new(each(0..10))
   longest = 2 + rng.below(3)
@@ -185,8 +148,7 @@ test "with no price, long pipes are planned quickly in any order" {
 }
 
 test "a pipe gets mostly flushes of three sections, with or without a gap and a block" {
-  pipe =
-    pipe_of(34, 1, 4, (first, n) => Flush { first, length: n, cost: 5 + n * n, minutes: 5 + n })
+  pipe = pipe_of(34, 1, 4, standard_flush)
   expect pipe.outline() == "10 of 3, 1 of 4, delay 89, wait 0, cost 250"
   expect Pipe { ..pipe, gap: 60m, block: 15m }.outline()
     == "10 of 3, 1 of 4, delay 30, wait 1, cost 191"
