@@ -12,13 +12,11 @@ const time_limit = 60s
 const one_a_minute = DelayPrice { cost: 1, period: 1m }
 
 data WrongCost { expected: Int, found: i128 }
-data TooSlow { took: Duration }
 
-fn check_cost(rules: Rules, jobs: [Job], expected: Int) {
-  start = Clock.monotonic()
-  found = plan(rules, jobs).cost()
-  took = Clock.monotonic() - start
-  if took > time_limit { fail TooSlow { took } }
+// Plans within `time_limit` of CPU time, and within `memory` bytes.
+fn check_cost(rules: Rules, jobs: [Job], expected: Int, memory: Int = Size.max_items()) {
+  limits = tasks.Limits { cpu: :total(time_limit), memory }
+  found = tasks.isolated(limits, () => plan(rules, jobs).cost())
   if found != expected { fail WrongCost { expected, found } }
 }
 
@@ -83,9 +81,7 @@ fn endless_wiping() {
     Step { name: "wipe", cost: 1, reduces_to: Map.of(residues, name => (name, Amount(20))) },
   ]
   jobs = List.filled(100_000, Job { name: "order", kind: "curry" })
-  tasks.isolated(limits: tasks.Limits { memory: 60 << 20 }, () => {
-    check_cost(rules, jobs, jobs.size - 1)
-  })
+  check_cost(rules, jobs, jobs.size - 1, memory: 60 << 20)
 }
 
 // Any of 200,000 jobs could be named, and each of 5,000 wipes lowers what they all would leave.
@@ -111,9 +107,7 @@ fn ever_stricter_wipes() {
   }
 
   jobs = rules.kinds.keys().map(kind => Job { name: kind, kind })
-  tasks.isolated(limits: tasks.Limits { cpu: :total(time_limit) }, () => {
-    check_cost(rules, jobs, wipe_count * (wipe_count - 1) / 2)
-  })
+  check_cost(rules, jobs, wipe_count * (wipe_count - 1) / 2)
 }
 
 // Each order has a color of its own, and one purge removes them all.
@@ -127,9 +121,7 @@ fn custom_colors() {
   rules.steps = [
     Step { name: "purge", cost: 1, reduces_to: Map.of(colors, color => (color, Amount(0))) },
   ]
-  tasks.isolated(limits: tasks.Limits { cpu: :total(time_limit) }, () => {
-    check_cost(rules, colors.map(color => Job { name: color, kind: color }), colors.size - 1)
-  })
+  check_cost(rules, colors.map(color => Job { name: color, kind: color }), colors.size - 1)
 }
 
 // One gap has thousands of conflicts, and each needs a step of its own. Memory that grew with their
@@ -139,9 +131,8 @@ fn crowded_gap() {
   var rules = Rules { residues }
   rules.kinds["suite"] = Kind { leaves: residues.map(residue => Deposit { residue }) }
   rules.steps = residues.map(name => Step { name, cost: 1, reduces_to: Map.of_pairs([(name, 0)]) })
-  tasks.isolated(limits: tasks.Limits { memory: 50 << 20 }, () => {
-    check_cost(rules, List.filled(2, Job { name: "nightly", kind: "suite" }), residues.size)
-  })
+  jobs = List.filled(2, Job { name: "nightly", kind: "suite" })
+  check_cost(rules, jobs, residues.size, memory: 50 << 20)
 }
 
 // Gaps take turns to wait for vapor, and to choose between a quick step and a cheap one. The costs
@@ -181,9 +172,7 @@ fn sweep_or_long_wait() {
     Step { name: "sweep", cost: 1, duration: 1m, reduces_to: Map.of_pairs([("dust", most)]) },
   ]
   jobs = List.filled(job_count, Job { name: "panel", kind: "sanding", duration: 1h })
-  tasks.isolated(limits: tasks.Limits { cpu: :total(time_limit) }, () => {
-    check_cost(rules, jobs, (job_count - most / 2 - 1) * 2)
-  })
+  check_cost(rules, jobs, (job_count - most / 2 - 1) * 2)
 }
 
 // Every stretch of a pipe from `shortest` to `longest` sections has a flush, and none fits in the
@@ -193,10 +182,7 @@ fn long_pipe(section_count: Int, shortest: Int, longest: Int, expected: Int) {
   pipe.flushes.sort_by(flush => flush.length)
   rng.shuffle(edit pipe.sections)
   rng.shuffle(edit pipe.flushes)
-  (rules, jobs) = (pipe.rules(), pipe.jobs())
-  tasks.isolated(limits: tasks.Limits { cpu: :total(time_limit), memory: 50 << 20 }, () => {
-    check_cost(rules, jobs, expected)
-  })
+  check_cost(pipe.rules(), pipe.jobs(), expected, memory: 50 << 20)
 }
 
 fn main() {
