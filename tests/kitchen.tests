@@ -86,10 +86,10 @@ test "mistakes in the input are reported before anything is planned" {
     == "the kind satay names an unknown residue, peanut"
 }
 
-test "a mistake in a step is reported by the step's name" {
+test "a mistake in a step is reported by the step's name, ahead of an unknown kind" {
   var rules = kitchen()
   rules.steps.push(Step { name: "wipe", cost: 1, reduces_to: Map() })
-  expect refusal(rules, []) == "there's more than one step named wipe"
+  expect refusal(rules, jobs_of(each("", "soup"))) == "there's more than one step named wipe"
   rules.steps[1].reduces_to["onion"] = 0
   expect refusal(rules, []) == "the step rinse names an unknown residue, onion"
 }

@@ -4,7 +4,7 @@
 import random { Rng }
 import tasks
 
-import changeover { Cost, Plan, plan }
+import changeover { Amount, Cost, Plan, Rules, Step, plan }
 import ./pipes { Flush, Pipe, numbers_below, pipe_of, standard_flush }
 
 fn Pipe.planned(self) -> Plan {
@@ -182,4 +182,44 @@ test "with a price, pipes are planned quickly in any order" {
 
   pipe.draw_gap_and_block(edit rng)
   pipe.check_in_many_orders(edit rng)
+}
+
+// Nine sections, with a flush for each two neighbors.
+fn short_chain(cost: Cost, minutes: Int) -> Pipe {
+  pipe_of(9, 2, 2, (first, length) => Flush { first, length, cost, minutes })
+}
+
+// The chain's rules, with one more flush that joins its ends.
+fn Pipe.as_ring(self) -> Rules {
+  var rules = @rules()
+  ends = Map<Text, Amount>.of_pairs([("r0", 0), ("r{@sections.size - 1}", 0)])
+  rules.steps.push(Step { ..rules.steps[0], name: "flush the ends", reduces_to: ends })
+  rules
+}
+
+test "a ring of nine takes five steps, with or without a price" {
+  unpriced = Pipe { ..short_chain(cost: 1, minutes: 0), price: none }
+  prompt = plan(unpriced.as_ring(), unpriced.jobs())
+  expect (prompt.gaps[1].steps.size, prompt.cost()) == (5, 5)
+
+  priced = Pipe { ..short_chain(cost: 1, minutes: 10), gap: 20m }
+  delayed = plan(priced.as_ring(), priced.jobs())
+  expect (delayed.gaps[1].steps.size, delayed.cost()) == (5, 35)
+  expect delayed.gaps[1].delay == 30m.micros()
+}
+
+test "the end of a chain is waited out only if that's cheaper than one more step" {
+  chain = short_chain(cost: 10, minutes: 5)
+  var rules = chain.rules()
+  rules.kinds["paint"].leaves[8].lingers = :for_time(25m)
+  waited = plan(rules, chain.jobs())
+  expect chain.chosen(waited).map(flush => flush.first) == [0, 2, 4, 6]
+  expect waited.gaps[1].delay == 25m.micros() and waited.gaps[1].wait == 5m.micros()
+  expect waited.gaps[1].wait_reasons.map(reason => reason.residue) == ["r8"]
+  expect waited.cost() == 65
+
+  rules.kinds["paint"].leaves[8].lingers = :for_time(40m)
+  flushed = plan(rules, chain.jobs())
+  expect (flushed.gaps[1].steps.size, flushed.cost()) == (5, 75)
+  expect flushed.gaps[1].delay == 25m.micros() and flushed.gaps[1].wait == 0
 }

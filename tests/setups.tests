@@ -1,6 +1,7 @@
 // Checks README.md's advice on setups. test/releases.sh runs the example that's there.
 
 import changeover { Cost, DelayPrice, Deposit, Job, Kind, Rules, Step, plan }
+import ./helpers { jobs_of, step_reasons }
 
 // Writes the rules as README.md advises. Each pair is a setup's name and the cost of fitting it.
 fn rules_for(setups: [(Text, Cost)]) -> Rules {
@@ -63,4 +64,25 @@ test "a job that runs with any setup changes none" {
   rules.kinds["any"] = Kind { tolerates_others: :unlimited }
   expect fittings(rules, ["any", "wide", "any", "wide", "any", "narrow"]).0
     == ["", "", "", "", "", "fit narrow"]
+}
+
+test "a fitting and a cleaning share a gap, and its blocks" {
+  var rules = rules_for([("wide", 4), ("medium", 5), ("narrow", 6)])
+  (rules.delay_price, rules.delay_block) = (DelayPrice { cost: 1, period: 1m }, 15m)
+  for edit step in rules.steps { step.duration = 10m }
+  rules.residues.push("pigment")
+  rules.kinds["wide"].leaves.push(Deposit { residue: "pigment" })
+  rules.steps.push(Step {
+    name: "flush",
+    cost: 15,
+    duration: 20m,
+    reduces_to: Map.of_pairs([("pigment", 0)]),
+  })
+
+  jobs = jobs_of("wide narrow", last_gap: 5m, duration: 0m)
+  expect step_reasons(rules, jobs) == ["fit narrow 0>1 1/0", "flush 0>1 1/0"]
+  planned = plan(rules, jobs)
+  gap = planned.gaps[1]
+  expect gap.delay == 30m.micros() and gap.wait == 5m.micros() and gap.wait_reasons == []
+  expect planned.cost() == 51
 }
