@@ -1,7 +1,7 @@
 // Picks the steps that the searches decide on first. They'd find the best cost with any, but their
 // work multiplies for as long as needs stay linked, so the aim is to part them soon.
 
-import ./cover { Need, are_well_formed, covers }
+import ./needs { Need, are_well_formed, covers, is_in_some_need }
 
 // Fewer needs than this aren't worth lining up or cutting.
 const many_needs = 8
@@ -132,10 +132,4 @@ fn count_needs_met(step_count: Size, needs: [Need]) -> List<Int> {
   }
 
   needs_met
-}
-
-// The claims above are written in terms of this definition.
-
-pub spec fn is_in_some_need(step: Size, needs: [Need]) -> Bool {
-  any need in needs { need.has(step) }
 }

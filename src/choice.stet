@@ -3,8 +3,9 @@
 part lemmas/choice
 
 import ./branching { in_line }
-import ./cover { Need, are_well_formed, cheapest_cover, covers, is_well_formed, weight_of }
+import ./cover { cheapest_cover }
 import ./lemmas/schedule { longer_costs_no_less }
+import ./needs { Need, are_well_formed, covers, is_well_formed, weight_of }
 import ./rules { Step, max_steps }
 import ./slot { Outcome, Slot }
 import ./timeline { Micros }

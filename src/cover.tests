@@ -79,13 +79,6 @@ test "needs that only share one broad step are solved apart" {
   expect cheapest_cover(costs, needs) == [180]
 }
 
-// The claims would all hold with a bound of 0, and the search would then take far too long.
-test "the lower bound charges for each need that its steps can still pay for" {
-  expect lower_bound([3, 4, 9], [[0, 2], [1, 2]]) == 7
-  expect lower_bound([3, 4, 6], [[0, 2], [1, 2]]) == 6
-  expect lower_bound([5, 5], [[0, 1], [0], [1]]) == 10
-}
-
 test "a search that only the lower bound can cut short finishes" {
   // Each of 20 needs has a step of its own, and each pair of them shares a step that costs more
   // than their two.

@@ -2,7 +2,7 @@
 
 part lemmas/gap
 
-import ./cover { Need, is_well_formed }
+import ./needs { Need, is_well_formed }
 import ./rules { Amount, Cost, Step }
 import ./timeline { Micros }
 

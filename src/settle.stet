@@ -1,7 +1,6 @@
 // Settles one gap: its steps, its delay, and the reasons for them.
 
 import ./choice { Choice, Obstacle, best_choice }
-import ./cover { is_well_formed }
 import ./gap { Conflict, Gap, explain_steps, steps_that_clear, uncleared }
 import ./lemmas/plan as lemmas
 import ./lemmas/schedule { unpriced_jobs_are_on_time }
@@ -14,6 +13,7 @@ import ./line { Line }
 import ./meaning {
   is_cheapest, is_on_schedule, is_refusal, is_right, is_slot_of, is_valid_input, may_start, works,
 }
+import ./needs { is_well_formed }
 import ./overflow { sum_is_too_large }
 import ./rules { Rules, max_steps }
 import ./slot { Slot }

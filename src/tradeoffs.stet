@@ -5,10 +5,10 @@
 
 part lemmas/tradeoffs
 
-import ./branching { is_in_some_need, steps_to_try }
-import ./cover {
-  Need, are_well_formed, covers, is_well_formed, lower_bound, none_lighter, share_no_step,
-  split_in_two, total_size, weight_of,
+import ./branching { steps_to_try }
+import ./needs {
+  Need, are_well_formed, covers, is_in_some_need, is_well_formed, lower_bound, none_lighter,
+  share_no_step, split_in_two, total_size, weight_of,
 }
 import ./rules { Step, max_steps }
 import ./slot { Outcome, Slot }
