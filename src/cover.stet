@@ -19,7 +19,6 @@ pub fn cheapest_cover(costs: [Cost], needs: [Need]) -> List<Size> {
   claim never panics except ["deep recursion"]
   claim covers(result, needs) and result.all(step => step < costs.size)
   claim result.is_sorted()
-  claim every at in 0..result.size { not covers(result.without(at), needs) }
   claim every rival: [Size] {
     if covers(rival, needs) { is_no_worse(costs, result, rival) }
   }

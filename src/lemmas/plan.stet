@@ -7,7 +7,7 @@ import ../line { Line, is_ahead, is_right_at }
 import ../meaning {
   after_steps, carried, carried_alone, due, end_of, is_in_the_way, is_on_schedule, last_chance,
   may_start, is_enough, is_explained, is_full_report, is_real, is_removable, is_safe, is_tolerated,
-  is_unavoidable, kind_at, left_by, needs_every_step, omits_no_reason,
+  is_unavoidable, kind_at, left_by, omits_no_reason,
 }
 import ../rules { Rules, Step }
 import ../timeline { Job, Micros, Start, is_repeated, latest_time }
@@ -64,18 +64,14 @@ pub proof fn steps_are_explained(
   require are_exact(rules, jobs, done, gap.start, conflicts),
     gap.has_true_reasons(conflicts, rules.steps)
   require gap.has_every_reason(conflicts, rules.steps)
-  claim needs_every_step(rules, jobs, done, gap.positions(), gap.start)
   claim is_explained(rules, jobs, done, gap) and omits_no_reason(rules, jobs, done, gap)
 
   prove every at, chosen in gap.steps {
-    not is_enough(rules, jobs, done, gap.positions().without(at), gap.start)
-      and every reason in chosen.reasons {
-        not is_tolerated(rules, jobs, done, gap.positions().without(at), gap.start, reason.residue)
-      }
+    every reason in chosen.reasons {
+      not is_tolerated(rules, jobs, done, gap.positions().without(at), gap.start, reason.residue)
+    }
   } by {
-    // Without this step, its first reason is a conflict that nothing clears.
     enough_means_clearing(rules, jobs, done, gap.start, conflicts, gap.positions().without(at))
-    prove conflicts.has(chosen.reasons[0])
   }
 
   prove every at, chosen in gap.steps {

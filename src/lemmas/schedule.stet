@@ -4,7 +4,7 @@ import ./sources { steps_keep_order }
 import ../gap { Gap }
 import ../meaning { carried, due, end_of, is_on_schedule, last_chance, left_by, may_start }
 import ../rules { DelayPrice, Rules }
-import ../slot { Slot, price_of_delay }
+import ../slot { price_of_delay }
 import ../timeline { Job, latest_time, time_taken }
 
 pub proof fn unpriced_jobs_are_on_time(rules: Rules, jobs: [Job], done: [Gap], count: Int) {
@@ -81,19 +81,4 @@ pub proof fn longer_costs_no_less(price: DelayPrice?, shorter: Int, longer: Int)
   claim if shorter <= longer {
     price_of_delay(price, shorter) <= price_of_delay(price, longer)
   }
-}
-
-pub proof fn less_is_no_worse(
-  slot: Slot,
-  earliest: Int,
-  cost: Int,
-  time: Int,
-  more_cost: Int,
-  more_time: Int,
-) {
-  spec ours = slot.rank_after(cost, time, earliest)
-  spec theirs = slot.rank_after(more_cost, more_time, earliest)
-
-  claim if cost <= more_cost and time <= more_time { ours <= theirs }
-  claim if cost < more_cost and time <= more_time { ours < theirs }
 }
