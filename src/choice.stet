@@ -6,7 +6,7 @@ import ./branching { in_line }
 import ./cover { cheapest_cover }
 import ./lemmas/schedule { longer_costs_no_less }
 import ./needs { Need, are_well_formed, covers, is_well_formed, weight_of }
-import ./rules { Step, max_steps }
+import ./rules { Step, cost_of, max_steps, time_of }
 import ./slot { Outcome, Slot }
 import ./timeline { Micros }
 import ./tradeoffs { Effort, Goal, Menu, Selection }
@@ -45,7 +45,7 @@ pub fn best_choice(steps: [Step], obstacles: [Obstacle], slot: Slot) -> Choice {
   if obstacles.is_empty() { return Choice { steps: [], start: slot.due } }
   if slot.price is none {
     needs = in_line(steps.size, needs_at(obstacles, slot.due))
-    return Choice { steps: cheapest_steps(steps, needs), start: slot.due }
+    return Choice { steps: cheapest_cover(steps, needs), start: slot.due }
   }
 
   menu = Menu(steps)
@@ -87,7 +87,7 @@ fn best_from(
   claim if old best is some(given) { result.rank(slot) <= given.rank(slot) }
 
   needs = in_line(steps.size, needs_at(obstacles, earliest))
-  cheapest = menu.select(cheapest_steps(steps, needs))
+  cheapest = menu.select(cheapest_cover(steps, needs))
   var leader = Candidate.of(cheapest, slot, earliest)
   prove leader.is_sound(menu, obstacles, slot)
   if take best is some(given) and not leader.beats(given, slot) { leader = given }
@@ -112,18 +112,6 @@ fn best_from(
 
   proof best_tradeoff_is_unbeaten(menu, obstacles, needs, goal, found, leader)
   leader
-}
-
-fn cheapest_steps(steps: [Step], needs: [Need]) -> List<Size> {
-  proved require are_well_formed(needs, steps.size), steps.size <= max_steps
-  claim covers(result, needs) and result.is_sorted() and result.all(step => step < steps.size)
-  claim every rival: [Size] {
-    if covers(rival, needs) {
-      (price_of(result, steps), result.size) <= (price_of(rival, steps), rival.size)
-    }
-  }
-
-  cheapest_cover(steps.map(step => step.cost), needs)
 }
 
 // Returns each moment that's worth waiting until. The most promising come first, so that the others
@@ -261,13 +249,5 @@ pub spec fn Obstacle.is_passed(self, positions: [Size], start: Int) -> Bool {
 
 // A lower rank is better.
 pub spec fn rank_of(steps: [Step], slot: Slot, positions: [Size], start: Int) -> ((Int, Int), Int) {
-  (slot.rank(price_of(positions, steps), start), positions.size)
-}
-
-pub spec fn price_of(positions: [Size], steps: [Step]) -> Int {
-  positions.sum(position => steps.get(position)?.cost else 0)
-}
-
-pub spec fn time_of(positions: [Size], steps: [Step]) -> Int {
-  positions.sum(position => steps.get(position)?.duration.micros() else 0)
+  (slot.rank(cost_of(positions, steps), start), positions.size)
 }

@@ -8,30 +8,30 @@ import ./needs {
   Need, are_well_formed, covers, is_well_formed, lower_bound, none_lighter, share_no_step,
   split_in_two, total_size, weight_of,
 }
-import ./rules { Cost, max_steps }
+import ./rules { Step, cost_of, max_steps }
 
 data Cover { steps: List<Size>, weight: i128 }
 
 // Returns the steps' positions in ascending order. Of the covers that cost the least, it's one with
 // the fewest steps.
-pub fn cheapest_cover(costs: [Cost], needs: [Need]) -> List<Size> {
-  proved require are_well_formed(needs, costs.size), costs.size <= max_steps
+pub fn cheapest_cover(steps: [Step], needs: [Need]) -> List<Size> {
+  proved require are_well_formed(needs, steps.size), steps.size <= max_steps
   claim never panics except ["deep recursion"]
-  claim covers(result, needs) and result.all(step => step < costs.size)
+  claim covers(result, needs) and result.all(step => step < steps.size)
   claim result.is_sorted()
   claim every rival: [Size] {
-    if covers(rival, needs) { is_no_worse(costs, result, rival) }
+    if covers(rival, needs) { is_no_worse(steps, result, rival) }
   }
 
   // Each step weighs a little extra, so that even a free one is only taken if it's needed. All the
   // extras together weigh less than one unit of cost.
-  weights = costs.map(cost => i128(cost) * (costs.size + 1) + 1)
-  proof total_weight_fits(costs, weights)
+  weights = steps.map(step => i128(step.cost) * (steps.size + 1) + 1)
+  proof total_weight_fits(steps, weights)
   proof all_steps_cover(weights, needs)
   cover = lightest_under(weights.sum() + 1, weights, needs)
     else panic("all the steps together meet every need")
 
-  proof lightest_is_cheapest(costs, weights, needs, cover.steps)
+  proof lightest_is_cheapest(steps, weights, needs, cover.steps)
   cover.steps.sorted()
 }
 
@@ -91,12 +91,8 @@ inline fn Cover.joined(self, other: Cover) -> Cover {
   Cover { steps: @steps + other.steps, weight: @weight + other.weight }
 }
 
-// The claims above are written in terms of these definitions.
+// The claims above are written in terms of this definition.
 
-pub spec fn cost_of(costs: [Cost], steps: [Size]) -> Int {
-  steps.sum(step => costs.get(step) else 0)
-}
-
-pub spec fn is_no_worse(costs: [Cost], steps: [Size], rival: [Size]) -> Bool {
-  (cost_of(costs, steps), steps.size) <= (cost_of(costs, rival), rival.size)
+pub spec fn is_no_worse(steps: [Step], chosen: [Size], rival: [Size]) -> Bool {
+  (cost_of(chosen, steps), chosen.size) <= (cost_of(rival, steps), rival.size)
 }

@@ -1,28 +1,32 @@
 import random
 import tasks
 
-test "no needs take no steps" { expect cheapest_cover([0, 1], []) == [] }
+import ./rules { Cost }
+
+fn cheapest(costs: [Cost], needs: [Need]) -> List<Size> {
+  cheapest_cover(costs.map(cost => Step { name: "", cost, reduces_to: Map() }), needs)
+}
+
+test "no needs take no steps" { expect cheapest([0, 1], []) == [] }
 
 test "one broad step is chosen only if it's no dearer than the narrow ones" {
   needs: List<Need> = [[0, 2], [1, 2]]
-  expect cheapest_cover([3, 4, 6], needs) == [2]
-  expect cheapest_cover([3, 4, 7], needs) == [2]
-  expect cheapest_cover([3, 4, 8], needs) == [0, 1]
+  expect cheapest([3, 4, 6], needs) == [2]
+  expect cheapest([3, 4, 7], needs) == [2]
+  expect cheapest([3, 4, 8], needs) == [0, 1]
 }
 
 test "the step that's the best value for money may be no part of the cheapest cover" {
-  expect cheapest_cover([10, 9, 9], [[0, 1], [0, 1], [0, 2], [0, 2], [1], [2]]) == [1, 2]
+  expect cheapest([10, 9, 9], [[0, 1], [0, 1], [0, 2], [0, 2], [1], [2]]) == [1, 2]
 }
 
-test "a free step is left out unless it's needed" {
-  expect cheapest_cover([0, 5], [[0, 1], [1]]) == [1]
-}
+test "a free step is left out unless it's needed" { expect cheapest([0, 5], [[0, 1], [1]]) == [1] }
 
-test "the first of two equal steps is chosen" { expect cheapest_cover([2, 2], [[0, 1]]) == [0] }
+test "the first of two equal steps is chosen" { expect cheapest([2, 2], [[0, 1]]) == [0] }
 
 test "costs are compared exactly, however large" {
   most = Int.max_value()
-  expect cheapest_cover([most, most, most - 1], [[0], [1, 2]]) == [0, 2]
+  expect cheapest([most, most, most - 1], [[0], [1, 2]]) == [0, 2]
 }
 
 fn meets_all(steps: [Size], needs: [Need]) -> Bool {
@@ -59,7 +63,7 @@ test "the search agrees with trying every set of steps" {
       .map(steps => cost_and_count(costs, steps))
       .min()
 
-    found = cheapest_cover(costs, needs)
+    found = cheapest(costs, needs)
     expect meets_all(found, needs)
     expect cost_and_count(costs, found) == best
   }
@@ -74,9 +78,9 @@ test "needs that only share one broad step are solved apart" {
 
   var costs = List.filled(181, Cost(1))
   costs[180] = 121
-  expect cheapest_cover(costs, needs).size == 120
+  expect cheapest(costs, needs).size == 120
   costs[180] = 120
-  expect cheapest_cover(costs, needs) == [180]
+  expect cheapest(costs, needs) == [180]
 }
 
 test "a search that only the lower bound can cut short finishes" {
@@ -91,7 +95,7 @@ test "a search that only the lower bound can cut short finishes" {
     }
   }
 
-  expect cheapest_cover(costs, needs) == List.filled_by(20, step => Size(step))
+  expect cheapest(costs, needs) == List.filled_by(20, step => Size(step))
 }
 
 test "unrelated groups of needs take memory in proportion, however they're mixed" {
@@ -105,7 +109,7 @@ test "unrelated groups of needs take memory in proportion, however they're mixed
   for three in steps.chunks(3) {
     own = three.sorted()
     group = List.filled_by(1 + rng.below(4), _ => set_bits(1 + rng.below(7)))
-    expected += cheapest_cover(own.map(step => costs[step]), group).map(at => own[at])
+    expected += cheapest(own.map(step => costs[step]), group).map(at => own[at])
     needs += group.map(need => need.map(at => own[at]))
   }
 
@@ -118,5 +122,5 @@ test "unrelated groups of needs take memory in proportion, however they're mixed
   }
 
   limits = tasks.Limits { memory: group_count * 10_000 }
-  expect tasks.isolated(limits, () => cheapest_cover(costs, needs)) == expected.sorted()
+  expect tasks.isolated(limits, () => cheapest(costs, needs)) == expected.sorted()
 }

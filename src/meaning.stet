@@ -4,9 +4,8 @@
 // `done` is always the gaps whose jobs have already run, so the next job is `jobs[done.size]`.
 // `start` is a time at which a job might start, in microseconds from the start of the first gap.
 
-import ./choice { price_of, time_of }
 import ./gap { Conflict, Gap, JobRef }
-import ./rules { Deposit, Kind, Rules, Step, Tolerance }
+import ./rules { Deposit, Kind, Rules, Step, Tolerance, cost_of, time_of }
 import ./slot { Slot, is_whole, periods_begun, price_of_delay }
 import ./timeline { Job, Micros, end_of_time, reaches }
 
@@ -115,7 +114,7 @@ pub spec fn is_cheapest(rules: Rules, jobs: [Job], done: [Gap], steps: [Size], s
 }
 
 pub spec fn gap_cost(rules: Rules, jobs: [Job], done: [Gap], steps: [Size], start: Int) -> Int {
-  price_of(steps, rules.steps) + price_of_delay(rules.delay_price, start - due(jobs, done))
+  cost_of(steps, rules.steps) + price_of_delay(rules.delay_price, start - due(jobs, done))
 }
 
 // The gap's delay, wait and charge are what its steps and its job's start make them.

@@ -4,7 +4,7 @@
 // The positions of some steps, any one of which would be enough.
 pub type Need = List<Size>
 
-// No cover weighs less than this. Each need in turn is given the highest price that all of its
+// No cover weighs less than this. Each need in turn is charged the highest fee that all of its
 // steps can still pay out of their weights, and a cover has to pay for every need at least once.
 pub fn lower_bound(weights: [i128], needs: [Need]) -> i128 {
   proved require are_well_formed(needs, weights.size), weights.all(weight => weight >= 0)
@@ -29,20 +29,20 @@ pub fn lower_bound(weights: [i128], needs: [Need]) -> i128 {
   bound
 }
 
-// Takes from each of the need's steps the most that all of them can pay, and returns that price.
+// Takes from each of the need's steps the most that all of them can pay, and returns that fee.
 fn charge(edit unspent: [i128], need: Need) -> i128 {
   proved require is_well_formed(need, unspent.size), unspent.all(weight => weight >= 0)
   claim result >= 0 and unspent.all(weight => weight >= 0)
   claim is_charged(old unspent, unspent, need, result)
   claim 0 <= unspent.sum() <= (old unspent).sum() - result
 
-  var price = unspent[need[0]]
-  for step in need { price = min(price, unspent[step]) }
-  for step in need { unspent[step] -= price }
+  var fee = unspent[need[0]]
+  for step in need { fee = min(fee, unspent[step]) }
+  for step in need { unspent[step] -= fee }
 
   // Without this step, it takes a long search to show that nothing is overdrawn.
-  prove is_charged(old unspent, unspent, need, price)
-  price
+  prove is_charged(old unspent, unspent, need, fee)
+  fee
 }
 
 // Divides the needs into two parts that share no step. The second is empty if they're all linked.
@@ -155,9 +155,9 @@ pub spec fn share_no_step(group: [Need], rest: [Need]) -> Bool {
   }
 }
 
-spec fn is_charged(before: [i128], after: [i128], steps: [Size], price: Int) -> Bool {
+spec fn is_charged(before: [i128], after: [i128], steps: [Size], fee: Int) -> Bool {
   after.size == before.size and every step, weight in before {
-    after[step] == if steps.has(step) { weight - price } else { weight }
+    after[step] == if steps.has(step) { weight - fee } else { weight }
   }
 }
 

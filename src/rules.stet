@@ -4,7 +4,7 @@
 // An amount of a residue, in any unit, so long as each residue keeps to one.
 pub type Amount = Int where it >= 0
 
-// The price of a step or a delay, in any unit that they all share, such as cents.
+// What a step or a delay costs, in any unit that they all share, such as cents.
 pub type Cost = Int where it >= 0
 
 // The most names that a Set holds. With no more steps than this, the search's sums fit in an i128.
@@ -159,4 +159,14 @@ pub spec fn Rules.have_mistake(self, mistake: InvalidRules) -> Bool {
       @delay_price is none and @steps.any(step => step.name == name and step.duration > 0s)
     :zero_period => @delay_price?.period == 0s
   }
+}
+
+// What the steps at these positions cost together.
+pub spec fn cost_of(positions: [Size], steps: [Step]) -> Int {
+  positions.sum(position => steps.get(position)?.cost else 0)
+}
+
+// How long they take together, in microseconds.
+pub spec fn time_of(positions: [Size], steps: [Step]) -> Int {
+  positions.sum(position => steps.get(position)?.duration.micros() else 0)
 }

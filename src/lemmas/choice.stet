@@ -92,7 +92,7 @@ spec fn Candidate.matches_all(self, found: [Selection], goal: Goal) -> Bool {
 
 proof fn menu_adds_up(steps: [Step], menu: Menu, positions: [Size]) {
   require menu.is_for(steps)
-  claim weight_of(menu.costs, positions) == price_of(positions, steps)
+  claim weight_of(menu.costs, positions) == cost_of(positions, steps)
   claim weight_of(menu.times, positions) == time_of(positions, steps)
 }
 
@@ -109,7 +109,7 @@ proof fn prompt_and_cheapest_is_unbeaten(
   require leader.rank(slot) <= (slot.rank(cheapest.effort.cost, earliest), cheapest.steps.size)
   require every rival: [Size] {
     if pass_all(rival, obstacles, earliest) {
-      (price_of(cheapest.steps, steps), cheapest.steps.size) <= (price_of(rival, steps), rival.size)
+      (cost_of(cheapest.steps, steps), cheapest.steps.size) <= (cost_of(rival, steps), rival.size)
     }
   }
 
@@ -157,7 +157,7 @@ proof fn unbeaten_is_best(
   claim is_best(steps, obstacles, slot, choice.steps, choice.start)
 
   menu_adds_up(steps, menu, chosen.steps)
-  prove price_of(choice.steps, steps) == price_of(chosen.steps, steps)
+  prove cost_of(choice.steps, steps) == cost_of(chosen.steps, steps)
   prove time_of(choice.steps, steps) == time_of(chosen.steps, steps)
   prove every rival: [Size] {
     every other: Micros {

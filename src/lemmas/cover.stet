@@ -71,52 +71,52 @@ proof fn parts_are_smaller(needs: [Need], group: [Need], rest: [Need]) {
 
 // Once its repeats are dropped, a rival has too few steps for their extras to outweigh a lower
 // cost.
-proof fn lightest_is_cheapest(costs: [Cost], weights: [i128], needs: [Need], best: [Size]) {
-  require are_weights_for(costs, weights), best.all(step => step < costs.size)
-  require are_well_formed(needs, costs.size), none_lighter(weight_of(weights, best), weights, needs)
+proof fn lightest_is_cheapest(steps: [Step], weights: [i128], needs: [Need], best: [Size]) {
+  require are_weights_for(steps, weights), best.all(step => step < steps.size)
+  require are_well_formed(needs, steps.size), none_lighter(weight_of(weights, best), weights, needs)
   claim every rival: [Size] {
-    if covers(rival, needs) { is_no_worse(costs, best, rival) }
+    if covers(rival, needs) { is_no_worse(steps, best, rival) }
   }
 
   prove every rival: [Size] {
-    if covers(rival, needs) { is_no_worse(costs, best, rival) }
+    if covers(rival, needs) { is_no_worse(steps, best, rival) }
   } by {
-    trimmed = without_repeats(costs, rival)
-    pigeonhole_in_range(trimmed, step => step, 0, costs.size)
-    weight_in_terms_of_cost(costs, weights, trimmed)
+    trimmed = without_repeats(steps, rival)
+    pigeonhole_in_range(trimmed, step => step, 0, steps.size)
+    weight_in_terms_of_cost(steps, weights, trimmed)
     prove covers(trimmed, needs)
   }
 }
 
-spec fn are_weights_for(costs: [Cost], weights: [i128]) -> Bool {
-  weights.size == costs.size
-    and every step, cost in costs { weights[step] == cost * (costs.size + 1) + 1 }
+spec fn are_weights_for(steps: [Step], weights: [i128]) -> Bool {
+  weights.size == steps.size
+    and every position, step in steps { weights[position] == step.cost * (steps.size + 1) + 1 }
 }
 
-proof fn weight_in_terms_of_cost(costs: [Cost], weights: [i128], steps: [Size]) {
-  require are_weights_for(costs, weights), steps.all(step => step < costs.size)
-  claim weight_of(weights, steps) == cost_of(costs, steps) * (costs.size + 1) + steps.size
+proof fn weight_in_terms_of_cost(steps: [Step], weights: [i128], chosen: [Size]) {
+  require are_weights_for(steps, weights), chosen.all(step => step < steps.size)
+  claim weight_of(weights, chosen) == cost_of(chosen, steps) * (steps.size + 1) + chosen.size
 
-  if steps.size > 0 {
-    weight_in_terms_of_cost(costs, weights, steps[..steps.size - 1])
+  if chosen.size > 0 {
+    weight_in_terms_of_cost(steps, weights, chosen[..chosen.size - 1])
   }
 }
 
-spec fn without_repeats(costs: [Cost], steps: [Size]) -> [Size] {
-  claim result.size <= steps.size and result.all_distinct(step => step)
-  claim result.all(step => step < costs.size)
-  claim every step in steps { step >= costs.size or result.has(step) }
-  claim cost_of(costs, result) <= cost_of(costs, steps)
+spec fn without_repeats(steps: [Step], chosen: [Size]) -> [Size] {
+  claim result.size <= chosen.size and result.all_distinct(step => step)
+  claim result.all(step => step < steps.size)
+  claim every step in chosen { step >= steps.size or result.has(step) }
+  claim cost_of(result, steps) <= cost_of(chosen, steps)
 
-  last = steps.last() else return []
-  before = without_repeats(costs, steps[..steps.size - 1])
-  if last >= costs.size or before.has(last) { before } else { before + [last] }
+  last = chosen.last() else return []
+  before = without_repeats(steps, chosen[..chosen.size - 1])
+  if last >= steps.size or before.has(last) { before } else { before + [last] }
 }
 
 // These show that the search's sums don't overflow, and that it always finds a cover.
 
-proof fn total_weight_fits(costs: [Cost], weights: [i128]) {
-  require are_weights_for(costs, weights), costs.size <= max_steps
+proof fn total_weight_fits(steps: [Step], weights: [i128]) {
+  require are_weights_for(steps, weights), steps.size <= max_steps
   claim 0 <= weights.sum() < i128.max_value()
 
   heaviest = Int.max_value() * (max_steps + 1) + 1
