@@ -3,40 +3,42 @@
 
 import ./needs { Need, are_well_formed, covers, is_in_some_need }
 
-// Fewer needs than this aren't worth lining up or cutting.
+// Fewer needs than this aren't worth ordering or cutting.
 const many_needs = 8
 
-// Lines the needs up so that those that share steps are near each other, whatever order they came
-// in. Along a pipe or a chain, that's from one end to the other.
-pub fn in_line(step_count: Size, take needs: List<Need>) -> List<Need> {
+// Needs in an order where those that share steps are near each other. Along a pipe or a chain,
+// that's from one end to the other. `bridges` only finds a place to cut needs that are in such an
+// order, so both searches take this type and not a plain list.
+pub type OrderedNeeds { pub readonly list: List<Need> }
+
+pub fn OrderedNeeds.new(step_count: Size, take needs: List<Need>) -> OrderedNeeds {
   proved require are_well_formed(needs, step_count)
   claim terminates
   claim never panics
-  claim are_well_formed(result, step_count)
-  claim every steps: [Size] { covers(steps, result) == covers(steps, old needs) }
+  claim are_well_formed(result.list, step_count)
+  claim every steps: [Size] { covers(steps, result.list) == covers(steps, old needs) }
 
-  if needs.size < many_needs { return needs }
+  if needs.size < many_needs { return OrderedNeeds { list: needs } }
 
   // Repeats add nothing, and the work below grows with the square of the needs.
   needs.sort()
   needs.dedup()
 
-  // The next need is the one with the fewest new steps, less those that the line already has.
-  var line = List<Need>(), is_in_line = List.filled(step_count, false)
-  while needs.find_min_by(need => need.size - 2 * need.count(step => is_in_line[step]))
-      is some(at) {
-    invariant is_in_line.size == step_count
-    invariant are_well_formed(needs, step_count) and are_well_formed(line, step_count)
+  // The next need is the one with the fewest new steps, less those that the list already has.
+  var list = List<Need>(), is_seen = List.filled(step_count, false)
+  while needs.find_min_by(need => need.size - 2 * need.count(step => is_seen[step])) is some(at) {
+    invariant is_seen.size == step_count
+    invariant are_well_formed(needs, step_count) and are_well_formed(list, step_count)
     invariant every steps: [Size] {
-      (covers(steps, line) and covers(steps, needs)) == covers(steps, old needs)
+      (covers(steps, list) and covers(steps, needs)) == covers(steps, old needs)
     }
 
     next = needs.remove(at)
-    for step in next { is_in_line[step] = true }
-    line.push(next)
+    for step in next { is_seen[step] = true }
+    list.push(next)
   }
 
-  line
+  OrderedNeeds { list }
 }
 
 // Returns a step for a search to take or rule out.
@@ -60,7 +62,7 @@ pub fn steps_to_try(step_count: Size, needs: [Need]) -> List<Size> {
   broadest_first(shortest, step_count, needs)
 }
 
-// Returns the steps that link the two halves of the line, or none if that isn't worth cutting.
+// Returns the steps that link the two halves of the needs, or none if that isn't worth cutting.
 // Once they're decided, each half is solved apart, so the work on a pipe grows with a power of its
 // length and not exponentially.
 fn bridges(step_count: Size, needs: [Need]) -> List<Size> {

@@ -13,10 +13,10 @@ fn pipe(count: Int) -> List<Need> {
   })
 }
 
-test "a pipe is lined up from one end, without its repeats" {
+test "a pipe is put in order from one end, without its repeats" {
   var rng = random.new(each(0..10)), needs = pipe(20) + pipe(20)
   rng.shuffle(edit needs)
-  expect in_line(40, needs) == pipe(20)
+  expect OrderedNeeds(40, needs).list == pipe(20)
 }
 
 test "a long pipe is cut in the middle, broadest step first" {

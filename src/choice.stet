@@ -2,7 +2,7 @@
 
 part lemmas/choice
 
-import ./branching { in_line }
+import ./branching { OrderedNeeds }
 import ./cover { cheapest_cover }
 import ./lemmas/schedule { longer_costs_no_less }
 import ./needs { Need, are_well_formed, covers, is_well_formed, weight_of }
@@ -44,7 +44,7 @@ pub fn best_choice(steps: [Step], obstacles: [Obstacle], slot: Slot) -> Choice {
 
   if obstacles.is_empty() { return Choice { steps: [], start: slot.due } }
   if slot.price is none {
-    needs = in_line(steps.size, needs_at(obstacles, slot.due))
+    needs = OrderedNeeds(steps.size, needs_at(obstacles, slot.due))
     return Choice { steps: cheapest_cover(steps, needs), start: slot.due }
   }
 
@@ -86,7 +86,7 @@ fn best_from(
   claim result.is_unbeaten(menu, obstacles, slot, earliest)
   claim if old best is some(given) { result.rank(slot) <= given.rank(slot) }
 
-  needs = in_line(steps.size, needs_at(obstacles, earliest))
+  needs = OrderedNeeds(steps.size, needs_at(obstacles, earliest))
   cheapest = menu.select(cheapest_cover(steps, needs))
   var leader = Candidate.of(cheapest, slot, earliest)
   prove leader.is_sound(menu, obstacles, slot)
@@ -99,7 +99,7 @@ fn best_from(
   }
 
   goal = Goal { slot, earliest, best: leader.outcome }
-  found = menu.tradeoffs(needs, Effort {}, goal)
+  found = menu.tradeoffs(needs, goal)
   for at, selection in found {
     // The leader works, and is as good as each selection so far.
     invariant leader.is_sound(menu, obstacles, slot) and leader.matches_all(found[..at], goal)
@@ -110,7 +110,7 @@ fn best_from(
     if rival.beats(leader, slot) { leader = rival }
   }
 
-  proof best_tradeoff_is_unbeaten(menu, obstacles, needs, goal, found, leader)
+  proof best_tradeoff_is_unbeaten(menu, obstacles, needs.list, goal, found, leader)
   leader
 }
 

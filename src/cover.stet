@@ -3,7 +3,7 @@
 
 part lemmas/cover
 
-import ./branching { step_to_try }
+import ./branching { OrderedNeeds, step_to_try }
 import ./needs {
   Need, are_well_formed, covers, is_well_formed, lower_bound, none_lighter, share_no_step,
   split_in_two, total_size, weight_of,
@@ -13,25 +13,26 @@ import ./rules { Step, cost_of, max_steps }
 data Cover { steps: List<Size>, weight: i128 }
 
 // Returns the steps' positions in ascending order. Of the covers that cost the least, it's one with
-// the fewest steps.
-pub fn cheapest_cover(steps: [Step], needs: [Need]) -> List<Size> {
-  proved require are_well_formed(needs, steps.size), steps.size <= max_steps
+// the fewest steps. It would be as cheap with the needs in any order, but the search could take
+// exponentially longer.
+pub fn cheapest_cover(steps: [Step], needs: OrderedNeeds) -> List<Size> {
+  proved require are_well_formed(needs.list, steps.size), steps.size <= max_steps
   claim never panics except ["deep recursion"]
-  claim covers(result, needs) and result.all(step => step < steps.size)
+  claim covers(result, needs.list) and result.all(step => step < steps.size)
   claim result.is_sorted()
   claim every rival: [Size] {
-    if covers(rival, needs) { is_no_worse(steps, result, rival) }
+    if covers(rival, needs.list) { is_no_worse(steps, result, rival) }
   }
 
   // Each step weighs a little extra, so that even a free one is only taken if it's needed. All the
   // extras together weigh less than one unit of cost.
   weights = steps.map(step => i128(step.cost) * (steps.size + 1) + 1)
   proof total_weight_fits(steps, weights)
-  proof all_steps_cover(weights, needs)
-  cover = lightest_under(weights.sum() + 1, weights, needs)
+  proof all_steps_cover(weights, needs.list)
+  cover = lightest_under(weights.sum() + 1, weights, needs.list)
     else panic("all the steps together meet every need")
 
-  proof lightest_is_cheapest(steps, weights, needs, cover.steps)
+  proof lightest_is_cheapest(steps, weights, needs.list, cover.steps)
   cover.steps.sorted()
 }
 

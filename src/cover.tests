@@ -1,10 +1,11 @@
 import random
 import tasks
 
+import ./branching { as_listed }
 import ./rules { Cost }
 
 fn cheapest(costs: [Cost], needs: [Need]) -> List<Size> {
-  cheapest_cover(costs.map(cost => Step { name: "", cost, reduces_to: Map() }), needs)
+  cheapest_cover(costs.map(cost => Step { name: "", cost, reduces_to: Map() }), as_listed(needs))
 }
 
 test "no needs take no steps" { expect cheapest([0, 1], []) == [] }

@@ -5,7 +5,7 @@
 
 part lemmas/tradeoffs
 
-import ./branching { steps_to_try }
+import ./branching { OrderedNeeds, steps_to_try }
 import ./needs {
   Need, are_well_formed, covers, is_in_some_need, is_well_formed, lower_bound, none_lighter,
   share_no_step, split_in_two, total_size, weight_of,
@@ -42,9 +42,22 @@ pub fn Menu.new(steps: [Step]) -> Menu {
   Menu { costs, times }
 }
 
-// The steps for other needs will take at least `spent`.
+// Returns selections that each meet all the needs. For any steps that meet them and could match the
+// goal, one of these is as good: it takes no longer, and it costs less, or the same with no more
+// steps. That would hold with the needs in any order, but the search could take exponentially
+// longer.
+pub fn Menu.tradeoffs(self, needs: OrderedNeeds, goal: Goal) -> List<Selection> {
+  proved require are_well_formed(needs.list, @costs.size)
+  claim terminates
+  claim never panics except ["deep recursion"]
+  claim @are_covers(result, needs.list) and @misses_none(result, needs.list, Effort {}, goal)
+
+  @search(needs.list, Effort {}, goal)
+}
+
+// Returns the tradeoffs for some of the needs, if the steps for the others take at least `spent`.
 // allow(deep-input): each call has fewer steps than its caller, so the rules limit the depth.
-pub fn Menu.tradeoffs(self, needs: [Need], spent: Effort, goal: Goal) -> List<Selection> {
+fn Menu.search(self, needs: [Need], spent: Effort, goal: Goal) -> List<Selection> {
   proved require are_well_formed(needs, @costs.size), spent.is_within((1 << 56) - needs.size)
   decreases (needs.size, total_size(needs))
   claim terminates
@@ -63,8 +76,8 @@ pub fn Menu.tradeoffs(self, needs: [Need], spent: Effort, goal: Goal) -> List<Se
   (lower, upper) = split_in_two(@costs.size, needs)
   if not upper.is_empty() {
     (for_lower, for_upper) = (@least_effort(lower), @least_effort(upper))
-    firsts = @tradeoffs(lower, spent.plus(for_upper), goal)
-    seconds = if firsts.is_empty() { [] } else { @tradeoffs(upper, spent.plus(for_lower), goal) }
+    firsts = @search(lower, spent.plus(for_upper), goal)
+    seconds = if firsts.is_empty() { [] } else { @search(upper, spent.plus(for_lower), goal) }
     proof pairs_cover_both(self, needs, lower, upper, firsts, seconds)
     combined = @combinations(firsts, seconds, proof_only(needs))
     proof parts_miss_none(
@@ -85,7 +98,7 @@ pub fn Menu.tradeoffs(self, needs: [Need], spent: Effort, goal: Goal) -> List<Se
     others = if rest.any(need => need.is_empty()) {
       []
     } else {
-      @tradeoffs(rest, spent.plus(taken.effort), goal)
+      @search(rest, spent.plus(taken.effort), goal)
     }
 
     spec before = found
@@ -99,7 +112,7 @@ pub fn Menu.tradeoffs(self, needs: [Need], spent: Effort, goal: Goal) -> List<Se
   if needs.all(need => need.any(step => not tried.has(step))) {
     rest = narrowed(needs, tried)
     proof narrowing_shrinks(needs, tried, rest)
-    others = @tradeoffs(rest, spent, goal)
+    others = @search(rest, spent, goal)
     proof last_branch_misses_none(self, needs, tried, rest, found, others, spent, goal)
     found += others
   }

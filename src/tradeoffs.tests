@@ -1,5 +1,6 @@
 import random
 
+import ./branching { as_listed }
 import ./rules { DelayPrice }
 
 // Each pair is a step's cost and its time.
@@ -19,7 +20,7 @@ fn goal_of(budget: Int) -> Goal {
 }
 
 fn Menu.found(self, needs: [Need], budget: Int) -> List<List<Size>> {
-  @tradeoffs(needs, Effort {}, goal_of(budget)).map(selection => selection.steps.sorted())
+  @tradeoffs(as_listed(needs), goal_of(budget)).map(selection => selection.steps.sorted())
 }
 
 test "a step is only kept if every cheaper one is slower" {
