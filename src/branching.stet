@@ -41,8 +41,9 @@ pub fn OrderedNeeds.new(step_count: Size, take needs: List<Need>) -> OrderedNeed
   OrderedNeeds { list }
 }
 
-// Returns a step for a search to take or rule out.
-pub fn step_to_try(weights: [i128], needs: [Need]) -> Size {
+// Returns one step, which the search in cover.stet tries both with and without. It's the broadest
+// bridge, or the most useful step if the needs can't be cut.
+pub fn bridge_or_most_useful_step(weights: [i128], needs: [Need]) -> Size {
   proved require are_well_formed(needs, weights.size), needs.size > 0
   claim never panics
   claim is_in_some_need(result, needs)
@@ -50,8 +51,9 @@ pub fn step_to_try(weights: [i128], needs: [Need]) -> Size {
   bridges(weights.size, needs).first() else most_useful_step(weights, needs)
 }
 
-// Returns steps for a search to take in turn, each without those before it.
-pub fn steps_to_try(step_count: Size, needs: [Need]) -> List<Size> {
+// Returns steps that the search in tradeoffs.stet takes in turn, each without those before it.
+// They're all the bridges, or the steps of the shortest need if the needs can't be cut.
+pub fn bridges_or_shortest_need(step_count: Size, needs: [Need]) -> List<Size> {
   proved require are_well_formed(needs, step_count), needs.size > 0
   claim never panics
   claim result.size > 0 and result.all(step => is_in_some_need(step, needs))

@@ -21,11 +21,11 @@ test "a pipe is put in order from one end, without its repeats" {
 
 test "a long pipe is cut in the middle, broadest step first" {
   // Those steps clean sections 8 to 10, 9 to 11, and 9 and 10.
-  expect steps_to_try(40, pipe(20)) == [17, 19, 18]
-  expect step_to_try(List.filled(40, i128(1)), pipe(20)) == 17
+  expect bridges_or_shortest_need(40, pipe(20)) == [17, 19, 18]
+  expect bridge_or_most_useful_step(List.filled(40, i128(1)), pipe(20)) == 17
 }
 
-test "a short pipe is begun at an end" { expect steps_to_try(12, pipe(6)) == [1, 0] }
+test "a short pipe is begun at an end" { expect bridges_or_shortest_need(12, pipe(6)) == [1, 0] }
 
 test "tangled needs aren't cut" {
   // Each two of ten needs share a step.
@@ -37,5 +37,5 @@ test "tangled needs aren't cut" {
     }
   }
 
-  expect steps_to_try(100, needs) == needs[0]
+  expect bridges_or_shortest_need(100, needs) == needs[0]
 }

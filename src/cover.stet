@@ -3,7 +3,7 @@
 
 part lemmas/cover
 
-import ./branching { OrderedNeeds, step_to_try }
+import ./branching { OrderedNeeds, bridge_or_most_useful_step }
 import ./needs {
   Need, are_well_formed, covers, is_well_formed, lower_bound, none_lighter, share_no_step,
   split_in_two, total_size, weight_of,
@@ -69,7 +69,7 @@ fn lightest_under(budget: i128, weights: [i128], needs: [Need]) -> Cover? {
     return first.joined(try second)
   }
 
-  step = step_to_try(weights, needs)
+  step = bridge_or_most_useful_step(weights, needs)
   still_unmet = needs.filter(need => not need.has(step))
   with_step = lightest_under(budget - weights[step], weights, still_unmet)
     .map(others => others.joined(Cover { steps: [step], weight: weights[step] }))

@@ -5,7 +5,7 @@
 
 part lemmas/tradeoffs
 
-import ./branching { OrderedNeeds, steps_to_try }
+import ./branching { OrderedNeeds, bridges_or_shortest_need }
 import ./needs {
   Need, are_well_formed, covers, is_in_some_need, is_well_formed, lower_bound, none_lighter,
   share_no_step, split_in_two, total_size, weight_of,
@@ -87,7 +87,7 @@ fn Menu.search(self, needs: [Need], spent: Effort, goal: Goal) -> List<Selection
   }
 
   // Each pass finds the selections that have this step, and none of those before it.
-  tried = steps_to_try(@costs.size, needs)
+  tried = bridges_or_shortest_need(@costs.size, needs)
   var found = List<Selection>()
   for at, step in tried {
     invariant @are_covers(found, needs)
