@@ -5,7 +5,7 @@ part lemmas/cover
 
 import ./branching { OrderedNeeds, bridge_or_most_useful_step }
 import ./needs {
-  Need, are_well_formed, covers, is_well_formed, lower_bound, none_lighter, share_no_step,
+  Need, are_narrowed, are_well_formed, covers, lower_bound, narrowed, none_lighter, share_no_step,
   split_in_two, total_size, weight_of,
 }
 import ./rules { Step, cost_of, max_steps }
@@ -71,20 +71,19 @@ fn lightest_under(budget: i128, weights: [i128], needs: [Need]) -> Cover? {
 
   step = bridge_or_most_useful_step(weights, needs)
   still_unmet = needs.filter(need => not need.has(step))
+  proof taking_a_step_shrinks(needs, step)
   with_step = lightest_under(budget - weights[step], weights, still_unmet)
     .map(others => others.joined(Cover { steps: [step], weight: weights[step] }))
 
-  narrowed = needs.map(need => need.filter(other => other != step))
-  proof branches_are_smaller(needs, step, weights.size)
-  prove total_size(narrowed) < total_size(needs)
-  without_step = if narrowed.any(need => need.is_empty()) {
+  rest = narrowed(needs, [step])
+  without_step = if rest.any(need => need.is_empty()) {
     none
   } else {
-    lightest_under(with_step?.weight else budget, weights, narrowed)
+    lightest_under(with_step?.weight else budget, weights, rest)
   }
 
   best = without_step else with_step
-  proof both_branches_bound(best?.weight else budget, weights, needs, step)
+  proof both_branches_bound(best?.weight else budget, weights, needs, step, rest)
   best
 }
 

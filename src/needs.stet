@@ -4,6 +4,22 @@
 // The positions of some steps, any one of which would be enough.
 pub type Need = List<Size>
 
+// Takes some steps out of every need. A need that has no others is left empty, and can't be met.
+pub inline fn narrowed(needs: [Need], ruled_out: [Size]) -> List<Need> {
+  claim are_narrowed(needs, ruled_out, result)
+  claim every count: Size {
+    if are_well_formed(needs, count) {
+      result.all(need => need.is_empty() or is_well_formed(need, count))
+    }
+  }
+
+  claim every step in ruled_out {
+    if is_in_some_need(step, needs) { 0 <= total_size(result) < total_size(needs) }
+  }
+
+  needs.map(need => need.filter(step => not ruled_out.has(step)))
+}
+
 // No cover weighs less than this. Each need in turn is charged the highest fee that all of its
 // steps can still pay out of their weights, and a cover has to pay for every need at least once.
 pub fn lower_bound(weights: [i128], needs: [Need]) -> i128 {
@@ -135,6 +151,21 @@ pub spec fn covers(steps: [Size], needs: [Need]) -> Bool {
 
 pub spec fn is_in_some_need(step: Size, needs: [Need]) -> Bool {
   any need in needs { need.has(step) }
+}
+
+pub spec fn has_any(steps: [Size], wanted: [Size]) -> Bool {
+  any step in steps { wanted.has(step) }
+}
+
+// A cover of the rest covers the needs, and the reverse holds if it has no step that's ruled out.
+pub spec fn are_narrowed(needs: [Need], ruled_out: [Size], rest: [Need]) -> Bool {
+  every steps: [Size] {
+    if has_any(steps, ruled_out) {
+      covers(steps, needs) or not covers(steps, rest)
+    } else {
+      covers(steps, needs) == covers(steps, rest)
+    }
+  }
 }
 
 pub spec fn weight_of(weights: [i128], steps: [Size]) -> Int {

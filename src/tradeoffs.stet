@@ -7,8 +7,8 @@ part lemmas/tradeoffs
 
 import ./branching { OrderedNeeds, bridges_or_shortest_need }
 import ./needs {
-  Need, are_well_formed, covers, is_in_some_need, is_well_formed, lower_bound, none_lighter,
-  share_no_step, split_in_two, total_size, weight_of,
+  Need, are_narrowed, are_well_formed, covers, has_any, is_well_formed, lower_bound, narrowed,
+  none_lighter, share_no_step, split_in_two, total_size, weight_of,
 }
 import ./rules { Step, max_steps }
 import ./slot { Outcome, Slot }
@@ -111,7 +111,6 @@ fn Menu.search(self, needs: [Need], spent: Effort, goal: Goal) -> List<Selection
   // That leaves those with none of these steps, if every need has another.
   if needs.all(need => need.any(step => not tried.has(step))) {
     rest = narrowed(needs, tried)
-    proof narrowing_shrinks(needs, tried, rest)
     others = @search(rest, spent, goal)
     proof last_branch_misses_none(self, needs, tried, rest, found, others, spent, goal)
     found += others
@@ -174,10 +173,6 @@ fn needs_after(needs: [Need], step: Size, ruled_out: [Size]) -> List<Need> {
   }
 
   narrowed(needs.filter(need => not need.has(step)), ruled_out)
-}
-
-fn narrowed(needs: [Need], ruled_out: [Size]) -> List<Need> {
-  needs.map(need => need.filter(step => not ruled_out.has(step)))
 }
 
 // Each pair of selections has to meet the needs together.

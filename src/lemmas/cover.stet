@@ -29,13 +29,12 @@ proof fn bounds_add_up(
 }
 
 // A cover either has the step, or does without it.
-proof fn both_branches_bound(bound: Int, weights: [i128], needs: [Need], step: Size) {
+proof fn both_branches_bound(bound: Int, weights: [i128], needs: [Need], step: Size, rest: [Need]) {
   spec still_unmet = needs.filter(need => not need.has(step))
-  spec narrowed = needs.map(need => need.filter(other => other != step))
 
-  require step < weights.size
+  require step < weights.size, are_narrowed(needs, [step], rest)
   require none_lighter(bound - weights[step], weights, still_unmet),
-    none_lighter(bound, weights, narrowed)
+    none_lighter(bound, weights, rest)
 
   claim none_lighter(bound, weights, needs)
 
@@ -46,20 +45,14 @@ proof fn both_branches_bound(bound: Int, weights: [i128], needs: [Need], step: S
       prove covers(rival.without(at), still_unmet)
     } else {
       // It meets each need with some other step.
-      prove covers(rival, narrowed)
+      prove covers(rival, rest)
     }
   }
 }
 
-proof fn branches_are_smaller(needs: [Need], step: Size, step_count: Int) {
-  spec still_unmet = needs.filter(need => not need.has(step))
-  spec narrowed = needs.map(need => need.filter(other => other != step))
-
-  require are_well_formed(needs, step_count), needs.any(need => need.has(step))
-
-  claim 0 <= total_size(still_unmet) < total_size(needs)
-  claim 0 <= total_size(narrowed) < total_size(needs)
-  claim every need in narrowed { need.is_empty() or is_well_formed(need, step_count) }
+proof fn taking_a_step_shrinks(needs: [Need], step: Size) {
+  require needs.any(need => need.has(step))
+  claim 0 <= total_size(needs.filter(need => not need.has(step))) < total_size(needs)
 }
 
 proof fn parts_are_smaller(needs: [Need], group: [Need], rest: [Need]) {

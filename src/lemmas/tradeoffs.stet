@@ -26,10 +26,6 @@ spec fn has_each_pair(found: [Selection], first: Selection, seconds: [Selection]
   }
 }
 
-spec fn has_any(steps: [Size], wanted: [Size]) -> Bool {
-  any step in steps { wanted.has(step) }
-}
-
 // Like `misses_none`, but only for rivals that have one of the steps that have been tried.
 spec fn Menu.misses_none_with(
   self,
@@ -226,12 +222,6 @@ proof fn branch_misses_none(
   }
 }
 
-proof fn narrowing_shrinks(needs: [Need], tried: [Size], rest: [Need]) {
-  require rest == needs.map(need => need.filter(step => not tried.has(step)))
-  require tried.size > 0, is_in_some_need(tried[0], needs)
-  claim 0 <= total_size(rest) < total_size(needs)
-}
-
 // A rival that has none of the steps that were tried meets the needs with their other steps.
 proof fn last_branch_misses_none(
   menu: Menu,
@@ -243,7 +233,7 @@ proof fn last_branch_misses_none(
   spent: Effort,
   goal: Goal,
 ) {
-  require rest == needs.map(need => need.filter(step => not tried.has(step)))
+  require are_narrowed(needs, tried, rest)
   require menu.misses_none_with(tried, found, needs, spent, goal)
   require menu.misses_none(others, rest, spent, goal), menu.are_covers(others, rest)
   claim menu.are_covers(others, needs)
