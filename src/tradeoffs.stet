@@ -7,8 +7,8 @@ part lemmas/tradeoffs
 
 import ./branching { OrderedNeeds, bridges_or_shortest_need }
 import ./needs {
-  Need, are_narrowed, are_well_formed, covers, has_any, is_well_formed, lower_bound, narrowed,
-  none_lighter, share_no_step, split_in_two, total_size, weight_of,
+  Need, are_narrowed, are_well_formed, covers, has_any, is_in_some_need, is_well_formed,
+  lower_bound, narrowed, none_lighter, share_no_step, split_in_two, total_size, weight_of,
 }
 import ./rules { Step, max_steps }
 import ./slot { Outcome, Slot }
@@ -58,8 +58,8 @@ pub fn Menu.tradeoffs(self, needs: OrderedNeeds, goal: Goal) -> List<Selection> 
 // Returns the tradeoffs for some of the needs, if the steps for the others take at least `spent`.
 // allow(deep-input): each call has fewer steps than its caller, so the rules limit the depth.
 fn Menu.search(self, needs: [Need], spent: Effort, goal: Goal) -> List<Selection> {
-  proved require are_well_formed(needs, @costs.size), spent.is_within((1 << 56) - needs.size)
-  decreases (needs.size, total_size(needs))
+  proved require are_well_formed(needs, @costs.size), spent.leaves_room_for(needs)
+  decreases (needs.size, total_size(needs), 1)
   claim terminates
   claim never panics except ["deep recursion"]
   claim @are_covers(result, needs) and @misses_none(result, needs, spent, goal)
@@ -75,19 +75,57 @@ fn Menu.search(self, needs: [Need], spent: Effort, goal: Goal) -> List<Selection
   // Groups that share no step are solved apart, or the work on each would multiply.
   (lower, upper) = split_in_two(@costs.size, needs)
   if not upper.is_empty() {
-    (for_lower, for_upper) = (@least_effort(lower), @least_effort(upper))
-    firsts = @search(lower, spent.plus(for_upper), goal)
-    seconds = if firsts.is_empty() { [] } else { @search(upper, spent.plus(for_lower), goal) }
-    proof pairs_cover_both(self, needs, lower, upper, firsts, seconds)
-    combined = @combinations(firsts, seconds, proof_only(needs))
-    proof parts_miss_none(
-      self, needs, lower, upper, for_lower, for_upper, firsts, seconds, combined, spent, goal,
-    )
-    return combined
+    return @search_apart(lower, upper, proof_only(needs), spent, goal)
   }
 
-  // Each pass finds the selections that have this step, and none of those before it.
+  // Every selection has one of these steps, or none of them.
   tried = bridges_or_shortest_need(@costs.size, needs)
+  unbeaten(@search_with(tried, needs, spent, goal) + @search_without(tried, needs, spent, goal))
+}
+
+// Searches two parts of the needs that share no step, and combines what it finds.
+fn Menu.search_apart(
+  self,
+  lower: [Need],
+  upper: [Need],
+  needs: ProofOnly<List<Need>>,
+  spent: Effort,
+  goal: Goal,
+) -> List<Selection> {
+  proved require is_permutation(lower + upper, needs), lower.size > 0, upper.size > 0
+  proved require are_well_formed(lower, @costs.size), are_well_formed(upper, @costs.size)
+  proved require share_no_step(lower, upper), spent.leaves_room_for(needs)
+  decreases (needs.size, total_size(needs), 0)
+  claim never panics except ["deep recursion"]
+  claim @are_covers(result, needs) and @misses_none(result, needs, spent, goal)
+
+  (for_lower, for_upper) = (@least_effort(lower), @least_effort(upper))
+  firsts = @search(lower, spent.plus(for_upper), goal)
+  seconds = if firsts.is_empty() { [] } else { @search(upper, spent.plus(for_lower), goal) }
+  proof pairs_cover_both(self, needs, lower, upper, firsts, seconds)
+  combined = @combinations(firsts, seconds, needs)
+  proof parts_miss_none(
+    self, needs, lower, upper, for_lower, for_upper, firsts, seconds, combined, spent, goal,
+  )
+
+  combined
+}
+
+// Finds the selections that have at least one of the `tried` steps.
+fn Menu.search_with(
+  self,
+  tried: [Size],
+  needs: [Need],
+  spent: Effort,
+  goal: Goal,
+) -> List<Selection> {
+  proved require are_well_formed(needs, @costs.size), spent.leaves_room_for(needs)
+  proved require tried.all(step => is_in_some_need(step, needs))
+  decreases (needs.size, total_size(needs), 0)
+  claim never panics except ["deep recursion"]
+  claim @are_covers(result, needs) and @misses_none_with(tried, result, needs, spent, goal)
+
+  // Each pass finds those that have this step, and none of the steps before it.
   var found = List<Selection>()
   for at, step in tried {
     invariant @are_covers(found, needs)
@@ -108,15 +146,28 @@ fn Menu.search(self, needs: [Need], spent: Effort, goal: Goal) -> List<Selection
     )
   }
 
-  // That leaves those with none of these steps, if every need has another.
-  if needs.all(need => need.any(step => not tried.has(step))) {
-    rest = narrowed(needs, tried)
-    others = @search(rest, spent, goal)
-    proof last_branch_misses_none(self, needs, tried, rest, found, others, spent, goal)
-    found += others
-  }
+  found
+}
 
-  unbeaten(found)
+// Finds the selections that have none of the `tried` steps.
+fn Menu.search_without(
+  self,
+  tried: [Size],
+  needs: [Need],
+  spent: Effort,
+  goal: Goal,
+) -> List<Selection> {
+  proved require are_well_formed(needs, @costs.size), spent.leaves_room_for(needs)
+  proved require tried.size > 0, is_in_some_need(tried[0], needs)
+  decreases (needs.size, total_size(needs), 0)
+  claim never panics except ["deep recursion"]
+  claim @are_covers(result, needs) and @misses_none_without(tried, result, needs, spent, goal)
+
+  if needs.any(need => need.all(step => tried.has(step))) { return [] }
+  rest = narrowed(needs, tried)
+  found = @search(rest, spent, goal)
+  proof last_branch_misses_none(self, needs, tried, rest, found, spent, goal)
+  found
 }
 
 pub fn Menu.select(self, take steps: List<Size>) -> Selection {
@@ -246,6 +297,9 @@ pub spec fn Menu.is_for(self, steps: [Step]) -> Bool {
 pub spec fn Effort.is_within(self, step_count: Int) -> Bool {
   @cost <= step_count * step_limit and @time <= step_count * step_limit
 }
+
+// Whether a step for each of these needs could be added, and the sums would still fit.
+spec fn Effort.leaves_room_for(self, needs: [Need]) -> Bool { @is_within((1 << 56) - needs.size) }
 
 pub spec fn Menu.has_tallied(self, selection: Selection) -> Bool {
   selection.steps.all(step => step < @costs.size)

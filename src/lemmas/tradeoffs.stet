@@ -42,6 +42,22 @@ spec fn Menu.misses_none_with(
   }
 }
 
+// The same for the rivals that have none of them.
+spec fn Menu.misses_none_without(
+  self,
+  tried: [Size],
+  found: [Selection],
+  needs: [Need],
+  spent: Effort,
+  goal: Goal,
+) -> Bool {
+  every rival: [Size] {
+    if covers(rival, needs) and @is_of_use(rival, spent, goal) and not has_any(rival, tried) {
+      has_as_good(found, weight_of(@costs, rival), rival.size, weight_of(@times, rival))
+    }
+  }
+}
+
 spec fn are_left_after(needs: [Need], step: Size, ruled_out: [Size], rest: [Need]) -> Bool {
   (every others: [Size] {
     if covers(others, rest) { covers([step] + others, needs) }
@@ -184,7 +200,7 @@ proof fn rival_divides(
 proof fn branch_misses_none(
   menu: Menu,
   needs: [Need],
-  need: [Size],
+  tried: [Size],
   at: Int,
   rest: [Need],
   taken: Selection,
@@ -194,22 +210,22 @@ proof fn branch_misses_none(
   spent: Effort,
   goal: Goal,
 ) {
-  require 0 <= at < need.size, are_left_after(needs, need[at], need[..at], rest)
-  require taken.steps == [need[at]], menu.has_tallied(taken), spent.is_within(1 << 56)
+  require 0 <= at < tried.size, are_left_after(needs, tried[at], tried[..at], rest)
+  require taken.steps == [tried[at]], menu.has_tallied(taken), spent.is_within(1 << 56)
   require rest.any(left => left.is_empty())
     or menu.misses_none(others, rest, spent.plus(taken.effort), goal)
-  require menu.misses_none_with(need[..at], before, needs, spent, goal)
+  require menu.misses_none_with(tried[..at], before, needs, spent, goal)
   require before.is_prefix_of(found), has_each_pair(found, taken, others)
-  claim menu.misses_none_with(need[..at + 1], found, needs, spent, goal)
+  claim menu.misses_none_with(tried[..at + 1], found, needs, spent, goal)
 
   prove every rival: [Size] {
     if covers(rival, needs)
         and menu.is_of_use(rival, spent, goal)
-        and has_any(rival, need[..at + 1]) {
+        and has_any(rival, tried[..at + 1]) {
       has_as_good(found, weight_of(menu.costs, rival), rival.size, weight_of(menu.times, rival))
     }
   } by {
-    if not has_any(rival, need[..at]) and rival.find(need[at]) is some(place) {
+    if not has_any(rival, tried[..at]) and rival.find(tried[at]) is some(place) {
       without = rival.without(place)
       prove covers(without, rest)
       prove has_as_good(
@@ -229,13 +245,11 @@ proof fn last_branch_misses_none(
   tried: [Size],
   rest: [Need],
   found: [Selection],
-  others: [Selection],
   spent: Effort,
   goal: Goal,
 ) {
   require are_narrowed(needs, tried, rest)
-  require menu.misses_none_with(tried, found, needs, spent, goal)
-  require menu.misses_none(others, rest, spent, goal), menu.are_covers(others, rest)
-  claim menu.are_covers(others, needs)
-  claim menu.misses_none(found + others, needs, spent, goal)
+  require menu.misses_none(found, rest, spent, goal), menu.are_covers(found, rest)
+  claim menu.are_covers(found, needs)
+  claim menu.misses_none_without(tried, found, needs, spent, goal)
 }
