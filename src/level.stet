@@ -1,12 +1,12 @@
 // How much of one residue is on the line, as deposits fade and steps reduce it.
 
 import ./overflow { sum_is_too_large }
-import ./pile { Pile }
-import ./remnants { Remnants }
+import ./position_pile { PositionPile }
 import ./rules { Amount }
+import ./time_pile { TimePile }
 import ./timeline { Expiry, Micros, Start }
 
-// A position that no job has.
+// A position that no job has, so what goes at this position never fades.
 const past_every_job = Int.max_value()
 
 // This leaves room in an i128 for the other parts of a bound.
@@ -19,13 +19,19 @@ const most_by_time: i128 = i128(1) << 126
 //
 // A residue without both sorts only ever has one bound. Any other has at most one more for each
 // limit that a step reduces it to.
-pub type Level { bounds: List<Bound>, pub readonly total: i128, can_fade: Bool = false }
+pub type Level {
+  bounds: List<Bound>,
+  pub readonly total: i128,
+  // Whether anything has ever been put in a bound's piles. Every job fades every residue on the
+  // line, and this lets `fade_to` skip one whose deposits have all been of the sort that stays.
+  can_fade: Bool = false,
+}
   claim @bounds.all(bound => @total <= bound.exact_total() and bound.by_time.total <= most_by_time)
   claim @bounds.any(bound => bound.exact_total() == @total)
   claim @can_fade or @bounds.all(bound => bound.exact_total() == bound.staying)
 
 // The most that there could be, divided by what it takes for each part to go.
-data Bound { staying: Amount, by_position: Remnants, by_time: Pile }
+data Bound { staying: Amount, by_position: PositionPile, by_time: TimePile }
 
 pub fn Level.new() -> Level {
   claim result.total == 0
@@ -94,7 +100,7 @@ pub fn Level.falls_to(self, limit: Amount) -> Micros? {
 }
 
 fn Bound.fixed_at(limit: Amount) -> Bound {
-  Bound { staying: limit, by_position: Remnants(), by_time: Pile() }
+  Bound { staying: limit, by_position: PositionPile(), by_time: TimePile() }
 }
 
 fn Bound.total(self) -> i128 { @staying + @by_position.total + @by_time.total }
@@ -109,6 +115,8 @@ fn Bound.add(edit self, amount: Amount, expiry: Expiry) {
 
   match expiry {
     :stays if @staying <= Int.max_value() - amount => @staying += amount
+    // `staying` is full. An i128 in its place would need a check for overflow, which could panic
+    // with no price for delay. A PositionPile needs none, so it holds the rest.
     :stays => @by_position.add(past_every_job, amount)
     :at_position(position) => @by_position.add(position, amount)
     :at_time(time) => {

@@ -1,11 +1,11 @@
-// Amounts that each go at a known point in time.
+// Amounts that each go at a known time. A PositionPile holds those that go by a known job.
 
 import ./overflow { sum_is_too_large }
 
 // A search tree in which each subtree knows its total, so that finding how long to wait doesn't
 // visit every amount that would go meanwhile. It's balanced as an AA tree. Amounts only leave from
 // the soonest end, which makes no path longer, so only `add` has to rebalance it.
-pub type Pile { pub readonly total: i128, rank: Int, root: Box<Node>? }
+pub type TimePile { pub readonly total: i128, rank: Int, root: Box<Node>? }
   claim @total >= 0
   claim if @root is some(node) {
     node.amount > 0 and @total == node.sooner.total + node.amount + node.later.total
@@ -13,36 +13,36 @@ pub type Pile { pub readonly total: i128, rank: Int, root: Box<Node>? }
     @total == 0
   }
 
-  claim every point: i128 { 0 <= amount_in(@root, point) <= @total }
+  claim every time: i128 { 0 <= amount_in(@root, time) <= @total }
   claim if @root is some(node) {
-    every point: i128 {
-      if point < node.gone_at {
-        node.later.amount_at(point) == node.later.total
+    every time: i128 {
+      if time < node.gone_at {
+        node.later.amount_at(time) == node.later.total
       } else {
-        node.sooner.amount_at(point) == 0
+        node.sooner.amount_at(time) == 0
       }
     }
   }
 
-data Node { sooner: Pile, gone_at: i128, amount: i128, later: Pile }
+data Node { sooner: TimePile, gone_at: i128, amount: i128, later: TimePile }
 
-pub fn Pile.new() -> Pile {
+pub fn TimePile.new() -> TimePile {
   claim result.total == 0
 
-  Pile { total: 0, rank: 0, root: none }
+  TimePile { total: 0, rank: 0, root: none }
 }
 
-pub fn Pile.add(edit self, gone_at: i128, amount: i128) {
+pub fn TimePile.add(edit self, gone_at: i128, amount: i128) {
   proved require amount > 0, @total + amount <= i128.max_value()
   claim terminates
   claim @total == old @total + amount
-  claim every point: i128 {
-    @amount_at(point) == (old self).amount_at(point) + if point < gone_at { amount } else { 0 }
+  claim every time: i128 {
+    @amount_at(time) == (old self).amount_at(time) + if time < gone_at { amount } else { 0 }
   }
 
   @total += amount
   edit node = @root else {
-    @root = Box.of(Node { sooner: Pile(), gone_at, amount, later: Pile() })
+    @root = Box.of(Node { sooner: TimePile(), gone_at, amount, later: TimePile() })
     @rank = 1
     return
   }
@@ -58,17 +58,18 @@ pub fn Pile.add(edit self, gone_at: i128, amount: i128) {
   if node.sooner.rank == @rank { @lift_sooner() }
   if @root?.later.root?.later.rank == @rank {
     @lift_later()
+
+    // A rank grows by at most one for each amount that's added, so no real input overflows it.
+    // Nothing proves that, so it's checked like a sum.
     @rank = @rank.checked_add(1) else sum_is_too_large()
   }
 }
 
 // Drops what's gone by `now`.
-pub fn Pile.fade_to(edit self, now: i128) {
+pub fn TimePile.fade_to(edit self, now: i128) {
   claim terminates
   claim @total == (old self).amount_at(now)
-  claim every point: i128 {
-    point < now or @amount_at(point) == (old self).amount_at(point)
-  }
+  claim every time: i128 { time < now or @amount_at(time) == (old self).amount_at(time) }
 
   edit node = @root else return
   if now < node.gone_at {
@@ -76,16 +77,16 @@ pub fn Pile.fade_to(edit self, now: i128) {
     @total = node.sooner.total + node.amount + node.later.total
   } else {
     node.later.fade_to(now)
-    self = replace(edit node.later, Pile())
+    self = replace(edit node.later, TimePile())
   }
 }
 
 // Leaves at most `limit`, made up of what would stay the longest.
-pub fn Pile.reduce_to(edit self, limit: i128) {
+pub fn TimePile.reduce_to(edit self, limit: i128) {
   proved require limit >= 0
   claim terminates
   claim @total == min(old @total, limit)
-  claim every point: i128 { @amount_at(point) == min((old self).amount_at(point), limit) }
+  claim every time: i128 { @amount_at(time) == min((old self).amount_at(time), limit) }
 
   if @total <= limit { return }
   edit node = @root else panic("a total above zero has a node")
@@ -96,15 +97,15 @@ pub fn Pile.reduce_to(edit self, limit: i128) {
     @total = limit
   } else {
     node.later.reduce_to(limit)
-    self = replace(edit node.later, Pile())
+    self = replace(edit node.later, TimePile())
   }
 }
 
-// Returns the first point at which no more than `limit` is left.
-pub fn Pile.falls_to(self, limit: i128) -> i128 {
+// Returns the first time at which no more than `limit` is left.
+pub fn TimePile.falls_to(self, limit: i128) -> i128 {
   proved require 0 <= limit < @total
   claim terminates
-  claim every point: i128 { (@amount_at(point) <= limit) == (point >= result) }
+  claim every time: i128 { (@amount_at(time) <= limit) == (time >= result) }
 
   node = @root else panic("a total above zero has a node")
   room = limit - node.later.total
@@ -114,11 +115,11 @@ pub fn Pile.falls_to(self, limit: i128) -> i128 {
 
 // These two rotate the tree, so that a child of the root takes its place.
 
-fn Pile.lift_sooner(edit self) {
+fn TimePile.lift_sooner(edit self) {
   claim @holds_same_as(old self)
 
   edit node = @root else return
-  var lifted = replace(edit node.sooner, Pile())
+  var lifted = replace(edit node.sooner, TimePile())
   edit top = lifted.root else return
   swap(edit node.sooner, edit top.later)
   lifted.total = replace(edit @total, node.sooner.total + node.amount + node.later.total)
@@ -126,11 +127,11 @@ fn Pile.lift_sooner(edit self) {
   self = lifted
 }
 
-fn Pile.lift_later(edit self) {
+fn TimePile.lift_later(edit self) {
   claim @holds_same_as(old self)
 
   edit node = @root else return
-  var lifted = replace(edit node.later, Pile())
+  var lifted = replace(edit node.later, TimePile())
   edit top = lifted.root else return
   swap(edit node.later, edit top.sooner)
   lifted.total = replace(edit @total, node.sooner.total + node.amount + node.later.total)
@@ -140,15 +141,15 @@ fn Pile.lift_later(edit self) {
 
 // The claims above are written in terms of these definitions.
 
-// How much of what's here now would be left at this point.
-pub spec fn Pile.amount_at(self, point: Int) -> Int { amount_in(@root, point) }
+// How much of what's here now would be left at this time.
+pub spec fn TimePile.amount_at(self, time: Int) -> Int { amount_in(@root, time) }
 
-spec fn amount_in(root: Box<Node>?, point: Int) -> Int {
+spec fn amount_in(root: Box<Node>?, time: Int) -> Int {
   node = root else return 0
-  own = if point < node.gone_at { node.amount } else { 0 }
-  amount_in(node.sooner.root, point) + own + amount_in(node.later.root, point)
+  own = if time < node.gone_at { node.amount } else { 0 }
+  amount_in(node.sooner.root, time) + own + amount_in(node.later.root, time)
 }
 
-spec fn Pile.holds_same_as(self, other: Pile) -> Bool {
-  @total == other.total and every point: i128 { @amount_at(point) == other.amount_at(point) }
+spec fn TimePile.holds_same_as(self, other: TimePile) -> Bool {
+  @total == other.total and every time: i128 { @amount_at(time) == other.amount_at(time) }
 }

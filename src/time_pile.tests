@@ -1,18 +1,18 @@
 import random
 
-// Each pair is the point that an amount is gone at, and that amount.
-fn pile_of(parts: [(Int, Int)]) -> Pile {
-  var pile = Pile()
+// Each pair is the time that an amount is gone at, and that amount.
+fn pile_of(parts: [(Int, Int)]) -> TimePile {
+  var pile = TimePile()
   for (gone_at, amount) in parts { pile.add(gone_at, amount) }
   pile
 }
 
-fn Pile.height(self) -> Int {
+fn TimePile.height(self) -> Int {
   node = @root else return 0
   1 + max(node.sooner.height(), node.later.height())
 }
 
-test "each amount is gone at its own point" {
+test "each amount is gone at its own time" {
   var pile = pile_of([(9, 1), (4, 20), (6, 300), (4, 4_000)])
   for (now, total) in [(3, 4_321), (4, 301), (8, 1), (9, 0)] {
     pile.fade_to(now)
@@ -26,15 +26,15 @@ test "a pile falls to a limit as soon as enough has gone" {
 }
 
 test "a pile agrees with a sorted list of single units" {
-  var rng = random.new(1), pile = Pile(), units = List<Int>()
+  var rng = random.new(1), pile = TimePile(), units = List<Int>()
   for now in 0..3_000 {
     (gone_at, amount) = (now + rng.below(100), 1 + rng.below(5))
     pile.add(gone_at, amount)
     units.grow_by(amount, gone_at)
-    units.sort_by(point => -point)
+    units.sort_by(time => -time)
 
     pile.fade_to(now)
-    units.retain(point => point > now)
+    units.retain(time => time > now)
 
     limit = rng.below(200)
     if limit < units.size { expect pile.falls_to(limit) == units[limit] }
@@ -48,7 +48,7 @@ test "a pile agrees with a sorted list of single units" {
 }
 
 test "the tree stays shallow, in whatever order amounts come and go" {
-  var rng = random.new(2), pile = Pile()
+  var rng = random.new(2), pile = TimePile()
   (order, limit) = (each(0..4), each(1_000, 10_000))
   for count in 0..4_095 {
     zigzag = (count % 2 * 2 - 1) * (5_000 - count)

@@ -2,21 +2,23 @@
 
 import ./rules { Amount }
 
-data Remnant { gone_at: Int, amount: Amount } where amount > 0
+data Part { gone_at: Int, amount: Amount } where amount > 0
 
-// Unlike a Pile, this keeps each amount apart. So memory would run out before the total could
-// overflow, and adding to it needs no check.
-pub type Remnants { pub readonly total: i128, heap: Heap<Remnant> }
+// A TimePile does the same job by time, but can't stand in for this. It merges amounts that go
+// together, so its total has to be checked for overflow, and with no price for delay no sum may
+// panic. This keeps each amount apart, so memory would run out first. A heap is enough here, since
+// no job can wait for a position.
+pub type PositionPile { pub readonly total: i128, heap: Heap<Part> }
   claim is_heap(@heap.items(), goes_before) and @total == total_of(@heap.items())
   claim 0 <= @total < 1 << 120
 
-pub fn Remnants.new() -> Remnants {
+pub fn PositionPile.new() -> PositionPile {
   claim result.total == 0
 
-  Remnants { total: 0, heap: Heap() }
+  PositionPile { total: 0, heap: Heap() }
 }
 
-pub fn Remnants.add(edit self, gone_at: Int, amount: Amount) {
+pub fn PositionPile.add(edit self, gone_at: Int, amount: Amount) {
   proved require amount > 0
   claim never panics
   claim @total == old @total + amount
@@ -25,12 +27,12 @@ pub fn Remnants.add(edit self, gone_at: Int, amount: Amount) {
       == (old self).amount_at(position) + if position < gone_at { amount } else { 0 }
   }
 
-  @heap.push(Remnant { gone_at, amount }, goes_before)
+  @heap.push(Part { gone_at, amount }, goes_before)
   @total += amount
 }
 
 // Drops what's gone by `now`.
-pub fn Remnants.fade_to(edit self, now: Int) {
+pub fn PositionPile.fade_to(edit self, now: Int) {
   claim @total == (old self).amount_at(now)
   claim every position: Int {
     position < now or @amount_at(position) == (old self).amount_at(position)
@@ -47,7 +49,7 @@ pub fn Remnants.fade_to(edit self, now: Int) {
 }
 
 // Leaves at most `limit`, made up of what would stay the longest.
-pub fn Remnants.reduce_to(edit self, limit: Amount) {
+pub fn PositionPile.reduce_to(edit self, limit: Amount) {
   claim @total == min(old @total, limit)
   claim every position: Int {
     @amount_at(position) == min((old self).amount_at(position), limit)
@@ -61,29 +63,29 @@ pub fn Remnants.reduce_to(edit self, limit: Amount) {
   }
 }
 
-fn Remnants.remove_first(edit self) -> Remnant {
+fn PositionPile.remove_first(edit self) -> Part {
   proved require @heap.size > 0
 
-  first = @heap.pop(goes_before) else panic("a total above zero has a remnant")
+  first = @heap.pop(goes_before) else panic("a total above zero has a part")
   @total -= first.amount
   first
 }
 
-fn goes_before(a: Remnant, b: Remnant) -> Bool { a.gone_at < b.gone_at }
+fn goes_before(a: Part, b: Part) -> Bool { a.gone_at < b.gone_at }
 
 // The claims above are written in terms of these definitions.
 
 // How much of what's here now would be left at this position.
-pub spec fn Remnants.amount_at(self, position: Int) -> Int {
+pub spec fn PositionPile.amount_at(self, position: Int) -> Int {
   claim 0 <= result <= @total
 
-  @heap.items().sum(remnant => if position < remnant.gone_at { remnant.amount } else { 0 })
+  @heap.items().sum(part => if position < part.gone_at { part.amount } else { 0 })
 }
 
-spec fn total_of(remnants: [Remnant]) -> Int {
-  claim 0 <= result <= remnants.size * Int.max_value()
+spec fn total_of(parts: [Part]) -> Int {
+  claim 0 <= result <= parts.size * Int.max_value()
 
-  proof sum_bounds(remnants, remnant => remnant.amount, 0, Int.max_value())
+  proof sum_bounds(parts, part => part.amount, 0, Int.max_value())
 
-  remnants.sum(remnant => remnant.amount)
+  parts.sum(part => part.amount)
 }
