@@ -1,4 +1,4 @@
-// Why a cover of the needs clears the conflicts, and gives each step a reason.
+// Why a step that can't be dropped has a reason: a conflict that no other chosen step clears.
 
 part of gap
 
