@@ -50,9 +50,9 @@ test "more can stay than an Int holds, and it outlasts what fades" {
   most = Int.max_value()
   var level = level_of([(most, :stays), (most, :stays), (7, :stays), (1, :at_position(3))])
   expect level.total_at(2, 0) == i128(most) * 2 + 8
-  expect level.total_at(1 << 56, i128.max_value()) == i128(most) * 2 + 7
+  expect level.total_at(Size.largest(), i128.max_value()) == i128(most) * 2 + 7
   expect level.falls_to(most) is none
 
   level.reduce_to(20)
-  expect level.total_at(1 << 56, i128.max_value()) == 20
+  expect level.total_at(Size.largest(), i128.max_value()) == 20
 }

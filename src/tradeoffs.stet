@@ -11,6 +11,7 @@ import ./needs {
   lower_bound, narrowed, none_lighter, share_no_step, split_in_two, total_size, weight_of,
 }
 import ./rules { Step, max_steps }
+import ./sizes { max_size }
 import ./slot { Outcome, Slot }
 import ./timeline { Micros }
 
@@ -202,7 +203,7 @@ pub fn Effort.outcome(self, slot: Slot, earliest: Micros) -> Outcome {
 }
 
 pub fn Goal.allows(self, effort: Effort) -> Bool {
-  proved require effort.is_within(1 << 56)
+  proved require effort.is_within(max_size)
   claim never panics
   claim result == @is_matched_by(effort.cost, effort.time)
 
@@ -299,7 +300,7 @@ pub spec fn Effort.is_within(self, step_count: Int) -> Bool {
 }
 
 // Whether a step for each of these needs could be added, and the sums would still fit.
-spec fn Effort.leaves_room_for(self, needs: [Need]) -> Bool { @is_within((1 << 56) - needs.size) }
+spec fn Effort.leaves_room_for(self, needs: [Need]) -> Bool { @is_within(max_size - needs.size) }
 
 pub spec fn Menu.has_tallied(self, selection: Selection) -> Bool {
   selection.steps.all(step => step < @costs.size)

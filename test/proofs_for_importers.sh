@@ -1,8 +1,7 @@
 #!/bin/sh
-# A program that plans has to prove the package's claims again before it's released. In the
-# package's own folder, a lemma that fails is tried once more for just the values that code can
-# hold. An importer gets no such second try, so no lemma may need it. If one does, have it `require`
-# the limit that it relies on, such as `steps.size <= Size.max_items()`.
+# Fails if a lemma is only proved for the values that code can hold, since a program that adds the
+# package then couldn't be released. Have that lemma `require` the limit that it relies on, such as
+# `steps.size <= max_size`. src/sizes.stet says why.
 set -eu
 
 verdicts=$(stet prove --thorough -v changeover.stet 2>&1)

@@ -12,6 +12,7 @@ import ../meaning {
   is_tolerated, is_unavoidable, is_wait_explained, last_chance, may_start, needs_every_step, works,
 }
 import ../rules { Rules }
+import ../sizes { max_size }
 import ../slot { Slot, is_whole }
 import ../timeline { Job, Micros, Start, latest_time }
 
@@ -64,7 +65,7 @@ pub proof fn line_knows_when_gone(
   obstacle: Obstacle,
   conflict: Conflict,
 ) {
-  require done.size < jobs.size <= 1 << 56, is_slot_of(rules, jobs, done, slot)
+  require done.size < jobs.size <= max_size, is_slot_of(rules, jobs, done, slot)
   require line.is_at(rules, jobs, done, Start { position: done.size, time: slot.due })
   require meaning.is_real(rules, jobs, done, slot.due, conflict),
     is_obstacle_on(line, rules, slot, obstacle, conflict)
@@ -157,7 +158,7 @@ pub proof fn cheapest_wastes_nothing(
   start: Micros,
 ) {
   require works(rules, jobs, done, steps, start), is_cheapest(rules, jobs, done, steps, start)
-  require steps.size <= Size.max_items()
+  require steps.size <= max_size
   claim needs_every_step(rules, jobs, done, steps, start)
   claim is_soonest(rules, jobs, done, steps, start)
 }

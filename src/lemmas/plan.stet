@@ -10,6 +10,7 @@ import ../meaning {
   is_unavoidable, kind_at, left_by, omits_no_reason,
 }
 import ../rules { Rules, Step }
+import ../sizes { max_size }
 import ../timeline { Job, Micros, Start, is_repeated, latest_time }
 
 // Each of these conflicts is real, and the next job has no others.
@@ -36,7 +37,7 @@ pub proof fn conflicts_are_exact(
   now: Start,
   conflicts: [Conflict],
 ) {
-  require done.size < jobs.size <= 1 << 56, line.is_at(rules, jobs, done, now)
+  require done.size < jobs.size <= max_size, line.is_at(rules, jobs, done, now)
   require conflicts.all_distinct(conflict => conflict.residue)
   require every conflict in conflicts { line.has_conflict(rules, jobs, done.size, conflict) }
   require every residue: Text {
@@ -167,7 +168,7 @@ pub proof fn line_still_follows(
   require kind_at(rules, jobs, done.size) is some(kind)
     and used.has_gained(cleaned, kind.leaves, jobs, done.size, ended, rules.can_delay())
 
-  require used.is_from_before(done.size + 1), jobs.size <= Int.max_value()
+  require used.is_from_before(done.size + 1), jobs.size <= max_size
 
   claim used.follows(rules, jobs, done + [gap], ended)
 

@@ -7,10 +7,11 @@ import ../meaning {
   after_steps, carried, carried_alone, is_main_source, is_on_schedule, is_source, left_by,
 }
 import ../rules { Rules, Step }
+import ../sizes { max_size }
 import ../timeline { Job, Start, is_repeated }
 
 pub proof fn line_has_sources(rules: Rules, jobs: [Job], done: [Gap], line: Line, now: Start) {
-  require done.size < jobs.size <= 1 << 56, line.is_at(rules, jobs, done, now)
+  require done.size < jobs.size <= max_size, line.is_at(rules, jobs, done, now)
   claim line.has_sources()
 
   prove every residue: Text {
@@ -28,8 +29,8 @@ proof fn residue_has_source(
   now: Start,
   residue: Text,
 ) {
-  require done.size < jobs.size <= 1 << 56, line.is_at(rules, jobs, done, now)
-  require line.buildup(residue).level.total != 0, residue.size <= Size.max_items()
+  require done.size < jobs.size <= max_size, line.is_at(rules, jobs, done, now)
+  require line.buildup(residue).level.total != 0, residue.size <= max_size
   claim line.buildup(residue).has_source()
 
   last_source_leaves_some(rules, jobs, done, residue, done.size, now.time)
@@ -48,8 +49,8 @@ pub proof fn main_source_is_right(
 ) {
   spec buildup = line.buildup(residue)
 
-  require done.size < jobs.size <= 1 << 56, line.is_at(rules, jobs, done, now)
-  require buildup.is_main_source(source), residue.size <= Size.max_items()
+  require done.size < jobs.size <= max_size, line.is_at(rules, jobs, done, now)
+  require buildup.is_main_source(source), residue.size <= max_size
 
   claim is_main_source(rules, jobs, done, now.time, source, residue)
   claim is_source(rules, jobs, done, source, residue, done.size, now.time)
@@ -167,8 +168,8 @@ proof fn last_of_kind_stands_in(
 ) {
   spec last = last_of_kind(jobs, source, done.size)
 
-  require 0 <= source < done.size < jobs.size <= 1 << 56, line.is_at(rules, jobs, done, now)
-  require residue.size <= Size.max_items()
+  require 0 <= source < done.size < jobs.size <= max_size, line.is_at(rules, jobs, done, now)
+  require residue.size <= max_size
 
   claim source <= last < done.size
   claim carried_alone(rules, jobs, done, source, residue, done.size, now.time)

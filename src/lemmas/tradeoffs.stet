@@ -127,7 +127,7 @@ proof fn parts_miss_none(
   goal: Goal,
 ) {
   require is_permutation(lower + upper, needs), share_no_step(lower, upper)
-  require spent.is_within(1 << 56), for_lower.is_within(1 << 56), for_upper.is_within(1 << 56)
+  require spent.is_within(max_size), for_lower.is_within(max_size), for_upper.is_within(max_size)
   require none_lighter(for_lower.cost, menu.costs, lower),
     none_lighter(for_lower.time, menu.times, lower)
   require none_lighter(for_upper.cost, menu.costs, upper),
@@ -211,7 +211,7 @@ proof fn branch_misses_none(
   goal: Goal,
 ) {
   require 0 <= at < tried.size, are_left_after(needs, tried[at], tried[..at], rest)
-  require taken.steps == [tried[at]], menu.has_tallied(taken), spent.is_within(1 << 56)
+  require taken.steps == [tried[at]], menu.has_tallied(taken), spent.is_within(max_size)
   require rest.any(left => left.is_empty())
     or menu.misses_none(others, rest, spent.plus(taken.effort), goal)
   require menu.misses_none_with(tried[..at], before, needs, spent, goal)
