@@ -71,7 +71,6 @@ fn lightest_under(budget: i128, weights: [i128], needs: [Need]) -> Cover? {
 
   step = bridge_or_most_useful_step(weights, needs)
   still_unmet = needs.filter(need => not need.has(step))
-  proof taking_a_step_shrinks(needs, step)
   with_step = lightest_under(budget - weights[step], weights, still_unmet)
     .map(others => others.joined(Cover { steps: [step], weight: weights[step] }))
 

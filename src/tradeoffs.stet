@@ -7,8 +7,8 @@ part lemmas/tradeoffs
 
 import ./branching { OrderedNeeds, bridges_or_shortest_need }
 import ./needs {
-  Need, are_narrowed, are_well_formed, covers, has_any, is_in_some_need, is_well_formed,
-  lower_bound, narrowed, none_lighter, share_no_step, split_in_two, total_size, weight_of,
+  Need, are_well_formed, covers, has_any, is_in_some_need, is_well_formed, lower_bound, narrowed,
+  none_lighter, share_no_step, split_in_two, total_size, weight_of,
 }
 import ./rules { Step, max_steps }
 import ./sizes { max_size }
@@ -129,8 +129,9 @@ fn Menu.search_with(
   // Each pass finds those that have this step, and none of the steps before it.
   var found = List<Selection>()
   for at, step in tried {
+    // All that's been found meets the needs, and nothing with an earlier step has been missed.
     invariant @are_covers(found, needs)
-    invariant @misses_none_with(tried[..at], found, needs, spent, goal)
+      and @misses_none_with(tried[..at], found, needs, spent, goal)
 
     rest = needs_after(needs, step, tried[..at])
     taken = @select([step])
@@ -165,10 +166,7 @@ fn Menu.search_without(
   claim @are_covers(result, needs) and @misses_none_without(tried, result, needs, spent, goal)
 
   if needs.any(need => need.all(step => tried.has(step))) { return [] }
-  rest = narrowed(needs, tried)
-  found = @search(rest, spent, goal)
-  proof last_branch_misses_none(self, needs, tried, rest, found, spent, goal)
-  found
+  @search(narrowed(needs, tried), spent, goal)
 }
 
 pub fn Menu.select(self, take steps: List<Size>) -> Selection {

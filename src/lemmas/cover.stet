@@ -50,11 +50,6 @@ proof fn both_branches_bound(bound: Int, weights: [i128], needs: [Need], step: S
   }
 }
 
-proof fn taking_a_step_shrinks(needs: [Need], step: Size) {
-  require needs.any(need => need.has(step))
-  claim 0 <= total_size(needs.filter(need => not need.has(step))) < total_size(needs)
-}
-
 proof fn parts_are_smaller(needs: [Need], group: [Need], rest: [Need]) {
   require is_permutation(group + rest, needs)
   require group.size > 0, rest.size > 0, group[0].size > 0, rest[0].size > 0

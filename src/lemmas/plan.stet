@@ -68,14 +68,6 @@ pub proof fn steps_are_explained(
   claim is_explained(rules, jobs, done, gap) and omits_no_reason(rules, jobs, done, gap)
 
   prove every at, chosen in gap.steps {
-    every reason in chosen.reasons {
-      not is_tolerated(rules, jobs, done, gap.positions().without(at), gap.start, reason.residue)
-    }
-  } by {
-    enough_means_clearing(rules, jobs, done, gap.start, conflicts, gap.positions().without(at))
-  }
-
-  prove every at, chosen in gap.steps {
     every residue: Text {
       is_tolerated(rules, jobs, done, gap.positions().without(at), gap.start, residue)
         or chosen.reasons.any(reason => reason.residue == residue)

@@ -237,19 +237,3 @@ proof fn branch_misses_none(
     }
   }
 }
-
-// A rival that has none of the steps that were tried meets the needs with their other steps.
-proof fn last_branch_misses_none(
-  menu: Menu,
-  needs: [Need],
-  tried: [Size],
-  rest: [Need],
-  found: [Selection],
-  spent: Effort,
-  goal: Goal,
-) {
-  require are_narrowed(needs, tried, rest)
-  require menu.misses_none(found, rest, spent, goal), menu.are_covers(found, rest)
-  claim menu.are_covers(found, needs)
-  claim menu.misses_none_without(tried, found, needs, spent, goal)
-}
