@@ -21,6 +21,5 @@ None.
 - A step reduces every residue that it lists, including those that it wasn't chosen for.
 - Jobs can share a name.
 - A step's reasons, and a refusal's conflicts, are in no promised order.
-- Which steps win a tie in cost, delay and number isn't promised.
 - Rules have no size limit, and a plan is never less than cheapest to save time. The slow inputs that README.md lists are acceptable, so long as it doesn't suggest that every smaller input is quick.
 - A strip down over 30 conflicts, a pipe of 34 or 40 sections and a chain of 100 are each planned in a few seconds at most, in whatever order their steps and deposits are listed.

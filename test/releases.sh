@@ -1,5 +1,5 @@
 #!/bin/sh
-# Releases new programs that add the package, as a user would.
+# Follows README.md as a new user would, and releases programs that add the package.
 set -eu
 
 package=$PWD
@@ -9,26 +9,34 @@ trap 'rm -rf "$work"' EXIT
 # A user's machine has none of the proofs that were found for the package by itself.
 export STET_CACHE="$work/cache"
 
-# Releases the source on standard input as $work/NAME/out/program.
+# Prints README.md's code block in this language with this number, counting from 1.
+block() {
+  awk -v opening="\`\`\`$1" -v number="$2" '
+    /^```/ { is_wanted = $0 == opening && ++seen == number; next }
+    is_wanted
+  ' "$package/README.md"
+}
+
+# Runs README.md's commands in the empty folder $work/NAME, and releases the source on standard
+# input there as out/program.
 release() {
   source=$(cat)
-  stet new "$work/$1" tool empty
+  mkdir "$work/$1"
   cd "$work/$1"
-  stet add "$package" local/changeover
+  eval "$(block sh 1 | sed 's/PACKAGE/"$package"/')"
   printf '%s\n' "$source" > src/main.stet
   stet release -o out/program
 }
 
-# Prints README.md's example with this number, counting from 1.
-example() { awk -v number="$1" '/^```/ { fences++; next } fences == number * 2 - 1' README.md; }
+block stet 1 | release example
+wash="wash before order 3: peanut is at 500, and order 3 tolerates 2 (main source: order 1)"
+test "$(cd "$work/example" && stet run)" = "$wash"
+test "$("$work/example/out/program")" = "$wash"
 
-example 1 | release example
-test "$("$work/example/out/program")" = \
-  "wash before order 3: peanut is at 500, and order 3 tolerates 2 (main source: order 1)"
-
-example 2 | release setups
+block stet 2 | release setups
 test "$("$work/setups/out/program")" = "fit narrow before the narrow job, for 6
 fit medium before the medium job, for 5"
 
+test "$(stet run demo/main.stet | tail -n 1)" = 'Total: $170'
 sed 's|^import changeover|import local/changeover|' demo/main.stet | release demo
 test "$("$work/demo/out/program" | tail -n 1)" = 'Total: $170'
